@@ -3,23 +3,48 @@
 // calls a log, lies across one lane or several.
 
 pub const rows = 16
+pub const most_lanes = 4
 
 // The first row that the storm can't reach.
 pub const tide_mark = 8
 
-pub data Boat { lane: Int, stern: Int, length: Int }
+pub type Row = Int where 0 <= it < rows
+pub type Lane = Int where 0 <= it < most_lanes
+pub type Length = Int where 1 <= it <= rows
+pub type Span = Int where 1 <= it <= most_lanes
+
+pub data Boat { lane: Lane, stern: Row, length: Length }
 
 // A roller lies across `span` lanes, of which `lane` is the first.
-pub data Roller { lane: Int, span: Int, row: Int }
+pub data Roller { lane: Lane, span: Span, row: Row }
 
 // A post stands on the line between `lane` and the lane before it, so hulls and short rollers pass
 // it by.
-pub data Post { lane: Int, row: Int }
+pub data Post { lane: Lane, row: Row }
 
 pub type Side = aft | fore
 
-pub data Beach { lanes: Int, posts: List<Post>, boats: List<Boat>, rollers: List<Roller> }
-  where is_orderly(lanes, posts, boats, rollers)
+pub type Beach {
+  pub readonly lanes: Int,
+  pub readonly posts: List<Post>,
+  pub readonly boats: List<Boat>,
+  pub readonly rollers: List<Roller>,
+}
+  claim is_orderly(@lanes, @posts, @boats, @rollers)
+
+pub fn Beach.new(lanes: Int, posts: [Post], boats: [Boat], rollers: [Roller]) -> Beach {
+  proved require is_orderly(lanes, posts, boats, rollers)
+
+  Beach { lanes, posts: posts.list(), boats: boats.list(), rollers: rollers.list() }
+}
+
+pub fn Beach.put_roller(edit self, index: Int, place: Roller) {
+  proved require 0 <= index < @rollers.size
+  proved require place.is_within(@lanes) and not place.hits_any(@posts)
+  proved require every i, other in @rollers { i == index or not other.overlaps(place) }
+
+  @rollers[index] = place
+}
 
 // Whether everything is on the beach, and no two things are in one place.
 pub fn is_orderly(lanes: Int, posts: [Post], boats: [Boat], rollers: [Roller]) -> Bool {
@@ -50,9 +75,7 @@ pub fn Boat.bow(self) -> Int { @stern + @length }
 
 pub fn Boat.is_safe(self) -> Bool { @stern >= tide_mark }
 
-pub fn Boat.is_within(self, lanes: Int) -> Bool {
-  0 <= @lane < lanes and 0 <= @stern and @length > 0 and @bow() <= rows
-}
+pub fn Boat.is_within(self, lanes: Int) -> Bool { @lane < lanes and @bow() <= rows }
 
 pub fn Boat.overlaps(self, other: Boat) -> Bool {
   @lane == other.lane and @stern < other.bow() and other.stern < @bow()
@@ -81,9 +104,7 @@ pub fn Boat.bare_side(self, rollers: [Roller]) -> Side? {
 
 pub fn Roller.crosses(self, lane: Int) -> Bool { @lane <= lane < @lane + @span }
 
-pub fn Roller.is_within(self, lanes: Int) -> Bool {
-  0 <= @lane and @span > 0 and @lane + @span <= lanes and 0 <= @row < rows
-}
+pub fn Roller.is_within(self, lanes: Int) -> Bool { @lane + @span <= lanes }
 
 pub fn Roller.overlaps(self, other: Roller) -> Bool {
   @row == other.row and @lane < other.lane + other.span and other.lane < @lane + @span
@@ -93,8 +114,23 @@ pub fn Roller.hits_any(self, posts: [Post]) -> Bool {
   posts.any(post => post.row == @row and @lane < post.lane < @lane + @span)
 }
 
-pub fn Roller.moved(self, by_rows: Int) -> Roller { Roller { ..self, row: @row + by_rows } }
+pub fn Roller.at(self, row: Row) -> Roller { Roller { ..self, row } }
 
 pub fn Beach.is_loaded(self, roller: Roller) -> Bool { @boats.any(boat => boat.rests_on(roller)) }
 
 pub fn Beach.is_fleet_safe(self) -> Bool { @boats.all(boat => boat.is_safe()) }
+
+// Whether a roller could be put here without touching anything.
+pub fn Beach.has_room_for(self, roller: Roller) -> Bool {
+  roller.is_within(@lanes)
+    and not roller.hits_any(@posts)
+    and not @is_loaded(roller)
+    and not @rollers.any(other => other.overlaps(roller))
+}
+
+// A line of posts along the water's edge catches whatever gets as far as row 0.
+pub fn Beach.would_roll(self, roller: Roller) -> Bool {
+  roller.row > 0 and not @is_loaded(roller) and @has_room_for(roller.at(roller.row - 1))
+}
+
+pub fn Beach.is_at_rest(self) -> Bool { not @rollers.any(roller => @would_roll(roller)) }

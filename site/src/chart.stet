@@ -4,15 +4,16 @@
 //     .aAaA|..........     A letter is a hull, and a capital is a hull with a roller under it.
 //       | |    o           A bar is a roller, and in a gap it makes one roller of two lanes.
 //     .bBbB...........     An o is a post.
-import ./beach { Beach, Boat, Post, Roller, is_orderly }
+import ./beach { Beach, Boat, Post, Roller, is_orderly, most_lanes, rows }
 
 // Returns none if two things are in one place, or something is off the beach.
 pub fn read_chart(chart: Str) -> Beach? {
   lines = chart.lines()
   lanes = (lines.size + 1) / 2
+  if lines.size >= 2 * most_lanes or lines.any(line => line.size > rows) { return none }
   (posts, boats, rollers) = (find_posts(lines), find_boats(lines), find_rollers(lines))
   if not is_orderly(lanes, posts, boats, rollers) { return none }
-  Beach { lanes, posts, boats, rollers }
+  Beach(lanes, posts, boats, rollers)
 }
 
 fn find_posts(lines: [Str]) -> List<Post> {
