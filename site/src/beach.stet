@@ -63,6 +63,10 @@ pub fn colliding_boat(boats: [Boat]) -> Int? {
 }
 
 pub fn colliding_roller(rollers: [Roller]) -> Int? {
+  claim (result is none) == every i, a in rollers {
+    every j, b in rollers { i == j or not a.overlaps(b) }
+  }
+
   for later, roller in rollers {
     if rollers[..later].any(other => other.overlaps(roller)) { return later }
   }
