@@ -124,17 +124,17 @@ pub fn Beach.is_loaded(self, roller: Roller) -> Bool { @boats.any(boat => boat.r
 
 pub fn Beach.is_fleet_safe(self) -> Bool { @boats.all(boat => boat.is_safe()) }
 
-// Whether a roller could be put here without touching anything.
-pub fn Beach.has_room_for(self, roller: Roller) -> Bool {
-  roller.is_within(@lanes)
-    and not roller.hits_any(@posts)
-    and not @is_loaded(roller)
-    and not @rollers.any(other => other.overlaps(roller))
+// Whether the roller at `index` could be put in this place without touching anything else.
+pub fn Beach.has_room_for(self, index: Int, place: Roller) -> Bool {
+  if not place.is_within(@lanes) or place.hits_any(@posts) or @is_loaded(place) { return false }
+  for i, other in @rollers {
+    if i != index and other.overlaps(place) { return false }
+  }
+
+  true
 }
 
 // A line of posts along the water's edge catches whatever gets as far as row 0.
-pub fn Beach.would_roll(self, roller: Roller) -> Bool {
-  roller.row > 0 and not @is_loaded(roller) and @has_room_for(roller.at(roller.row - 1))
+pub fn Beach.would_roll(self, index: Int, place: Roller) -> Bool {
+  place.row > 0 and not @is_loaded(place) and @has_room_for(index, place.at(place.row - 1))
 }
-
-pub fn Beach.is_at_rest(self) -> Bool { not @rollers.any(roller => @would_roll(roller)) }

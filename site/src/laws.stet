@@ -1,12 +1,63 @@
-// The rules that the game must never break, written for the prover. None of this is compiled, and
-// it calls none of the code that it judges.
-import ./beach { Beach, Boat, Roller }
+// The rules that the game must never break, written for the prover. None of this is compiled. It
+// has its own words for "under" and "balanced", so that a slip in the game's can't hide here too.
+import ./beach { Beach, Boat, Roller, tide_mark }
+import ./moves { Step }
+
+pub spec fn is_lawful_step(step: Step) -> Bool {
+  is_lawful_rolling(step.shifted, step.after) and match step.move {
+    :haul(_) => is_lawful_haul(step.before, step.shifted)
+    :carry(roller, _, _) => is_lawful_carry(step.before, step.shifted, roller)
+  }
+}
 
 pub spec fn is_lawful_haul(before: Beach, after: Beach) -> Bool {
   has_same_logs(before, after)
     and has_same_fleet(before, after)
     and loaded_logs_go_half_as_far(before, after)
     and moving_boats_stay_balanced(before, after)
+}
+
+// A carry moves one log and nothing else. It never takes one from under a boat that's still in
+// danger, or puts one under a hull.
+pub spec fn is_lawful_carry(before: Beach, after: Beach, carried: Int) -> Bool {
+  has_same_logs(before, after)
+    and after.boats == before.boats
+    and (every r, roller in before.rollers { r == carried or after.rollers[r] == roller })
+    and 0 <= carried < before.rollers.size
+    and every boat in before.boats {
+      (boat.stern >= tide_mark or not is_under(before.rollers[carried], boat))
+        and not is_under(after.rollers[carried], boat)
+    }
+}
+
+// A loaded log stays where it is. Any other goes straight downhill, never through a post or a hull,
+// and stops only when it's caught.
+pub spec fn is_lawful_rolling(before: Beach, after: Beach) -> Bool {
+  has_same_logs(before, after)
+    and after.boats == before.boats
+    and after.posts == before.posts
+    and every r, from in before.rollers {
+      to = after.rollers[r]
+      to.lane == from.lane
+        and to.row <= from.row
+        and (to == from or not is_covered(before, from))
+        and (every row in to.row..from.row { not is_barred(before, from.at(row)) })
+        and (is_covered(after, to) or is_caught(after, to))
+    }
+}
+
+spec fn is_covered(beach: Beach, roller: Roller) -> Bool {
+  any boat in beach.boats { is_under(roller, boat) }
+}
+
+spec fn is_barred(beach: Beach, place: Roller) -> Bool {
+  is_covered(beach, place) or place.hits_any(beach.posts)
+}
+
+spec fn is_caught(beach: Beach, roller: Roller) -> Bool {
+  if roller.row == 0 { return true }
+  below = roller.at(roller.row - 1)
+  is_barred(beach, below) or any other in beach.rollers { other.overlaps(below) }
 }
 
 // No log is ever created or lost, or changes its length.

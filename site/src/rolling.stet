@@ -1,15 +1,13 @@
 // Rollers that nothing rests on roll downhill until something catches them.
-import ./beach { Beach, Roller }
+import ./beach { Beach }
+import ./laws { is_lawful_rolling }
 
 pub fn settled(start: Beach) -> Beach {
   claim terminates
-  claim result.is_at_rest()
-  claim result.lanes == start.lanes and result.posts == start.posts and result.boats == start.boats
-  claim result.rollers.size == start.rollers.size
-  claim every i, roller in start.rollers { has_rolled(start, roller, result.rollers[i]) }
+  claim is_lawful_rolling(start, result)
 
   var beach = start
-  while beach.rollers.find_where(roller => beach.would_roll(roller)) is some(i) {
+  while next_to_roll(beach) is some(i) {
     decreases beach.rollers.sum(roller => roller.row)
 
     rolling = beach.rollers[i]
@@ -19,14 +17,10 @@ pub fn settled(start: Beach) -> Beach {
   beach
 }
 
-// A loaded roller stays where it is. Any other goes straight downhill, and never through a post or
-// a hull.
-pub spec fn has_rolled(beach: Beach, from: Roller, to: Roller) -> Bool {
-  to.lane == from.lane
-    and to.span == from.span
-    and to.row <= from.row
-    and (if beach.is_loaded(from) { to == from } else { true })
-    and every row in to.row..from.row {
-      not beach.is_loaded(from.at(row)) and not from.at(row).hits_any(beach.posts)
-    }
+fn next_to_roll(beach: Beach) -> Int? {
+  for i, roller in beach.rollers {
+    if beach.would_roll(i, roller) { return i }
+  }
+
+  none
 }

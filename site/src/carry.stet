@@ -1,0 +1,44 @@
+// Carries one roller to another place. This stops before loose rollers roll away.
+import ./beach { Beach, Lane, Roller, Row, rows }
+import ./laws { is_lawful_carry }
+
+pub type Hitch = pinned | no_room
+
+// The crew can prop up a boat that's above the tide mark, so only the others pin their rollers.
+pub fn is_pinned(beach: Beach, roller: Roller) -> Bool {
+  beach.boats.any(boat => boat.rests_on(roller) and not boat.is_safe())
+}
+
+pub fn carry(beach: Beach, index: Int, lane: Lane, row: Row) -> Beach fails Hitch {
+  proved require 0 <= index < beach.rollers.size
+  claim if succeeds { is_lawful_carry(beach, result, index) }
+  claim if succeeds {
+    result.rollers[index].lane == lane and result.rollers[index].row == row
+  }
+
+  if is_pinned(beach, beach.rollers[index]) { fail Hitch.pinned }
+  place = Roller { ..beach.rollers[index], lane, row }
+  if not beach.has_room_for(index, place) { fail Hitch.no_room }
+  var carried = beach
+  carried.put_roller(index, place)
+  carried
+}
+
+// Every place where this roller could be put down.
+pub fn open_places(beach: Beach, index: Int) -> List<Roller> {
+  var places = List<Roller>()
+  for lane in 0..beach.lanes {
+    for row in 0..rows {
+      place = Roller { ..beach.rollers[index], lane, row }
+      if beach.has_room_for(index, place) { places.push(place) }
+    }
+  }
+
+  places
+}
+
+// The places where something would catch this roller, apart from the one that it's in.
+pub fn resting_places(beach: Beach, index: Int) -> List<Roller> {
+  open_places(beach, index)
+    .filter(place => place != beach.rollers[index] and not beach.would_roll(index, place))
+}

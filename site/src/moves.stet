@@ -1,0 +1,52 @@
+// A whole move: a haul or a carry, and then the rolling that follows it.
+import ./beach { Beach, Lane, Roller, Row }
+import ./carry { Hitch, carry }
+import ./haul { Snag, haul }
+import ./laws { is_lawful_step }
+import ./rolling { settled }
+
+// The numbers are positions in the beach's lists, which never change.
+pub type Move = haul(boat: Int) | carry(roller: Int, lane: Lane, row: Row)
+
+pub type Refusal = snag(Snag) | hitch(Hitch) | changes_nothing | no_such_thing | game_over
+
+// `shifted` is the beach once the haul or the carry is made, before anything has rolled.
+pub data Step { move: Move, before: Beach, shifted: Beach, after: Beach }
+
+pub fn try_move(before: Beach, move: Move) -> Step fails Refusal {
+  claim if succeeds {
+    result.move == move and result.before == before and is_lawful_step(result)
+  }
+
+  shifted = shift(before, move)
+  after = settled(shifted)
+  if move is :carry(_, _, _) and layout_of(after) == layout_of(before) {
+    fail Refusal.changes_nothing
+  }
+
+  Step { move, before, shifted, after }
+}
+
+fn shift(beach: Beach, move: Move) -> Beach fails Refusal {
+  match move {
+    :haul(boat) if 0 <= boat < beach.boats.size => haul(beach, boat) catch snag {
+      fail Refusal.snag(snag)
+    }
+    :carry(roller, lane, row) if 0 <= roller < beach.rollers.size => carry(
+      beach, roller, lane, row,
+    ) catch hitch {
+      fail Refusal.hitch(hitch)
+    }
+    else => fail Refusal.no_such_thing
+  }
+}
+
+// Where everything is, without regard to which of two like rollers is which.
+pub data Layout { sterns: List<Int>, rollers: List<Roller> }
+
+pub fn layout_of(beach: Beach) -> Layout {
+  Layout {
+    sterns: beach.boats.map(boat => boat.stern),
+    rollers: beach.rollers.sorted_by(roller => (roller.row, roller.lane)),
+  }
+}
