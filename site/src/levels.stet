@@ -1,0 +1,144 @@
+// The beaches, in the order that they're played. chart.stet explains the drawings.
+import ./beach { Beach }
+import ./chart { read_chart }
+
+// How many moves more than the fewest possible the storm allows.
+const spare_moves = 4
+
+// `par` is the fewest moves that save the fleet.
+pub data Level { name: Text, advice: Text, par: Size, chart: Text }
+
+pub fn Level.beach(self) -> Beach { read_chart(@chart) else panic("a level's chart is wrong") }
+
+pub fn Level.limit(self) -> Size { @par + spare_moves }
+
+pub fn Level.stars_for(self, moves: Int) -> Int {
+  if moves <= @par { 3 } else if moves <= @par + spare_moves / 2 { 2 } else { 1 }
+}
+
+pub const levels: List<Level> = [
+  Level {
+    name: "First Drops",
+    advice: "Press the boat to haul it. When a log drops out behind, carry it round to the bow.",
+    par: 5,
+    chart: ".aAaA|..........",
+  },
+  Level {
+    name: "Side by Side",
+    advice: "A long log can lie under two hulls. Haul either boat, and both of them go.",
+    par: 6,
+    chart: """
+      .AaAa|..........
+       | | |
+      .BbBbB..........
+      """,
+  },
+  Level {
+    name: "Lend a Log",
+    advice: "Once a boat is past the tide mark, you can take the logs from under it.",
+    par: 8,
+    chart: """
+      ..||.aaAaaA.....
+        ||
+      .bBBb...........
+      """,
+  },
+  Level {
+    name: "Hand-Me-Downs",
+    advice: "What drops out of one boat rolls down to the next. Leave room at the top for both.",
+    par: 6,
+    chart: "AaAa..BBbB......",
+  },
+  Level {
+    name: "The Mooring Post",
+    advice: "A long log can't get past a post, but a short one slips by.",
+    par: 8,
+    chart: """
+      |AaAa...........
+      ||         o
+      |BbBb...........
+      """,
+  },
+  Level {
+    name: "Three's Company",
+    advice: "The big boat is nearly home, and the other two want her logs.",
+    par: 7,
+    chart: """
+      ......aaAaaA....
+              |  o
+      .BbBb...|.......
+       | |
+      .CcCc...........
+      """,
+  },
+  Level {
+    name: "Not Yet",
+    advice: "A log that goes under too early is a log that you can't have later.",
+    par: 8,
+    chart: """
+      ..aAaA|.........
+         | |
+      .BbBb|..........
+      """,
+  },
+  Level {
+    name: "Nose to Tail",
+    advice: "Two boats share a lane, and the one in front has a long way to go.",
+    par: 8,
+    chart: """
+      ..aAaAbBbB......
+        o| |   |
+      ..cCcC|..|......
+      """,
+  },
+  Level {
+    name: "Parting Ways",
+    advice: "The posts will let nothing long through, so these two can't go together.",
+    par: 10,
+    chart: """
+      .|.|aAaA........
+       | | |   o o
+      .BbBb||.........
+      """,
+  },
+  Level {
+    name: "Odd One Out",
+    advice: "One boat is on her own, and she has the short logs that the others need.",
+    par: 11,
+    chart: """
+      .aAaA|..........
+        | ||    o
+      .bBbB|..........
+
+      ..cCcC..........
+      """,
+  },
+  Level {
+    name: "Five Logs",
+    advice: "Four boats, five logs, and the wind is getting up.",
+    par: 12,
+    chart: """
+      .|aAaaAa........
+       | |  |
+      .BbBB.|.........
+       o
+      ..CcCc..........
+        | |
+      .dDdD...........
+      """,
+  },
+  Level {
+    name: "All Hands",
+    advice: "Get the whole fleet onto the same logs, and bring it home as one.",
+    par: 10,
+    chart: """
+      ...aAAa.........
+          ||
+      ...bBBb|........
+         o   |
+      .cCcC..|........
+        | |  |
+      .dDdD..|........
+      """,
+  },
+]

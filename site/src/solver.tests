@@ -1,0 +1,54 @@
+import ./beach { rows }
+import ./helpers { charted }
+import ./levels { levels }
+
+// Tries every roller in every place, a move at a time, with none of the solver's short cuts.
+fn fewest_moves_plainly(start: Beach) -> Int? {
+  var reached: List<Beach> = [start], seen = Set.of([layout_of(start)]), count = 0
+  while not reached.is_empty() {
+    if reached.any(beach => beach.is_fleet_safe()) { return count }
+    var next = List<Beach>()
+    for beach in reached {
+      for move in every_move(beach) {
+        step = try_move(beach, move) catch _ { continue }
+        if seen.has(layout_of(step.after)) { continue }
+        seen.add(layout_of(step.after))
+        next.push(step.after)
+      }
+    }
+
+    reached = next
+    count += 1
+  }
+
+  none
+}
+
+fn every_move(beach: Beach) -> List<Move> {
+  var moves = List.filled_by(beach.boats.size, boat => Move.haul(boat))
+  for roller in 0..beach.rollers.size {
+    for lane in 0..beach.lanes {
+      for row in 0..rows { moves.push(:carry(roller, lane, row)) }
+    }
+  }
+
+  moves
+}
+
+test "a plain search agrees with every level's par" {
+  set_time_limit(120s)
+  for level in levels { expect fewest_moves_plainly(level.beach()) == level.par }
+}
+
+test "there's no rescue within too few moves" {
+  expect shortest_rescue(levels[0].beach(), 5) is not none
+  expect shortest_rescue(levels[0].beach(), 4) is none
+}
+
+test "there's no rescue for a boat that can never be balanced" {
+  expect shortest_rescue(charted("|AaaA..........."), 99) is none
+}
+
+test "a fleet that's safe needs no moves" {
+  expect shortest_rescue(charted("........aaaa...."), 0) == []
+}
