@@ -1,0 +1,25 @@
+// Where things go in the drawings. x runs uphill from the sea, and y runs across the lanes.
+import ./beach { rows, tide_mark }
+
+pub const width = 1240.0
+pub const plan_height = 456.0
+pub const row_size = 56.0
+pub const lane_size = 104.0
+
+pub const shore_x = 150.0
+pub const tide_x: F64 = x_of(F64(tide_mark))
+pub const wall_x: F64 = x_of(F64(rows))
+
+// The downhill edge of a row.
+pub fn x_of(row: F64) -> F64 { shore_x + row * row_size }
+
+// The first edge of a lane. However many lanes there are, they're in the middle of the plan.
+pub fn y_of(lane: F64, lanes: Int) -> F64 {
+  plan_height / 2.0 + (lane - F64(lanes) / 2.0) * lane_size
+}
+
+// A number from 0 to 1 that looks random but never changes, for scattering pebbles and the like.
+pub fn scatter(index: Int, salt: Int) -> F64 {
+  wave = (F64(index) * 12.9898 + F64(salt) * 78.233).sin() * 43758.5453
+  wave - wave.floor()
+}
