@@ -12,8 +12,8 @@
 
 body { background: var(--night) }
 
-main { display: grid; height: 100dvh; color: var(--cream) }
-svg.plan { width: 100%; height: 100% }
+main { display: grid; grid-template-rows: minmax(0, 1fr) auto; height: 100dvh; color: var(--cream) }
+.stage { position: relative; min-height: 0 }
 
 /* Each boat has its own paint, in every drawing. */
 .paint-0 { --paint: #c4442f }

@@ -1,8 +1,9 @@
-import ./levels { levels }
+import ./views/bars { BottomBar }
 import ./views/plan { Plan }
 
 view Page() {
   <main class="dark">
-    <Plan beach={levels[0].beach()}/>
+    <div class="stage"><Plan/></div>
+    <BottomBar/>
   </main>
 }

@@ -1,7 +1,47 @@
-import test_tabs { css, open_tab }
+import test_tabs { css, open_tab, wait }
+import ./page_helpers { log_rows, press, status, sterns }
 
-test "the first beach has one boat and three logs" with test_tabs {
+with test_tabs
+
+test "the first beach has one boat and three logs" {
   tab = open_tab("/")
   expect tab.texts(css(".boat .name")) == ["Puffin"]
-  expect tab.count(css(".log")) == 3
+  expect sterns(tab) == [1.0] and log_rows(tab) == [2.0, 4.0, 5.0]
+  expect status(tab).starts_with("Press the boat to haul it.")
+}
+
+test "a haul moves the boat two rows and its logs one, and a dropped log rolls to the water" {
+  tab = open_tab("/")
+  press(tab, "Haul Puffin")
+  expect sterns(tab) == [3.0] and log_rows(tab) == [3.0, 5.0, 6.0]
+  expect status(tab) == "Puffin rolls up the beach."
+  press(tab, "Haul Puffin")
+  expect sterns(tab) == [5.0] and log_rows(tab) == [0.0, 6.0, 7.0]
+  expect status(tab) == "Puffin rolls up the beach. 1 log drops out behind."
+}
+
+test "a log has gone half as far as its hull at every moment of a haul" {
+  tab = open_tab("/")
+  tab.click("Haul Puffin")
+  for _ in 0..7 {
+    wait(100ms)
+    travel = sterns(tab)[0] - 1.0
+    expect 0.0 < travel < 2.0
+    expect (log_rows(tab)[1] - 4.0 - travel / 2.0).abs() < 0.001
+  }
+}
+
+test "hauls that come faster than they're shown all count, until one would tip the boat" {
+  tab = open_tab("/")
+  for _ in 0..3 { tab.press_in("Haul Puffin", "enter") }
+  wait(2s)
+  expect sterns(tab) == [5.0]
+  expect status(tab) == "Puffin would tip, with no log under her front half."
+}
+
+test "someone who asks for less motion sees each move at once" {
+  tab = open_tab("/")
+  tab.set_reduced_motion(true)
+  tab.click("Haul Puffin")
+  expect sterns(tab) == [3.0]
 }

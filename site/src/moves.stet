@@ -13,6 +13,16 @@ pub type Refusal = snag(Snag) | hitch(Hitch) | changes_nothing | no_such_thing |
 // `shifted` is the beach once the haul or the carry is made, before anything has rolled.
 pub data Step { move: Move, before: Beach, shifted: Beach, after: Beach }
 
+// How many rollers this move has left with no hull on them.
+pub fn Step.dropped_count(self) -> Int {
+  var count = 0
+  for r, roller in @before.rollers {
+    if @before.is_loaded(roller) and not @after.is_loaded(@after.rollers[r]) { count += 1 }
+  }
+
+  count
+}
+
 pub fn try_move(before: Beach, move: Move) -> Step fails Refusal {
   claim if succeeds {
     result.move == move and result.before == before and is_lawful_step(result)

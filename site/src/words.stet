@@ -1,5 +1,84 @@
 // What the page says.
+import ./beach { Beach, Roller, Side }
+import ./haul { Snag }
+import ./moves { Refusal, Step }
 
 const boat_names: List<Text> = ["Puffin", "Selkie", "Marigold", "Tern"]
 
 pub fn boat_name(boat: Int) -> Text { boat_names[boat] }
+
+fn listed(names: [Text]) -> Text {
+  last = names.last() else return ""
+  if names.size == 1 { last } else { "{names[..names.size - 1].join(", ")} and {last}" }
+}
+
+pub fn report(step: Step) -> Text {
+  match step.move {
+    :haul(leader) => haul_report(step, leader)
+    :carry(roller, _, _) => carry_report(step, roller)
+  }
+}
+
+fn haul_report(step: Step, leader: Int) -> Text {
+  var dragged = List<Text>(), saved = List<Text>()
+  for b, boat in step.after.boats {
+    if b != leader and boat != step.before.boats[b] { dragged.push(boat_name(b)) }
+    if boat.is_safe() and not step.before.boats[b].is_safe() { saved.push(boat_name(b)) }
+  }
+
+  dropped = step.dropped_count()
+  var text = "{boat_name(leader)} rolls up the beach"
+  text.add(if dragged.is_empty() { "." } else { ", and takes {listed(dragged)} with her." })
+  if dropped > 0 {
+    text.add(" {dropped.with_noun("log drops", "logs drop")} out behind.")
+  }
+
+  if not saved.is_empty() {
+    text.add(" {listed(saved)} {if saved.size == 1 { "is" } else { "are" }} safe!")
+  }
+
+  text
+}
+
+fn carry_report(step: Step, roller: Int) -> Text {
+  "The log comes to rest {catcher(step.after, step.after.rollers[roller])}."
+}
+
+// What holds a loose roller in this place.
+pub fn catcher(beach: Beach, place: Roller) -> Text {
+  if place.row == 0 { return "at the water's edge" }
+  below = place.at(place.row - 1)
+  if beach.boats.find_where(boat => boat.rests_on(below)) is some(boat) {
+    return "at {boat_name(boat)}'s bow"
+  }
+
+  if below.hits_any(beach.posts) { "against a post" } else { "against another log" }
+}
+
+pub fn excuse(refusal: Refusal) -> Text {
+  match refusal {
+    :snag(snag) => snag_excuse(snag)
+    :hitch(:pinned) => "That log has a boat's weight on it. Get her past the tide mark first."
+    :hitch(:no_room) => "There's no room for the log there."
+    :changes_nothing => "That would leave the logs just as they are."
+    :no_such_thing => "There's nothing there to move."
+    :game_over => "The storm is here, and the work is over."
+  }
+}
+
+table half_name(side: Side) -> Str {
+  :aft  => "back"
+  :fore => "front"
+}
+
+fn snag_excuse(snag: Snag) -> Text {
+  match snag {
+    :tips(boat, side) =>
+      "{boat_name(boat)} would tip, with no log under her {half_name(side)} half."
+    :boat_at_wall(boat) => "{boat_name(boat)} would hit the sea wall."
+    :boat_meets_boat(_) => "One boat would run into another."
+    :roller_at_wall(_) => "A log would jam against the sea wall."
+    :roller_meets_post(_) => "A long log would jam against a post."
+    :roller_meets_stern(_, boat) => "A log would jam against {boat_name(boat)}'s stern."
+  }
+}

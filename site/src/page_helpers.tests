@@ -1,0 +1,26 @@
+import test_tabs { BrowserTab, css, role, wait }
+
+// The x and y of the nth piece that matches, counting from 1.
+pub fn position(tab: BrowserTab, kind: Str, number: Int) -> (F64, F64) {
+  target = css(".{kind}:nth-child({number} of .{kind})")
+  transform = tab.attribute(target, "transform") else panic("it has no transform")
+  numbers = transform.replace("translate(", "").replace(")", "").words().list()
+  (numbers[0].to_float() else panic("no x"), numbers[1].to_float() else panic("no y"))
+}
+
+// These read the drawing back as rows. Row 0 starts at x = 150, and a row is 56 long.
+pub fn sterns(tab: BrowserTab) -> List<F64> {
+  List.filled_by(tab.count(css(".boat")), i => (position(tab, "boat", i + 1).0 - 150.0) / 56.0)
+}
+
+pub fn log_rows(tab: BrowserTab) -> List<F64> {
+  List.filled_by(tab.count(css(".log")), i => (position(tab, "log", i + 1).0 - 178.0) / 56.0)
+}
+
+pub fn status(tab: BrowserTab) -> Text { tab.texts(css("footer [role=status]")).join("") }
+
+// Presses something, and waits for everything to stop rolling.
+pub fn press(tab: BrowserTab, target: Str) {
+  tab.click(target)
+  wait(2s)
+}
