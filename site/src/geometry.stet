@@ -18,6 +18,20 @@ pub fn y_of(lane: F64, lanes: Int) -> F64 {
   plan_height / 2.0 + (lane - F64(lanes) / 2.0) * lane_size
 }
 
+pub data Point { x: F64, y: F64 }
+
+pub fn Point.distance_to(self, other: Point) -> F64 { (@x - other.x).hypot(@y - other.y) }
+
+// The point of the plan that's under a pointer. The plan is scaled to fit its element, and
+// centered.
+pub fn point_under(event: PointerEvent) -> Point {
+  scale = min(event.width / width, event.height / plan_height)
+  Point {
+    x: width / 2.0 + (event.x - event.width / 2.0) / scale,
+    y: plan_height / 2.0 + (event.y - event.height / 2.0) / scale,
+  }
+}
+
 // A number from 0 to 1 that looks random but never changes, for scattering pebbles and the like.
 pub fn scatter(index: Int, salt: Int) -> F64 {
   wave = (F64(index) * 12.9898 + F64(salt) * 78.233).sin() * 43758.5453

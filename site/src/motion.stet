@@ -1,5 +1,5 @@
 // Where things are drawn while a move plays out. The game itself has already moved on.
-import ./beach { Beach }
+import ./beach { Beach, Roller }
 import ./moves { Step }
 
 const haul_seconds = 0.8
@@ -12,13 +12,12 @@ const acceleration = 30.0
 // A lane and a row that needn't be whole.
 pub data Spot { lane: F64, row: F64 }
 
+pub fn spot_of(roller: Roller) -> Spot { Spot { lane: F64(roller.lane), row: F64(roller.row) } }
+
 pub data Pose { sterns: List<F64>, rollers: List<Spot> }
 
 pub fn pose_of(beach: Beach) -> Pose {
-  Pose {
-    sterns: beach.boats.map(boat => F64(boat.stern)),
-    rollers: beach.rollers.map(roller => Spot { lane: F64(roller.lane), row: F64(roller.row) }),
-  }
+  Pose { sterns: beach.boats.map(boat => F64(boat.stern)), rollers: beach.rollers.map(spot_of) }
 }
 
 // Things glide from `from` to `via`, and then loose rollers roll on to `to`.

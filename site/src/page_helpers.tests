@@ -24,3 +24,8 @@ pub fn press(tab: BrowserTab, target: Str) {
   tab.click(target)
   wait(2s)
 }
+
+// Points at the middle of the lanes, this many rows from the water.
+pub fn point_at_row(tab: BrowserTab, row: F64) {
+  tab.point_at(css(".plan"), 150.0 + 56.0 * row, 228.0)
+}

@@ -1,7 +1,8 @@
 // The game in progress, and what the page is showing of it.
+import ./carry { is_pinned }
 import ./game { Game }
 import ./levels { levels }
-import ./motion { Motion, motion_of, pose_of }
+import ./motion { Motion, Spot, motion_of, pose_of }
 import ./moves { Move, Refusal }
 import ./words
 
@@ -10,6 +11,7 @@ pub type Notice = advice | news(Text) | refused(Refusal)
 pub var level_number = 0
 pub var game = new_game(0)
 pub var notice = Notice.advice
+pub var held: Int? = none
 var motion: Motion? = none
 
 pub live level = levels[@level_number]
@@ -20,15 +22,31 @@ pub live pose = @motion?.pose() else pose_of(@beach)
 fn new_game(number: Int) -> Game { Game(levels[number].beach(), levels[number].limit()) }
 
 // A move that's made while the last is still being shown cuts that one short.
-pub fn make(move: Move) {
+pub fn make(move: Move, carried_from: Spot? = none) {
+  @held = none
   step = @game.play(move) catch refusal {
     @notice = :refused(refusal)
     return
   }
 
   @notice = :news(words.report(step))
-  show(motion_of(step))
+  var next = motion_of(step)
+  if move is :carry(roller, _, _) and carried_from is some(spot) {
+    next.from.rollers[roller] = spot
+  }
+
+  show(next)
 }
+
+pub fn pick_up(roller: Int) {
+  if is_pinned(@beach, @beach.rollers[roller]) {
+    @notice = :refused(:hitch(:pinned))
+  } else {
+    @held = roller
+  }
+}
+
+pub fn put_back() { @held = none }
 
 fn show(take next: Motion) {
   @motion = if Window.matches_media("(prefers-reduced-motion: reduce)") { none } else { next }

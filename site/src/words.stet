@@ -44,8 +44,25 @@ fn carry_report(step: Step, roller: Int) -> Text {
   "The log comes to rest {catcher(step.after, step.after.rollers[roller])}."
 }
 
+// People count lanes and rows from 1.
+fn whereabouts(place: Roller) -> Text {
+  lanes = if place.span == 1 {
+    "lane {place.lane + 1}"
+  } else {
+    "lanes {place.lane + 1} to {place.lane + place.span}"
+  }
+
+  "in {lanes}, row {place.row + 1}"
+}
+
+pub fn log_label(roller: Roller) -> Text { "log {whereabouts(roller)}" }
+
+pub fn place_label(beach: Beach, place: Roller) -> Text {
+  "{catcher(beach, place)}, {whereabouts(place)}"
+}
+
 // What holds a loose roller in this place.
-pub fn catcher(beach: Beach, place: Roller) -> Text {
+fn catcher(beach: Beach, place: Roller) -> Text {
   if place.row == 0 { return "at the water's edge" }
   below = place.at(place.row - 1)
   if beach.boats.find_where(boat => boat.rests_on(below)) is some(boat) {

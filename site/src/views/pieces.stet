@@ -1,6 +1,7 @@
 // The pieces of the plan, seen from above.
 import ../beach { Beach }
 import ../geometry { lane_size, row_size, shore_x, x_of, y_of }
+import ../motion { Spot }
 import ../words { boat_name }
 
 // The outline of a hull whose stern is at the origin.
@@ -33,6 +34,10 @@ pub view Hull(number: Int, length: Int) {
 }
 
 pub fn log_length(span: Int) -> F64 { F64(span) * lane_size - 16.0 }
+
+pub fn log_placement(spot: Spot, span: Int, lanes: Int) -> Text {
+  "translate({x_of(spot.row + 0.5)} {y_of(spot.lane + F64(span) / 2.0, lanes)})"
+}
 
 // A log whose middle is at the origin. `row` turns its bark as it rolls.
 pub view Timber(span: Int, row: F64) {

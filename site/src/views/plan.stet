@@ -1,29 +1,61 @@
 // The beach from above, which is where the game is played.
 import ../beach { Boat }
-import ../geometry { plan_height, width, x_of, y_of }
+import ../geometry { plan_height, point_under, width, x_of, y_of }
+import ../hand
 import ../play
 import ../words { boat_name }
 import ./capstan { Capstan, Rope }
-import ./pieces { Hull, Posts, Timber }
+import ./carrying { Destinations, Handles, LiftedLog }
+import ./pieces { Hull, Posts, Timber, log_placement }
 import ./shore { Sand, Sea }
 
 live lanes = play.beach.lanes
 
 pub view Plan() {
-  <svg class="plan" viewBox="0 0 {width} {plan_height}" role="group" aria-label="The beach">
+  <svg
+    class="plan"
+    viewBox="0 0 {width} {plan_height}"
+    role="group"
+    aria-label="The beach"
+    on.pointerdown={hand.pointer_down(point_under(event))}
+    on.pointermove={hand.pointer_move(event, point_under(event))}
+    on.pointerup={hand.pointer_up(event, point_under(event))}
+    on.pointercancel={hand.pointer_cancel()}
+    on.pointerleave={hand.stop_aiming()}
+    on.click={hand.drop_at(point_under(event))}
+  >
     <Sand lanes={@lanes}/>
     <Sea/>
-    for i, roller in play.beach.rollers key i {
-      spot = play.pose.rollers[i]
-      y = y_of(spot.lane + F64(roller.span) / 2.0, @lanes)
-      <g class="log" transform="translate({x_of(spot.row + 0.5)} {y})">
-        <Timber span={roller.span} row={spot.row}/>
-      </g>
-    }
+    <Logs/>
     <Posts beach={play.beach}/>
     <Tackle/>
     for i, boat in play.beach.boats key i { <BoatButton number={i} boat={boat}/> }
+    <Handles/>
+    if play.held is some(roller) {
+      <LiftedLog roller={roller}/>
+      <Destinations roller={roller}/>
+    }
   </svg>
+}
+
+// A log that can be lifted has a handle over it, so a click only gets here if it's pinned.
+view Logs() {
+  for i, roller in play.beach.rollers key i {
+    spot = play.pose.rollers[i]
+    <g
+      class="log"
+      class.held={play.held == i}
+      transform={log_placement(spot, roller.span, @lanes)}
+      on.click={
+        if play.held is none {
+          event.stop_propagation()
+          play.pick_up(i)
+        }
+      }
+    >
+      <Timber span={roller.span} row={spot.row}/>
+    </g>
+  }
 }
 
 fn middle_of(lane: Int) -> F64 { y_of(F64(lane) + 0.5, @lanes) }
@@ -52,7 +84,7 @@ view BoatButton(number: Int, boat: Boat) {
     role="button"
     tabindex="0"
     aria-label="Haul {boat_name(number)}"
-    on.click={play.make(:haul(number))}
+    on.click={if play.held is none { play.make(:haul(number)) }}
     on.keydown.enter.prevent={play.make(:haul(number))}
     on.keydown.space.prevent={play.make(:haul(number))}
   >

@@ -1,0 +1,103 @@
+// The controls for picking up a log and putting it down.
+import ../aim { destinations }
+import ../beach { Roller }
+import ../carry { is_pinned }
+import ../geometry { lane_size, row_size }
+import ../hand
+import ../motion { spot_of }
+import ../play
+import ../words
+import ./pieces { Timber, log_length, log_placement }
+
+// These lie over the boats, so that a log can be taken from under one that's safe.
+pub view Handles() {
+  for i, roller in play.beach.rollers key i {
+    if is_pinned(play.beach, roller) { continue }
+    spot = play.pose.rollers[i]
+    <g
+      id="log-{i}"
+      class="handle"
+      transform={log_placement(spot, roller.span, play.beach.lanes)}
+      role="button"
+      tabindex="0"
+      aria-label="Pick up the {words.log_label(roller)}"
+      aria-pressed={play.held == i}
+      on.pointerdown={hand.grab(i, event)}
+      on.pointermove={
+        if not hand.is_gripping {
+          event.stop_propagation()
+          hand.stop_aiming()
+        }
+      }
+      on.click={
+        event.stop_propagation()
+        hand.click_log(i)
+      }
+      on.keydown.enter.prevent={pick_up_by_key(i)}
+      on.keydown.space.prevent={pick_up_by_key(i)}
+    >
+      <Target span={roller.span}/>
+      <Outline span={roller.span}/>
+    </g>
+  }
+}
+
+fn pick_up_by_key(roller: Int) {
+  hand.toggle(roller)
+  if play.held is not none { Window.focus("place-0") }
+}
+
+fn put_down_by_key(roller: Int, place: Roller) {
+  hand.put_down(place)
+  Window.focus("log-{roller}")
+}
+
+view Target(span: Int) {
+  live length = F64(span) * lane_size
+
+  <rect class="target" x={-row_size / 2.0} y={-@length / 2.0} width={row_size} height={@length}/>
+}
+
+view Outline(span: Int) {
+  live length = log_length(span) + 6.0
+
+  <rect class="outline" x="-17" y={-@length / 2.0} width="34" height={@length} rx="9"/>
+}
+
+pub view Destinations(roller: Int) {
+  for i, place in destinations(play.beach, roller) key i {
+    <g
+      id="place-{i}"
+      class="destination"
+      transform={log_placement(spot_of(place), place.span, play.beach.lanes)}
+      role="button"
+      tabindex="0"
+      aria-label="Lay it {words.place_label(play.beach, place)}"
+      on.click={
+        event.stop_propagation()
+        hand.put_down(place)
+      }
+      on.keydown.enter.prevent={put_down_by_key(roller, place)}
+      on.keydown.space.prevent={put_down_by_key(roller, place)}
+    >
+      <Outline span={place.span}/>
+      <circle class="target" r="28"/>
+      <circle class="ring" r="15"/>
+      <path class="plus" d="M -7 0 h 14 M 0 -7 v 14"/>
+    </g>
+  }
+}
+
+pub view LiftedLog(roller: Int) {
+  live span = play.beach.rollers[roller].span
+  live home = play.pose.rollers[roller]
+  live placement = if hand.dragged_to is some(point) {
+    "translate({point.x} {point.y})"
+  } else {
+    log_placement(@home, @span, play.beach.lanes)
+  }
+
+  <g class="lifted" transform={@placement}>
+    <g transform="rotate(-6) scale(1.08)"><Timber span={@span} row={@home.row}/></g>
+  </g>
+}
