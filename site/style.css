@@ -6,13 +6,14 @@
   --font-heading: "Iowan Old Style", "Palatino Linotype", Palatino, Georgia, "Liberation Serif", serif;
   --night: #16222c;
   --cream: #fbf3df;
+  --mist: #b4c3cd;
   --gold: #f2bd55;
   --alarm: #d8362a;
 }
 
 body { background: var(--night) }
 
-main { display: grid; grid-template-rows: minmax(0, 1fr) auto; height: 100dvh; color: var(--cream) }
+main { display: grid; grid-template-rows: auto minmax(0, 1fr) auto; height: 100dvh; background: var(--night); color: var(--cream) }
 .stage { position: relative; min-height: 0 }
 
 /* Each boat has its own paint, in every drawing. */
@@ -20,3 +21,7 @@ main { display: grid; grid-template-rows: minmax(0, 1fr) auto; height: 100dvh; c
 .paint-1 { --paint: #2a6ba3 }
 .paint-2 { --paint: #dd9a12 }
 .paint-3 { --paint: #2c8562 }
+
+button:not(.primary) { background: #243441; border-color: #3b4f5f; color: var(--cream) }
+button:not(.primary, :disabled):hover { background: #31475a }
+button.primary { background: var(--gold); color: #241a06 }

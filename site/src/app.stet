@@ -1,9 +1,15 @@
-import ./views/bars { BottomBar }
+import ./play
+import ./views/bars { BottomBar, TopBar }
+import ./views/ending { Ending }
 import ./views/plan { Plan }
 
 view Page() {
   <main class="dark">
-    <div class="stage"><Plan/></div>
+    <TopBar/>
+    <div class="stage">
+      <Plan/>
+      if play.has_storm_come { <Ending/> }
+    </div>
     <BottomBar/>
   </main>
 }

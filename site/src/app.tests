@@ -1,5 +1,5 @@
 import test_tabs { css, open_tab, wait }
-import ./page_helpers { log_rows, press, status, sterns }
+import ./page_helpers { log_rows, moves_left, press, status, sterns }
 
 with test_tabs
 
@@ -7,7 +7,8 @@ test "the first beach has one boat and three logs" {
   tab = open_tab("/")
   expect tab.texts(css(".boat .name")) == ["Puffin"]
   expect sterns(tab) == [1.0] and log_rows(tab) == [2.0, 4.0, 5.0]
-  expect status(tab).starts_with("Press the boat to haul it.")
+  expect status(tab) == "A storm is coming. Haul Puffin clear of the tide mark."
+  expect moves_left(tab) == "9 moves left"
 }
 
 test "a haul moves the boat two rows and its logs one, and a dropped log rolls to the water" {
@@ -37,6 +38,7 @@ test "hauls that come faster than they're shown all count, until one would tip t
   wait(2s)
   expect sterns(tab) == [5.0]
   expect status(tab) == "Puffin would tip, with no log under her front half."
+  expect moves_left(tab) == "7 moves left"
 }
 
 test "someone who asks for less motion sees each move at once" {

@@ -1,5 +1,5 @@
 import test_tabs { BrowserTab, css, open_blank_tab, open_tab, wait }
-import ./page_helpers { log_rows, point_at_row, press, status, sterns }
+import ./page_helpers { log_rows, moves_left, point_at_row, press, status, sterns }
 
 with test_tabs
 
@@ -85,6 +85,7 @@ test "a log that's dropped off the beach, or would only roll back, goes back whe
     tab.pointer_up()
     wait(2s)
     expect log_rows(tab) == [0.0, 6.0, 7.0] and tab.count(css(".lifted")) == 0
+    expect moves_left(tab) == "7 moves left"
   }
 }
 

@@ -29,3 +29,17 @@ pub fn press(tab: BrowserTab, target: Str) {
 pub fn point_at_row(tab: BrowserTab, row: F64) {
   tab.point_at(css(".plan"), 150.0 + 56.0 * row, 228.0)
 }
+
+pub fn moves_left(tab: BrowserTab) -> Text { tab.texts(css(".moves-left")).join("") }
+
+// Carries the only loose log to the only place that it can go.
+pub fn carry_the_log(tab: BrowserTab) {
+  tab.click(css(".handle"))
+  press(tab, css(".destination"))
+}
+
+pub fn win_first_beach(tab: BrowserTab) {
+  for _ in 0..2 { press(tab, "Haul Puffin") }
+  carry_the_log(tab)
+  for _ in 0..2 { press(tab, "Haul Puffin") }
+}

@@ -1,34 +1,44 @@
 // The game in progress, and what the page is showing of it.
+import extra/undo
 import ./carry { is_pinned }
 import ./game { Game }
 import ./levels { levels }
-import ./motion { Motion, Spot, motion_of, pose_of }
+import ./motion { Motion, Pose, Spot, motion_of, pose_of, rewinding }
 import ./moves { Move, Refusal }
 import ./words
 
-pub type Notice = advice | news(Text) | refused(Refusal)
+pub type Notice = opening | news(Text) | refused(Refusal)
 
 pub var level_number = 0
 pub var game = new_game(0)
-pub var notice = Notice.advice
+pub var notice = Notice.opening
 pub var held: Int? = none
+var history = undo.History<Game>.new()
 var motion: Motion? = none
 
 pub live level = levels[@level_number]
 pub live beach = @game.beach
+pub live outcome = @game.outcome()
+pub live can_undo = @history.can_undo()
+pub live can_redo = @history.can_redo()
 pub live is_moving = @motion is not none
 pub live pose = @motion?.pose() else pose_of(@beach)
+
+// The storm waits until the last move has been shown.
+pub live has_storm_come = @outcome != :playing and not @is_moving
 
 fn new_game(number: Int) -> Game { Game(levels[number].beach(), levels[number].limit()) }
 
 // A move that's made while the last is still being shown cuts that one short.
 pub fn make(move: Move, carried_from: Spot? = none) {
   @held = none
+  before = @game
   step = @game.play(move) catch refusal {
     @notice = :refused(refusal)
     return
   }
 
+  @history.record(before)
   @notice = :news(words.report(step))
   var next = motion_of(step)
   if move is :carry(roller, _, _) and carried_from is some(spot) {
@@ -39,7 +49,9 @@ pub fn make(move: Move, carried_from: Spot? = none) {
 }
 
 pub fn pick_up(roller: Int) {
-  if is_pinned(@beach, @beach.rollers[roller]) {
+  if @outcome != :playing {
+    @notice = :refused(:game_over)
+  } else if is_pinned(@beach, @beach.rollers[roller]) {
     @notice = :refused(:hitch(:pinned))
   } else {
     @held = roller
@@ -47,6 +59,39 @@ pub fn pick_up(roller: Int) {
 }
 
 pub fn put_back() { @held = none }
+
+pub fn undo_move() {
+  from = @pose
+  if @history.undo(edit @game) { jump(from, :news("You think better of it.")) }
+}
+
+pub fn redo_move() {
+  from = @pose
+  if @history.redo(edit @game) { jump(from, :news("You were right the first time.")) }
+}
+
+// A restart can be undone like a move.
+pub fn restart() {
+  if @game.moves.is_empty() { return }
+  from = @pose
+  @history.record(replace(edit @game, new_game(@level_number)))
+  jump(from, :opening)
+}
+
+fn jump(from: Pose, take next_notice: Notice) {
+  @held = none
+  @notice = next_notice
+  show(rewinding(from, @beach))
+}
+
+pub fn open_level(number: Int) {
+  @level_number = number
+  @game = new_game(number)
+  @history.clear()
+  @held = none
+  @motion = none
+  @notice = :opening
+}
 
 fn show(take next: Motion) {
   @motion = if Window.matches_media("(prefers-reduced-motion: reduce)") { none } else { next }

@@ -12,6 +12,32 @@ fn listed(names: [Text]) -> Text {
   if names.size == 1 { last } else { "{names[..names.size - 1].join(", ")} and {last}" }
 }
 
+pub fn opening(beach: Beach) -> Text {
+  fleet = if beach.boats.size == 1 { boat_name(0) } else { "every boat" }
+  "A storm is coming. Haul {fleet} clear of the tide mark."
+}
+
+pub fn verdict(moves: Int, par: Int) -> Text {
+  if moves == par {
+    "You did it in {moves} moves, and nobody could do it in fewer."
+  } else {
+    "You did it in {moves} moves. It can be done in {par}."
+  }
+}
+
+pub fn losses(beach: Beach) -> Text {
+  var names = List<Text>()
+  for b, boat in beach.boats {
+    if not boat.is_safe() { names.push(boat_name(b)) }
+  }
+
+  "You're out of moves, and {who_is(names)} still below the tide mark."
+}
+
+fn who_is(names: [Text]) -> Text {
+  "{listed(names)} {if names.size == 1 { "is" } else { "are" }}"
+}
+
 pub fn report(step: Step) -> Text {
   match step.move {
     :haul(leader) => haul_report(step, leader)
@@ -33,9 +59,7 @@ fn haul_report(step: Step, leader: Int) -> Text {
     text.add(" {dropped.with_noun("log drops", "logs drop")} out behind.")
   }
 
-  if not saved.is_empty() {
-    text.add(" {listed(saved)} {if saved.size == 1 { "is" } else { "are" }} safe!")
-  }
+  if not saved.is_empty() { text.add(" {who_is(saved)} safe!") }
 
   text
 }

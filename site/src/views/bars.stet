@@ -1,17 +1,57 @@
 // The bars above and below the beach.
+import icons { Icon }
 import ../play
 import ../words
+
+pub view TopBar() {
+  <header>
+    <h1>"Boats on Rollers"</h1>
+    <Countdown/>
+  </header>
+}
+
+// There's a pip for each move. The gold ones are those that a perfect game would use.
+view Countdown() {
+  live left = play.game.moves_left()
+
+  <div class="countdown" class.urgent={@left <= 2 and play.outcome != :won}>
+    <div class="pips" aria-hidden="true">
+      for move in 0..play.game.limit {
+        <i class.spent={move < play.game.moves.size} class.par={move < play.level.par}></i>
+      }
+    </div>
+    <p class="moves-left">
+      <strong>"{@left}"</strong>if @left == 1 { " move left" } else { " moves left" }
+    </p>
+  </div>
+}
 
 pub view BottomBar() {
   live message = match play.notice {
     _ if play.held is not none =>
       "Lay the log on a marked place, or drop it anywhere and let it roll."
-    :advice => play.level.advice
+    :opening => words.opening(play.beach)
     :news(text) => text
     :refused(refusal) => words.excuse(refusal)
   }
 
   <footer>
-    <p role="status" class.refused={play.held is none and play.notice is :refused(_)}>{@message}</p>
+    <div class="words">
+      <p role="status" class.refused={play.held is none and play.notice is :refused(_)}>
+        {@message}
+      </p>
+      <p class="advice">{play.level.advice}</p>
+    </div>
+    <div class="tools">
+      <button disabled={not play.can_undo} on.click={play.undo_move()}>
+        <Icon name={icons.undo_2}/>"Undo"
+      </button>
+      <button disabled={not play.can_redo} on.click={play.redo_move()}>
+        <Icon name={icons.redo_2}/>"Redo"
+      </button>
+      <button disabled={play.game.moves.is_empty()} on.click={play.restart()}>
+        <Icon name={icons.rotate_ccw}/>"Restart"
+      </button>
+    </div>
   </footer>
 }

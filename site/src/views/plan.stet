@@ -25,12 +25,12 @@ pub view Plan() {
     on.click={hand.drop_at(point_under(event))}
   >
     <Sand lanes={@lanes}/>
-    <Sea/>
+    <Sea is_surging={play.has_storm_come}/>
     <Logs/>
     <Posts beach={play.beach}/>
     <Tackle/>
     for i, boat in play.beach.boats key i { <BoatButton number={i} boat={boat}/> }
-    <Handles/>
+    if play.outcome == :playing { <Handles/> }
     if play.held is some(roller) {
       <LiftedLog roller={roller}/>
       <Destinations roller={roller}/>

@@ -10,6 +10,8 @@
 .weed { fill: none; stroke: #5c6437; stroke-width: 5; opacity: 0.75 }
 .fronds { stroke-width: 16; stroke-dasharray: 2 7 3 13 2 4; opacity: 0.6 }
 .tide-line { stroke: #fffaf0; stroke-width: 2.5; stroke-dasharray: 10 8 }
+.sign rect { fill: #3f4a2a }
+.sign text { font: 700 12px var(--font-sans); letter-spacing: 0.1em; fill: #fffaf0; text-anchor: middle }
 
 .green { fill: #7f9860 }
 .wall { stroke: #5f5e58; stroke-width: 18 }
@@ -26,6 +28,7 @@
 .deeps { fill: #2a657a; stroke: #6fb0b5; stroke-width: 2 }
 
 @media (prefers-reduced-motion: no-preference) {
+  .sea { transition: translate 1.6s cubic-bezier(0.3, 0, 0.2, 1) }
   .sea path { animation: lap 3.4s ease-in-out infinite alternate }
   .sea .wash { animation-delay: -0.6s }
   .sea .water { animation-delay: -2s }

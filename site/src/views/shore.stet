@@ -22,7 +22,7 @@ pub view Sand(lanes: Int) {
   <rect fill="url(#sand)" x={-margin} y={top} width={width + 2.0 * margin} height={depth}/>
   <Litter lanes={lanes}/>
   <Lanes lanes={lanes}/>
-  <TideMark/>
+  <TideMark lanes={lanes}/>
   <Village/>
 }
 
@@ -85,12 +85,18 @@ view Creel() {
 }
 
 // The line of weed that the last storm left.
-view TideMark() {
+view TideMark(lanes: Int) {
   live weed = "M {tide_x} {top}" + " q 7 10 0 20 t 0 20".repeat(46)
 
   <path class="weed" d={@weed}/>
   <path class="weed fronds" d={@weed}/>
   <path class="tide-line" d="M {tide_x} {top} v {depth}"/>
+  <g transform="translate({tide_x} {y_of(0.0, lanes) - 10.0})">
+    <g class="sign">
+      <rect x="-50" y="-11" width="100" height="22" rx="5"/>
+      <text y="4.5">"TIDE MARK"</text>
+    </g>
+  </g>
 }
 
 view Village() {
@@ -110,8 +116,9 @@ view Village() {
   }
 }
 
-pub view Sea() {
-  <g class="sea">
+// When the storm comes, the sea runs up to the tide mark.
+pub view Sea(is_surging: Bool) {
+  <g class="sea" style.translate="{if is_surging { tide_x - shore_x } else { 0.0 }}px">
     <path class="wash" d={wave(shore_x - 16.0)}/>
     <path class="shallows" d={wave(shore_x - 36.0)}/>
     <path class="water" d={wave(shore_x - 76.0)}/>

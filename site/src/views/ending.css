@@ -1,0 +1,29 @@
+.ending {
+  position: absolute;
+  inset: 50% auto auto 24%;
+  translate: -50% -50%;
+  width: min(22rem, 44%);
+  padding: 1.5rem;
+  border-radius: 1rem;
+  background: color-mix(in srgb, var(--night) 94%, transparent);
+  box-shadow: 0 1rem 3rem #0007;
+  text-align: center;
+}
+
+h2 { margin: 0.2rem 0 0.4rem; font: italic 700 1.9rem/1.15 var(--font-heading) }
+p { margin: 0 0 1.1rem; color: var(--mist) }
+.choices { display: flex; flex-wrap: wrap; justify-content: center; gap: 0.5rem }
+
+.stars { display: inline-flex; gap: 0.15em; color: #5d7181 }
+.ending .stars { font-size: 2rem }
+.stars :global(svg) { width: 1em; height: 1em }
+.earned { color: var(--gold) }
+.earned :global(svg) { fill: currentColor }
+
+@media (prefers-reduced-motion: no-preference) {
+  .ending { animation: arrive 0.6s 0.5s backwards }
+}
+
+@keyframes arrive {
+  from { opacity: 0; scale: 0.92 }
+}

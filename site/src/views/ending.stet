@@ -1,0 +1,46 @@
+// What's shown once the storm has come. It isn't a modal dialog, so that the beach can still be
+// seen.
+import icons { Icon }
+import ../levels { levels }
+import ../play
+import ../words
+
+pub view Ending() {
+  <section class="ending" aria-label="Result">
+    if play.outcome == :won { <Won/> } else { <Lost/> }
+  </section>
+}
+
+view Won() {
+  live moves = play.game.moves.size
+  live has_next = play.level_number + 1 < levels.size
+
+  <Stars count={play.level.stars_for(@moves)}/>
+  <h2>"High and dry"</h2>
+  <p>{words.verdict(@moves, play.level.par)}</p>
+  <div class="choices">
+    if @has_next {
+      <button class="primary" autofocus on.click={play.open_level(play.level_number + 1)}>
+        "Next beach"<Icon name={icons.arrow_right}/>
+      </button>
+    }
+    <button on.click={play.restart()}>"Play it again"</button>
+  </div>
+}
+
+view Lost() {
+  <h2>"The storm is here"</h2>
+  <p>{words.losses(play.beach)}</p>
+  <div class="choices">
+    <button class="primary" autofocus on.click={play.restart()}>"Try again"</button>
+    <button on.click={play.undo_move()}>"Take back a move"</button>
+  </div>
+}
+
+pub view Stars(count: Int) {
+  <span class="stars" role="img" aria-label="{count} of 3 stars">
+    for star in 0..3 {
+      <span class.earned={star < count}><Icon name={icons.star}/></span>
+    }
+  </span>
+}
