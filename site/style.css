@@ -14,7 +14,9 @@
 body { background: var(--night) }
 
 main { display: grid; grid-template-rows: auto minmax(0, 1fr) auto; height: 100dvh; background: var(--night); color: var(--cream) }
-.stage { position: relative; min-height: 0 }
+
+/* The rows are in the ratio of the two drawings' heights, so both get one scale and line up. */
+.stage { position: relative; display: grid; grid-template: minmax(0, 220fr) minmax(0, 456fr) / 100% }
 
 /* Each boat has its own paint, in every drawing. */
 .paint-0 { --paint: #c4442f }

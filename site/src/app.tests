@@ -1,5 +1,5 @@
 import test_tabs { css, open_tab, wait }
-import ./page_helpers { log_rows, moves_left, press, status, sterns }
+import ./page_helpers { log_rows, moves_left, position, press, status, sterns, win_first_beach }
 
 with test_tabs
 
@@ -46,4 +46,21 @@ test "someone who asks for less motion sees each move at once" {
   tab.set_reduced_motion(true)
   tab.click("Haul Puffin")
   expect sterns(tab) == [3.0]
+}
+
+test "the side view shows the lane of the boat that's pointed at, with that lane's logs" {
+  tab = open_tab("/")
+  win_first_beach(tab)
+  tab.click("Next beach")
+  tab.hover("Haul Puffin")
+  expect tab.name_of(css(".profile")) == "Puffin's lane, from the side"
+  tab.hover("Haul Selkie")
+  expect tab.name_of(css(".profile")) == "Selkie's lane, from the side"
+  expect tab.count(css(".beyond .paint-0")) == 1 and tab.count(css(".beyond .paint-1")) == 0
+  press(tab, "Haul Selkie")
+
+  // Both sterns are now on row 3, and the logs on rows 2, 4 and 6. The first has rolled to row 0.
+  expect position(tab, "side-hull", 1, within: ".profile > g >").0 == 150.0 + 56.0 * 3.0
+  log_ends = List.filled_by(3, i => position(tab, "log-end", i + 1).0)
+  expect log_ends == [178.0, 178.0 + 56.0 * 4.0, 178.0 + 56.0 * 6.0]
 }

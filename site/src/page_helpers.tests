@@ -1,8 +1,8 @@
 import test_tabs { BrowserTab, css, role, wait }
 
 // The x and y of the nth piece that matches, counting from 1.
-pub fn position(tab: BrowserTab, kind: Str, number: Int) -> (F64, F64) {
-  target = css(".{kind}:nth-child({number} of .{kind})")
+pub fn position(tab: BrowserTab, kind: Str, number: Int, within: Str = "") -> (F64, F64) {
+  target = css("{within} .{kind}:nth-child({number} of .{kind})")
   transform = tab.attribute(target, "transform") else panic("it has no transform")
   numbers = transform.replace("translate(", "").replace(")", "").words().list()
   (numbers[0].to_float() else panic("no x"), numbers[1].to_float() else panic("no y"))

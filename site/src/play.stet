@@ -13,6 +13,10 @@ pub var level_number = 0
 pub var game = new_game(0)
 pub var notice = Notice.opening
 pub var held: Int? = none
+
+// The boat whose lane the side view shows.
+pub var watched = 0
+
 var history = undo.History<Game>.new()
 var motion: Motion? = none
 
@@ -26,12 +30,14 @@ pub live pose = @motion?.pose() else pose_of(@beach)
 
 // The storm waits until the last move has been shown.
 pub live has_storm_come = @outcome != :playing and not @is_moving
+pub live storm = if @has_storm_come { 1.0 } else { F64(@game.moves.size) / F64(@game.limit) }
 
 fn new_game(number: Int) -> Game { Game(levels[number].beach(), levels[number].limit()) }
 
 // A move that's made while the last is still being shown cuts that one short.
 pub fn make(move: Move, carried_from: Spot? = none) {
   @held = none
+  if move is :haul(boat) { watch(boat) }
   before = @game
   step = @game.play(move) catch refusal {
     @notice = :refused(refusal)
@@ -57,6 +63,8 @@ pub fn pick_up(roller: Int) {
     @held = roller
   }
 }
+
+pub fn watch(boat: Int) { @watched = boat }
 
 pub fn put_back() { @held = none }
 
@@ -88,6 +96,7 @@ pub fn open_level(number: Int) {
   @level_number = number
   @game = new_game(number)
   @history.clear()
+  @watched = 0
   @held = none
   @motion = none
   @notice = :opening

@@ -1,6 +1,6 @@
 .ending {
   position: absolute;
-  inset: 50% auto auto 24%;
+  inset: 62% auto auto 24%;
   translate: -50% -50%;
   width: min(22rem, 44%);
   padding: 1.5rem;
@@ -10,8 +10,11 @@
   text-align: center;
 }
 
+/* The card keeps to the side of the beach that the boats have left, or never reached. */
+.lost { left: 76% }
+
 h2 { margin: 0.2rem 0 0.4rem; font: italic 700 1.9rem/1.15 var(--font-heading) }
-p { margin: 0 0 1.1rem; color: var(--mist) }
+p { margin: 0 0 1.1rem; color: var(--mist); text-wrap: balance }
 .choices { display: flex; flex-wrap: wrap; justify-content: center; gap: 0.5rem }
 
 .stars { display: inline-flex; gap: 0.15em; color: #5d7181 }

@@ -6,7 +6,7 @@ import ../play
 import ../words
 
 pub view Ending() {
-  <section class="ending" aria-label="Result">
+  <section class="ending" class.lost={play.outcome == :lost} aria-label="Result">
     if play.outcome == :won { <Won/> } else { <Lost/> }
   </section>
 }

@@ -12,6 +12,7 @@ import ./shore { Sand, Sea }
 live lanes = play.beach.lanes
 
 pub view Plan() {
+  // allow(a11y): the marked places are buttons, and do the click's job for a keyboard.
   <svg
     class="plan"
     viewBox="0 0 {width} {plan_height}"
@@ -44,6 +45,7 @@ view Logs() {
     spot = play.pose.rollers[i]
     <g
       class="log"
+      role="presentation"
       class.held={play.held == i}
       transform={log_placement(spot, roller.span, @lanes)}
       on.click={
@@ -84,6 +86,8 @@ view BoatButton(number: Int, boat: Boat) {
     role="button"
     tabindex="0"
     aria-label="Haul {boat_name(number)}"
+    on.pointerenter={play.watch(number)}
+    on.focus={play.watch(number)}
     on.click={if play.held is none { play.make(:haul(number)) }}
     on.keydown.enter.prevent={play.make(:haul(number))}
     on.keydown.space.prevent={play.make(:haul(number))}
