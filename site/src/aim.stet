@@ -1,9 +1,10 @@
 // Works out where someone means to put a log.
 import ./beach { Beach, Roller, rows }
 import ./carry { open_places, resting_places }
+import ./forecast { landing }
 import ./geometry { Point, lane_size, row_size, shore_x, y_of }
 import ./motion { Spot }
-import ./moves { Move, try_move }
+import ./moves { Move }
 
 // Where a roller is if its middle is at this point.
 pub fn spot_at(point: Point, span: Int, lanes: Int) -> Spot {
@@ -32,8 +33,6 @@ pub fn carry_to(index: Int, place: Roller) -> Move { :carry(index, place.lane, p
 
 // The resting places that it would be a real move to carry this roller to.
 pub fn destinations(beach: Beach, index: Int) -> List<Roller> {
-  resting_places(beach, index).filter(place => {
-    _ = try_move(beach, carry_to(index, place)) catch _ { return false }
-    true
-  })
+  resting_places(beach, index)
+    .filter(place => landing(beach, carry_to(index, place), index) is not none)
 }

@@ -17,6 +17,9 @@ pub var held: Int? = none
 // The boat whose lane the side view shows.
 pub var watched = 0
 
+// The boat whose next haul is outlined.
+pub var previewed: Int? = none
+
 var history = undo.History<Game>.new()
 var motion: Motion? = none
 
@@ -64,7 +67,12 @@ pub fn pick_up(roller: Int) {
   }
 }
 
-pub fn watch(boat: Int) { @watched = boat }
+pub fn watch(boat: Int) {
+  @watched = boat
+  @previewed = boat
+}
+
+pub fn stop_previewing() { @previewed = none }
 
 pub fn put_back() { @held = none }
 
@@ -97,6 +105,7 @@ pub fn open_level(number: Int) {
   @game = new_game(number)
   @history.clear()
   @watched = 0
+  @previewed = none
   @held = none
   @motion = none
   @notice = :opening

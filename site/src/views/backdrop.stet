@@ -34,7 +34,10 @@ fn cloud_bank(front: F64, salt: Int) -> Text {
 
 pub view Distance(storm: F64) {
   <rect class="far-sea" x="-900" y={horizon} width="3000" height="80"/>
-  <path class="far-hill" d="M 470 196 Q 660 128 850 134 T 1120 96 T 1500 70 T 2100 90 V 240 H 470 Z"/>
+  <path
+    class="far-hill"
+    d="M 470 196 Q 660 128 850 134 T 1120 96 T 1500 70 T 2100 90 V 240 H 470 Z"
+  />
   <path class="skerry" d="M 20 168 l 22 -12 l 20 -5 h 34 l 16 9 l 30 8 z"/>
   <linearGradient id="beam">
     <stop offset="0" stop-color="#ffeeb0"/>

@@ -7,6 +7,7 @@ import ../words { boat_name }
 import ./capstan { Capstan, Rope }
 import ./carrying { Destinations, Handles, LiftedLog }
 import ./pieces { Hull, Posts, Timber, log_placement }
+import ./preview { Preview }
 import ./shore { Sand, Sea }
 
 live lanes = play.beach.lanes
@@ -31,6 +32,7 @@ pub view Plan() {
     <Posts beach={play.beach}/>
     <Tackle/>
     for i, boat in play.beach.boats key i { <BoatButton number={i} boat={boat}/> }
+    <Preview/>
     if play.outcome == :playing { <Handles/> }
     if play.held is some(roller) {
       <LiftedLog roller={roller}/>
@@ -79,6 +81,14 @@ fn hauled_in(lane: Int) -> F64 {
   total
 }
 
+fn click_boat(number: Int, event: PointerEvent) {
+  // A double click on "Next beach" can end on a boat that has only just appeared under it.
+  is_stray = event.click_count > 1 and play.game.moves.is_empty()
+
+  // With a log in hand, the click goes on to the plan, which puts the log down.
+  if play.held is none and not is_stray { play.make(:haul(number)) }
+}
+
 view BoatButton(number: Int, boat: Boat) {
   <g
     class="boat paint-{number}"
@@ -87,8 +97,10 @@ view BoatButton(number: Int, boat: Boat) {
     tabindex="0"
     aria-label="Haul {boat_name(number)}"
     on.pointerenter={play.watch(number)}
+    on.pointerleave={play.stop_previewing()}
     on.focus={play.watch(number)}
-    on.click={if play.held is none { play.make(:haul(number)) }}
+    on.blur={play.stop_previewing()}
+    on.click={click_boat(number, event)}
     on.keydown.enter.prevent={play.make(:haul(number))}
     on.keydown.space.prevent={play.make(:haul(number))}
   >

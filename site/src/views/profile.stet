@@ -14,7 +14,8 @@ const log_radius = 12.0
 // Inside this, the sand is level and y is 0 at its surface.
 const slope = "rotate({-slope_degrees} {shore_x} {shore_y}) translate(0 {shore_y})"
 
-const waterline: Text = "M -900 300 V {shore_y + 3.0}" + " q 12 -7 24 0 t 24 0".repeat(36) + " V 300 Z"
+const waterline: Text =
+  "M -900 300 V {shore_y + 3.0}" + " q 12 -7 24 0 t 24 0".repeat(36) + " V 300 Z"
 
 live lane = play.beach.boats[play.watched].lane
 
@@ -74,16 +75,28 @@ view SideHull(number: Int, boat: Boat) {
   live bow = F64(boat.length) * row_size
   live middle = @bow / 2.0
 
-  <g class="side-hull paint-{number}" transform="translate({x_of(play.pose.sterns[number])} {-2.0 * log_radius})">
+  <g
+    class="side-hull paint-{number}"
+    transform="translate({x_of(play.pose.sterns[number])} {-2.0 * log_radius})"
+  >
     if boat.is_safe() and not play.is_moving {
       <path class="props" d="M 34 24 l 14 -32 M {@bow - 46.0} 24 l -14 -32"/>
     }
     <path class="rigging" d="M 8 -38 L {@middle} -104 L {@bow - 2.0} -46"/>
     <path class="spar" d="M {@middle} -20 V -108"/>
-    <path class="sail" d="M {@middle - 4.0} -98 L {@middle - 3.0} -46 L {@middle * 0.3} -50 Q {@middle * 0.8} -62 {@middle - 4.0} -98"/>
+    <path
+      class="sail"
+      d="M {@middle - 4.0} -98 L {@middle - 3.0} -46 L {@middle * 0.3} -50 Q {@middle * 0.8} -62 {@middle - 4.0} -98"
+    />
     <path class="burgee" d="M {@middle} -110 l 20 4 l -20 5 z"/>
-    <path class="planking" d="M 2 -38 Q {@middle} -22 {@bow} -46 Q {@bow - 2.0} -2 {@bow - 22.0} 0 H 16 Q 4 -6 2 -38 Z"/>
-    <path class="strakes" d="M 6 -22 Q {@middle} -10 {@bow - 4.0} -27 M 10 -10 Q {@middle} -3 {@bow - 9.0} -13"/>
+    <path
+      class="planking"
+      d="M 2 -38 Q {@middle} -22 {@bow} -46 Q {@bow - 2.0} -2 {@bow - 22.0} 0 H 16 Q 4 -6 2 -38 Z"
+    />
+    <path
+      class="strakes"
+      d="M 6 -22 Q {@middle} -10 {@bow - 4.0} -27 M 10 -10 Q {@middle} -3 {@bow - 9.0} -13"
+    />
     <path class="sheer" d="M 2 -38 Q {@middle} -22 {@bow} -46"/>
     <path class="balance-point" d="M {@middle} -1 l -6 -11 h 12 z"/>
   </g>

@@ -91,7 +91,7 @@ view TideMark(lanes: Int) {
   <path class="weed" d={@weed}/>
   <path class="weed fronds" d={@weed}/>
   <path class="tide-line" d="M {tide_x} {top} v {depth}"/>
-  <g transform="translate({tide_x + 62.0} {y_of(0.0, lanes) - 10.0})">
+  <g transform="translate({tide_x + 62.0} {y_of(0.0, lanes) - 6.0})">
     <g class="sign">
       <rect x="-50" y="-11" width="100" height="22" rx="5"/>
       <text y="4.5">"TIDE MARK"</text>

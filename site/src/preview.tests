@@ -1,0 +1,44 @@
+import test_tabs { css, open_tab }
+import ./page_helpers { moves_left, point_at_row, position, press, win_first_beach }
+
+with test_tabs
+
+test "pointing at a boat outlines where it and its logs would go, at no cost" {
+  tab = open_tab("/")
+  expect tab.count(css(".ghost")) == 0
+  tab.hover("Haul Puffin")
+  expect position(tab, "ghost-hull", 1).0 == 150.0 + 56.0 * 3.0
+  logs = List.filled_by(3, i => position(tab, "ghost-log", i + 1).0)
+  expect logs == [3.0, 5.0, 6.0].map(row => 178.0 + 56.0 * row)
+  expect tab.count(css(".ghost.refused")) == 0 and moves_left(tab) == "9 moves left"
+  tab.hover(css("h1"))
+  expect tab.count(css(".ghost")) == 0
+}
+
+test "the outline takes in every boat that would be dragged along" {
+  tab = open_tab("/")
+  win_first_beach(tab)
+  tab.double_click("Next beach")
+  expect moves_left(tab) == "10 moves left"
+  tab.hover("Haul Puffin")
+  expect tab.count(css(".ghost-hull")) == 2
+}
+
+test "a haul that would tip the boat marks the half that would be bare" {
+  tab = open_tab("/")
+  for _ in 0..2 { press(tab, "Haul Puffin") }
+  tab.hover("Haul Puffin")
+  expect tab.count(css(".ghost.refused")) == 1
+
+  // The stern would be on row 7, and the front half starts two rows further on.
+  expect position(tab, "bare-half", 1).0 == 150.0 + 56.0 * 7.0
+  expect tab.attribute(css(".bare-half > rect"), "x") == "112"
+}
+
+test "a log in hand shows where it would come to rest" {
+  tab = open_tab("/")
+  for _ in 0..2 { press(tab, "Haul Puffin") }
+  tab.click(css(".handle"))
+  point_at_row(tab, 13.5)
+  expect position(tab, "ghost-log", 1).0 == 178.0 + 56.0 * 9.0
+}

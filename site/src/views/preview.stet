@@ -1,0 +1,92 @@
+// Outlines of what a move would do, and marks on whatever would stop it.
+import ../aim { carry_to }
+import ../beach { Boat, Roller, Side }
+import ../convoy { hull_travel, roller_travel }
+import ../forecast { forecast_haul, landing }
+import ../geometry { row_size, x_of, y_of }
+import ../hand
+import ../haul { Snag }
+import ../motion { Spot }
+import ../play
+import ./pieces { hull_outline, log_length, log_placement }
+
+pub view Preview() {
+  if play.held is some(roller) {
+    if hand.aimed_place is some(place) { <CarryPreview roller={roller} place={place}/> }
+  } else if play.previewed is some(leader) and not play.is_moving and play.outcome == :playing {
+    <HaulPreview leader={leader}/>
+  }
+}
+
+view CarryPreview(roller: Int, place: Roller) {
+  if landing(play.beach, carry_to(roller, place), roller) is some(rest) {
+    <g class="ghost landing"><GhostLog roller={rest} ahead={0}/></g>
+  }
+}
+
+view HaulPreview(leader: Int) {
+  live forecast = forecast_haul(play.beach, leader)
+
+  <g class="ghost" class.refused={@forecast.snag is not none}>
+    for i, roller in @forecast.rollers key i { <GhostLog roller={roller} ahead={roller_travel}/> }
+    for i, boat in @forecast.boats key i {
+      <path
+        class="ghost-hull"
+        d={hull_outline(boat.length)}
+        transform={hull_placement(boat, hull_travel)}
+      />
+    }
+
+    if @forecast.snag is some(snag) { <Trouble snag={snag}/> }
+  </g>
+}
+
+fn hull_placement(boat: Boat, ahead: Int) -> Text {
+  "translate({x_of(F64(boat.stern + ahead))} {y_of(F64(boat.lane) + 0.5, play.beach.lanes)})"
+}
+
+fn placement_ahead(roller: Roller, ahead: Int) -> Text {
+  spot = Spot { lane: F64(roller.lane), row: F64(roller.row + ahead) }
+  log_placement(spot, roller.span, play.beach.lanes)
+}
+
+view GhostLog(roller: Roller, ahead: Int) {
+  live length = log_length(roller.span)
+
+  <g class="ghost-log" transform={placement_ahead(roller, ahead)}>
+    <rect x="-13" y={-@length / 2.0} width="26" height={@length} rx="6"/>
+  </g>
+}
+
+view Trouble(snag: Snag) {
+  match snag {
+    :tips(boat, side) => <BareHalf boat={play.beach.boats[boat]} side={side}/>
+    :boat_at_wall(boat) | :boat_meets_boat(boat) => <g
+      transform={hull_placement(play.beach.boats[boat], play.beach.boats[boat].length)}
+    >
+      <Cross/>
+    </g>
+    :roller_at_wall(roller) | :roller_meets_post(roller) | :roller_meets_stern(roller, _) => <g
+      transform={placement_ahead(play.beach.rollers[roller], roller_travel)}
+    >
+      <Cross/>
+    </g>
+  }
+}
+
+// The half that has no log under it, either now or where the haul would leave the boat.
+view BareHalf(boat: Boat, side: Side) {
+  live ahead = if boat.has_roller(side, play.beach.rollers) { hull_travel } else { 0 }
+  live size = F64(boat.length / 2) * row_size
+  live x = if side == :aft { 0.0 } else { F64(boat.length) * row_size - @size }
+
+  <g class="bare-half" transform={hull_placement(boat, @ahead)}>
+    <rect x={@x} y="-34" width={@size} height="68" rx="12"/>
+    <g transform="translate({@x + @size / 2.0} 0)"><Cross/></g>
+  </g>
+}
+
+view Cross() {
+  <circle class="cross" r="14"/>
+  <path class="cross" d="M -5 -5 l 10 10 M 5 -5 l -10 10"/>
+}
