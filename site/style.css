@@ -27,3 +27,7 @@ main { display: grid; grid-template-rows: auto minmax(0, 1fr) auto; height: 100d
 button:not(.primary) { background: #243441; border-color: #3b4f5f; color: var(--cream) }
 button:not(.primary, :disabled):hover { background: #31475a }
 button.primary { background: var(--gold); color: #241a06 }
+
+dialog { background: var(--night); color: var(--cream) }
+dialog header { display: flex; align-items: center; gap: 1rem }
+dialog h2 { margin: 0; font: italic 700 1.6rem/1.2 var(--font-heading) }

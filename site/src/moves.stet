@@ -1,4 +1,5 @@
 // A whole move: a haul or a carry, and then the rolling that follows it.
+import json { Json }
 import ./beach { Beach, Lane, Roller, Row }
 import ./carry { Hitch, carry }
 import ./haul { Snag, haul }
@@ -7,6 +8,7 @@ import ./rolling { settled }
 
 // The numbers are positions in the beach's lists, which never change.
 pub type Move = haul(boat: Int) | carry(roller: Int, lane: Lane, row: Row)
+Move is Json
 
 pub type Refusal = snag(Snag) | hitch(Hitch) | changes_nothing | no_such_thing | game_over
 

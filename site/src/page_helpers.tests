@@ -44,3 +44,8 @@ pub fn win_first_beach(tab: BrowserTab) {
   carry_the_log(tab)
   for _ in 0..2 { press(tab, "Haul Puffin") }
 }
+
+pub fn choose_beach(tab: BrowserTab, number: Int) {
+  tab.click(css(".chooser"))
+  tab.click(css("li:nth-child({number}) .level"))
+}

@@ -1,10 +1,11 @@
 // The game in progress, and what the page is showing of it.
 import extra/undo
 import ./carry { is_pinned }
-import ./game { Game }
+import ./game { Game, replay }
 import ./levels { levels }
 import ./motion { Motion, Pose, Spot, motion_of, pose_of, rewinding }
 import ./moves { Move, Refusal }
+import ./progress
 import ./words
 
 pub type Notice = opening | news(Text) | refused(Refusal)
@@ -48,6 +49,7 @@ pub fn make(move: Move, carried_from: Spot? = none) {
   }
 
   @history.record(before)
+  save()
   @notice = :news(words.report(step))
   var next = motion_of(step)
   if move is :carry(roller, _, _) and carried_from is some(spot) {
@@ -97,13 +99,32 @@ pub fn restart() {
 fn jump(from: Pose, take next_notice: Notice) {
   @held = none
   @notice = next_notice
+  save()
   show(rewinding(from, @beach))
 }
 
 pub fn open_level(number: Int) {
+  load(number, [])
+  save()
+}
+
+fn save() {
+  progress.save_attempt(@level, @game.moves)
+  if @outcome == :won { progress.record_win(@level, @game.moves.size) }
+}
+
+task resume {
+  attempt = progress.last_attempt()
+  if levels.find_where(it => it.name == attempt.level) is some(number) {
+    load(number, attempt.moves)
+  }
+}
+
+fn load(number: Int, moves: [Move]) {
   @level_number = number
-  @game = new_game(number)
+  @game = replay(@level.beach(), @level.limit(), moves)
   @history.clear()
+  for count in 0..@game.moves.size { @history.record(@game.rewound_to(count)) }
   @watched = 0
   @previewed = none
   @held = none

@@ -3,9 +3,14 @@ import icons { Icon }
 import ../play
 import ../words
 
-pub view TopBar() {
+pub view TopBar(on.browse) {
   <header>
     <h1>"Boats on Rollers"</h1>
+    <button class="chooser" aria-haspopup="dialog" on.click={on.browse()}>
+      <Icon name={icons.map}/>
+      <span>"{play.level_number + 1}. {play.level.name}"</span>
+      <Icon name={icons.chevron_down}/>
+    </button>
     <Countdown/>
   </header>
 }

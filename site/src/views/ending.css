@@ -16,12 +16,7 @@
 h2 { margin: 0.2rem 0 0.4rem; font: italic 700 1.9rem/1.15 var(--font-heading) }
 p { margin: 0 0 1.1rem; color: var(--mist); text-wrap: balance }
 .choices { display: flex; flex-wrap: wrap; justify-content: center; gap: 0.5rem }
-
-.stars { display: inline-flex; gap: 0.15em; color: #5d7181 }
-.ending .stars { font-size: 2rem }
-.stars :global(svg) { width: 1em; height: 1em }
-.earned { color: var(--gold) }
-.earned :global(svg) { fill: currentColor }
+.award { font-size: 2rem; line-height: 1 }
 
 @media (prefers-reduced-motion: no-preference) {
   .ending { animation: arrive 0.6s 0.5s backwards }

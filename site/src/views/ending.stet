@@ -4,18 +4,19 @@ import icons { Icon }
 import ../levels { levels }
 import ../play
 import ../words
+import ./stars { Stars }
 
-pub view Ending() {
+pub view Ending(on.browse) {
   <section class="ending" class.lost={play.outcome == :lost} aria-label="Result">
-    if play.outcome == :won { <Won/> } else { <Lost/> }
+    if play.outcome == :won { <Won on.browse={on.browse()}/> } else { <Lost/> }
   </section>
 }
 
-view Won() {
+view Won(on.browse) {
   live moves = play.game.moves.size
   live has_next = play.level_number + 1 < levels.size
 
-  <Stars count={play.level.stars_for(@moves)}/>
+  <div class="award"><Stars count={play.level.stars_for(@moves)}/></div>
   <h2>"High and dry"</h2>
   <p>{words.verdict(@moves, play.level.par)}</p>
   <div class="choices">
@@ -23,6 +24,8 @@ view Won() {
       <button class="primary" autofocus on.click={play.open_level(play.level_number + 1)}>
         "Next beach"<Icon name={icons.arrow_right}/>
       </button>
+    } else {
+      <button class="primary" autofocus on.click={on.browse()}>"See all beaches"</button>
     }
     <button on.click={play.restart()}>"Play it again"</button>
   </div>
@@ -35,12 +38,4 @@ view Lost() {
     <button class="primary" autofocus on.click={play.restart()}>"Try again"</button>
     <button on.click={play.undo_move()}>"Take back a move"</button>
   </div>
-}
-
-pub view Stars(count: Int) {
-  <span class="stars" role="img" aria-label="{count} of 3 stars">
-    for star in 0..3 {
-      <span class.earned={star < count}><Icon name={icons.star}/></span>
-    }
-  </span>
 }

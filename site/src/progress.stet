@@ -1,0 +1,32 @@
+// What the browser keeps between visits. Levels go by name, so that they can be put in a new order.
+import json { Json }
+import storage
+import ./levels { Level, levels }
+import ./moves { Move }
+
+// The fewest moves in which each level has been won.
+data Scores { best: Map<Text, Int> = Map() }
+Scores is Json
+
+// Only the moves are kept, and they're played again, so a saved game can't break the rules.
+pub data Attempt { level: Text = "", moves: List<Move> = [] }
+Attempt is Json
+
+live scores = storage.slot("scores", Scores {})
+live attempt = storage.slot("attempt", Attempt {})
+
+pub live total_stars = levels.sum(level => stars(level))
+
+pub fn best(level: Level) -> Int? { @scores.value.best.get(level.name) }
+
+pub fn stars(level: Level) -> Int { level.stars_for(best(level) else return 0) }
+
+pub fn record_win(level: Level, moves: Int) {
+  @scores.change(it => it.best[level.name] = min(moves, it.best.get(level.name) else moves))
+}
+
+pub fn last_attempt() -> Attempt { @attempt.value }
+
+pub fn save_attempt(level: Level, moves: [Move]) {
+  @attempt.set(Attempt { level: level.name, moves: moves.list() })
+}

@@ -1,0 +1,74 @@
+import test_tabs { css, open_tab }
+import ./page_helpers {
+  carry_the_log, choose_beach, log_rows, moves_left, press, sterns, win_first_beach,
+}
+
+with test_tabs
+
+test "a game is still there after a reload, and can still be undone" {
+  tab = open_tab("/")
+  choose_beach(tab, 2)
+  press(tab, "Haul Selkie")
+  tab.reload()
+  expect tab.is_visible("2. Side by Side") and moves_left(tab) == "9 moves left"
+  expect sterns(tab) == [3.0, 3.0] and log_rows(tab) == [0.0, 4.0, 6.0]
+  press(tab, "Undo")
+  tab.reload()
+  expect sterns(tab) == [1.0, 1.0] and tab.is_disabled("Undo")
+}
+
+test "the list shows each beach's best game, which a worse one doesn't replace" {
+  set_time_limit(120s)
+  tab = open_tab("/")
+  win_first_beach(tab)
+  press(tab, "Play it again")
+  for _ in 0..2 { carry_the_log(tab) }
+  win_first_beach(tab)
+  tab.reload()
+  tab.click(css(".chooser"))
+  expect tab.texts(css(".level small")).first_items(3) == ["Best 5, par 5", "Par 6", "Par 8"]
+  expect tab.is_visible("3 of 36 stars") and tab.count(css(".level .earned")) == 3
+}
+
+test "two tabs add to the same scores, and each keeps its own game" {
+  set_time_limit(120s)
+  (first, second) = (open_tab("/"), open_tab("/"))
+  choose_beach(second, 2)
+  win_first_beach(first)
+  expect sterns(second) == [1.0, 1.0]
+  press(second, "Haul Puffin")
+  carry_the_log(second)
+  for _ in 0..2 { press(second, "Haul Puffin") }
+  carry_the_log(second)
+  press(second, "Haul Puffin")
+  first.click(css(".chooser"))
+  expect first.is_visible("6 of 36 stars")
+}
+
+test "choosing the beach that's being played doesn't restart it" {
+  tab = open_tab("/")
+  press(tab, "Haul Puffin")
+  choose_beach(tab, 1)
+  expect sterns(tab) == [3.0] and tab.count(css("dialog")) == 0
+}
+
+test "changing beach in the middle of a haul shows the new one at rest" {
+  tab = open_tab("/")
+  choose_beach(tab, 12)
+  tab.click("Haul Tern")
+  choose_beach(tab, 1)
+  expect sterns(tab) == [1.0] and log_rows(tab) == [2.0, 4.0, 5.0]
+}
+
+test "a saved game that has been tampered with goes only as far as the rules allow" {
+  tab = open_tab("/")
+  press(tab, "Haul Puffin")
+  saved = tab.stored(:local, "attempt") else panic("nothing was saved")
+  one_haul = saved.cut('[').1?.cut(']').0 else panic("no moves were saved")
+  tab.store(:local, "attempt", saved.replace(one_haul, List.filled(4, Text(one_haul)).join(",")))
+  tab.reload()
+  expect sterns(tab) == [5.0] and moves_left(tab) == "7 moves left"
+  tab.store(:local, "attempt", "not a game")
+  tab.reload()
+  expect sterns(tab) == [1.0]
+}

@@ -1,0 +1,86 @@
+// The dialog for choosing a level.
+import icons { Icon }
+import widgets/dialog
+import ../beach { Beach, rows, tide_mark }
+import ../levels { Level, levels }
+import ../play
+import ../progress
+import ./stars { Stars }
+
+pub view Beaches(on.close) {
+  <dialog.Dialog class="beaches" aria-label="Beaches" on.close={on.close()}>
+    <header>
+      <h2>"Beaches"</h2>
+      <p class="total">"{progress.total_stars} of {3 * levels.size} stars"</p>
+      <button class="icon" aria-label="Close" on.click={on.close()}><Icon name={icons.x}/></button>
+    </header>
+    <ol>
+      for number, level in levels key number {
+        <li>
+          <Card
+            number={number}
+            level={level}
+            on.choose={
+              // Choosing the beach that's being played keeps the game on it.
+              if number != play.level_number or play.outcome != :playing { play.open_level(number) }
+              on.close()
+            }
+          />
+        </li>
+      }
+    </ol>
+  </dialog.Dialog>
+}
+
+view Card(number: Int, level: Level, on.choose) {
+  live is_current = number == play.level_number
+
+  <button
+    class="plain level"
+    aria-current={@is_current}
+    autofocus={@is_current}
+    on.click={on.choose()}
+  >
+    <Thumbnail beach={level.beach()}/>
+    <strong>"{number + 1}. {level.name}"</strong>
+    <span class="record">
+      <Stars count={progress.stars(level)}/>
+      <small>
+        if progress.best(level) is some(moves) {
+          "Best {moves}, par {level.par}"
+        } else {
+          "Par {level.par}"
+        }
+      </small>
+    </span>
+  </button>
+}
+
+// A row is 10 units long, and a lane is 16 wide.
+view Thumbnail(beach: Beach) {
+  <svg viewBox="-16 0 {10 * rows + 16} 72" aria-hidden="true">
+    <rect class="wet" width={10 * tide_mark} height="72"/>
+    <rect class="dry" x={10 * tide_mark} width={10 * (rows - tide_mark)} height="72"/>
+    <rect class="water" x="-16" width="16" height="72"/>
+    <g transform="translate(0 {36 - 8 * beach.lanes})">
+      for i, roller in beach.rollers key i {
+        <path
+          class="timber"
+          d="M {10 * roller.row + 5} {16 * roller.lane + 1} v {16 * roller.span - 2}"
+        />
+      }
+
+      for i, boat in beach.boats key i {
+        side = 10 * boat.length - 12
+        <path
+          class="hull paint-{i}"
+          d="M {10 * boat.stern + 1} {16 * boat.lane + 4} h {side} l 10 4 l -10 4 h {-side} z"
+        />
+      }
+
+      for i, post in beach.posts key i {
+        <circle cx={10 * post.row + 5} cy={16 * post.lane} r="2.5"/>
+      }
+    </g>
+  </svg>
+}
