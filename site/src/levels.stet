@@ -61,14 +61,14 @@ pub const levels: List<Level> = [
   },
   Level {
     name: "Three's Company",
-    advice: "The big boat is nearly home, and the other two want her logs.",
-    par: 7,
+    advice: "A post has caught a spare log, and the big boat could lend two more.",
+    par: 9,
     chart: """
-      ......aaAaaA....
-              |  o
-      .BbBb...|.......
-       | |
-      .CcCc...........
+      ...aaAaAa.|.....
+           |   o|
+      .bBBb|....|.....
+        ||
+      .cCCc...........
       """,
   },
   Level {
@@ -87,7 +87,7 @@ pub const levels: List<Level> = [
     par: 8,
     chart: """
       ..aAaAbBbB......
-        o| |   |
+         | |   |
       ..cCcC|..|......
       """,
   },
@@ -121,7 +121,7 @@ pub const levels: List<Level> = [
       .|aAaaAa........
        | |  |
       .BbBB.|.........
-       o
+
       ..CcCc..........
         | |
       .dDdD...........
@@ -135,7 +135,7 @@ pub const levels: List<Level> = [
       ...aAAa.........
           ||
       ...bBBb|........
-         o   |
+             |
       .cCcC..|........
         | |  |
       .dDdD..|........
