@@ -2,13 +2,14 @@
 import extra/undo
 import ./carry { is_pinned }
 import ./game { Game, replay }
+import ./hint { Hint, hint_for }
 import ./levels { levels }
 import ./motion { Motion, Pose, Spot, motion_of, pose_of, rewinding }
 import ./moves { Move, Refusal }
 import ./progress
 import ./words
 
-pub type Notice = opening | news(Text) | refused(Refusal)
+pub type Notice = opening | news(Text) | refused(Refusal) | hinted(Hint)
 
 pub var level_number = 0
 pub var game = new_game(0)
@@ -77,6 +78,11 @@ pub fn watch(boat: Int) {
 pub fn stop_previewing() { @previewed = none }
 
 pub fn put_back() { @held = none }
+
+pub fn ask_for_hint() {
+  @held = none
+  if hint_for(@game) is some(hint) { @notice = :hinted(hint) }
+}
 
 pub fn undo_move() {
   from = @pose

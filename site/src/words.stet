@@ -1,6 +1,7 @@
 // What the page says.
 import ./beach { Beach, Roller, Side }
 import ./haul { Snag }
+import ./hint { Hint }
 import ./moves { Refusal, Step }
 
 const boat_names: List<Text> = ["Puffin", "Selkie", "Marigold", "Tern"]
@@ -94,6 +95,17 @@ fn catcher(beach: Beach, place: Roller) -> Text {
   }
 
   if below.hits_any(beach.posts) { "against a post" } else { "against another log" }
+}
+
+pub fn suggestion(beach: Beach, hint: Hint) -> Text {
+  match hint {
+    :make(:haul(boat)) => "Haul {boat_name(boat)}."
+    :make(:carry(index, lane, row)) => {
+      roller = beach.rollers[index]
+      "Take the {log_label(roller)}. Lay it {place_label(beach, Roller { ..roller, lane, row })}."
+    }
+    :take_back(moves) => "It can't be done from here in time. Take back {moves.with_noun("move", "moves")}."
+  }
 }
 
 pub fn excuse(refusal: Refusal) -> Text {

@@ -36,6 +36,7 @@ pub view BottomBar() {
     _ if play.held is not none =>
       "Lay the log on a marked place, or drop it anywhere and let it roll."
     :opening => words.opening(play.beach)
+    :hinted(hint) => words.suggestion(play.beach, hint)
     :news(text) => text
     :refused(refusal) => words.excuse(refusal)
   }
@@ -56,6 +57,9 @@ pub view BottomBar() {
       </button>
       <button disabled={play.game.moves.is_empty()} on.click={play.restart()}>
         <Icon name={icons.rotate_ccw}/>"Restart"
+      </button>
+      <button disabled={play.outcome == :won} on.click={play.ask_for_hint()}>
+        <Icon name={icons.lightbulb}/>"Hint"
       </button>
     </div>
   </footer>

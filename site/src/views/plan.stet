@@ -6,6 +6,7 @@ import ../play
 import ../words { boat_name }
 import ./capstan { Capstan, Rope }
 import ./carrying { Destinations, Handles, LiftedLog }
+import ./hint_marks { HintMarks }
 import ./pieces { Hull, Posts, Timber, log_placement }
 import ./preview { Preview }
 import ./shore { Sand, Sea }
@@ -33,6 +34,7 @@ pub view Plan() {
     <Tackle/>
     for i, boat in play.beach.boats key i { <BoatButton number={i} boat={boat}/> }
     <Preview/>
+    if play.notice is :hinted(:make(move)) { <HintMarks move={move}/> }
     if play.outcome == :playing { <Handles/> }
     if play.held is some(roller) {
       <LiftedLog roller={roller}/>

@@ -1,0 +1,48 @@
+import test_tabs { BrowserTab, css, open_tab, wait }
+import ./levels { levels }
+import ./page_helpers { carry_the_log, choose_beach, position, press, status }
+
+with test_tabs
+
+test "a hint marks the boat to haul, or the log and where it goes, until the next move" {
+  tab = open_tab("/")
+  press(tab, "Hint")
+  expect status(tab) == "Haul Puffin." and position(tab, "hinted-boat", 1).0 == 150.0 + 56.0
+  for _ in 0..2 { press(tab, "Haul Puffin") }
+  expect tab.count(css(".hint")) == 0
+  press(tab, "Hint")
+  expect status(tab) == "Take the log in lane 1, row 1. Lay it at Puffin's bow, in lane 1, row 10."
+  expect position(tab, "hinted-log", 1).0 == 178.0
+  expect position(tab, "hinted-log", 2).0 == 178.0 + 56.0 * 9.0
+}
+
+test "a hint says when it's too late, and taking back that many moves mends it" {
+  tab = open_tab("/")
+  for _ in 0..6 { carry_the_log(tab) }
+  press(tab, "Hint")
+  expect status(tab) == "It can't be done from here in time. Take back 2 moves."
+  for _ in 0..2 { press(tab, "Undo") }
+  press(tab, "Hint")
+  expect status(tab) == "Haul Puffin."
+}
+
+// The hint's words are the labels of the controls to press.
+fn follow_hint(tab: BrowserTab) {
+  tab.click("Hint")
+  wait(100ms)
+  for sentence in status(tab).replace("Take", "Pick up").split('.') {
+    if not sentence.is_blank() { tab.press_in(sentence.trim(), "enter") }
+  }
+}
+
+test "following the hints wins every beach in par" {
+  set_time_limit(120s)
+  number = each(1..=12)
+  tab = open_tab("/")
+  tab.set_frame_rate(3)
+  choose_beach(tab, number)
+  par = levels[number - 1].par
+  for _ in 0..par { follow_hint(tab) }
+  wait(3s)
+  expect tab.is_visible("You did it in {par} moves, and nobody could do it in fewer.")
+}

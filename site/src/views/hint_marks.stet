@@ -1,0 +1,47 @@
+// Rings that pick out what a hint is about.
+import ../beach { Roller }
+import ../geometry { Point, x_of, y_of }
+import ../motion { spot_of }
+import ../moves { Move }
+import ../play
+import ./pieces { hull_outline, log_length, log_placement }
+
+pub view HintMarks(move: Move) {
+  <g class="hint">
+    match move {
+      :haul(number) => {
+        boat = play.beach.boats[number]
+        y = y_of(F64(boat.lane) + 0.5, play.beach.lanes)
+        <path class="hinted-boat" d={hull_outline(boat.length)} transform="translate({x_of(F64(boat.stern))} {y})"/>
+      }
+      :carry(index, lane, row) => {
+        roller = play.beach.rollers[index]
+        place = Roller { ..roller, lane, row }
+        <Ring roller={roller}/>
+        <Ring roller={place}/>
+        <path class="route" d={route(roller, place)}/>
+      }
+    }
+  </g>
+}
+
+view Ring(roller: Roller) {
+  live length = log_length(roller.span) + 12.0
+
+  <g class="hinted-log" transform={log_placement(spot_of(roller), roller.span, play.beach.lanes)}>
+    <rect x="-20" y={-@length / 2.0} width="40" height={@length} rx="11"/>
+  </g>
+}
+
+// An arc from the middle of one log to the middle of another.
+fn route(from: Roller, to: Roller) -> Text {
+  (a, b) = (middle_of(from), middle_of(to))
+  "M {a.x} {a.y} Q {(a.x + b.x) / 2.0} {min(a.y, b.y) - 110.0} {b.x} {b.y}"
+}
+
+fn middle_of(roller: Roller) -> Point {
+  Point {
+    x: x_of(F64(roller.row) + 0.5),
+    y: y_of(F64(roller.lane) + F64(roller.span) / 2.0, play.beach.lanes),
+  }
+}
