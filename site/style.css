@@ -31,3 +31,14 @@ button.primary { background: var(--gold); color: #241a06 }
 dialog { background: var(--night); color: var(--cream) }
 dialog header { display: flex; align-items: center; gap: 1rem }
 dialog h2 { margin: 0; font: italic 700 1.6rem/1.2 var(--font-heading) }
+
+@media (orientation: portrait) {
+  .stage { display: flex; flex-direction: column; min-height: 0 }
+  .stage .profile { flex: none; height: auto }
+  .stage .plan { flex: 1 1 0; min-height: 0 }
+}
+
+/* A phone on its side has no room for the side view. */
+@media (height < 480px) {
+  .stage { grid-template-rows: minmax(0, 1fr) }
+}

@@ -22,13 +22,33 @@ pub data Point { x: F64, y: F64 }
 
 pub fn Point.distance_to(self, other: Point) -> F64 { (@x - other.x).hypot(@y - other.y) }
 
-// The point of the plan that's under a pointer. The plan is scaled to fit its element, and
-// centered.
-pub fn point_under(event: PointerEvent) -> Point {
-  scale = min(event.width / width, event.height / plan_height)
-  Point {
-    x: width / 2.0 + (event.x - event.width / 2.0) / scale,
-    y: plan_height / 2.0 + (event.y - event.height / 2.0) / scale,
+// In a tall window the plan is stood upright, with the sea at the bottom and its ends trimmed.
+pub type Framing = wide | upright
+
+const upright_top = 1166.0
+const upright_length = 1066.0
+
+pub fn Framing.view_box(self) -> Text {
+  if self == :wide { "0 0 {width} {plan_height}" } else { "0 0 {plan_height} {upright_length}" }
+}
+
+pub fn Framing.transform(self) -> Text? {
+  if self == :wide { none } else { "translate(0 {upright_top}) rotate(-90)" }
+}
+
+// The point of the plan that's under a pointer. The plan is centered in its element, and scaled to
+// fit it.
+pub fn Framing.point_under(self, event: PointerEvent) -> Point {
+  (right, down) = (event.x - event.width / 2.0, event.y - event.height / 2.0)
+  if self == :wide {
+    scale = min(event.width / width, event.height / plan_height)
+    Point { x: width / 2.0 + right / scale, y: plan_height / 2.0 + down / scale }
+  } else {
+    scale = min(event.width / plan_height, event.height / upright_length)
+    Point {
+      x: upright_top - upright_length / 2.0 - down / scale,
+      y: plan_height / 2.0 + right / scale,
+    }
   }
 }
 

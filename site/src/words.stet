@@ -104,7 +104,8 @@ pub fn suggestion(beach: Beach, hint: Hint) -> Text {
       roller = beach.rollers[index]
       "Take the {log_label(roller)}. Lay it {place_label(beach, Roller { ..roller, lane, row })}."
     }
-    :take_back(moves) => "It can't be done from here in time. Take back {moves.with_noun("move", "moves")}."
+    :take_back(moves) =>
+      "It can't be done from here in time. Take back {moves.with_noun("move", "moves")}."
   }
 }
 

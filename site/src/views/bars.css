@@ -19,3 +19,29 @@ footer { min-height: 4.75rem }
 .refused { color: #ffab97 }
 .advice { margin-top: 0.15rem; font-size: 0.9rem; line-height: 1.3; color: var(--mist) }
 .tools { display: flex; gap: 0.5rem }
+
+@media (width < 1000px) {
+  .pips { display: none }
+}
+
+@media (width < 700px), (height < 480px) {
+  header, footer { gap: 0.4rem 0.6rem; padding: 0.4rem 0.75rem }
+  .moves-left { min-width: 0 }
+  [role="status"] { font-size: 1.02rem; line-height: 1.2 }
+  .advice { font-size: 0.8rem }
+}
+
+@media (width < 700px) {
+  h1 { position: absolute; clip-path: inset(50%) }
+  .chooser { min-width: 0 }
+  .chooser span { overflow: hidden; text-overflow: ellipsis; white-space: nowrap }
+
+  /* The words keep one height, so that the beach doesn't jump as they change. */
+  footer { flex-direction: column; align-items: stretch }
+  .words { flex: none; display: grid; align-content: center; min-height: 4.75rem }
+  .tools button { flex: 1; padding-inline: 0.25rem }
+}
+
+@media (height < 480px) {
+  footer { min-height: 3.25rem }
+}

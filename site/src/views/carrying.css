@@ -9,7 +9,7 @@
 .handle[aria-pressed="true"] .outline { stroke-dasharray: 6 6 }
 
 .destination { cursor: pointer }
-.destination .outline { stroke-dasharray: 6 6; fill: #fffaf0; fill-opacity: 0.25 }
+.destination .outline { stroke-dasharray: 6 6 }
 .ring { fill: #fffaf0; stroke: #22303a; stroke-width: 2.5 }
 .plus { stroke: #22303a; stroke-width: 3; stroke-linecap: round }
 .destination:is(:hover, :focus-visible) .ring { fill: var(--gold); stroke-width: 4 }

@@ -25,3 +25,8 @@ p { margin: 0 0 1.1rem; color: var(--mist); text-wrap: balance }
 @keyframes arrive {
   from { opacity: 0; scale: 0.92 }
 }
+
+@media (orientation: portrait) {
+  .ending { inset: 76% auto auto 50%; width: min(22rem, 90%); padding: 1rem }
+  .lost { top: 28% }
+}

@@ -1,5 +1,6 @@
 .hint { fill: none; stroke: #ffe14d; stroke-width: 6; pointer-events: none; filter: drop-shadow(0 0 2px #3a2500) }
 .hinted-boat { stroke-width: 9 }
+.hinted-log + .hinted-log { stroke-dasharray: 14 9 }
 .route { stroke-dasharray: 1 13; stroke-linecap: round }
 
 @media (prefers-reduced-motion: no-preference) {

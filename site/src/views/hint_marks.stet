@@ -12,7 +12,11 @@ pub view HintMarks(move: Move) {
       :haul(number) => {
         boat = play.beach.boats[number]
         y = y_of(F64(boat.lane) + 0.5, play.beach.lanes)
-        <path class="hinted-boat" d={hull_outline(boat.length)} transform="translate({x_of(F64(boat.stern))} {y})"/>
+        <path
+          class="hinted-boat"
+          d={hull_outline(boat.length)}
+          transform="translate({x_of(F64(boat.stern))} {y})"
+        />
       }
       :carry(index, lane, row) => {
         roller = play.beach.rollers[index]

@@ -18,3 +18,7 @@
 .stake { fill: #8c7a62; stroke: #3b3129; stroke-width: 3 }
 .post-side { fill: #2f3338; stroke: #16191c; stroke-width: 2 }
 .post-top { fill: #f4efe4 }
+
+@media (orientation: portrait) {
+  .number { rotate: 90deg }
+}

@@ -1,6 +1,6 @@
 // The beach from above, which is where the game is played.
 import ../beach { Boat }
-import ../geometry { plan_height, point_under, width, x_of, y_of }
+import ../geometry { Framing, x_of, y_of }
 import ../hand
 import ../play
 import ../words { boat_name }
@@ -11,36 +11,54 @@ import ./pieces { Hull, Posts, Timber, log_placement }
 import ./preview { Preview }
 import ./shore { Sand, Sea }
 
+var framing = framing_now()
+
 live lanes = play.beach.lanes
+
+fn framing_now() -> Framing {
+  (window_width, window_height) = Window.size()
+  if window_height >= window_width { :upright } else { :wide }
+}
+
+task follow_window {
+  loop {
+    await Window.wait_for(["resize"])
+    @framing = framing_now()
+  }
+}
 
 pub view Plan() {
   // allow(a11y): the marked places are buttons, and do the click's job for a keyboard.
   <svg
     class="plan"
-    viewBox="0 0 {width} {plan_height}"
+    viewBox={@framing.view_box()}
     role="group"
     aria-label="The beach"
-    on.pointerdown={hand.pointer_down(point_under(event))}
-    on.pointermove={hand.pointer_move(event, point_under(event))}
-    on.pointerup={hand.pointer_up(event, point_under(event))}
+    on.pointerdown={hand.pointer_down(@framing.point_under(event))}
+    on.pointermove={hand.pointer_move(event, @framing.point_under(event))}
+    on.pointerup={hand.pointer_up(event, @framing.point_under(event))}
     on.pointercancel={hand.pointer_cancel()}
     on.pointerleave={hand.stop_aiming()}
-    on.click={hand.drop_at(point_under(event))}
+    on.click={hand.drop_at(@framing.point_under(event))}
   >
-    <Sand lanes={@lanes}/>
-    <Sea is_surging={play.has_storm_come}/>
-    <Logs/>
-    <Posts beach={play.beach}/>
-    <Tackle/>
-    for i, boat in play.beach.boats key i { <BoatButton number={i} boat={boat}/> }
-    <Preview/>
-    if play.notice is :hinted(:make(move)) { <HintMarks move={move}/> }
-    if play.outcome == :playing { <Handles/> }
-    if play.held is some(roller) {
-      <LiftedLog roller={roller}/>
-      <Destinations roller={roller}/>
-    }
+    <g transform={@framing.transform()}><Layers/></g>
   </svg>
+}
+
+view Layers() {
+  <Sand lanes={@lanes}/>
+  <Sea is_surging={play.has_storm_come}/>
+  <Logs/>
+  <Posts beach={play.beach}/>
+  <Tackle/>
+  for i, boat in play.beach.boats key i { <BoatButton number={i} boat={boat}/> }
+  <Preview/>
+  if play.notice is :hinted(:make(move)) { <HintMarks move={move}/> }
+  if play.outcome == :playing { <Handles/> }
+  if play.held is some(roller) {
+    <LiftedLog roller={roller}/>
+    <Destinations roller={roller}/>
+  }
 }
 
 // A log that can be lifted has a handle over it, so a click only gets here if it's pinned.

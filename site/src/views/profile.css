@@ -24,3 +24,7 @@
 @media (prefers-reduced-motion: no-preference) {
   .tide { transition: translate 1.6s cubic-bezier(0.3, 0, 0.2, 1) }
 }
+
+@media (orientation: portrait) and (height < 780px), (height < 480px) {
+  .profile { display: none }
+}

@@ -1,0 +1,48 @@
+import test_tabs { BrowserTab, css, open_blank_tab, wait }
+import ./page_helpers { choose_beach, status, sterns }
+
+with test_tabs
+
+fn open_phone() -> BrowserTab {
+  tab = open_blank_tab()
+  tab.add_touch_screen()
+  tab.resize(360, 680)
+  tab.set_frame_rate(3)
+  tab.visit("/")
+  tab
+}
+
+test "on a phone, a tap hauls a boat up the screen" {
+  tab = open_phone()
+  before = tab.bounding_box("Haul Puffin")
+  tab.tap("Haul Puffin")
+  wait(2s)
+  after = tab.bounding_box("Haul Puffin")
+  expect sterns(tab) == [3.0] and after.y < before.y and (after.x - before.x).abs() < 1.0
+}
+
+test "on a phone, a log is dropped in the lane and the row that the finger is over" {
+  tab = open_phone()
+  choose_beach(tab, 7)
+  tab.finger_down("Pick up the log in lane 1, row 7", 20.0, 10.0)
+
+  // This is the middle of the right-hand lane, at row 12 of the upright plan.
+  tab.finger_move(css(".plan"), 280.0, 1166.0 - 178.0 - 56.0 * 12.0)
+  tab.finger_up()
+  wait(3s)
+  expect tab.is_visible("Pick up the log in lane 2, row 7")
+  expect status(tab) == "The log comes to rest against another log."
+}
+
+test "everything fits a phone, whichever way it's turned" {
+  tab = open_phone()
+  choose_beach(tab, 5)
+  for (width, height) in [(360, 680), (740, 360)] {
+    tab.resize(width, height)
+    expect not tab.overflows_horizontally(css("html"))
+    hint = tab.bounding_box("Hint")
+    expect hint.x + hint.width <= F64(width) and hint.y + hint.height <= F64(height)
+    boat = tab.bounding_box("Haul Puffin")
+    expect (boat.height > boat.width) == (height > width)
+  }
+}
