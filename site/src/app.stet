@@ -1,23 +1,51 @@
+// Boats on Rollers: haul a fleet up the beach before the storm comes.
+import widgets/shortcuts
+import widgets/tooltips
+import ./commands { Order, commands_for }
 import ./play
 import ./views/bars { BottomBar, TopBar }
 import ./views/beaches { Beaches }
 import ./views/ending { Ending }
+import ./views/help { Help }
 import ./views/plan { Plan }
 import ./views/profile { Profile }
 import ./views/rain { Rain }
 
-var is_browsing = false
+type OpenDialog = beaches | help
+
+var open_dialog: OpenDialog? = none
+var listener = shortcuts.Listener()
+
+live commands = commands_for(play.beach.boats.size)
+
+fn obey(order: Order) {
+  match order {
+    :haul(boat) => play.make(:haul(boat))
+    :put_back => {
+      if play.held is some(roller) { Window.focus("log-{roller}") }
+      play.put_back()
+    }
+    :undo => play.undo_move()
+    :redo => play.redo_move()
+    :restart => play.restart()
+    :hint => play.ask_for_hint()
+    :browse => @open_dialog = :beaches
+    :help => @open_dialog = :help
+  }
+}
 
 view Page() {
-  <main class="dark">
-    <TopBar on.browse={@is_browsing = true}/>
+  <main class="dark" on.keydown={if @listener.press(event, @commands) is some(order) { obey(order) }}>
+    <TopBar on.browse={obey(:browse)} on.help={obey(:help)}/>
     <div class="stage">
       <Profile/>
       <Plan/>
       <Rain storm={play.storm}/>
-      if play.has_storm_come { <Ending on.browse={@is_browsing = true}/> }
+      if play.has_storm_come { <Ending on.browse={obey(:browse)}/> }
     </div>
     <BottomBar/>
-    if @is_browsing { <Beaches on.close={@is_browsing = false}/> }
+    if @open_dialog == :beaches { <Beaches on.close={@open_dialog = none}/> }
+    if @open_dialog == :help { <Help on.close={@open_dialog = none}/> }
+    <tooltips.Tooltips/>
   </main>
 }

@@ -3,7 +3,7 @@ import icons { Icon }
 import ../play
 import ../words
 
-pub view TopBar(on.browse) {
+pub view TopBar(on.browse, on.help) {
   <header>
     <h1>"Boats on Rollers"</h1>
     <button class="chooser" aria-haspopup="dialog" on.click={on.browse()}>
@@ -12,6 +12,9 @@ pub view TopBar(on.browse) {
       <Icon name={icons.chevron_down}/>
     </button>
     <Countdown/>
+    <button class="icon" aria-label="How to play" data-tip="How to play" data-tip-keys="?" on.click={on.help()}>
+      <Icon name={icons.circle_question_mark}/>
+    </button>
   </header>
 }
 
@@ -49,16 +52,16 @@ pub view BottomBar() {
       <p class="advice">{play.level.advice}</p>
     </div>
     <div class="tools">
-      <button disabled={not play.can_undo} on.click={play.undo_move()}>
+      <button data-tip="Take back a move" data-tip-keys="Z" disabled={not play.can_undo} on.click={play.undo_move()}>
         <Icon name={icons.undo_2}/>"Undo"
       </button>
-      <button disabled={not play.can_redo} on.click={play.redo_move()}>
+      <button data-tip="Make it again" data-tip-keys="Y" disabled={not play.can_redo} on.click={play.redo_move()}>
         <Icon name={icons.redo_2}/>"Redo"
       </button>
-      <button disabled={play.game.moves.is_empty()} on.click={play.restart()}>
+      <button data-tip="Start this beach again" data-tip-keys="R" disabled={play.game.moves.is_empty()} on.click={play.restart()}>
         <Icon name={icons.rotate_ccw}/>"Restart"
       </button>
-      <button disabled={play.outcome == :won} on.click={play.ask_for_hint()}>
+      <button data-tip="Show the best move" data-tip-keys="H" disabled={play.outcome == :won} on.click={play.ask_for_hint()}>
         <Icon name={icons.lightbulb}/>"Hint"
       </button>
     </div>
