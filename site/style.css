@@ -13,7 +13,13 @@
 
 body { background: var(--night) }
 
-main { display: grid; grid-template-rows: auto minmax(0, 1fr) auto; height: 100dvh; background: var(--night); color: var(--cream) }
+main {
+  display: grid;
+  grid-template: auto minmax(0, 1fr) auto / minmax(0, 1fr);
+  height: 100dvh;
+  background: var(--night);
+  color: var(--cream);
+}
 
 /* The rows are in the ratio of the two drawings' heights, so both get one scale and line up. */
 .stage { position: relative; display: grid; grid-template: minmax(0, 220fr) minmax(0, 456fr) / 100% }

@@ -35,7 +35,10 @@ fn obey(order: Order) {
 }
 
 view Page() {
-  <main class="dark" on.keydown={if @listener.press(event, @commands) is some(order) { obey(order) }}>
+  <main
+    class="dark"
+    on.keydown={if @listener.press(event, @commands) is some(order) { obey(order) }}
+  >
     <TopBar on.browse={obey(:browse)} on.help={obey(:help)}/>
     <div class="stage">
       <Profile/>

@@ -7,6 +7,7 @@ import ./levels { levels }
 import ./motion { Motion, Pose, Spot, motion_of, pose_of, rewinding }
 import ./moves { Move, Refusal }
 import ./progress
+import ./sound { play_effect }
 import ./words
 
 pub type Notice = opening | news(Text) | refused(Refusal) | hinted(Hint)
@@ -45,7 +46,7 @@ pub fn make(move: Move, carried_from: Spot? = none) {
   if move is :haul(boat) { watch(boat) }
   before = @game
   step = @game.play(move) catch refusal {
-    @notice = :refused(refusal)
+    refuse(refusal)
     return
   }
 
@@ -58,13 +59,25 @@ pub fn make(move: Move, carried_from: Spot? = none) {
   }
 
   show(next)
+  sound_off(move)
+}
+
+fn sound_off(move: Move) {
+  play_effect(if move is :haul(_) { :haul } else { :carry })
+  if @outcome == :won { play_effect(:win) }
+  if @outcome == :lost { play_effect(:loss) }
+}
+
+fn refuse(refusal: Refusal) {
+  @notice = :refused(refusal)
+  play_effect(:refusal)
 }
 
 pub fn pick_up(roller: Int) {
   if @outcome != :playing {
-    @notice = :refused(:game_over)
+    refuse(:game_over)
   } else if is_pinned(@beach, @beach.rollers[roller]) {
-    @notice = :refused(:hitch(:pinned))
+    refuse(:hitch(:pinned))
   } else {
     @held = roller
   }

@@ -72,3 +72,11 @@ test "a saved game that has been tampered with goes only as far as the rules all
   tab.reload()
   expect sterns(tab) == [1.0]
 }
+
+test "muting is remembered" {
+  tab = open_tab("/")
+  expect tab.attribute("Mute", "aria-pressed") == "false"
+  tab.click("Mute")
+  tab.reload()
+  expect tab.attribute("Mute", "aria-pressed") == "true"
+}

@@ -33,7 +33,8 @@ footer { min-height: 4.75rem }
 
 @media (width < 700px) {
   h1 { position: absolute; clip-path: inset(50%) }
-  .chooser { min-width: 0 }
+  header .icon { flex: none }
+  .chooser { flex: 0 1 auto; min-width: 0 }
   .chooser span { overflow: hidden; text-overflow: ellipsis; white-space: nowrap }
 
   /* The words keep one height, so that the beach doesn't jump as they change. */

@@ -1,6 +1,7 @@
 // The bars above and below the beach.
 import icons { Icon }
 import ../play
+import ../sound
 import ../words
 
 pub view TopBar(on.browse, on.help) {
@@ -12,7 +13,22 @@ pub view TopBar(on.browse, on.help) {
       <Icon name={icons.chevron_down}/>
     </button>
     <Countdown/>
-    <button class="icon" aria-label="How to play" data-tip="How to play" data-tip-keys="?" on.click={on.help()}>
+    <button
+      class="icon"
+      aria-label="Mute"
+      aria-pressed={sound.is_muted}
+      data-tip="Mute"
+      on.click={sound.toggle_muting()}
+    >
+      <Icon name={if sound.is_muted { icons.volume_x } else { icons.volume_2 }}/>
+    </button>
+    <button
+      class="icon"
+      aria-label="How to play"
+      data-tip="How to play"
+      data-tip-keys="?"
+      on.click={on.help()}
+    >
       <Icon name={icons.circle_question_mark}/>
     </button>
   </header>
@@ -52,16 +68,36 @@ pub view BottomBar() {
       <p class="advice">{play.level.advice}</p>
     </div>
     <div class="tools">
-      <button data-tip="Take back a move" data-tip-keys="Z" disabled={not play.can_undo} on.click={play.undo_move()}>
+      <button
+        data-tip="Take back a move"
+        data-tip-keys="Z"
+        disabled={not play.can_undo}
+        on.click={play.undo_move()}
+      >
         <Icon name={icons.undo_2}/>"Undo"
       </button>
-      <button data-tip="Make it again" data-tip-keys="Y" disabled={not play.can_redo} on.click={play.redo_move()}>
+      <button
+        data-tip="Make it again"
+        data-tip-keys="Y"
+        disabled={not play.can_redo}
+        on.click={play.redo_move()}
+      >
         <Icon name={icons.redo_2}/>"Redo"
       </button>
-      <button data-tip="Start this beach again" data-tip-keys="R" disabled={play.game.moves.is_empty()} on.click={play.restart()}>
+      <button
+        data-tip="Start this beach again"
+        data-tip-keys="R"
+        disabled={play.game.moves.is_empty()}
+        on.click={play.restart()}
+      >
         <Icon name={icons.rotate_ccw}/>"Restart"
       </button>
-      <button data-tip="Show the best move" data-tip-keys="H" disabled={play.outcome == :won} on.click={play.ask_for_hint()}>
+      <button
+        data-tip="Show the best move"
+        data-tip-keys="H"
+        disabled={play.outcome == :won}
+        on.click={play.ask_for_hint()}
+      >
         <Icon name={icons.lightbulb}/>"Hint"
       </button>
     </div>

@@ -14,7 +14,9 @@ pub view Help(on.close) {
   <dialog.Dialog class="help" aria-label="How to play" on.close={on.close()}>
     <header>
       <h2>"How to play"</h2>
-      <button class="icon end" aria-label="Close" on.click={on.close()}><Icon name={icons.x}/></button>
+      <button class="icon end" aria-label="Close" on.click={on.close()}>
+        <Icon name={icons.x}/>
+      </button>
     </header>
     <p>
       "Get every boat wholly past the tide mark before your moves run out. A haul is one move, and so is a carry."
@@ -47,7 +49,10 @@ view Rule(title: Str, chart: Str, children: view()) {
 
 // The first eight rows of two lanes.
 view Diagram(beach: Beach) {
-  <svg viewBox="{shore_x - 12.0} {y_of(0.0, 2) - 8.0} {8.0 * row_size} {2.0 * lane_size + 16.0}" aria-hidden="true">
+  <svg
+    viewBox="{shore_x - 12.0} {y_of(0.0, 2) - 8.0} {8.0 * row_size} {2.0 * lane_size + 16.0}"
+    aria-hidden="true"
+  >
     for i, roller in beach.rollers key i {
       <g transform={log_placement(spot_of(roller), roller.span, 2)}>
         <Timber span={roller.span} row={F64(roller.row)}/>
@@ -55,7 +60,10 @@ view Diagram(beach: Beach) {
     }
 
     for i, boat in beach.boats key i {
-      <g class="paint-{i}" transform="translate({x_of(F64(boat.stern))} {y_of(F64(boat.lane) + 0.5, 2)})">
+      <g
+        class="paint-{i}"
+        transform="translate({x_of(F64(boat.stern))} {y_of(F64(boat.lane) + 0.5, 2)})"
+      >
         <Hull number={i} length={boat.length}/>
       </g>
     }
