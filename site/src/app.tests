@@ -64,3 +64,9 @@ test "the side view shows the lane of the boat that's pointed at, with that lane
   log_ends = List.filled_by(3, i => position(tab, "log-end", i + 1).0)
   expect log_ends == [178.0, 178.0 + 56.0 * 4.0, 178.0 + 56.0 * 6.0]
 }
+
+test "the boat in the side view can be hauled too" {
+  tab = open_tab("/")
+  press(tab, css(".planking"))
+  expect sterns(tab) == [3.0]
+}

@@ -1,5 +1,5 @@
 import test_tabs { BrowserTab, css, open_blank_tab, open_tab, wait }
-import ./page_helpers { log_rows, moves_left, point_at_row, press, status, sterns }
+import ./page_helpers { choose_beach, log_rows, moves_left, point_at_row, press, status, sterns }
 
 with test_tabs
 
@@ -105,4 +105,29 @@ test "a finger drags a log, and a drag that's interrupted puts it back" {
   tab.finger_up()
   wait(2s)
   expect log_rows(tab) == [2.0, 4.0, 0.0]
+}
+
+test "an undo in the middle of a drag ends it, and the next drag still works" {
+  tab = after_two_hauls()
+  start_dragging(tab)
+  tab.press("z")
+  point_at_row(tab, 12.5)
+  tab.pointer_up()
+  press(tab, "Redo")
+  expect log_rows(tab) == [0.0, 6.0, 7.0] and moves_left(tab) == "7 moves left"
+  start_dragging(tab)
+  point_at_row(tab, 9.5)
+  tab.pointer_up()
+  wait(2s)
+  expect log_rows(tab) == [9.0, 6.0, 7.0] and moves_left(tab) == "6 moves left"
+}
+
+test "pressing a second log swaps it for the one in hand, at no cost" {
+  tab = open_tab("/")
+  choose_beach(tab, 6)
+  for _ in 0..3 { press(tab, "Haul Puffin") }
+  tab.click(css(".handle:nth-child(1 of .handle)"))
+  tab.click(css(".handle:nth-child(2 of .handle)"))
+  expect tab.attribute(css(".handle:nth-child(2 of .handle)"), "aria-pressed") == "true"
+  expect tab.count(css(".lifted")) == 1 and moves_left(tab) == "10 moves left"
 }

@@ -33,6 +33,7 @@ test "the storm comes when the moves run out, and a move can be taken back" {
   expect tab.count(css(".pips i")) == 9 and tab.count(css(".pips .spent")) == 8
   press(tab, "Haul Puffin")
   expect tab.is_visible("You're out of moves, and Puffin is still below the tide mark.")
+  expect tab.count(css(".adrift")) == 1
   tab.press_in("Haul Puffin", "enter")
   expect sterns(tab) == [3.0] and status(tab) == "The storm is here, and the work is over."
   press(tab, "Take back a move")

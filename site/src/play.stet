@@ -73,13 +73,15 @@ fn refuse(refusal: Refusal) {
   play_effect(:refusal)
 }
 
-pub fn pick_up(roller: Int) {
+pub fn pick_up(index: Int) {
+  // The beach can be changed by a key while a pointer is still down on one of its logs.
+  roller = @beach.rollers.get(index) else return
   if @outcome != :playing {
     refuse(:game_over)
-  } else if is_pinned(@beach, @beach.rollers[roller]) {
+  } else if is_pinned(@beach, roller) {
     refuse(:hitch(:pinned))
   } else {
-    @held = roller
+    @held = index
   }
 }
 

@@ -124,6 +124,8 @@ view BoatButton(number: Int, boat: Boat) {
     on.keydown.enter.prevent={play.make(:haul(number))}
     on.keydown.space.prevent={play.make(:haul(number))}
   >
-    <Hull number={number} length={boat.length}/>
+    <g class.adrift={play.has_storm_come and not boat.is_safe()}>
+      <Hull number={number} length={boat.length}/>
+    </g>
   </g>
 }

@@ -9,7 +9,8 @@
 .end-grain { fill: #edcb92; stroke: #523218; stroke-width: 3 }
 .rings { fill: none; stroke: #9a6a35; stroke-width: 1.5 }
 
-.beyond { opacity: 0.28; translate: 0 4px }
+.side-hull { cursor: pointer }
+.beyond { opacity: 0.28; translate: 0 4px; pointer-events: none }
 .planking, .burgee { fill: var(--paint) }
 .strakes { fill: none; stroke: #000; stroke-opacity: 0.22; stroke-width: 1.5 }
 .sheer { fill: none; stroke: #fffaf0; stroke-width: 4; stroke-linecap: round }

@@ -77,6 +77,8 @@ view SideHull(number: Int, boat: Boat) {
 
   <g
     class="side-hull paint-{number}"
+    role="presentation"
+    on.click={if play.held is none { play.make(:haul(number)) }}
     transform="translate({x_of(play.pose.sterns[number])} {-2.0 * log_radius})"
   >
     if boat.is_safe() and not play.is_moving {
