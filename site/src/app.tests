@@ -1,5 +1,7 @@
 import test_tabs { css, open_tab, wait }
-import ./page_helpers { log_rows, moves_left, position, press, status, sterns, win_first_beach }
+import ./page_helpers {
+  choose_beach, log_rows, moves_left, position, press, status, sterns, win_first_beach,
+}
 
 with test_tabs
 
@@ -60,7 +62,7 @@ test "the side view shows the lane of the boat that's pointed at, with that lane
   press(tab, "Haul Selkie")
 
   // Both sterns are now on row 3, and the logs on rows 2, 4 and 6. The first has rolled to row 0.
-  expect position(tab, "side-hull", 1, within: ".profile > g >").0 == 150.0 + 56.0 * 3.0
+  expect position(tab, "side-hull", 1, within: ".near").0 == 150.0 + 56.0 * 3.0
   log_ends = List.filled_by(3, i => position(tab, "log-end", i + 1).0)
   expect log_ends == [178.0, 178.0 + 56.0 * 4.0, 178.0 + 56.0 * 6.0]
 }
@@ -69,4 +71,13 @@ test "the boat in the side view can be hauled too" {
   tab = open_tab("/")
   press(tab, css(".planking"))
   expect sterns(tab) == [3.0]
+}
+
+test "the side view fades the logs that aren't in its lane" {
+  tab = open_tab("/")
+  choose_beach(tab, 10)
+  tab.hover("Haul Marigold")
+  near = List.filled_by(2, i => position(tab, "log-end", i + 1, within: ".near").0)
+  expect near == [178.0 + 56.0 * 3.0, 178.0 + 56.0 * 5.0]
+  expect tab.count(css(".near .log-end")) == 2 and tab.count(css(".beyond .log-end")) == 3
 }

@@ -40,6 +40,9 @@ test "following the hints wins every beach in par" {
   number = each(1..=12)
   tab = open_tab("/")
   tab.set_frame_rate(3)
+
+  // Sound would move these twelve games to Chromium, which takes ten times as long.
+  tab.click("Mute")
   choose_beach(tab, number)
   par = levels[number - 1].par
   for _ in 0..par { follow_hint(tab) }

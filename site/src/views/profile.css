@@ -10,7 +10,7 @@
 .rings { fill: none; stroke: #9a6a35; stroke-width: 1.5 }
 
 .side-hull { cursor: pointer }
-.beyond { opacity: 0.28; translate: 0 4px; pointer-events: none }
+.beyond { opacity: 0.3; pointer-events: none }
 .planking, .burgee { fill: var(--paint) }
 .strakes { fill: none; stroke: #000; stroke-opacity: 0.22; stroke-width: 1.5 }
 .sheer { fill: none; stroke: #fffaf0; stroke-width: 4; stroke-linecap: round }

@@ -31,13 +31,8 @@ pub view Profile() {
     <Distance storm={play.storm}/>
     <g transform={slope}>
       <Stakes/>
-      for i, boat in play.beach.boats key i {
-        if boat.lane != @lane { <g class="beyond"><SideHull number={i} boat={boat}/></g> }
-      }
-      <LogEnds/>
-      for i, boat in play.beach.boats key i {
-        if boat.lane == @lane { <SideHull number={i} boat={boat}/> }
-      }
+      <g class="beyond"><Fleet is_near={false}/></g>
+      <g class="near"><Fleet is_near={true}/></g>
     </g>
     <path class="tide" class.surging={play.has_storm_come} d={waterline}/>
     <g transform={slope}>
@@ -59,14 +54,19 @@ view Stakes() {
   <path class="pennant" d="M {tide_x} -96 l 30 8 l -30 9 z"/>
 }
 
-view LogEnds() {
+// The logs and the boats that are in the lane being shown, or else all the others.
+view Fleet(is_near: Bool) {
   for i, roller in play.beach.rollers key i {
-    if not roller.crosses(@lane) or play.held == i { continue }
+    if roller.crosses(@lane) != is_near or play.held == i { continue }
     x = x_of(play.pose.rollers[i].row + 0.5)
     <g class="log-end" transform="translate({x} {-log_radius}) rotate({x / log_radius * 57.3})">
       <circle class="end-grain" r={log_radius - 1.5}/>
       <path class="rings" d="M 5 0 a 5 5 0 1 0 -5 5 M 0 0 l 8 5"/>
     </g>
+  }
+
+  for i, boat in play.beach.boats key i {
+    if (boat.lane == @lane) == is_near { <SideHull number={i} boat={boat}/> }
   }
 }
 
