@@ -12,6 +12,7 @@ pub spec fn is_lawful_step(step: Step) -> Bool {
 
 pub spec fn is_lawful_haul(before: Beach, after: Beach) -> Bool {
   has_same_logs(before, after)
+    and after.posts == before.posts
     and has_same_fleet(before, after)
     and loaded_logs_go_half_as_far(before, after)
     and moving_boats_stay_balanced(before, after)
@@ -22,6 +23,7 @@ pub spec fn is_lawful_haul(before: Beach, after: Beach) -> Bool {
 pub spec fn is_lawful_carry(before: Beach, after: Beach, carried: Int) -> Bool {
   has_same_logs(before, after)
     and after.boats == before.boats
+    and after.posts == before.posts
     and (every r, roller in before.rollers { r == carried or after.rollers[r] == roller })
     and 0 <= carried < before.rollers.size
     and every boat in before.boats {
@@ -93,6 +95,16 @@ pub spec fn moving_boats_stay_balanced(before: Beach, after: Beach) -> Bool {
   every b, boat in before.boats {
     after.boats[b] == boat
       or (is_balanced(boat, before.rollers) and is_balanced(after.boats[b], after.rollers))
+  }
+}
+
+// Nothing that a player does can topple a boat that's still below the tide mark, whether by
+// dragging it along or by taking its logs.
+pub spec fn topples_no_boat_in_danger(before: Beach, after: Beach) -> Bool {
+  every b, boat in before.boats {
+    if boat.stern < tide_mark and is_balanced(boat, before.rollers) {
+      is_balanced(after.boats[b], after.rollers)
+    }
   }
 }
 

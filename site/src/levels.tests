@@ -3,9 +3,10 @@ import ./helpers { chart_of }
 import ./rolling { settled }
 import ./solver { shortest_rescue }
 
-test "a level is drawn truly, and starts with nothing rolling" {
+test "a level is drawn truly, and starts with every boat balanced and nothing rolling" {
   for level in levels {
     expect chart_of(level.beach()) == level.chart
+    expect level.beach().boats.all(boat => boat.bare_side(level.beach().rollers) is none)
     expect settled(level.beach()) == level.beach()
   }
 }

@@ -3,7 +3,7 @@ import json { Json }
 import ./beach { Beach, Lane, Roller, Row }
 import ./carry { Hitch, carry }
 import ./haul { Snag, haul }
-import ./laws { is_lawful_step }
+import ./laws { is_lawful_step, topples_no_boat_in_danger }
 import ./rolling { settled }
 
 // The numbers are positions in the beach's lists, which never change.
@@ -30,6 +30,8 @@ pub fn try_move(before: Beach, move: Move) -> Step fails Refusal {
     result.move == move and result.before == before and is_lawful_step(result)
   }
 
+  claim if succeeds { topples_no_boat_in_danger(before, result.after) }
+
   shifted = shift(before, move)
   after = settled(shifted)
   if move is :carry(_, _, _) and layout_of(after) == layout_of(before) {
@@ -41,15 +43,14 @@ pub fn try_move(before: Beach, move: Move) -> Step fails Refusal {
 
 fn shift(beach: Beach, move: Move) -> Beach fails Refusal {
   match move {
-    :haul(boat) if 0 <= boat < beach.boats.size => haul(beach, boat) catch snag {
-      fail Refusal.snag(snag)
+    :haul(boat) => {
+      if not 0 <= boat < beach.boats.size { fail Refusal.no_such_thing }
+      haul(beach, boat) catch snag { fail Refusal.snag(snag) }
     }
-    :carry(roller, lane, row) if 0 <= roller < beach.rollers.size => carry(
-      beach, roller, lane, row,
-    ) catch hitch {
-      fail Refusal.hitch(hitch)
+    :carry(roller, lane, row) => {
+      if not 0 <= roller < beach.rollers.size { fail Refusal.no_such_thing }
+      carry(beach, roller, lane, row) catch hitch { fail Refusal.hitch(hitch) }
     }
-    else => fail Refusal.no_such_thing
   }
 }
 
