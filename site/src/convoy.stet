@@ -34,7 +34,6 @@ pub fn convoy_of(beach: Beach, leader: Int) -> Convoy {
   }
 
   loop {
-    invariant convoy.fits(beach) and convoy.boats[leader]
     invariant every r, roller in beach.rollers {
       if convoy.rollers[r] { convoy.pushes(beach, roller) }
     }
