@@ -58,6 +58,8 @@ These hold for every beach and every move that the game accepts. Most are writte
 
 - That a move which ought to be allowed is allowed, and that a haul moves nothing that it needn't.
   Hauls are compared with a slow model along random games, and carries are tried on examples.
+- What it means for two things to be in the same place. The proofs share those short definitions
+  with the game.
 - That each beach can be won in its par and in no fewer moves. Two different searches agree on it,
   though both use the game's own moves.
 - Everything on the page: the drawings, the animation, the outlines, the words, hints, undo, saving

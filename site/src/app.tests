@@ -81,3 +81,24 @@ test "the side view fades the logs that aren't in its lane" {
   expect near == [178.0 + 56.0 * 3.0, 178.0 + 56.0 * 5.0]
   expect tab.count(css(".near .log-end")) == 2 and tab.count(css(".beyond .log-end")) == 3
 }
+
+// Three lanes of 104 have their middles at y = 124, 228 and 332.
+test "boats, logs and posts are drawn in their own lanes" {
+  tab = open_tab("/")
+  choose_beach(tab, 6)
+  expect List.filled_by(3, i => position(tab, "boat", i + 1).1) == [124.0, 228.0, 332.0]
+  expect List.filled_by(5, i => position(tab, "log", i + 1).1)
+    == [176.0, 124.0, 176.0, 280.0, 280.0]
+  lengths =
+    List.filled_by(2, i => tab.attribute(css(".log:nth-child({i + 1} of .log) .bark"), "height"))
+  expect lengths == ["192", "88"]
+  expect position(tab, "post", 1) == (178.0 + 56.0 * 9.0, 176.0)
+}
+
+test "a haul names the boats that it drags along" {
+  tab = open_tab("/")
+  choose_beach(tab, 12)
+  press(tab, "Haul Tern")
+  expect status(tab) == "Tern rolls up the beach, and takes Marigold with her."
+  expect sterns(tab) == [3.0, 3.0, 3.0, 3.0]
+}

@@ -55,6 +55,10 @@ pub fn is_orderly(lanes: Int, posts: [Post], boats: [Boat], rollers: [Roller]) -
 }
 
 pub fn colliding_boat(boats: [Boat]) -> Int? {
+  claim (result is none) == every i, a in boats {
+    every j, b in boats { i == j or not a.overlaps(b) }
+  }
+
   for later, boat in boats {
     if boats[..later].any(other => other.overlaps(boat)) { return later }
   }
