@@ -101,12 +101,9 @@ fn hauled_in(lane: Int) -> F64 {
   total
 }
 
-fn click_boat(number: Int, event: PointerEvent) {
-  // A double click on "Next beach" can end on a boat that has only just appeared under it.
-  is_stray = event.click_count > 1 and play.game.moves.is_empty()
-
-  // With a log in hand, the click goes on to the plan, which puts the log down.
-  if play.held is none and not is_stray { play.make(:haul(number)) }
+// With a log in hand, the click goes on to the plan, which puts the log down.
+fn click_boat(number: Int) {
+  if play.held is none { play.make(:haul(number)) }
 }
 
 view BoatButton(number: Int, boat: Boat) {
@@ -120,7 +117,7 @@ view BoatButton(number: Int, boat: Boat) {
     on.pointerleave={play.stop_previewing()}
     on.focus={play.watch(number)}
     on.blur={play.stop_previewing()}
-    on.click={click_boat(number, event)}
+    on.click={click_boat(number)}
     on.keydown.enter.prevent={play.make(:haul(number))}
     on.keydown.space.prevent={play.make(:haul(number))}
   >
