@@ -102,3 +102,13 @@ test "a haul names the boats that it drags along" {
   expect status(tab) == "Tern rolls up the beach, and takes Marigold with her."
   expect sterns(tab) == [3.0, 3.0, 3.0, 3.0]
 }
+
+test "beach 11 is named for the six logs that lie on it" {
+  tab = open_tab("/")
+  choose_beach(tab, 11)
+  expect tab.count(css(".log")) == 6 and moves_left(tab) == "16 moves left"
+  expect tab.texts(css(".chooser")) == ["11. Six Logs"]
+  expect tab.texts(css(".advice")) == ["Four boats, six logs, and the wind is getting up."]
+  tab.click(css(".chooser"))
+  expect tab.texts(css("li:nth-child(11) :is(strong, small)")) == ["11. Six Logs", "Par 12"]
+}
