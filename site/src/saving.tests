@@ -1,4 +1,4 @@
-import test_tabs { css, open_tab }
+import test_tabs { BrowserTab, css, open_blank_tab, open_tab }
 import ./page_helpers {
   carry_the_log, choose_beach, log_rows, moves_left, press, sterns, win_first_beach,
 }
@@ -79,4 +79,32 @@ test "muting is remembered" {
   tab.click("Mute")
   tab.reload()
   expect tab.attribute("Mute", "aria-pressed") == "true"
+}
+
+fn open_with_saved(key: Str, value: Str) -> BrowserTab {
+  tab = open_blank_tab()
+  tab.store(:local, key, value)
+  tab.visit("/")
+  tab
+}
+
+// What players' browsers already call each beach. Renaming a beach mustn't change this list.
+const saved_names: List<Text> = [
+  "First Drops", "Side by Side", "Lend a Log", "Hand-Me-Downs", "The Mooring Post",
+  "Three's Company", "Not Yet", "Nose to Tail", "Parting Ways", "Odd One Out", "Five Logs",
+  "All Hands",
+]
+
+test "every beach finds the score and the game that were saved for it" {
+  set_time_limit(120s)
+  number = each(1..=12)
+  name = saved_names[number - 1]
+  tab = open_with_saved("scores", `{"best":{"NAME":13}}`.replace("NAME", name))
+  tab.store(:local, "attempt", `{"level":"NAME","moves":[]}`.replace("NAME", name))
+  tab.reload()
+  expect tab.texts(css(".chooser"))[0].starts_with("{number}. ")
+  tab.click(css(".chooser"))
+  records = tab.texts(css(".level small"))
+  expect records[number - 1].starts_with("Best 13, ")
+  expect records.count(record => record.starts_with("Best")) == 1
 }
