@@ -37,6 +37,9 @@ The brief left these open, and this is how they were decided.
   stands still, or a boat into the wall or another boat.
 - A boat of odd length has a middle space, and a log there is on neither side.
 
+A number of boats or logs that a beach's name or advice gives is true of that beach. Nobody loses a
+score or a game when a beach is renamed, since they're saved under the name that it first had.
+
 ## What's proved
 
 These hold for every beach and every move that the game accepts. Most are written out in
@@ -62,6 +65,8 @@ These hold for every beach and every move that the game accepts. Most are writte
   with the game.
 - That each beach can be won in its par and in no fewer moves. Two different searches agree on it,
   though both use the game's own moves.
+- That the numbers in each beach's name and advice are true, and that each beach finds the score and
+  the game that earlier versions saved for it.
 - Everything on the page: the drawings, the animation, the outlines, the words, hints, undo, saving
   and the phone's layout. One test wins all twelve beaches by following the hints.
 

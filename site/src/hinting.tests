@@ -1,6 +1,6 @@
-import test_tabs { BrowserTab, css, open_tab, wait }
+import test_tabs { css, open_tab, wait }
 import ./levels { levels }
-import ./page_helpers { carry_the_log, choose_beach, position, press, status }
+import ./page_helpers { carry_the_log, choose_beach, follow_hint, position, press, status }
 
 with test_tabs
 
@@ -24,15 +24,6 @@ test "a hint says when it's too late, and taking back that many moves mends it" 
   for _ in 0..2 { press(tab, "Undo") }
   press(tab, "Hint")
   expect status(tab) == "Haul Puffin."
-}
-
-// The hint's words are the labels of the controls to press.
-fn follow_hint(tab: BrowserTab) {
-  tab.click("Hint")
-  wait(100ms)
-  for sentence in status(tab).replace("Take", "Pick up").split('.') {
-    if not sentence.is_blank() { tab.press_in(sentence.trim(), "enter") }
-  }
 }
 
 test "following the hints wins every beach in par" {

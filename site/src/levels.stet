@@ -5,8 +5,11 @@ import ./chart { read_chart }
 // How many moves more than the fewest possible the storm allows.
 const spare_moves = 4
 
-// `par` is the fewest moves that save the fleet.
-pub data Level { name: Text, advice: Text, par: Size, chart: Text }
+// `par` is the fewest moves that save the fleet. A level that's renamed needs its `first_name`.
+pub data Level { name: Text, first_name: Text? = none, advice: Text, par: Size, chart: Text }
+
+// What scores and games are saved under. It never changes, since players' browsers already have it.
+pub fn Level.saved_name(self) -> Text { @first_name else @name }
 
 pub fn Level.beach(self) -> Beach { read_chart(@chart) else panic("a level's chart is wrong") }
 
@@ -114,8 +117,9 @@ pub const levels: List<Level> = [
       """,
   },
   Level {
-    name: "Five Logs",
-    advice: "Four boats, five logs, and the wind is getting up.",
+    name: "Six Logs",
+    first_name: "Five Logs",
+    advice: "Four boats, six logs, and the wind is getting up.",
     par: 12,
     chart: """
       .|aAaaAa........

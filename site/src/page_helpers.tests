@@ -33,6 +33,13 @@ pub fn point_at_row(tab: BrowserTab, row: F64) {
 
 pub fn moves_left(tab: BrowserTab) -> Text { tab.texts(css(".moves-left")).join("") }
 
+// Each place is the end of a label, such as "lane 2, row 1".
+pub fn carry(tab: BrowserTab, from: Str, to: Str) {
+  tab.press_in("Pick up the log in {from}", "enter")
+  tab.press_in(css(".destination[aria-label$=' in {to}']"), "enter")
+  wait(2s)
+}
+
 // Carries the only loose log to the only place that it can go.
 pub fn carry_the_log(tab: BrowserTab) {
   tab.click(css(".handle"))
@@ -48,4 +55,13 @@ pub fn win_first_beach(tab: BrowserTab) {
 pub fn choose_beach(tab: BrowserTab, number: Int) {
   tab.click(css(".chooser"))
   tab.click(css("li:nth-child({number}) .level"))
+}
+
+// The hint's words are the labels of the controls to press.
+pub fn follow_hint(tab: BrowserTab) {
+  tab.click("Hint")
+  wait(100ms)
+  for sentence in status(tab).replace("Take", "Pick up").split('.') {
+    if not sentence.is_blank() { tab.press_in(sentence.trim(), "enter") }
+  }
 }

@@ -136,7 +136,7 @@ fn save() {
 
 task resume {
   attempt = progress.last_attempt()
-  if levels.find_where(it => it.name == attempt.level) is some(number) {
+  if levels.find_where(it => it.saved_name() == attempt.level) is some(number) {
     load(number, attempt.moves)
   }
 }

@@ -17,16 +17,17 @@ live attempt = storage.slot("attempt", Attempt {})
 
 pub live total_stars = levels.sum(level => stars(level))
 
-pub fn best(level: Level) -> Int? { @scores.value.best.get(level.name) }
+pub fn best(level: Level) -> Int? { @scores.value.best.get(level.saved_name()) }
 
 pub fn stars(level: Level) -> Int { level.stars_for(best(level) else return 0) }
 
 pub fn record_win(level: Level, moves: Int) {
-  @scores.change(it => it.best[level.name] = min(moves, it.best.get(level.name) else moves))
+  name = level.saved_name()
+  @scores.change(it => it.best[name] = min(moves, it.best.get(name) else moves))
 }
 
 pub fn last_attempt() -> Attempt { @attempt.value }
 
 pub fn save_attempt(level: Level, moves: [Move]) {
-  @attempt.set(Attempt { level: level.name, moves: moves.list() })
+  @attempt.set(Attempt { level: level.saved_name(), moves: moves.list() })
 }

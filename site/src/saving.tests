@@ -1,6 +1,7 @@
-import test_tabs { BrowserTab, css, open_blank_tab, open_tab }
+import test_tabs { BrowserTab, css, open_blank_tab, open_tab, wait }
 import ./page_helpers {
-  carry_the_log, choose_beach, log_rows, moves_left, press, sterns, win_first_beach,
+  carry, carry_the_log, choose_beach, follow_hint, log_rows, moves_left, press, sterns,
+  win_first_beach,
 }
 
 with test_tabs
@@ -107,4 +108,39 @@ test "every beach finds the score and the game that were saved for it" {
   records = tab.texts(css(".level small"))
   expect records[number - 1].starts_with("Best 13, ")
   expect records.count(record => record.starts_with("Best")) == 1
+}
+
+test "a score from when beach 11 was Five Logs is kept, and a worse win doesn't replace it" {
+  set_time_limit(120s)
+  tab = open_with_saved("scores", `{"best":{"Five Logs":12}}`)
+  expect_best_of_12_on_beach_11(tab)
+  tab.click("Mute")
+  choose_beach(tab, 11)
+  press(tab, "Haul Puffin")
+
+  // Two moves are wasted on taking a log away and bringing it back.
+  carry(tab, "lanes 1 to 2, row 1", "lanes 3 to 4, row 1")
+  carry(tab, "lanes 3 to 4, row 1", "lanes 1 to 2, row 1")
+  for _ in 0..11 { follow_hint(tab) }
+  wait(3s)
+  expect tab.is_visible("You did it in 14 moves. It can be done in 12.")
+  tab.reload()
+  expect_best_of_12_on_beach_11(tab)
+}
+
+fn expect_best_of_12_on_beach_11(tab: BrowserTab) {
+  tab.click(css(".chooser"))
+  expect tab.texts(css("li:nth-child(11) :is(strong, small)"))
+    == ["11. Six Logs", "Best 12, par 12"]
+  expect tab.count(css("li:nth-child(11) .earned")) == 3 and tab.is_visible("3 of 36 stars")
+  tab.click("Close")
+}
+
+test "a game that was left on Five Logs goes on as Six Logs, and is saved again" {
+  tab = open_with_saved("attempt", `{"level":"Five Logs","moves":[{"haul":0}]}`)
+  expect tab.is_visible("11. Six Logs") and moves_left(tab) == "15 moves left"
+  press(tab, "Undo")
+  expect moves_left(tab) == "16 moves left"
+  tab.reload()
+  expect tab.is_visible("11. Six Logs") and moves_left(tab) == "16 moves left"
 }
