@@ -1,5 +1,6 @@
 import ./beach { Beach, rows }
 import ./chart { read_chart }
+import ./moves { Move }
 
 pub fn charted(chart: Str) -> Beach { read_chart(chart) else panic("the chart is disorderly") }
 
@@ -23,4 +24,16 @@ pub fn chart_of(beach: Beach) -> Text {
 
 fn blank_for(line_number: Int) -> u8 {
   if line_number % 2 == 0 { '.' } else { ' ' }
+}
+
+// Every haul, and a carry of every roller to every place, allowed or not.
+pub fn every_move(beach: Beach) -> List<Move> {
+  var moves = List.filled_by(beach.boats.size, boat => Move.haul(boat))
+  for roller in 0..beach.rollers.size {
+    for lane in 0..beach.lanes {
+      for row in 0..rows { moves.push(:carry(roller, lane, row)) }
+    }
+  }
+
+  moves
 }

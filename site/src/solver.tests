@@ -1,5 +1,4 @@
-import ./beach { rows }
-import ./helpers { charted }
+import ./helpers { charted, every_move }
 import ./levels { levels }
 
 // Tries every roller in every place, a move at a time, with none of the solver's short cuts.
@@ -22,17 +21,6 @@ fn fewest_moves_plainly(start: Beach) -> Int? {
   }
 
   none
-}
-
-fn every_move(beach: Beach) -> List<Move> {
-  var moves = List.filled_by(beach.boats.size, boat => Move.haul(boat))
-  for roller in 0..beach.rollers.size {
-    for lane in 0..beach.lanes {
-      for row in 0..rows { moves.push(:carry(roller, lane, row)) }
-    }
-  }
-
-  moves
 }
 
 test "a plain search agrees with every level's par" {

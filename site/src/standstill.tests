@@ -1,5 +1,12 @@
+import json
 import test_tabs { BrowserTab, css, open_tab }
+import ./game { Game }
+import ./helpers { every_move }
+import ./levels { Level, levels }
+import ./moves { layout_of }
 import ./page_helpers { carry, choose_beach, moves_left, press, status }
+import ./progress { Attempt }
+import ./solver { possible_steps }
 
 with test_tabs
 
@@ -34,4 +41,59 @@ test "the page says when nothing can be moved, and the status and hints work as 
   press(tab, "Hint")
   expect status(tab) == "It can't be done from here in time. Take back 3 moves."
   expect advice(tab) == sentence
+}
+
+// A shortest game to each position that can be reached on this beach.
+fn reachable_games(level: Level) -> List<Game> {
+  var games: List<Game> = [Game(level.beach(), level.limit())]
+  var seen = Set.of([layout_of(level.beach())]), at = 0
+  while at < games.size {
+    for step in possible_steps(games[at].beach) {
+      if seen.has(layout_of(step.after)) { continue }
+      var next = games[at]
+      _ = next.play(step.move) catch _ { break }
+      seen.add(layout_of(step.after))
+      games.push(next)
+    }
+
+    at += 1
+  }
+
+  games
+}
+
+fn refuses_every_move(game: Game) -> Bool {
+  var tried = game
+  for move in every_move(game.beach) {
+    _ = tried.play(move) catch _ { continue }
+    return false
+  }
+
+  true
+}
+
+fn advice_on_opening(tab: BrowserTab, level: Level, game: Game) -> Text {
+  tab.store(:local, "attempt", json.encode(Attempt {
+    level: level.saved_name(),
+    moves: game.moves,
+  }))
+
+  tab.reload()
+  expect moves_left(tab).starts_with("{game.moves_left()} move")
+  advice(tab)
+}
+
+test "every standstill on every beach is told of, and a spread of other positions isn't" {
+  set_time_limit(120s)
+  level = levels[each(0..levels.size)]
+  tab = open_tab("/")
+  games = reachable_games(level)
+  for at, game in games {
+    if game.outcome() == :playing and refuses_every_move(game) {
+      expect advice_on_opening(tab, level, game) == sentence
+      expect advice_on_opening(tab, level, game.rewound_to(game.moves.size - 1)) == level.advice
+    } else if at % games.size.ceil_div(4) == 0 {
+      expect advice_on_opening(tab, level, game) == level.advice
+    }
+  }
 }
