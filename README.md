@@ -18,6 +18,10 @@ Drag a log with a white outline to carry it, or press it and then press where it
 free. Hint gives the next move of a shortest win, or says how many moves to take back. It all works
 by mouse, touch or keyboard, and `?` lists the keys. The browser keeps your scores and your game.
 
+Exactly when a game isn't over and no haul or carry is allowed, the page says "Nothing can be
+moved. Take back a move, or restart." in place of the beach's advice, and to a screen reader. It
+doesn't say so while any move is allowed, even if the beach can no longer be won.
+
 ## The rules
 
 - A haul moves a boat two spaces, and each log under it one. Any other boat on such a log goes two
@@ -35,6 +39,7 @@ The brief left these open, and this is how they were decided.
 - Posts stand between lanes, so they stop only the logs that are long enough to lie across that line.
 - A haul is refused if it would drive a log into a post, the sea wall or the stern of a boat that
   stands still, or a boat into the wall or another boat.
+- A carry that would leave the logs just as they are is refused.
 - A boat of odd length has a middle space, and a log there is on neither side.
 
 A number of boats or logs that a beach's name or advice gives is true of that beach. Nobody loses a
@@ -56,6 +61,8 @@ These hold for every beach and every move that the game accepts. Most are writte
   logs don't roll.
 - A game never goes over its limit of moves, takes none once it's over, and isn't changed by one
   that's refused. It's won exactly when every stern is past the tide mark.
+- A game counts as being at a standstill exactly when it isn't over and would refuse every haul and
+  every carry. That the page then says so is only tested.
 
 ## What's only tested
 
@@ -68,9 +75,11 @@ These hold for every beach and every move that the game accepts. Most are writte
 - That the numbers in each beach's name and advice are true, and that each beach finds the score and
   the game that earlier versions saved for it.
 - Everything on the page: the drawings, the animation, the outlines, the words, hints, undo, saving
-  and the phone's layout. One test wins all twelve beaches by following the hints.
+  and the phone's layout. One test wins all twelve beaches by following the hints, and another opens
+  the page on every standstill that can be reached.
 
-Nobody has listened to the sounds. The tests only check that the mute button is remembered.
+Nobody has listened to the sounds. The tests only check that the mute button is remembered. Nor has
+anyone tried a screen reader. The tests check that a standstill is told of in a live region.
 
 ## The code
 

@@ -1,7 +1,7 @@
 // One attempt at a beach, against a limit of moves.
 import ./beach { Beach }
 import ./laws { has_same_logs, is_lawful_step }
-import ./moves { Move, Refusal, Step, try_move }
+import ./moves { Move, Refusal, Step, has_allowed_move, is_allowed, try_move }
 
 pub type Outcome = playing | won | lost
 
@@ -27,7 +27,15 @@ pub fn Game.outcome(self) -> Outcome {
   if @moves_left() == 0 { :lost } else { :playing }
 }
 
+// The game isn't over, and yet `play` would refuse every move.
+pub fn Game.is_at_standstill(self) -> Bool {
+  claim result == (@outcome() == :playing and every move: Move { not is_allowed(@beach, move) })
+
+  @outcome() == :playing and not has_allowed_move(@beach)
+}
+
 pub fn Game.play(edit self, move: Move) -> Step fails Refusal {
+  claim succeeds == ((old self).outcome() == :playing and is_allowed(old @beach, move))
   claim if fails { identical(self, old self) }
   claim if succeeds {
     (old self).outcome() == :playing and @moves == old @moves + [move]

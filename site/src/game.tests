@@ -30,3 +30,15 @@ test "a replay stops at the first move that breaks a rule" {
   expect chart_of(game.beach) == "...AaAa........."
   expect chart_of(game.rewound_to(0).beach) == ".aAaA..........."
 }
+
+test "a game with no move to make is at a standstill, unless it's over" {
+  tipping = charted(".AaaA...........")
+  expect Game(tipping, 1).is_at_standstill()
+  expect not Game(tipping, 0).is_at_standstill()
+  expect not Game(charted("........aaaa...."), 1).is_at_standstill()
+}
+
+test "one haul or one carry is enough to go on with, even if it leads to no win" {
+  expect not Game(charted(".aAaA..........."), 9).is_at_standstill()
+  expect not Game(charted("|AaaA..........."), 9).is_at_standstill()
+}

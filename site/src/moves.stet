@@ -1,6 +1,6 @@
 // A whole move: a haul or a carry, and then the rolling that follows it.
 import json { Json }
-import ./beach { Beach, Lane, Roller, Row }
+import ./beach { Beach, Lane, Roller, Row, most_lanes, rows }
 import ./carry { Hitch, carry }
 import ./haul { Snag, haul }
 import ./laws { is_lawful_step, topples_no_boat_in_danger }
@@ -39,6 +39,47 @@ pub fn try_move(before: Beach, move: Move) -> Step fails Refusal {
   }
 
   Step { move, before, shifted, after }
+}
+
+pub fn is_allowed(beach: Beach, move: Move) -> Bool {
+  _ = try_move(beach, move) catch _ { return false }
+  true
+}
+
+pub fn has_allowed_move(beach: Beach) -> Bool {
+  claim result == any move: Move { is_allowed(beach, move) }
+
+  for boat in 0..beach.boats.size {
+    if is_allowed(beach, :haul(boat)) { return true }
+  }
+
+  for roller in 0..beach.rollers.size {
+    invariant every r in 0..roller {
+      every l: Lane {
+        every w: Row { not is_allowed(beach, :carry(r, l, w)) }
+      }
+    }
+
+    for lane in 0..most_lanes {
+      invariant every l in 0..lane {
+        every w: Row { not is_allowed(beach, :carry(roller, l, w)) }
+      }
+
+      for row in 0..rows {
+        if is_allowed(beach, :carry(roller, lane, row)) { return true }
+      }
+    }
+  }
+
+  prove every b: Int { not is_allowed(beach, :haul(b)) }
+  prove every r: Int {
+    every l: Lane {
+      every w: Row { not is_allowed(beach, :carry(r, l, w)) }
+    }
+  }
+
+  prove every move: Move { not is_allowed(beach, move) } by { cases move }
+  false
 }
 
 fn shift(beach: Beach, move: Move) -> Beach fails Refusal {

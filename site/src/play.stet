@@ -29,6 +29,7 @@ var motion: Motion? = none
 pub live level = levels[@level_number]
 pub live beach = @game.beach
 pub live outcome = @game.outcome()
+pub live is_at_standstill = @game.is_at_standstill()
 pub live can_undo = @history.can_undo()
 pub live can_redo = @history.can_redo()
 pub live is_moving = @motion is not none

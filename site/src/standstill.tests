@@ -4,7 +4,9 @@ import ./game { Game }
 import ./helpers { every_move }
 import ./levels { Level, levels }
 import ./moves { layout_of }
-import ./page_helpers { carry, choose_beach, moves_left, press, status }
+import ./page_helpers {
+  carry, choose_beach, carry_the_log, moves_left, press, status, win_first_beach,
+}
 import ./progress { Attempt }
 import ./solver { possible_steps }
 
@@ -41,6 +43,65 @@ test "the page says when nothing can be moved, and the status and hints work as 
   press(tab, "Hint")
   expect status(tab) == "It can't be done from here in time. Take back 3 moves."
   expect advice(tab) == sentence
+}
+
+test "the sentence follows a reload, an undo, a redo and a restart, and is spoken" {
+  set_time_limit(120s)
+  usual = "A log that goes under too early is a log that you can't have later."
+  tab = stall_on_beach_7()
+  tab.reload()
+  expect advice(tab) == sentence
+  press(tab, "Undo")
+  expect advice(tab) == usual and tab.count(css(".words [aria-live=polite]:empty")) == 1
+  press(tab, "Redo")
+  expect advice(tab) == sentence and tab.texts(css(".words [aria-live=polite]")) == [sentence]
+  press(tab, "Restart")
+  expect advice(tab) == usual
+  press(tab, "Undo")
+  expect advice(tab) == sentence
+}
+
+test "logs that can be lifted, but only put back as they were, are a standstill too" {
+  set_time_limit(120s)
+  tab = open_muted(9)
+  press(tab, "Haul Puffin")
+  carry(tab, "lane 2, row 8", "lane 1, row 11")
+  for boat in ["Puffin", "Puffin", "Selkie"] { press(tab, "Haul {boat}") }
+  carry(tab, "lanes 1 to 2, row 1", "lanes 1 to 2, row 15")
+
+  // She's safe by now, so a press on her middle would pick up the log that lies there.
+  tab.press_in("Haul Puffin", "enter")
+  carry(tab, "lanes 1 to 2, row 16", "lanes 1 to 2, row 1")
+  carry(tab, "lane 1, row 8", "lane 2, row 8")
+  press(tab, "Haul Selkie")
+  carry(tab, "lane 1, row 14", "lane 2, row 10")
+  expect advice(tab) == levels[8].advice
+  press(tab, "Haul Selkie")
+  expect moves_left(tab) == "2 moves left" and advice(tab) == sentence
+  tab.press_in("Pick up the log in lanes 1 to 2, row 1", "enter")
+  expect tab.count(css(".lifted")) == 1 and tab.count(css(".destination")) == 0
+  expect advice(tab) == sentence
+}
+
+test "a game that's won or lost isn't called a standstill" {
+  set_time_limit(120s)
+  tab = open_muted(1)
+  win_first_beach(tab)
+  expect tab.is_visible("High and dry") and advice(tab) == levels[0].advice
+  press(tab, "Play it again")
+  for _ in 0..9 { carry_the_log(tab) }
+  expect moves_left(tab) == "0 moves left" and advice(tab) == levels[0].advice
+}
+
+test "the sentence fits every size of window" {
+  set_time_limit(120s)
+  tab = stall_on_beach_7()
+  for (width, height) in [(1280, 800), (720, 900), (390, 800), (320, 568), (740, 360), (568, 320)] {
+    tab.resize(width, height)
+    box = tab.bounding_box(css(".advice", text: sentence))
+    expect box.x >= 0.0 and box.x + box.width <= F64(width)
+    expect box.height >= 12.0 and box.y + box.height <= F64(height)
+  }
 }
 
 // A shortest game to each position that can be reached on this beach.

@@ -18,6 +18,7 @@ footer { min-height: 4.75rem }
 [role="status"] { font: 1.25rem/1.25 var(--font-heading) }
 .refused { color: #ffab97 }
 .advice { margin-top: 0.15rem; font-size: 0.9rem; line-height: 1.3; color: var(--mist) }
+.standstill { font-weight: 700; color: var(--gold) }
 .tools { display: flex; gap: 0.5rem }
 
 @media (width < 1000px) {

@@ -65,7 +65,13 @@ pub view BottomBar() {
       <p role="status" class.refused={play.held is none and play.notice is :refused(_)}>
         {@message}
       </p>
-      <p class="advice">{play.level.advice}</p>
+      // This is always drawn, since a screen reader only hears changes to a region that was there.
+      <div aria-live="polite">
+        if play.is_at_standstill {
+          <p class="advice standstill">"Nothing can be moved. Take back a move, or restart."</p>
+        }
+      </div>
+      if not play.is_at_standstill { <p class="advice">{play.level.advice}</p> }
     </div>
     <div class="tools">
       <button
