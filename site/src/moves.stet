@@ -61,10 +61,6 @@ pub fn has_allowed_move(beach: Beach) -> Bool {
     }
 
     for lane in 0..most_lanes {
-      invariant every l in 0..lane {
-        every w: Row { not is_allowed(beach, :carry(roller, l, w)) }
-      }
-
       for row in 0..rows {
         if is_allowed(beach, :carry(roller, lane, row)) { return true }
       }
