@@ -1,4 +1,4 @@
-import test_tabs { css, open_tab, wait }
+import test_tabs { BoundingBox, css, open_tab, wait }
 import ./levels { levels }
 import ./page_helpers { carry_the_log, choose_beach, follow_hint, position, press, status }
 
@@ -39,4 +39,22 @@ test "following the hints wins every beach in par" {
   for _ in 0..par { follow_hint(tab) }
   wait(3s)
   expect tab.is_visible("You did it in {par} moves, and nobody could do it in fewer.")
+}
+
+// The least room that's left on any side. It's negative if `inner` sticks out.
+fn clearance(outer: BoundingBox, inner: BoundingBox) -> F64 {
+  right = outer.x + outer.width - inner.x - inner.width
+  below = outer.y + outer.height - inner.y - inner.height
+  min(min(inner.x - outer.x, right), min(inner.y - outer.y, below))
+}
+
+test "the mark on Marigold stands clear of her hull" {
+  set_time_limit(120s)
+  tab = open_tab("/")
+  tab.resize(1280, 800)
+  choose_beach(tab, 10)
+  press(tab, "Hint")
+  expect status(tab) == "Haul Marigold."
+  hull = tab.bounding_box(css(".boat.paint-2 .gunwale"))
+  expect clearance(tab.bounding_box(css(".hinted-boat")), hull) >= 12.0
 }
