@@ -1,4 +1,4 @@
-import test_tabs { BoundingBox, css, open_tab, wait }
+import test_tabs { BoundingBox, BrowserTab, css, open_tab, wait }
 import ./levels { levels }
 import ./page_helpers { carry_the_log, choose_beach, follow_hint, position, press, status }
 
@@ -57,4 +57,44 @@ test "the mark on Marigold stands clear of her hull" {
   expect status(tab) == "Haul Marigold."
   hull = tab.bounding_box(css(".boat.paint-2 .gunwale"))
   expect clearance(tab.bounding_box(css(".hinted-boat")), hull) >= 12.0
+}
+
+// Boxes leave out the width of a line, so a quarter of the hull's beam is allowed for that.
+fn expect_pointed_at(tab: BrowserTab, boat: Int) {
+  hulls = tab.bounding_boxes(css(".boat .gunwale"))
+  hull = hulls[boat]
+  room = min(hull.width, hull.height) / 4.0
+  for part in tab.bounding_boxes(css(".hint :not(g)")) {
+    expect clearance(part, hull) >= room or not part.overlaps(hull)
+  }
+
+  mark = tab.bounding_box(css(".hinted-boat"))
+  expect hulls.filter(other => clearance(mark, other) >= room) == [hull]
+  expect clearance(tab.bounding_box(css(".plan")), mark) >= 0.0
+}
+
+// Beach 4 has two boats in one lane, one of them at the water's edge, and beach 11 has a long one.
+test "a mark surrounds just the boat that the hint names, and no part of it lies on her" {
+  set_time_limit(120s)
+  (width, is_motion_reduced) = each((1280, false), (390, true))
+  tab = open_tab("/")
+  tab.resize(width, 800)
+  tab.set_reduced_motion(is_motion_reduced)
+  tab.set_frame_rate(3)
+  var marked = Set<Text>()
+  for number in [4, 11] {
+    choose_beach(tab, number)
+    names = tab.texts(css(".boat .name"))
+    for _ in 0..4 {
+      press(tab, "Hint")
+      if names.find_where(name => status(tab) == "Haul {name}.") is some(boat) {
+        expect_pointed_at(tab, boat)
+        marked.add(names[boat])
+      }
+
+      follow_hint(tab)
+    }
+  }
+
+  expect marked == Set.of(["Puffin", "Selkie", "Marigold"])
 }
