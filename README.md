@@ -15,8 +15,9 @@ It's written in Stet, whose pages are experimental. It has been tried only in Ch
 
 Press a boat to haul it. Pointing at one first outlines what would move, in red if it can't be done.
 Drag a log with a white outline to carry it, or press it and then press where it should go. Undo is
-free. Hint gives the next move of a shortest win, or says how many moves to take back. It all works
-by mouse, touch or keyboard, and `?` lists the keys. The browser keeps your scores and your game.
+free. Hint gives the next move of a shortest win, or says how many moves to take back. A boat that
+it names gets a ring and an arrow, which leave her color, name and number in view. It all works by
+mouse, touch or keyboard, and `?` lists the keys. The browser keeps your scores and your game.
 
 Exactly when a game isn't over and no haul or carry is allowed, the page says "Nothing can be
 moved. Take back a move, or restart." in place of the beach's advice, and to a screen reader. It
@@ -77,6 +78,9 @@ These hold for every beach and every move that the game accepts. Most are writte
 - Everything on the page: the drawings, the animation, the outlines, the words, hints, undo, saving
   and the phone's layout. One test wins all twelve beaches by following the hints, and another opens
   the page on every standstill that can be reached.
+
+Tests measure that a hinted boat's mark lies clear of her. That it's easy to see was judged from
+pictures.
 
 Nobody has listened to the sounds. The tests only check that the mute button is remembered. Nor has
 anyone tried a screen reader. The tests check that a standstill is told of in a live region.

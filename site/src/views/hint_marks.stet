@@ -1,23 +1,15 @@
 // Rings that pick out what a hint is about.
 import ../beach { Roller }
-import ../geometry { Point, x_of, y_of }
+import ../geometry { Point, row_size, x_of, y_of }
 import ../motion { spot_of }
 import ../moves { Move }
 import ../play
-import ./pieces { hull_outline, log_length, log_placement }
+import ./pieces { log_length, log_placement }
 
 pub view HintMarks(move: Move) {
   <g class="hint">
     match move {
-      :haul(number) => {
-        boat = play.beach.boats[number]
-        y = y_of(F64(boat.lane) + 0.5, play.beach.lanes)
-        <path
-          class="hinted-boat"
-          d={hull_outline(boat.length)}
-          transform="translate({x_of(F64(boat.stern))} {y})"
-        />
-      }
+      :haul(number) => <BoatMark number={number}/>
       :carry(index, lane, row) => {
         roller = play.beach.rollers[index]
         place = Roller { ..roller, lane, row }
@@ -26,6 +18,20 @@ pub view HintMarks(move: Move) {
         <path class="route" d={route(roller, place)}/>
       }
     }
+  </g>
+}
+
+// A ring that stands clear of the hull, and an arrow behind it. They're dark and white, since no
+// boat is painted either.
+view BoatMark(number: Int) {
+  live boat = play.beach.boats[number]
+  live y = y_of(F64(@boat.lane) + 0.5, play.beach.lanes)
+  live length = F64(@boat.length) * row_size + 26.0
+
+  <g class="hinted-boat" transform="translate({x_of(play.pose.sterns[number])} {@y})">
+    <rect class="casing" x="-13" y="-44" width={@length} height="88" rx="30"/>
+    <rect class="core" x="-13" y="-44" width={@length} height="88" rx="30"/>
+    <path class="arrow" d="M -46 -28 L -12 0 L -46 28 Z"/>
   </g>
 }
 
