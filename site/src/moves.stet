@@ -54,11 +54,7 @@ pub fn has_allowed_move(beach: Beach) -> Bool {
   }
 
   for roller in 0..beach.rollers.size {
-    invariant every r in 0..roller {
-      every l: Lane {
-        every w: Row { not is_allowed(beach, :carry(r, l, w)) }
-      }
-    }
+    invariant every earlier in 0..roller { has_no_carry(beach, earlier) }
 
     for lane in 0..most_lanes {
       for row in 0..rows {
@@ -67,15 +63,16 @@ pub fn has_allowed_move(beach: Beach) -> Bool {
     }
   }
 
-  prove every b: Int { not is_allowed(beach, :haul(b)) }
-  prove every r: Int {
-    every l: Lane {
-      every w: Row { not is_allowed(beach, :carry(r, l, w)) }
-    }
-  }
-
+  prove every boat: Int { not is_allowed(beach, :haul(boat)) }
+  prove every roller: Int { has_no_carry(beach, roller) }
   prove every move: Move { not is_allowed(beach, move) } by { cases move }
   false
+}
+
+spec fn has_no_carry(beach: Beach, roller: Int) -> Bool {
+  every lane: Lane {
+    every row: Row { not is_allowed(beach, :carry(roller, lane, row)) }
+  }
 }
 
 fn shift(beach: Beach, move: Move) -> Beach fails Refusal {

@@ -1,4 +1,5 @@
-// What the browser keeps between visits. Levels go by name, so that they can be put in a new order.
+// What the browser keeps between visits. Levels go by `saved_name`, so that they can be renamed or
+// put in a new order.
 import json { Json }
 import storage
 import ./levels { Level, levels }
