@@ -11,10 +11,7 @@ pub fn is_pinned(beach: Beach, roller: Roller) -> Bool {
 
 pub fn carry(beach: Beach, index: Int, lane: Lane, row: Row) -> Beach fails Hitch {
   proved require 0 <= index < beach.rollers.size
-  claim if succeeds { is_lawful_carry(beach, result, index) }
-  claim if succeeds {
-    result.rollers[index].lane == lane and result.rollers[index].row == row
-  }
+  claim if succeeds { is_lawful_carry(beach, result, index, lane, row) }
 
   if is_pinned(beach, beach.rollers[index]) { fail Hitch.pinned }
   place = Roller { ..beach.rollers[index], lane, row }

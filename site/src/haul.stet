@@ -14,8 +14,7 @@ pub type Snag =
 
 pub fn haul(beach: Beach, leader: Int) -> Beach fails Snag {
   proved require 0 <= leader < beach.boats.size
-  claim if succeeds { is_lawful_haul(beach, result) }
-  claim if succeeds { result.boats[leader].stern == beach.boats[leader].stern + 2 }
+  claim if succeeds { is_lawful_haul(beach, result, leader) }
 
   convoy = convoy_of(beach, leader)
   boats = moved_boats(beach, convoy)

@@ -5,27 +5,37 @@ import ./moves { Step }
 
 pub spec fn is_lawful_step(step: Step) -> Bool {
   is_lawful_rolling(step.shifted, step.after) and match step.move {
-    :haul(_) => is_lawful_haul(step.before, step.shifted)
-    :carry(roller, _, _) => is_lawful_carry(step.before, step.shifted, roller)
+    :haul(boat) => is_lawful_haul(step.before, step.shifted, boat)
+    :carry(roller, lane, row) => is_lawful_carry(step.before, step.shifted, roller, lane, row)
   }
 }
 
-pub spec fn is_lawful_haul(before: Beach, after: Beach) -> Bool {
+pub spec fn is_lawful_haul(before: Beach, after: Beach, hauled: Int) -> Bool {
   has_same_logs(before, after)
-    and after.posts == before.posts
+    and has_same_ground(before, after)
     and has_same_fleet(before, after)
+    and 0 <= hauled < before.boats.size
+    and after.boats[hauled].stern == before.boats[hauled].stern + 2
     and loaded_logs_go_half_as_far(before, after)
     and moving_boats_stay_balanced(before, after)
 }
 
-// A carry moves one log and nothing else. It never takes one from under a boat that's still in
-// danger, or puts one under a hull.
-pub spec fn is_lawful_carry(before: Beach, after: Beach, carried: Int) -> Bool {
+// A carry moves one log to the place that was asked for, and nothing else. It never takes one from
+// under a boat that's still in danger, or puts one under a hull.
+pub spec fn is_lawful_carry(
+  before: Beach,
+  after: Beach,
+  carried: Int,
+  lane: Int,
+  row: Int,
+) -> Bool {
   has_same_logs(before, after)
+    and has_same_ground(before, after)
     and after.boats == before.boats
-    and after.posts == before.posts
     and (every r, roller in before.rollers { r == carried or after.rollers[r] == roller })
     and 0 <= carried < before.rollers.size
+    and after.rollers[carried].lane == lane
+    and after.rollers[carried].row == row
     and every boat in before.boats {
       (boat.stern >= tide_mark or not is_under(before.rollers[carried], boat))
         and not is_under(after.rollers[carried], boat)
@@ -36,8 +46,8 @@ pub spec fn is_lawful_carry(before: Beach, after: Beach, carried: Int) -> Bool {
 // and stops only when it's caught.
 pub spec fn is_lawful_rolling(before: Beach, after: Beach) -> Bool {
   has_same_logs(before, after)
+    and has_same_ground(before, after)
     and after.boats == before.boats
-    and after.posts == before.posts
     and every r, from in before.rollers {
       to = after.rollers[r]
       to.lane == from.lane
@@ -66,6 +76,10 @@ spec fn is_caught(beach: Beach, roller: Roller) -> Bool {
 pub spec fn has_same_logs(before: Beach, after: Beach) -> Bool {
   after.rollers.size == before.rollers.size
     and every r, roller in before.rollers { after.rollers[r].span == roller.span }
+}
+
+pub spec fn has_same_ground(before: Beach, after: Beach) -> Bool {
+  after.lanes == before.lanes and after.posts == before.posts
 }
 
 // Each boat stays where it is, or goes two rows up its own lane.
