@@ -17,6 +17,7 @@ pub spec fn is_lawful_haul(before: Beach, after: Beach, hauled: Int) -> Bool {
     and 0 <= hauled < before.boats.size
     and after.boats[hauled].stern == before.boats[hauled].stern + 2
     and loaded_logs_go_half_as_far(before, after)
+    and logs_go_only_where_pushed(before, after)
     and moving_boats_stay_balanced(before, after)
 }
 
@@ -104,6 +105,39 @@ pub spec fn loaded_logs_go_half_as_far(before: Beach, after: Beach) -> Bool {
   }
 }
 
+// Any log, loaded or not, keeps its lane. It goes one row uphill if it's pushed, and otherwise
+// stays.
+pub spec fn logs_go_only_where_pushed(before: Beach, after: Beach) -> Bool {
+  every r, roller in before.rollers {
+    after.rollers[r].lane == roller.lane
+      and after.rollers[r].row == roller.row + if is_pushed(before, after, roller) { 1 } else { 0 }
+  }
+}
+
+spec fn is_pushed(before: Beach, after: Beach, roller: Roller) -> Bool {
+  (any b, boat in before.boats { after.boats[b] != boat and is_in_reach(roller, boat) })
+    or (any r, other in before.rollers {
+      after.rollers[r] != other and lies_against(roller, other)
+    })
+}
+
+// The log is under the hull, or in the two rows ahead of its bow.
+spec fn is_in_reach(roller: Roller, boat: Boat) -> Bool {
+  lies_across(roller, boat.lane) and boat.stern <= roller.row < boat.stern + boat.length + 2
+}
+
+spec fn lies_against(upper: Roller, lower: Roller) -> Bool {
+  upper.row == lower.row + 1 and share_a_lane(upper, lower)
+}
+
+spec fn share_a_lane(a: Roller, b: Roller) -> Bool {
+  lies_across(a, b.lane) or lies_across(b, a.lane)
+}
+
+spec fn lies_across(roller: Roller, lane: Int) -> Bool {
+  roller.lane <= lane < roller.lane + roller.span
+}
+
 // Every boat that moves has a log on each side of its middle, when it starts and when it stops.
 pub spec fn moving_boats_stay_balanced(before: Beach, after: Beach) -> Bool {
   every b, boat in before.boats {
@@ -130,6 +164,5 @@ pub spec fn is_balanced(boat: Boat, rollers: [Roller]) -> Bool {
 }
 
 pub spec fn is_under(roller: Roller, boat: Boat) -> Bool {
-  roller.lane <= boat.lane < roller.lane + roller.span
-    and boat.stern <= roller.row < boat.stern + boat.length
+  lies_across(roller, boat.lane) and boat.stern <= roller.row < boat.stern + boat.length
 }
