@@ -1,5 +1,6 @@
 // Works out everything that has to move when one boat is hauled.
 import ./beach { Beach, Boat, Roller }
+import ./laws { Group }
 
 // How far a haul moves a hull, and how far it moves a roller.
 pub const hull_travel = 2
@@ -28,12 +29,17 @@ pub fn convoy_of(beach: Beach, leader: Int) -> Convoy {
     result.boats[b] == (b == leader or result.carries(beach, boat))
   }
 
+  claim result.is_least(beach, leader)
+  claim terminates
+
   var convoy = Convoy {
     boats: List.filled_by(beach.boats.size, b => b == leader),
     rollers: List.filled(beach.rollers.size, false),
   }
 
   loop {
+    decreases convoy.boats.count(it => not it) + convoy.rollers.count(it => not it)
+    invariant convoy.is_least(beach, leader)
     invariant every r, roller in beach.rollers {
       if convoy.rollers[r] { convoy.pushes(beach, roller) }
     }
@@ -54,6 +60,14 @@ pub fn convoy_of(beach: Beach, leader: Int) -> Convoy {
 
 pub spec fn Convoy.fits(self, beach: Beach) -> Bool {
   @boats.size == beach.boats.size and @rollers.size == beach.rollers.size
+}
+
+pub spec fn Convoy.group(self) -> Group { Group { boats: @boats, logs: @rollers } }
+
+pub spec fn Convoy.is_least(self, beach: Beach, leader: Int) -> Bool {
+  every group: Group {
+    if group.could_go_alone(beach, leader) { group.includes(@group()) }
+  }
 }
 
 fn Convoy.next_roller(self, beach: Beach) -> Int? {

@@ -18,6 +18,7 @@ pub spec fn is_lawful_haul(before: Beach, after: Beach, hauled: Int) -> Bool {
     and after.boats[hauled].stern == before.boats[hauled].stern + 2
     and loaded_logs_go_half_as_far(before, after)
     and logs_go_only_where_pushed(before, after)
+    and moves_only_what_it_must(before, after, hauled)
     and moving_boats_stay_balanced(before, after)
 }
 
@@ -119,6 +120,51 @@ spec fn is_pushed(before: Beach, after: Beach, roller: Roller) -> Bool {
     or (any r, other in before.rollers {
       after.rollers[r] != other and lies_against(roller, other)
     })
+}
+
+// Each list says, by position on the beach, whether that boat or log is in the group.
+pub spec data Group { boats: List<Bool>, logs: List<Bool> }
+
+// If a group has the hauled boat, and would push or carry nothing outside itself, then nothing
+// outside it moves. Without this law, a boat in another lane could set off on its own logs.
+pub spec fn moves_only_what_it_must(before: Beach, after: Beach, hauled: Int) -> Bool {
+  every group: Group {
+    if group.could_go_alone(before, hauled) { group.includes(moved_between(before, after)) }
+  }
+}
+
+pub spec fn moved_between(before: Beach, after: Beach) -> Group {
+  Group {
+    boats: range_list(0, before.boats.size).map(b => after.boats[b] != before.boats[b]),
+    logs: range_list(0, before.rollers.size).map(r => after.rollers[r] != before.rollers[r]),
+  }
+}
+
+pub spec fn Group.could_go_alone(self, beach: Beach, hauled: Int) -> Bool {
+  @boats.size == beach.boats.size
+    and @logs.size == beach.rollers.size
+    and 0 <= hauled < @boats.size
+    and @boats[hauled]
+    and every r, roller in beach.rollers {
+      (every b, boat in beach.boats {
+        (if @boats[b] and is_in_reach(roller, boat) { @logs[r] })
+          and (if @logs[r] and is_under(roller, boat) { @boats[b] })
+      })
+        and every l, lower in beach.rollers {
+          if @logs[l] and lies_against(roller, lower) { @logs[r] }
+        }
+    }
+}
+
+pub spec fn Group.includes(self, other: Group) -> Bool {
+  @boats.size == other.boats.size
+    and @logs.size == other.logs.size
+    and (every b, is_in in other.boats {
+      if is_in { @boats[b] }
+    })
+    and every r, is_in in other.logs {
+      if is_in { @logs[r] }
+    }
 }
 
 // The log is under the hull, or in the two rows ahead of its bow.
