@@ -12,6 +12,9 @@ pub fn is_pinned(beach: Beach, roller: Roller) -> Bool {
 pub fn carry(beach: Beach, index: Int, lane: Lane, row: Row) -> Beach fails Hitch {
   proved require 0 <= index < beach.rollers.size
   claim if succeeds { is_lawful_carry(beach, result, index, lane, row) }
+  claim every other: Beach {
+    if is_lawful_carry(beach, other, index, lane, row) { succeeds and result == other }
+  }
 
   if is_pinned(beach, beach.rollers[index]) { fail Hitch.pinned }
   place = Roller { ..beach.rollers[index], lane, row }

@@ -29,7 +29,7 @@ pub fn convoy_of(beach: Beach, leader: Int) -> Convoy {
     result.boats[b] == (b == leader or result.carries(beach, boat))
   }
 
-  claim result.is_least(beach, leader)
+  claim result.group().could_go_alone(beach, leader) and result.is_least(beach, leader)
   claim terminates
 
   var convoy = Convoy {

@@ -1,7 +1,10 @@
 // Hauls a boat, and everything that has to go with it. This stops before loose rollers roll away.
 import ./beach { Beach, Boat, Roller, Side, colliding_boat, rows }
 import ./convoy { Convoy, convoy_of, hull_travel, roller_travel }
-import ./laws { is_lawful_haul }
+import ./laws {
+  is_lawful_haul, loaded_logs_go_half_as_far, logs_go_only_where_pushed, moved_between,
+  moves_only_what_it_must, moving_boats_stay_balanced,
+}
 
 // Why a haul can't be made. The numbers are positions in the beach's lists.
 pub type Snag =
@@ -16,7 +19,21 @@ pub fn haul(beach: Beach, leader: Int) -> Beach fails Snag {
   proved require 0 <= leader < beach.boats.size
   claim if succeeds { is_lawful_haul(beach, result, leader) }
 
+  // Whatever the laws allow is what happens, so no fair haul is refused.
+  claim every other: Beach {
+    if is_lawful_haul(beach, other, leader) { succeeds and result == other }
+  }
+
   convoy = convoy_of(beach, leader)
+  prove every other: Beach {
+    if is_lawful_haul(beach, other, leader) {
+      has_moved_boats(beach, convoy, other.boats)
+        and has_moved_rollers(beach, convoy, other.rollers)
+    }
+  } by {
+    only_the_convoy_can_move(beach, other, leader, convoy)
+  }
+
   boats = moved_boats(beach, convoy)
   rollers = moved_rollers(beach, convoy)
   for b, boat in boats {
@@ -35,22 +52,52 @@ pub fn haul(beach: Beach, leader: Int) -> Beach fails Snag {
     every j, b in rollers { i == j or not a.overlaps(b) }
   }
 
-  Beach(beach.lanes, beach.posts, boats, rollers)
+  hauled = Beach(beach.lanes, beach.posts, boats, rollers)
+  prove loaded_logs_go_half_as_far(beach, hauled)
+  prove logs_go_only_where_pushed(beach, hauled)
+  prove moves_only_what_it_must(beach, hauled, leader)
+  prove moving_boats_stay_balanced(beach, hauled)
+  hauled
+}
+
+proof fn only_the_convoy_can_move(before: Beach, after: Beach, leader: Int, convoy: Convoy) {
+  require is_lawful_haul(before, after, leader)
+  require convoy.group().could_go_alone(before, leader) and convoy.is_least(before, leader)
+  claim has_moved_boats(before, convoy, after.boats)
+  claim has_moved_rollers(before, convoy, after.rollers)
+
+  moved = moved_between(before, after)
+  prove moved.could_go_alone(before, leader)
+  prove moved.includes(convoy.group())
+  prove convoy.group().includes(moved)
+}
+
+spec fn has_moved_boats(beach: Beach, convoy: Convoy, boats: [Boat]) -> Bool {
+  convoy.fits(beach) and boats.size == beach.boats.size and every b, boat in beach.boats {
+    boats[b].lane == boat.lane
+      and boats[b].length == boat.length
+      and boats[b].bow() <= rows
+      and boats[b].stern == boat.stern + if convoy.boats[b] { 2 } else { 0 }
+  }
+}
+
+spec fn has_moved_rollers(beach: Beach, convoy: Convoy, rollers: [Roller]) -> Bool {
+  convoy.fits(beach) and rollers.size == beach.rollers.size and every r, roller in beach.rollers {
+    rollers[r].lane == roller.lane
+      and rollers[r].span == roller.span
+      and not rollers[r].hits_any(beach.posts)
+      and rollers[r].row == roller.row + if convoy.rollers[r] { 1 } else { 0 }
+  }
 }
 
 fn moved_boats(beach: Beach, convoy: Convoy) -> List<Boat> fails Snag {
   proved require convoy.fits(beach)
   claim if succeeds {
-    result.size == beach.boats.size and colliding_boat(result) is none
+    has_moved_boats(beach, convoy, result) and colliding_boat(result) is none
   }
 
-  claim if succeeds {
-    every b, boat in beach.boats {
-      result[b].lane == boat.lane
-        and result[b].length == boat.length
-        and result[b].bow() <= rows
-        and result[b].stern == boat.stern + if convoy.boats[b] { 2 } else { 0 }
-    }
+  claim every other: Beach {
+    if has_moved_boats(beach, convoy, other.boats) { succeeds and result == other.boats }
   }
 
   var boats = List<Boat>()
@@ -66,14 +113,9 @@ fn moved_boats(beach: Beach, convoy: Convoy) -> List<Boat> fails Snag {
 
 fn moved_rollers(beach: Beach, convoy: Convoy) -> List<Roller> fails Snag {
   proved require convoy.fits(beach)
-  claim if succeeds { result.size == beach.rollers.size }
-  claim if succeeds {
-    every r, roller in beach.rollers {
-      result[r].lane == roller.lane
-        and result[r].span == roller.span
-        and not result[r].hits_any(beach.posts)
-        and result[r].row == roller.row + if convoy.rollers[r] { 1 } else { 0 }
-    }
+  claim if succeeds { has_moved_rollers(beach, convoy, result) }
+  claim every other: Beach {
+    if has_moved_rollers(beach, convoy, other.rollers) { succeeds and result == other.rollers }
   }
 
   var rollers = List<Roller>()

@@ -7,7 +7,14 @@ pub spec fn is_lawful_step(step: Step) -> Bool {
   is_lawful_rolling(step.shifted, step.after) and match step.move {
     :haul(boat) => is_lawful_haul(step.before, step.shifted, boat)
     :carry(roller, lane, row) => is_lawful_carry(step.before, step.shifted, roller, lane, row)
+      and not has_logs_in_the_same_places(step.before, step.after)
   }
+}
+
+// It doesn't matter which of two like logs is which.
+pub spec fn has_logs_in_the_same_places(one: Beach, other: Beach) -> Bool {
+  (every roller in one.rollers { other.rollers.has(roller) })
+    and every roller in other.rollers { one.rollers.has(roller) }
 }
 
 pub spec fn is_lawful_haul(before: Beach, after: Beach, hauled: Int) -> Bool {
@@ -44,12 +51,13 @@ pub spec fn is_lawful_carry(
     }
 }
 
-// A loaded log stays where it is. Any other goes straight downhill, never through a post or a hull,
-// and stops only when it's caught.
+// A loaded log stays where it is. Any other goes straight downhill, never through a post, a hull or
+// another log, and stops only when it's caught.
 pub spec fn is_lawful_rolling(before: Beach, after: Beach) -> Bool {
   has_same_logs(before, after)
     and has_same_ground(before, after)
     and after.boats == before.boats
+    and logs_keep_their_order(before, after)
     and every r, from in before.rollers {
       to = after.rollers[r]
       to.lane == from.lane
@@ -58,6 +66,16 @@ pub spec fn is_lawful_rolling(before: Beach, after: Beach) -> Bool {
         and (every row in to.row..from.row { not is_barred(before, from.at(row)) })
         and (is_covered(after, to) or is_caught(after, to))
     }
+}
+
+spec fn logs_keep_their_order(before: Beach, after: Beach) -> Bool {
+  every u, upper in before.rollers {
+    every l, lower in before.rollers {
+      if share_a_lane(upper, lower) and upper.row > lower.row {
+        after.rollers[u].row > after.rollers[l].row
+      }
+    }
+  }
 }
 
 spec fn is_covered(beach: Beach, roller: Roller) -> Bool {

@@ -3,7 +3,7 @@ import json { Json }
 import ./beach { Beach, Lane, Roller, Row, most_lanes, rows }
 import ./carry { Hitch, carry }
 import ./haul { Snag, haul }
-import ./laws { is_lawful_step, topples_no_boat_in_danger }
+import ./laws { has_logs_in_the_same_places, is_lawful_step, topples_no_boat_in_danger }
 import ./rolling { settled }
 
 // The numbers are positions in the beach's lists, which never change.
@@ -32,8 +32,16 @@ pub fn try_move(before: Beach, move: Move) -> Step fails Refusal {
 
   claim if succeeds { topples_no_boat_in_danger(before, result.after) }
 
+  // No move that the laws allow is refused, and they leave only one way for it to end.
+  claim every step: Step {
+    if step.before == before and step.move == move and is_lawful_step(step) {
+      succeeds and result == step
+    }
+  }
+
   shifted = shift(before, move)
   after = settled(shifted)
+  proof layouts_compare_places(before, after)
   if move is :carry(_, _, _) and layout_of(after) == layout_of(before) {
     fail Refusal.changes_nothing
   }
@@ -96,4 +104,29 @@ pub fn layout_of(beach: Beach) -> Layout {
     sterns: beach.boats.map(boat => boat.stern),
     rollers: beach.rollers.sorted_by(roller => (roller.row, roller.lane)),
   }
+}
+
+proof fn layouts_compare_places(one: Beach, other: Beach) {
+  claim if one.boats == other.boats {
+    (layout_of(one) == layout_of(other)) == has_logs_in_the_same_places(one, other)
+  }
+
+  layout_is_in_order(one)
+  layout_is_in_order(other)
+  if has_logs_in_the_same_places(one, other) {
+    same_members_sorted(layout_of(one).rollers, layout_of(other).rollers, comes_before)
+  }
+}
+
+proof fn layout_is_in_order(beach: Beach) {
+  claim layout_of(beach).rollers.strictly_sorted(comes_before)
+  claim is_permutation(layout_of(beach).rollers, beach.rollers)
+
+  sorted = layout_of(beach).rollers
+  prove beach.rollers.all_distinct(roller => (roller.row, roller.lane))
+  permutation_distinct(sorted, beach.rollers, roller => (roller.row, roller.lane))
+}
+
+spec fn comes_before(a: Roller, b: Roller) -> Bool {
+  a.row < b.row or (a.row == b.row and a.lane < b.lane)
 }

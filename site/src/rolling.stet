@@ -1,10 +1,13 @@
 // Rollers that nothing rests on roll downhill until something catches them.
-import ./beach { Beach }
+import ./beach { Beach, rows }
 import ./laws { is_lawful_rolling }
 
 pub fn settled(start: Beach) -> Beach {
   claim terminates
   claim is_lawful_rolling(start, result)
+  claim every other: Beach {
+    if is_lawful_rolling(start, other) { result == other }
+  }
 
   var beach = start
   while next_to_roll(beach) is some(i) {
@@ -14,7 +17,23 @@ pub fn settled(start: Beach) -> Beach {
     beach.put_roller(i, rolling.at(rolling.row - 1))
   }
 
+  prove every other: Beach {
+    if is_lawful_rolling(start, other) { beach == other }
+  } by {
+    rollings_agree_below(start, beach, other, rows)
+  }
+
   beach
+}
+
+// A log is stopped only by what lies below it, so this works up from the water a row at a time.
+proof fn rollings_agree_below(start: Beach, one: Beach, other: Beach, row: Int) {
+  require is_lawful_rolling(start, one) and is_lawful_rolling(start, other)
+  claim every r, roller in start.rollers {
+    if roller.row < row { one.rollers[r] == other.rollers[r] }
+  }
+
+  if row > 0 { rollings_agree_below(start, one, other, row - 1) }
 }
 
 fn next_to_roll(beach: Beach) -> Int? {
