@@ -54,6 +54,11 @@ pub fn is_allowed(beach: Beach, move: Move) -> Bool {
   true
 }
 
+// The beach that a move leaves, or none if it's refused.
+pub spec fn beach_after(beach: Beach, move: Move) -> Beach? {
+  if try_move(beach, move) returns step { step.after } else { none }
+}
+
 pub fn has_allowed_move(beach: Beach) -> Bool {
   claim result == any move: Move { is_allowed(beach, move) }
 

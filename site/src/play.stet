@@ -144,9 +144,10 @@ task resume {
 
 fn load(number: Int, moves: [Move]) {
   @level_number = number
-  @game = replay(@level.beach(), @level.limit(), moves)
+  resumed = replay(@level.beach(), @level.limit(), moves)
   @history.clear()
-  for count in 0..@game.moves.size { @history.record(@game.rewound_to(count)) }
+  for count in 0..resumed.moves.size { @history.record(resumed.rewound_to(count)) }
+  @game = resumed
   @watched = 0
   @previewed = none
   @held = none
