@@ -81,6 +81,8 @@ fn Convoy.next_roller(self, beach: Beach) -> Int? {
 }
 
 fn Convoy.next_boat(self, beach: Beach) -> Int? {
+  proved require @fits(beach)
+
   for b, boat in beach.boats {
     if not @boats[b] and @carries(beach, boat) { return b }
   }
@@ -106,6 +108,8 @@ pub fn Convoy.pushes(self, beach: Beach, roller: Roller) -> Bool {
 }
 
 pub fn Convoy.carries(self, beach: Beach, boat: Boat) -> Bool {
+  proved require @fits(beach)
+
   for r, roller in beach.rollers {
     if @rollers[r] and boat.rests_on(roller) { return true }
   }

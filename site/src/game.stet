@@ -25,6 +25,10 @@ pub spec fn reached(start: Beach, moves: [Move]) -> Beach? {
   if before.is_fleet_safe() { none } else { beach_after(before, last) }
 }
 
+pub spec fn is_rescue(start: Beach, moves: [Move], limit: Int) -> Bool {
+  moves.size <= limit and reached(start, moves) is some(end) and end.is_fleet_safe()
+}
+
 pub fn Game.new(start: Beach, limit: Size) -> Game {
   claim result.start == start and result.beach == start
   claim result.limit == limit and result.moves.is_empty()
@@ -107,6 +111,12 @@ pub proof fn rewinding_restores(earlier: Game, later: Game) {
   require earlier.moves.size <= later.moves.size
     and later.moves[..earlier.moves.size] == earlier.moves
   claim later.rewound_to(earlier.moves.size) == earlier
+}
+
+// What the solver calls a rescue is one that `play` would take to the end, and call a win.
+pub proof fn rescue_wins(start: Beach, limit: Size, moves: [Move]) {
+  require is_rescue(start, moves, limit)
+  claim replay(start, limit, moves).outcome() == :won
 }
 
 proof fn first_moves_lead_somewhere(start: Beach, moves: [Move], count: Int) {

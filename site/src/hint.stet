@@ -1,5 +1,5 @@
 // Works out what to tell a player who's stuck.
-import ./game { Game }
+import ./game { Game, is_rescue }
 import ./moves { Move }
 import ./solver { shortest_rescue }
 
@@ -8,13 +8,30 @@ pub type Hint = make(Move) | take_back(moves: Int)
 
 // It's none if the game is won, or if it couldn't be won even from the start.
 pub fn hint_for(game: Game) -> Hint? {
+  claim if result is some(:make(move)) {
+    any moves: List<Move> { moves.first() == some(move) and wins(game, moves) }
+  }
+
+  claim if result is some(:take_back(count)) {
+    1 <= count <= game.moves.size
+      and any moves: List<Move> { wins(game.rewound_to(game.moves.size - count), moves) }
+  }
+
   if rescue(game) is some(moves) { return :make(try moves.first()) }
 
   // A game that can't be won stays that way, so this can be a binary search.
-  counts = List.filled_by(game.moves.size, count => count)
-  hopeless_from = counts.partition_point(count => rescue(game.rewound_to(count)) is not none)
+  hopeless_from =
+    game.moves.size.partition_point(count => rescue(game.rewound_to(count)) is not none)
   if hopeless_from == 0 { return none }
   :take_back(game.moves.size - hopeless_from + 1)
 }
 
-fn rescue(game: Game) -> List<Move>? { shortest_rescue(game.beach, game.moves_left()) }
+fn rescue(game: Game) -> List<Move>? {
+  claim if result is some(moves) { wins(game, moves) }
+
+  shortest_rescue(game.beach, game.moves_left())
+}
+
+spec fn wins(game: Game, moves: [Move]) -> Bool {
+  is_rescue(game.beach, moves, game.limit - game.moves.size)
+}

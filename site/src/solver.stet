@@ -2,20 +2,27 @@
 import ./beach { Beach, tide_mark }
 import ./carry { is_pinned, resting_places }
 import ./convoy { hull_travel }
-import ./moves { Layout, Move, Step, layout_of, try_move }
+import ./game { is_rescue, reached }
+import ./moves { Layout, Move, Step, beach_after, layout_of, try_move }
 
 // `least_total` counts the moves so far, and the fewest that could still be needed.
 data Attempt { beach: Beach, moves: List<Move>, least_total: Int }
 
 // Returns none if it can't be done in `limit` moves.
 pub fn shortest_rescue(start: Beach, limit: Int) -> List<Move>? {
+  claim if result is some(moves) { is_rescue(start, moves, limit) }
+
   var queue = Heap<Attempt>(), fewest_to = Map<Layout, Int>()
   queue.push(Attempt { beach: start, moves: [], least_total: hauls_needed(start) }, is_likelier)
   while queue.pop(is_likelier) is some(attempt) {
+    invariant every queued in queue.items() { queued.is_true_from(start) }
+
     if attempt.least_total > limit { return none }
     if attempt.beach.is_fleet_safe() { return attempt.moves }
     made = attempt.moves.size + 1
     for step in possible_steps(attempt.beach) {
+      invariant every queued in queue.items() { queued.is_true_from(start) }
+
       edit fewest = fewest_to.get_or_insert(layout_of(step.after), made + 1)
       if fewest <= made { continue }
       fewest = made
@@ -26,6 +33,10 @@ pub fn shortest_rescue(start: Beach, limit: Int) -> List<Move>? {
   }
 
   none
+}
+
+spec fn Attempt.is_true_from(self, start: Beach) -> Bool {
+  reached(start, @moves) == some(@beach) and @moves.size <= @least_total
 }
 
 fn is_likelier(a: Attempt, b: Attempt) -> Bool {
@@ -40,6 +51,8 @@ fn hauls_needed(beach: Beach) -> Int {
 
 // A roller that's put anywhere else just rolls to a resting place, so only those are tried.
 pub fn possible_steps(beach: Beach) -> List<Step> {
+  claim every step in result { beach_after(beach, step.move) == some(step.after) }
+
   var moves = List.filled_by(beach.boats.size, boat => Move.haul(boat))
   for index, roller in beach.rollers {
     if is_pinned(beach, roller) { continue }
