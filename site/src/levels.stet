@@ -16,6 +16,8 @@ pub fn Level.beach(self) -> Beach { read_chart(@chart) else panic("a level's cha
 pub fn Level.limit(self) -> Size { @par + spare_moves }
 
 pub fn Level.stars_for(self, moves: Int) -> Int {
+  claim 1 <= result <= 3 and (result == 3) == (moves <= @par)
+
   if moves <= @par { 3 } else if moves <= @par + spare_moves / 2 { 2 } else { 1 }
 }
 
