@@ -28,15 +28,17 @@ fn log_at(lane: Int, row: Int, span: Int) -> Piece {
   Piece { is_hull: false, squares: List.filled_by(span, i => (lane + i, row)) }
 }
 
-fn Piece.lowest_row(self) -> Int { @squares[0].1 }
+pub fn Piece.lowest_row(self) -> Int { @squares[0].1 }
 
-fn Piece.is_in_danger(self) -> Bool { @is_hull and @lowest_row() < 8 }
+pub fn Piece.is_in_danger(self) -> Bool { @is_hull and @lowest_row() < 8 }
 
 fn Piece.raised(self, by_rows: Int) -> Piece {
   Piece { ..self, squares: @squares.map(((lane, row)) => (lane, row + by_rows)) }
 }
 
-fn Piece.touches(self, other: Piece) -> Bool { @squares.any(square => other.squares.has(square)) }
+pub fn Piece.touches(self, other: Piece) -> Bool {
+  @squares.any(square => other.squares.has(square))
+}
 
 fn Piece.sets_moving(self, other: Piece) -> Bool {
   match (@is_hull, other.is_hull) {
