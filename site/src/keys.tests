@@ -1,5 +1,6 @@
 import test_tabs { css, open_tab, role, wait }
 import ./page_helpers { choose_beach, moves_left, status }
+import ./reading_back { expect_counted, expect_drawn, saved_game }
 
 with test_tabs
 
@@ -38,12 +39,21 @@ test "help opens with its four pictures, and keeps the keys from the game behind
   expect tab.count(css("dialog")) == 0 and moves_left(tab) == "9 moves left"
 }
 
-test "random presses never break the page" {
-  set_time_limit(120s)
+test "random presses never break the page, or set it at odds with the saved game" {
+  set_time_limit(240s)
   tab = open_tab("/")
   tab.set_frame_rate(3)
   choose_beach(tab, 8)
-  tab.run_random_steps(120)
-  wait(3s)
-  expect tab.count(css(".plan")) == 1
+  var most_moves = 0
+  for _ in 0..12 {
+    tab.run_random_steps(10)
+    wait(3s)
+    expect tab.count(css(".plan")) == 1
+    played = saved_game(tab)
+    expect_counted(tab, played)
+    expect_drawn(tab, played)
+    most_moves = max(most_moves, played.moves.size)
+  }
+
+  expect most_moves > 0
 }
