@@ -3,6 +3,8 @@ import widgets/shortcuts
 import widgets/tooltips
 import ./commands { Order, commands_for }
 import ./play
+import ./progress
+import ./sound
 import ./views/bars { BottomBar, TopBar }
 import ./views/beaches { Beaches }
 import ./views/ending { Ending }
@@ -10,6 +12,13 @@ import ./views/help { Help }
 import ./views/plan { Plan }
 import ./views/profile { Profile }
 import ./views/rain { Rain }
+
+// Nothing else can write over a player's scores or game.
+claim never uses Storage.set except [
+  progress.record_win,
+  progress.save_attempt,
+  sound.toggle_muting,
+]
 
 type OpenDialog = beaches | help
 

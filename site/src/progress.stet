@@ -9,6 +9,18 @@ import ./moves { Move }
 data Scores { best: Map<Text, Int> = Map() }
 Scores is Json
 
+fn Scores.record(edit self, name: Str, moves: Int) {
+  claim @best.get(name) == min(moves, (old @best).get(name) else moves)
+  claim every other: Text {
+    if other != name { @best.get(other) == (old @best).get(other) }
+  }
+
+  // No score is lost, or replaced by a worse one.
+  claim every level, was in old @best { @best.get(level) is some(now) and now <= was }
+
+  @best[name] = min(moves, @best.get(name) else moves)
+}
+
 // Only the moves are kept, and they're played again, so a saved game can't break the rules.
 pub data Attempt { level: Text = "", moves: List<Move> = [] }
 Attempt is Json
@@ -24,7 +36,7 @@ pub fn stars(level: Level) -> Int { level.stars_for(best(level) else return 0) }
 
 pub fn record_win(level: Level, moves: Int) {
   name = level.saved_name()
-  @scores.change(it => it.best[name] = min(moves, it.best.get(name) else moves))
+  @scores.change(it => it.record(name, moves))
 }
 
 pub fn last_attempt() -> Attempt { @attempt.value }
