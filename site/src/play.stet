@@ -39,6 +39,9 @@ pub live pose = @motion?.pose() else pose_of(@beach)
 pub live has_storm_come = @outcome != :playing and not @is_moving
 pub live storm = if @has_storm_come { 1.0 } else { F64(@game.moves.size) / F64(@game.limit) }
 
+// The game is always one of the beach that's named above it, whatever Undo or a reload brings back.
+tested claim @game.start == @level.beach() and @game.limit == @level.limit()
+
 fn new_game(number: Int) -> Game { Game(levels[number].beach(), levels[number].limit()) }
 
 // A move that's made while the last is still being shown cuts that one short.
