@@ -54,6 +54,11 @@ pub spec fn is_lawful_carry(
 // A loaded log stays where it is. Any other goes straight downhill, never through a post, a hull or
 // another log, and stops only when it's caught.
 pub spec fn is_lawful_rolling(before: Beach, after: Beach) -> Bool {
+  has_rolled_lawfully_so_far(before, after)
+    and every roller in after.rollers { is_covered(after, roller) or is_caught(after, roller) }
+}
+
+pub spec fn has_rolled_lawfully_so_far(before: Beach, after: Beach) -> Bool {
   has_same_logs(before, after)
     and has_same_ground(before, after)
     and after.boats == before.boats
@@ -63,8 +68,7 @@ pub spec fn is_lawful_rolling(before: Beach, after: Beach) -> Bool {
       to.lane == from.lane
         and to.row <= from.row
         and (to == from or not is_covered(before, from))
-        and (every row in to.row..from.row { not is_barred(before, from.at(row)) })
-        and (is_covered(after, to) or is_caught(after, to))
+        and every row in to.row..from.row { not is_barred(before, from.at(row)) }
     }
 }
 
@@ -217,6 +221,21 @@ pub spec fn topples_no_boat_in_danger(before: Beach, after: Beach) -> Bool {
     if boat.stern < tide_mark and is_balanced(boat, before.rollers) {
       is_balanced(after.boats[b], after.rollers)
     }
+  }
+}
+
+pub proof fn lawful_step_topples_nothing(step: Step) {
+  require is_lawful_step(step)
+  claim topples_no_boat_in_danger(step.before, step.after)
+
+  (before, shifted, after) = (step.before, step.shifted, step.after)
+
+  // A boat that stands still keeps its logs, and one that moves has to end up balanced.
+  prove topples_no_boat_in_danger(before, shifted) by { cases step.move }
+
+  // Then the logs under a hull don't roll.
+  prove every boat in shifted.boats {
+    if is_balanced(boat, shifted.rollers) { is_balanced(boat, after.rollers) }
   }
 }
 

@@ -3,7 +3,10 @@ import json { Json }
 import ./beach { Beach, Lane, Roller, Row, most_lanes, rows }
 import ./carry { Hitch, carry }
 import ./haul { Snag, haul }
-import ./laws { has_logs_in_the_same_places, is_lawful_step, topples_no_boat_in_danger }
+import ./laws {
+  has_logs_in_the_same_places, is_lawful_step, lawful_step_topples_nothing,
+  topples_no_boat_in_danger,
+}
 import ./rolling { settled }
 
 // The numbers are positions in the beach's lists, which never change.
@@ -33,9 +36,9 @@ pub fn try_move(before: Beach, move: Move) -> Step fails Refusal {
   claim if succeeds { topples_no_boat_in_danger(before, result.after) }
 
   // No move that the laws allow is refused, and they leave only one way for it to end.
-  claim every step: Step {
-    if step.before == before and step.move == move and is_lawful_step(step) {
-      succeeds and result == step
+  claim every other: Step {
+    if other.before == before and other.move == move and is_lawful_step(other) {
+      succeeds and result == other
     }
   }
 
@@ -46,7 +49,9 @@ pub fn try_move(before: Beach, move: Move) -> Step fails Refusal {
     fail Refusal.changes_nothing
   }
 
-  Step { move, before, shifted, after }
+  step = Step { move, before, shifted, after }
+  proof lawful_step_topples_nothing(step)
+  step
 }
 
 pub fn is_allowed(beach: Beach, move: Move) -> Bool {

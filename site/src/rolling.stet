@@ -1,6 +1,6 @@
 // Rollers that nothing rests on roll downhill until something catches them.
 import ./beach { Beach, rows }
-import ./laws { is_lawful_rolling }
+import ./laws { has_rolled_lawfully_so_far, is_lawful_rolling }
 
 pub fn settled(start: Beach) -> Beach {
   claim terminates
@@ -12,6 +12,7 @@ pub fn settled(start: Beach) -> Beach {
   var beach = start
   while next_to_roll(beach) is some(i) {
     decreases beach.rollers.sum(roller => roller.row)
+    invariant has_rolled_lawfully_so_far(start, beach)
 
     rolling = beach.rollers[i]
     beach.put_roller(i, rolling.at(rolling.row - 1))
