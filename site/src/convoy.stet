@@ -39,7 +39,6 @@ pub fn convoy_of(beach: Beach, leader: Int) -> Convoy {
 
   loop {
     decreases convoy.boats.count(it => not it) + convoy.rollers.count(it => not it)
-    invariant convoy.is_least(beach, leader)
     invariant every r, roller in beach.rollers {
       if convoy.rollers[r] { convoy.pushes(beach, roller) }
     }

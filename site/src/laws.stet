@@ -231,7 +231,7 @@ pub proof fn lawful_step_topples_nothing(step: Step) {
   (before, shifted, after) = (step.before, step.shifted, step.after)
 
   // A boat that stands still keeps its logs, and one that moves has to end up balanced.
-  prove topples_no_boat_in_danger(before, shifted) by { cases step.move }
+  prove topples_no_boat_in_danger(before, shifted)
 
   // Then the logs under a hull don't roll.
   prove every boat in shifted.boats {

@@ -83,7 +83,7 @@ pub fn has_allowed_move(beach: Beach) -> Bool {
 
   prove every boat: Int { not is_allowed(beach, :haul(boat)) }
   prove every roller: Int { has_no_carry(beach, roller) }
-  prove every move: Move { not is_allowed(beach, move) } by { cases move }
+  prove every move: Move { not is_allowed(beach, move) }
   false
 }
 
@@ -131,10 +131,6 @@ proof fn layouts_compare_places(one: Beach, other: Beach) {
 proof fn layout_is_in_order(beach: Beach) {
   claim layout_of(beach).rollers.strictly_sorted(comes_before)
   claim is_permutation(layout_of(beach).rollers, beach.rollers)
-
-  sorted = layout_of(beach).rollers
-  prove beach.rollers.all_distinct(roller => (roller.row, roller.lane))
-  permutation_distinct(sorted, beach.rollers, roller => (roller.row, roller.lane))
 }
 
 spec fn comes_before(a: Roller, b: Roller) -> Bool {

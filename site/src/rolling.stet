@@ -12,6 +12,8 @@ pub fn settled(start: Beach) -> Beach {
   var beach = start
   while next_to_roll(beach) is some(i) {
     decreases beach.rollers.sum(roller => roller.row)
+
+    // Every law but being caught holds at each row of the way.
     invariant has_rolled_lawfully_so_far(start, beach)
 
     rolling = beach.rollers[i]

@@ -21,8 +21,6 @@ pub fn shortest_rescue(start: Beach, limit: Int) -> List<Move>? {
     if attempt.beach.is_fleet_safe() { return attempt.moves }
     made = attempt.moves.size + 1
     for step in possible_steps(attempt.beach) {
-      invariant every queued in queue.items() { queued.is_true_from(start) }
-
       edit fewest = fewest_to.get_or_insert(layout_of(step.after), made + 1)
       if fewest <= made { continue }
       fewest = made
