@@ -48,36 +48,69 @@ score or a game when a beach is renamed, since they're saved under the name that
 
 ## What's proved
 
-These hold for every beach and every move that the game accepts. Most are written out in
-[site/src/laws.stet](site/src/laws.stet).
+These hold for any beach, and not just the twelve. The rules of a move are written out in
+[site/src/laws.stet](site/src/laws.stet), and are proved of `Game.play`, which the page calls.
 
-- The hauled boat goes exactly two spaces. A log that's under a hull at the start or the end of a
-  haul travels exactly half as far as that hull, so it stays put if the hull does.
+**Moves**
+
+- The boat that a haul names goes exactly two spaces. A log that's under a hull at the start or the
+  end of a haul travels exactly half as far as that hull, so it stays put if the hull does.
+- In a haul every log keeps its lane, and goes one space if a moving hull or log pushes it, and
+  otherwise none. Nothing moves that the hauled boat doesn't set moving.
 - Every boat that moves has a log on each side of its middle, when it starts and when it stops.
 - No move unbalances a boat that's below the tide mark.
-- A game always has the logs that it began with, each of the same length. They're all on the beach,
-  and no log is in the same place as another or as a post. Nor are two hulls.
-- A carry moves one log, never from under a boat that's in danger, and never to under a hull.
-- Loose logs roll straight downhill, never through a post or a hull, and each ends up caught. Loaded
-  logs don't roll.
+- A carry moves the log that it names to the lane and row that it names, never from under a boat
+  that's in danger, and never to under a hull. Once the rolling is over, the logs don't lie just as
+  they did.
+- Loose logs roll straight downhill, never through a post, a hull or another log, and each ends up
+  caught. Loaded logs don't roll.
+- Until a game is over, every move that these rules allow is accepted, and can end in only one way.
+- A game always has the logs that it began with, each of the same length. They're all on the beach.
+  No two logs cover the same square, nor do two hulls, and no log lies across a post.
+
+**Games**
+
 - A game never goes over its limit of moves, takes none once it's over, and isn't changed by one
-  that's refused. It's won exactly when every stern is past the tide mark.
+  that's refused. No move changes its limit or its starting beach. It's won exactly when every stern
+  is past the tide mark.
+- Replaying a game's moves gives that very game, and rewinding it gives the very game that it once
+  was. Any other list of moves is replayed up to the first that's refused, and no further.
 - A game counts as being at a standstill exactly when it isn't over and would refuse every haul and
-  every carry. That the page then says so is only tested.
+  every carry.
+
+**Hints and scores**
+
+- A move that a hint gives begins a win within the moves that are left. If it says to take back some
+  moves, there are that many to take back, and the game can be won from there.
+- A win earns one to three stars, and three exactly when it's within par.
+- Recording a win keeps the better of the two scores for that beach, and changes no other.
+- The compiler checks that the page writes to the browser's storage only to record a win, save the
+  game or set the mute button.
+
+**Where the proofs stop.** They're about the functions that the page calls. That it passes them the
+move that you meant, and draws and saves what they return, is only tested. They don't say that a
+hint is the best one, or that there is one. Nor do they say that a refusal gives the right reason.
+They hold for calls that return: indexes and sums that aren't proved safe are checked at run time.
 
 ## What's only tested
 
-- That a move which ought to be allowed is allowed, and that a haul moves nothing that it needn't.
-  Hauls are compared with a slow model along random games, and carries are tried on examples.
-- What it means for two things to be in the same place. The proofs share those short definitions
-  with the game.
-- That each beach can be won in its par and in no fewer moves. Two different searches agree on it,
-  though both use the game's own moves.
+- That the laws say what the rules above do. Hauls, carries and rolling are compared with a slow
+  model that shares no code with them, along random games and on random beaches.
+- That a hint's win is a shortest one, that it takes back the fewest moves, and that no win is
+  missed. Hints are compared with a plain search at up to 60 positions spread over each beach, along
+  games that stray from the best path, and at every position of some small random beaches.
+- That each beach can be won in its par and in no fewer moves. Two different searches agree on it.
+  These searches all use the game's own moves.
+- That what's drawn, counted and saved agrees with the game. Random sessions of hauls, carries,
+  hints, undo, redo, restarts, reloads and changes of beach are played by keyboard, and compared with
+  a model of the page. Another test clicks at random, and compares the page with its saved game.
+  That the game belongs to the beach that's named is a `tested claim`, tried after every event.
+- That a haul's outline, a log's marked places and the animation match the move, on random beaches.
 - That the numbers in each beach's name and advice are true, and that each beach finds the score and
   the game that earlier versions saved for it.
-- Everything on the page: the drawings, the animation, the outlines, the words, hints, undo, saving
-  and the phone's layout. One test wins all twelve beaches by following the hints, and another opens
-  the page on every standstill that can be reached.
+- The rest of the page, by examples: dragging, the words, the reasons for refusals and the phone's
+  layout. One test wins all twelve beaches by following the hints, and another opens the page on
+  every standstill that can be reached.
 
 Tests measure that a hinted boat's mark lies clear of her. That it's easy to see was judged from
 pictures.
@@ -92,7 +125,7 @@ It's all in site/src.
 | Files | What they have |
 |-|-|
 | beach, convoy, haul, carry, rolling, moves, game | The rules, which know nothing of the page |
-| laws | What the rules are proved to keep |
+| laws, squares | What the rules are proved to keep, and what it means to be in the same place |
 | levels, chart, solver, hint | The beaches, drawn as text, and the search for a shortest win |
 | geometry, motion, aim, forecast, words | Plain functions that work out what to show |
 | play, hand, progress, sound, commands | The page's state, and its keys |
