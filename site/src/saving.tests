@@ -144,3 +144,28 @@ test "a game that was left on Five Logs goes on as Six Logs, and is saved again"
   tab.reload()
   expect tab.is_visible("11. Six Logs") and moves_left(tab) == "16 moves left"
 }
+
+test "a game is still there after a look at another beach, and can still be undone" {
+  tab = open_tab("/")
+  for _ in 0..2 { press(tab, "Haul Puffin") }
+  choose_beach(tab, 2)
+  tab.reload()
+  choose_beach(tab, 1)
+  expect moves_left(tab) == "7 moves left" and sterns(tab) == [5.0]
+  press(tab, "Undo")
+  expect sterns(tab) == [3.0]
+}
+
+test "two tabs that take turns on different beaches lose neither game" {
+  set_time_limit(120s)
+  (first, second) = (open_tab("/"), open_tab("/"))
+  choose_beach(second, 3)
+  for _ in 0..2 {
+    for tab in [first, second] { press(tab, "Haul Puffin") }
+  }
+
+  first.reload()
+  expect first.is_visible("3. Lend a Log") and moves_left(first) == "10 moves left"
+  choose_beach(first, 1)
+  expect moves_left(first) == "7 moves left"
+}
