@@ -25,6 +25,22 @@ fn Scores.record(edit self, name: Str, moves: Int) {
 pub data Attempt { level: Text = "", moves: List<Move> = [] }
 Attempt is Json
 
+fn Attempt.moves_on(self, name: Str) -> List<Move> {
+  if name == @level { @moves } else { [] }
+}
+
+fn Attempt.record(edit self, name: Str, moves: [Move]) {
+  claim @level == name and @moves == moves and @moves_on(name) == moves
+
+  // Playing on one beach never costs anyone their game on another.
+  claim every other: Text {
+    if other != name { @moves_on(other) == (old self).moves_on(other) }
+  }
+
+  @level = name
+  @moves = moves.list()
+}
+
 live scores = storage.slot("scores", Scores {})
 live attempt = storage.slot("attempt", Attempt {})
 
@@ -42,5 +58,6 @@ pub fn record_win(level: Level, moves: Int) {
 pub fn last_attempt() -> Attempt { @attempt.value }
 
 pub fn save_attempt(level: Level, moves: [Move]) {
-  @attempt.set(Attempt { level: level.saved_name(), moves: moves.list() })
+  name = level.saved_name()
+  @attempt.change(it => it.record(name, moves))
 }

@@ -10,12 +10,14 @@ import ./reading_back { Played, expect_counted, expect_drawn, saved_best, saved_
 
 with test_tabs
 
-// What the page ought to remember. `past` is for Undo, and `future` for Redo.
+// What the page ought to remember. `past` is for Undo, and `future` for Redo. `left`
+// has each beach's game as it was when the player last left it.
 data Session {
   now: Played,
   past: List<Played> = [],
   future: List<Played> = [],
   best: Map<Int, Int> = Map(),
+  left: Map<Int, Played> = Map(),
 }
 
 fn Session.go_on_to(edit self, take next: Played) {
@@ -51,12 +53,23 @@ fn Session.open(edit self, played: Played) {
   @future.clear()
 }
 
-type Press = haul | lift | carry | follow_hints | undo | redo | restart | reload | choose
+// A game that's over is restarted, which can be undone.
+fn Session.choose(edit self, tab: BrowserTab, level: Int) {
+  choose_beach(tab, level + 1)
+  if level != @now.level {
+    @left[@now.level] = @now
+    @open(copy (@left.get(level) else Played { level }))
+  }
+
+  if @now.is_over() { @go_on_to(Played { level }) }
+}
+
+type Press = haul | lift | carry | follow_hints | undo | redo | restart | reload | choose | go_back
 
 // The repeats make a press likelier, so that games get far enough to end.
 const presses: List<Press> = [
   :haul, :haul, :haul, :lift, :carry, :carry, :carry, :follow_hints, :follow_hints, :undo, :undo,
-  :redo, :redo, :restart, :reload, :choose,
+  :redo, :redo, :restart, :reload, :choose, :go_back,
 ]
 
 fn Session.press(edit self, tab: BrowserTab, press: Press, edit rng: Rng) {
@@ -87,9 +100,9 @@ fn Session.press(edit self, tab: BrowserTab, press: Press, edit rng: Rng) {
     }
     :choose => {
       level = if rng.chance(0.5) { @now.level } else { rng.below(levels.size) }
-      choose_beach(tab, level + 1)
-      if level != @now.level or @now.is_over() { @open(Played { level }) }
+      @choose(tab, level)
     }
+    :go_back => if rng.choice(@left.keys()) is some(level) { @choose(tab, level) }
   }
 }
 
@@ -167,5 +180,11 @@ test "after every press, what's drawn, counted and saved is what the model has" 
       wait(3s)
       expect_drawn(tab, session.now)
     }
+  }
+
+  for visited in session.left.keys() {
+    session.choose(tab, visited)
+    expect_counted(tab, session.now)
+    session.expect_remembered(tab)
   }
 }
