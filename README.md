@@ -17,7 +17,11 @@ Press a boat to haul it. Pointing at one first outlines what would move, in red 
 Drag a log with a white outline to carry it, or press it and then press where it should go. Undo is
 free. Hint gives the next move of a shortest win, or says how many moves to take back. A boat that
 it names gets a ring and an arrow, which leave her color, name and number in view. It all works by
-mouse, touch or keyboard, and `?` lists the keys. The browser keeps your scores and your game.
+mouse, touch or keyboard, and `?` lists the keys.
+
+The browser keeps your scores, and your game on each beach, which goes on when you come back to it.
+A game that's over starts afresh instead, and Undo brings it back. If two tabs play the same beach,
+the game that's kept is the one that was moved last.
 
 Exactly when a game isn't over and no haul or carry is allowed, the page says "Nothing can be
 moved. Take back a move, or restart." in place of the beach's advice, and to a screen reader. It
@@ -84,6 +88,7 @@ These hold for any beach, and not just the twelve. The rules of a move are writt
   moves, there are that many to take back, and the game can be won from there.
 - A win earns one to three stars, and three exactly when it's within par.
 - Recording a win keeps the better of the two scores for that beach, and changes no other.
+- Saving the game on one beach changes no other beach's game.
 - The compiler checks that the page writes to the browser's storage only to record a win, save the
   game or set the mute button.
 

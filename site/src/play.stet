@@ -128,9 +128,14 @@ fn jump(from: Pose, take next_notice: Notice) {
   show(rewinding(from, @beach))
 }
 
+// A beach's game goes on from where it was left, unless it's over.
 pub fn open_level(number: Int) {
-  load(number, [])
-  save()
+  if number != @level_number {
+    load(number, progress.saved_moves(levels[number]))
+    save()
+  }
+
+  if @outcome != :playing { restart() }
 }
 
 fn save() {

@@ -22,11 +22,17 @@ fn Scores.record(edit self, name: Str, moves: Int) {
 }
 
 // Only the moves are kept, and they're played again, so a saved game can't break the rules.
-pub data Attempt { level: Text = "", moves: List<Move> = [] }
+// `level` and `moves` are the game that was played last, and `set_aside` has other levels' games.
+pub data Attempt {
+  level: Text = "",
+  moves: List<Move> = [],
+  set_aside: Map<Text, List<Move>> = Map(),
+}
+
 Attempt is Json
 
 fn Attempt.moves_on(self, name: Str) -> List<Move> {
-  if name == @level { @moves } else { [] }
+  if name == @level { @moves } else { @set_aside.get(name) else [] }
 }
 
 fn Attempt.record(edit self, name: Str, moves: [Move]) {
@@ -37,6 +43,8 @@ fn Attempt.record(edit self, name: Str, moves: [Move]) {
     if other != name { @moves_on(other) == (old self).moves_on(other) }
   }
 
+  if @moves.is_empty() { _ = @set_aside.swap_remove(@level) } else { @set_aside[@level] = @moves }
+  _ = @set_aside.swap_remove(name)
   @level = name
   @moves = moves.list()
 }
@@ -56,6 +64,8 @@ pub fn record_win(level: Level, moves: Int) {
 }
 
 pub fn last_attempt() -> Attempt { @attempt.value }
+
+pub fn saved_moves(level: Level) -> List<Move> { @attempt.value.moves_on(level.saved_name()) }
 
 pub fn save_attempt(level: Level, moves: [Move]) {
   name = level.saved_name()

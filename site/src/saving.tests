@@ -169,3 +169,35 @@ test "two tabs that take turns on different beaches lose neither game" {
   choose_beach(first, 1)
   expect moves_left(first) == "7 moves left"
 }
+
+test "a game that was saved by an earlier version is set aside like any other" {
+  tab = open_with_saved("attempt", `{"level":"Five Logs","moves":[{"haul":0}]}`)
+  choose_beach(tab, 1)
+  choose_beach(tab, 11)
+  expect moves_left(tab) == "15 moves left"
+}
+
+test "a beach whose game is over starts afresh, and Undo brings that game back" {
+  set_time_limit(120s)
+  tab = open_tab("/")
+  tab.click("Mute")
+  win_first_beach(tab)
+  press(tab, "Next beach")
+  choose_beach(tab, 1)
+  expect moves_left(tab) == "9 moves left"
+  press(tab, "Undo")
+  expect tab.is_visible("High and dry")
+}
+
+test "with storage full, the page says so, and beaches can still be changed and played" {
+  tab = open_tab("/")
+  tab.click("Mute")
+  tab.set_storage_full(true)
+  press(tab, "Haul Puffin")
+  expect tab.is_visible("Your changes couldn't be saved on this device.")
+  choose_beach(tab, 2)
+  press(tab, "Haul Puffin")
+  expect sterns(tab) == [3.0, 3.0]
+  choose_beach(tab, 1)
+  expect sterns(tab) == [3.0]
+}

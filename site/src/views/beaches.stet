@@ -21,8 +21,7 @@ pub view Beaches(on.close) {
             number={number}
             level={level}
             on.choose={
-              // Choosing the beach that's being played keeps the game on it.
-              if number != play.level_number or play.outcome != :playing { play.open_level(number) }
+              play.open_level(number)
               on.close()
             }
           />
