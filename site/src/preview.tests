@@ -1,5 +1,7 @@
 import test_tabs { css, open_tab }
-import ./page_helpers { moves_left, point_at_row, position, press, win_first_beach }
+import ./page_helpers {
+  choose_beach, carry, moves_left, point_at_row, position, press, win_first_beach,
+}
 
 with test_tabs
 
@@ -33,6 +35,18 @@ test "a haul that would tip the boat marks the half that would be bare" {
   // The stern would be on row 7, and the front half starts two rows further on.
   expect position(tab, "bare-half", 1).0 == 150.0 + 56.0 * 7.0
   expect tab.attribute(css(".bare-half > rect"), "x") == "112"
+}
+
+test "a haul that would ram the boat ahead is marked where the two would meet" {
+  tab = open_tab("/")
+  tab.click("Mute")
+  choose_beach(tab, 4)
+  for boat in ["Selkie", "Puffin", "Puffin"] { press(tab, "Haul {boat}") }
+  carry(tab, "lane 1, row 9", "lane 1, row 2")
+  tab.focus("Haul Puffin")
+
+  // Puffin's bow and Selkie's stern are both at the tide mark.
+  expect tab.attribute(css(".ghost g:has(> .cross)"), "transform") == "translate(598 228)"
 }
 
 test "a log in hand shows where it would come to rest" {
