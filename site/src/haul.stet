@@ -2,8 +2,8 @@
 import ./beach { Beach, Boat, Roller, Side, colliding_boat, rows }
 import ./convoy { Convoy, convoy_of, hull_travel, roller_travel }
 import ./laws {
-  is_lawful_haul, loaded_logs_go_half_as_far, logs_go_only_where_pushed, moved_between,
-  moves_only_what_it_must, moving_boats_stay_balanced,
+  is_lawful_haul, is_true_reason, loaded_logs_go_half_as_far, logs_go_only_where_pushed,
+  moved_between, moves_only_what_it_must, moving_boats_stay_balanced,
 }
 
 // Why a haul can't be made. The numbers are positions in the beach's lists.
@@ -18,6 +18,9 @@ pub type Snag =
 pub fn haul(beach: Beach, leader: Int) -> Beach fails Snag {
   proved require 0 <= leader < beach.boats.size
   claim if succeeds { is_lawful_haul(beach, result, leader) }
+  claim if fails snag {
+    is_true_reason(snag, beach, convoy_of(beach, leader).group())
+  }
 
   // Whatever the laws allow is what happens, so no fair haul is refused.
   claim every other: Beach {
@@ -96,6 +99,7 @@ fn moved_boats(beach: Beach, convoy: Convoy) -> List<Boat> fails Snag {
     has_moved_boats(beach, convoy, result) and colliding_boat(result) is none
   }
 
+  claim if fails snag { is_true_reason(snag, beach, convoy.group()) }
   claim every other: Beach {
     if has_moved_boats(beach, convoy, other.boats) { succeeds and result == other.boats }
   }
@@ -114,6 +118,7 @@ fn moved_boats(beach: Beach, convoy: Convoy) -> List<Boat> fails Snag {
 fn moved_rollers(beach: Beach, convoy: Convoy) -> List<Roller> fails Snag {
   proved require convoy.fits(beach)
   claim if succeeds { has_moved_rollers(beach, convoy, result) }
+  claim if fails snag { is_true_reason(snag, beach, convoy.group()) }
   claim every other: Beach {
     if has_moved_rollers(beach, convoy, other.rollers) { succeeds and result == other.rollers }
   }

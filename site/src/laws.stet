@@ -1,6 +1,7 @@
 // The rules that the game must never break, written for the prover. None of this is compiled. It
 // has its own words for "under" and "balanced", so that a slip in the game's can't hide here too.
-import ./beach { Beach, Boat, Roller, tide_mark }
+import ./beach { Beach, Boat, Roller, Side, rows, tide_mark }
+import ./haul { Snag }
 import ./moves { Step }
 
 pub spec fn is_lawful_step(step: Step) -> Bool {
@@ -211,6 +212,54 @@ pub spec fn moving_boats_stay_balanced(before: Beach, after: Beach) -> Bool {
   every b, boat in before.boats {
     after.boats[b] == boat
       or (is_balanced(boat, before.rollers) and is_balanced(after.boats[b], after.rollers))
+  }
+}
+
+// The reason for refusing a haul names something that would move, and says truly what would befall
+// it. The page marks that boat or log.
+pub spec fn is_true_reason(snag: Snag, beach: Beach, moving: Group) -> Bool {
+  match snag {
+    :tips(b, side) => moving.has_boat(b) and would_be_bare(beach, moving, beach.boats[b], side)
+    :boat_at_wall(b) => moving.has_boat(b) and beach.boats[b].bow() + 2 > rows
+    :boat_meets_boat(b) => moving.has_boat(b) and any a, ahead in beach.boats {
+      not moving.has_boat(a) and would_ram(beach.boats[b], ahead)
+    }
+    :roller_at_wall(r) => moving.has_log(r) and beach.rollers[r].row == rows - 1
+    :roller_meets_post(r) => moving.has_log(r)
+      and beach.rollers[r].row < rows - 1
+      and beach.rollers[r].at(beach.rollers[r].row + 1).hits_any(beach.posts)
+    :roller_meets_stern(r, b) => moving.has_log(r) and any a, ahead in beach.boats {
+      a == b
+        and not moving.has_boat(a)
+        and lies_across(beach.rollers[r], ahead.lane)
+        and ahead.stern == beach.rollers[r].row + 1
+    }
+  }
+}
+
+spec fn Group.has_boat(self, b: Int) -> Bool { 0 <= b < @boats.size and @boats[b] }
+
+spec fn Group.has_log(self, r: Int) -> Bool { 0 <= r < @logs.size and @logs[r] }
+
+spec fn would_ram(boat: Boat, ahead: Boat) -> Bool {
+  ahead.lane == boat.lane and 0 <= ahead.stern - (boat.stern + boat.length) < 2
+}
+
+// That half of the hull has no log under it now, or would have none after the haul.
+spec fn would_be_bare(beach: Beach, moving: Group, boat: Boat, side: Side) -> Bool {
+  (every roller in beach.rollers {
+    not (lies_across(roller, boat.lane) and is_in_half(roller.row - boat.stern, boat.length, side))
+  })
+    or every r, roller in beach.rollers {
+      row = roller.row + if moving.has_log(r) { 1 } else { 0 }
+      not (lies_across(roller, boat.lane) and is_in_half(row - boat.stern - 2, boat.length, side))
+    }
+}
+
+spec fn is_in_half(from_stern: Int, length: Int, side: Side) -> Bool {
+  0 <= from_stern < length and match side {
+    :aft => 2 * from_stern + 1 < length
+    :fore => 2 * from_stern + 1 > length
   }
 }
 
