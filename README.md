@@ -69,6 +69,7 @@ These hold for any beach, and not just the twelve. The rules of a move are writt
 - Loose logs roll straight downhill, never through a post, a hull or another log, and each ends up
   caught. Loaded logs don't roll.
 - Until a game is over, every move that these rules allow is accepted, and can end in only one way.
+- The reason for refusing a haul names a boat or a log that would move, and is true of it.
 - A game always has the logs that it began with, each of the same length. They're all on the beach.
   No two logs cover the same square, nor do two hulls, and no log lies across a post.
 
@@ -94,7 +95,7 @@ These hold for any beach, and not just the twelve. The rules of a move are writt
 
 **Where the proofs stop.** They're about the functions that the page calls. That it passes them the
 move that you meant, and draws and saves what they return, is only tested. They don't say that a
-hint is the best one, or that there is one. Nor do they say that a refusal gives the right reason.
+hint is the best one, or that there is one. Nor do they say why a carry is refused.
 They hold for calls that return: indexes and sums that aren't proved safe are checked at run time.
 
 ## What's only tested
@@ -113,7 +114,7 @@ They hold for calls that return: indexes and sums that aren't proved safe are ch
 - That a haul's outline, a log's marked places and the animation match the move, on random beaches.
 - That the numbers in each beach's name and advice are true, and that each beach finds the score and
   the game that earlier versions saved for it.
-- The rest of the page, by examples: dragging, the words, the reasons for refusals and the phone's
+- The rest of the page, by examples: dragging, the words, the marks for refusals and the phone's
   layout. One test wins all twelve beaches by following the hints, and another opens the page on
   every standstill that can be reached.
 

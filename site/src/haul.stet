@@ -111,7 +111,27 @@ fn moved_boats(beach: Beach, convoy: Convoy) -> List<Boat> fails Snag {
     boats.push(Boat { ..boat, stern: boat.stern + travel })
   }
 
-  if colliding_boat(boats) is some(b) { fail Snag.boat_meets_boat(b) }
+  for b, boat in boats {
+    invariant every earlier in 0..b {
+      every a, ahead in boats {
+        if convoy.boats[earlier] and not convoy.boats[a] { not boats[earlier].overlaps(ahead) }
+      }
+    }
+
+    for a, ahead in boats {
+      if convoy.boats[b] and not convoy.boats[a] and boat.overlaps(ahead) {
+        fail Snag.boat_meets_boat(b)
+      }
+    }
+  }
+
+  // Boats that move together keep their distance, and so do those that stand still.
+  prove every i, a in boats {
+    every j, b in boats {
+      if i != j and convoy.boats[i] == convoy.boats[j] { not a.overlaps(b) }
+    }
+  }
+
   boats
 }
 

@@ -99,7 +99,7 @@ test "a roller can't be driven under a boat that stands still" {
 }
 
 test "nothing is hauled into another boat, or past the top of the beach" {
-  expect hauled(".aAaA.bbbb......") fails :boat_meets_boat(_)
+  expect hauled(".aAaA.bbbb......") fails :boat_meets_boat(0)
   expect hauled("...........aAaA.") fails :boat_at_wall(0)
   expect hauled("..........aAaA||") fails :roller_at_wall(3)
   expect hauled("..........aAaA..") == "............AaAa"
