@@ -1,5 +1,7 @@
 import test_tabs { BrowserTab, css, open_blank_tab, open_tab, wait }
-import ./page_helpers { choose_beach, log_rows, moves_left, point_at_row, press, status, sterns }
+import ./page_helpers {
+  carry, choose_beach, log_rows, moves_left, point_at_row, press, status, sterns,
+}
 
 with test_tabs
 
@@ -130,4 +132,18 @@ test "pressing a second log swaps it for the one in hand, at no cost" {
   tab.click(css(".handle:nth-child(2 of .handle)"))
   expect tab.attribute(css(".handle:nth-child(2 of .handle)"), "aria-pressed") == "true"
   expect tab.count(css(".lifted")) == 1 and moves_left(tab) == "10 moves left"
+}
+
+test "a press on a safe boat's number hauls her, though a log lies next to it" {
+  tab = open_tab("/")
+  choose_beach(tab, 4)
+  press(tab, "Haul Selkie")
+  carry(tab, "lane 1, row 5", "lane 1, row 13")
+  press(tab, "Hint")
+  expect status(tab) == "Haul Selkie."
+  point_at_row(tab, 10.1)
+  tab.pointer_down()
+  tab.pointer_up()
+  wait(2s)
+  expect tab.count(css(".lifted")) == 0 and sterns(tab) == [0.0, 10.0]
 }
