@@ -1,14 +1,11 @@
-import json
 import test_tabs { BrowserTab, css, open_tab }
 import ./game { Game }
 import ./helpers { every_move }
 import ./levels { Level, levels }
-import ./moves { layout_of }
 import ./page_helpers {
   carry, choose_beach, carry_the_log, moves_left, press, status, win_first_beach,
 }
-import ./progress { Attempt }
-import ./solver { possible_steps }
+import ./positions { open_game, reachable_games }
 
 with test_tabs
 
@@ -104,25 +101,6 @@ test "the sentence fits every size of window" {
   }
 }
 
-// A shortest game to each position that can be reached on this beach.
-fn reachable_games(level: Level) -> List<Game> {
-  var games: List<Game> = [Game(level.beach(), level.limit())]
-  var seen = Set.of([layout_of(level.beach())]), at = 0
-  while at < games.size {
-    for step in possible_steps(games[at].beach) {
-      if seen.has(layout_of(step.after)) { continue }
-      var next = games[at]
-      _ = next.play(step.move) catch _ { break }
-      seen.add(layout_of(step.after))
-      games.push(next)
-    }
-
-    at += 1
-  }
-
-  games
-}
-
 fn refuses_every_move(game: Game) -> Bool {
   var tried = game
   for move in every_move(game.beach) {
@@ -134,13 +112,7 @@ fn refuses_every_move(game: Game) -> Bool {
 }
 
 fn advice_on_opening(tab: BrowserTab, level: Level, game: Game) -> Text {
-  tab.store(:local, "attempt", json.encode(Attempt {
-    level: level.saved_name(),
-    moves: game.moves,
-  }))
-
-  tab.reload()
-  expect moves_left(tab).starts_with("{game.moves_left()} move")
+  open_game(tab, level, game)
   advice(tab)
 }
 
