@@ -111,6 +111,8 @@ They hold for calls that return: indexes and sums that aren't proved safe are ch
   hints, undo, redo, restarts, reloads and changes of beach are played by keyboard, and compared with
   a model of the page. Another test clicks at random, and compares the page with its saved game.
   That the game belongs to the beach that's named is a `tested claim`, tried as page tests run.
+- That a press on a hull goes to the boat unless it's inside a log's outline, at a spread of
+  positions where a safe boat lies on logs.
 - That a haul's outline, a log's marked places and the animation match the move, on random beaches.
 - That the numbers in each beach's name and advice are true, and that each beach finds the score and
   the game that earlier versions saved for it.

@@ -65,9 +65,7 @@ test "logs that can be lifted, but only put back as they were, are a standstill 
   carry(tab, "lane 2, row 8", "lane 1, row 11")
   for boat in ["Puffin", "Puffin", "Selkie"] { press(tab, "Haul {boat}") }
   carry(tab, "lanes 1 to 2, row 1", "lanes 1 to 2, row 15")
-
-  // She's safe by now, so a press on her middle would pick up the log that lies there.
-  tab.press_in("Haul Puffin", "enter")
+  press(tab, "Haul Puffin")
   carry(tab, "lanes 1 to 2, row 16", "lanes 1 to 2, row 1")
   carry(tab, "lane 1, row 8", "lane 2, row 8")
   press(tab, "Haul Selkie")

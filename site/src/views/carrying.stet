@@ -7,7 +7,7 @@ import ../hand
 import ../motion { spot_of }
 import ../play
 import ../words
-import ./pieces { Timber, log_length, log_placement }
+import ./pieces { Timber, half_beam, log_length, log_placement }
 
 // These lie over the boats, so that a log can be taken from under one that's safe.
 pub view Handles() {
@@ -36,7 +36,7 @@ pub view Handles() {
       on.keydown.enter.prevent={pick_up_by_key(i)}
       on.keydown.space.prevent={pick_up_by_key(i)}
     >
-      <Target span={roller.span}/>
+      <Target span={roller.span} is_loaded={play.beach.is_loaded(roller)}/>
       <Outline span={roller.span}/>
     </g>
   }
@@ -52,10 +52,19 @@ fn put_down_by_key(roller: Int, place: Roller) {
   Window.focus("log-{roller}")
 }
 
-view Target(span: Int) {
+// A log takes presses all over its squares, to be easy to hit. But where a hull lies on it, it
+// takes only those inside its outline, and leaves the rest to the boat.
+view Target(span: Int, is_loaded: Bool) {
   live length = F64(span) * lane_size
+  live margin = if is_loaded { lane_size / 2.0 - half_beam } else { lane_size / 2.0 }
 
-  <rect class="target" x={-row_size / 2.0} y={-@length / 2.0} width={row_size} height={@length}/>
+  <rect class="target" x="-17" y={-@length / 2.0} width="34" height={@length}/>
+  for lane in 0..span {
+    top = F64(lane) * lane_size - @length / 2.0
+    for side, y in [top, top + lane_size - @margin] key side {
+      <rect class="target" x={-row_size / 2.0} y={y} width={row_size} height={@margin}/>
+    }
+  }
 }
 
 view Outline(span: Int) {

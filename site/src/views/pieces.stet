@@ -4,6 +4,9 @@ import ../geometry { lane_size, row_size, shore_x, x_of, y_of }
 import ../motion { Spot }
 import ../words { boat_name }
 
+// From a hull's keel to the outside of its gunwale.
+pub const half_beam = 31.0
+
 // The outline of a hull whose stern is at the origin.
 pub fn hull_outline(length: Int) -> Text {
   bow = F64(length) * row_size - 4.0
