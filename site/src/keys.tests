@@ -57,3 +57,12 @@ test "random presses never break the page, or set it at odds with the saved game
 
   expect most_moves > 0
 }
+
+test "holding Enter on a log only picks it up" {
+  tab = open_tab("/")
+  tab.focus(css(".handle"))
+  tab.key_down("enter")
+  for _ in 0..12 { tab.key_repeat("enter") }
+  tab.key_up("enter")
+  expect moves_left(tab) == "9 moves left" and tab.count(css(".lifted")) == 1
+}
