@@ -1,4 +1,5 @@
-import test_tabs { css, open_tab, role, wait }
+import random
+import test_tabs { BrowserTab, css, open_tab, role, wait }
 import ./page_helpers { choose_beach, moves_left, status }
 import ./reading_back { expect_counted, expect_drawn, saved_game }
 
@@ -58,11 +59,47 @@ test "random presses never break the page, or set it at odds with the saved game
   expect most_moves > 0
 }
 
+fn hold(tab: BrowserTab, key: Str, repeats: Int) {
+  tab.key_down(key)
+  for _ in 0..repeats { tab.key_repeat(key) }
+  tab.key_up(key)
+}
+
 test "holding Enter on a log only picks it up" {
   tab = open_tab("/")
   tab.focus(css(".handle"))
-  tab.key_down("enter")
-  for _ in 0..12 { tab.key_repeat("enter") }
-  tab.key_up("enter")
+  hold(tab, "enter", 12)
   expect moves_left(tab) == "9 moves left" and tab.count(css(".lifted")) == 1
+}
+
+test "holding Z or Y goes on undoing or redoing" {
+  tab = open_tab("/")
+  for _ in 0..2 { tab.press("1") }
+  hold(tab, "z", 1)
+  expect moves_left(tab) == "9 moves left"
+  hold(tab, "y", 1)
+  expect moves_left(tab) == "7 moves left"
+}
+
+test "on anything on the beach, holding any other key does just what one press does" {
+  set_time_limit(120s)
+  number = each(1, 4, 6, 11)
+  (pressed, held) = (open_tab("/"), open_tab("/", browser: "other"))
+  for tab in [pressed, held] {
+    tab.set_frame_rate(3)
+    tab.click("Mute")
+    choose_beach(tab, number)
+  }
+
+  var rng = random.new(number)
+  keys: List<Text> = ["enter", "enter", "space", "space", "1", "2", "3", "h", "r", "escape"]
+  for _ in 0..40 {
+    nth = 1 + rng.below(pressed.count(css(".plan [role=button]")))
+    control = css(".plan [role=button]:nth-child({nth} of [role=button])")
+    key = keys[rng.below(keys.size)]
+    pressed.press_in(control, key)
+    held.focus(control)
+    hold(held, key, rng.between(1, 3))
+    expect held.screen() == pressed.screen() and saved_game(held) == saved_game(pressed)
+  }
 }
