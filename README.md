@@ -17,7 +17,8 @@ Press a boat to haul it. Pointing at one first outlines what would move, in red 
 Drag a log with a white outline to carry it, or press it and then press where it should go. Undo is
 free. Hint gives the next move of a shortest win, or says how many moves to take back. A boat that
 it names gets a ring and an arrow, which leave her color, name and number in view. It all works by
-mouse, touch or keyboard, and `?` lists the keys.
+mouse, touch or keyboard, and `?` lists the keys. A key that's held down acts once, except for Undo
+and Redo.
 
 The browser keeps your scores, and your game on each beach, which goes on when you come back to it.
 A game that's over starts afresh instead, and Undo brings it back. If two tabs play the same beach,
@@ -113,6 +114,7 @@ They hold for calls that return: indexes and sums that aren't proved safe are ch
   That the game belongs to the beach that's named is a `tested claim`, tried as page tests run.
 - That a press on a hull goes to the boat unless it's inside a log's outline, at a spread of
   positions where a safe boat lies on logs.
+- That holding a key on a boat, a log or a marked place does just what one press does.
 - That a haul's outline, a log's marked places and the animation match the move, on random beaches.
 - That the numbers in each beach's name and advice are true, and that each beach finds the score and
   the game that earlier versions saved for it.

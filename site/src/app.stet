@@ -46,7 +46,12 @@ fn obey(order: Order) {
 view Page() {
   <main
     class="dark"
-    on.keydown={if @listener.press(event, @commands) is some(order) { obey(order) }}
+    on.keydown={
+      order = @listener.press(event, @commands) else return
+
+      // A key that's held a moment too long mustn't spend moves.
+      if not event.repeat or order is :undo | :redo { obey(order) }
+    }
   >
     <TopBar on.browse={obey(:browse)} on.help={obey(:help)}/>
     <div class="stage">

@@ -1,6 +1,6 @@
 import random
 import test_tabs { BrowserTab, css, open_tab, role, wait }
-import ./page_helpers { choose_beach, moves_left, status }
+import ./page_helpers { carry_the_log, choose_beach, moves_left, press, status }
 import ./reading_back { expect_counted, expect_drawn, saved_game }
 
 with test_tabs
@@ -70,6 +70,19 @@ test "holding Enter on a log only picks it up" {
   tab.focus(css(".handle"))
   hold(tab, "enter", 12)
   expect moves_left(tab) == "9 moves left" and tab.count(css(".lifted")) == 1
+}
+
+test "the Enter that wins a beach doesn't go on to the next, however long it's held" {
+  tab = open_tab("/")
+  for _ in 0..2 { press(tab, "Haul Puffin") }
+  carry_the_log(tab)
+  press(tab, "Haul Puffin")
+  tab.focus("Haul Puffin")
+  tab.key_down("enter")
+  wait(3s)
+  expect tab.is_focused("Next beach")
+  tab.key_repeat("enter")
+  expect tab.is_visible("High and dry")
 }
 
 test "holding Z or Y goes on undoing or redoing" {

@@ -33,8 +33,8 @@ pub view Handles() {
         event.stop_propagation()
         hand.click_log(i)
       }
-      on.keydown.enter.prevent={pick_up_by_key(i)}
-      on.keydown.space.prevent={pick_up_by_key(i)}
+      on.keydown.enter.prevent={if not event.repeat { pick_up_by_key(i) }}
+      on.keydown.space.prevent={if not event.repeat { pick_up_by_key(i) }}
     >
       <Target span={roller.span} is_loaded={play.beach.is_loaded(roller)}/>
       <Outline span={roller.span}/>
@@ -86,8 +86,8 @@ pub view Destinations(roller: Int) {
         event.stop_propagation()
         hand.put_down(place)
       }
-      on.keydown.enter.prevent={put_down_by_key(roller, place)}
-      on.keydown.space.prevent={put_down_by_key(roller, place)}
+      on.keydown.enter.prevent={if not event.repeat { put_down_by_key(roller, place) }}
+      on.keydown.space.prevent={if not event.repeat { put_down_by_key(roller, place) }}
     >
       <Outline span={place.span}/>
       <circle class="target" r="28"/>

@@ -118,8 +118,8 @@ view BoatButton(number: Int, boat: Boat) {
     on.focus={play.watch(number)}
     on.blur={play.stop_previewing()}
     on.click={click_boat(number)}
-    on.keydown.enter.prevent={play.make(:haul(number))}
-    on.keydown.space.prevent={play.make(:haul(number))}
+    on.keydown.enter.prevent={if not event.repeat { play.make(:haul(number)) }}
+    on.keydown.space.prevent={if not event.repeat { play.make(:haul(number)) }}
   >
     <g class.adrift={play.has_storm_come and not boat.is_safe()}>
       <Hull number={number} length={boat.length}/>
