@@ -147,3 +147,14 @@ test "a press on a safe boat's number hauls her, though a log lies next to it" {
   wait(2s)
   expect tab.count(css(".lifted")) == 0 and sterns(tab) == [0.0, 10.0]
 }
+
+test "a log that has nowhere else to go is said to have none" {
+  tab = open_tab("/")
+  choose_beach(tab, 4)
+  press(tab, "Haul Selkie")
+  carry(tab, "lane 1, row 5", "lane 1, row 13")
+  for _ in 0..2 { press(tab, "Haul Selkie") }
+  tab.click("Pick up the log in lane 1, row 5")
+  expect tab.count(css(".lifted")) == 1 and tab.count(css(".destination")) == 0
+  expect status(tab) == "There's nowhere else to lay this log."
+}
