@@ -1,5 +1,5 @@
 // The log that the player has picked up. It can be dragged, or pressed and then put down.
-import ./aim { carry_to, place_at, spot_at }
+import ./aim { carry_to, destinations, place_at, spot_at }
 import ./beach { Roller }
 import ./geometry { Point }
 import ./play
@@ -20,6 +20,7 @@ pub live is_gripping = @grip is not none
 pub live is_dragging = (@grip?.is_dragging else false) and play.held is not none
 pub live dragged_to = if @is_dragging { @pointer } else { none }
 pub live aimed_place = aimed()
+pub live marked_places = if play.held is some(log) { destinations(play.beach, log) } else { [] }
 
 fn aimed() -> Roller? { place_at(play.beach, try play.held, try @pointer) }
 

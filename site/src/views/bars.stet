@@ -1,5 +1,6 @@
 // The bars above and below the beach.
 import icons { Icon }
+import ../hand
 import ../play
 import ../sound
 import ../words
@@ -52,8 +53,9 @@ view Countdown() {
 
 pub view BottomBar() {
   live message = match play.notice {
-    _ if play.held is not none =>
+    _ if not hand.marked_places.is_empty() =>
       "Lay the log on a marked place, or drop it anywhere and let it roll."
+    _ if play.held is not none => "There's nowhere else to lay this log."
     :opening => words.opening(play.beach)
     :hinted(hint) => words.suggestion(play.beach, hint)
     :news(text) => text

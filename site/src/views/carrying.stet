@@ -1,5 +1,4 @@
 // The controls for picking up a log and putting it down.
-import ../aim { destinations }
 import ../beach { Roller }
 import ../carry { is_pinned }
 import ../geometry { lane_size, row_size }
@@ -44,7 +43,7 @@ pub view Handles() {
 
 fn pick_up_by_key(roller: Int) {
   hand.toggle(roller)
-  if play.held is not none { Window.focus("place-0") }
+  if not hand.marked_places.is_empty() { Window.focus("place-0") }
 }
 
 fn put_down_by_key(roller: Int, place: Roller) {
@@ -74,7 +73,7 @@ view Outline(span: Int) {
 }
 
 pub view Destinations(roller: Int) {
-  for i, place in destinations(play.beach, roller) key i {
+  for i, place in hand.marked_places key i {
     <g
       id="place-{i}"
       class="destination"
