@@ -56,3 +56,14 @@ test "a log in hand shows where it would come to rest" {
   point_at_row(tab, 13.5)
   expect position(tab, "ghost-log", 1).0 == 178.0 + 56.0 * 9.0
 }
+
+// The short log holds up a long one, so once it's lifted, that rolls and it follows.
+test "a marked place that has the focus shows where the log would come to rest" {
+  tab = open_tab("/")
+  moves = `{"haul":0},{"haul":0},{"carry":[2,0,0]},{"carry":[3,1,5]},{"haul":1},{"haul":1}`
+  tab.store(:local, "attempt", `{"level":"Lend a Log","moves":[MOVES]}`.replace("MOVES", moves))
+  tab.reload()
+  tab.press_in("Pick up the log in lane 1, row 1", "enter")
+  tab.focus("Lay it against another log, in lane 2, row 3")
+  expect position(tab, "ghost-log", 1) == (178.0 + 56.0, 280.0)
+}
