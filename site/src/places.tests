@@ -2,11 +2,12 @@
 import test_tabs { BrowserTab, css, open_tab }
 import ./beach { Beach }
 import ./carry { is_pinned }
+import ./forecast { landing }
 import ./helpers { every_move }
 import ./levels { levels }
 import ./model { model_of }
-import ./page_helpers { status }
-import ./aim { destinations }
+import ./page_helpers { position, status }
+import ./aim { carry_to, destinations }
 import ./positions { open_game, reachable_games, spread_of }
 
 with test_tabs
@@ -42,4 +43,36 @@ test "the page asks for a log to be laid down exactly when it can be" {
       expect status(tab).starts_with("Lay the log") == can_be_laid
     }
   }
+}
+
+fn has_a_pile_to_upset(beach: Beach) -> Bool {
+  liftable_logs(beach).any(log => {
+    destinations(beach, log).any(place => landing(beach, carry_to(log, place), log) != place)
+  })
+}
+
+test "a marked place shows where the log would end up, as soon as it has the focus" {
+  set_time_limit(120s)
+  level = levels[each(2, 5, 6, 8)]
+  tab = open_tab("/")
+  var rolled_on = 0
+  games = reachable_games(level)
+  for game in spread_of(games.filter(it => has_a_pile_to_upset(it.beach)), 3)
+      + spread_of(games, 3) {
+    open_game(tab, level, game)
+    beach = game.beach
+    for log in liftable_logs(beach) {
+      tab.press_in(css("#log-{log}"), "enter")
+      for at, place in destinations(beach, log) {
+        after = model_of(beach).after(carry_to(log, place)) else panic("it can't be laid there")
+        row = after.pieces[beach.boats.size + log].lowest_row()
+        if row != place.row { rolled_on += 1 }
+        tab.focus(css("#place-{at}"))
+        expect position(tab, "ghost-log", 1, within: ".landing")
+          == (178.0 + 56.0 * F64(row), position(tab, "destination", at + 1).1)
+      }
+    }
+  }
+
+  expect rolled_on > 0
 }
