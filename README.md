@@ -115,6 +115,8 @@ They hold for calls that return: indexes and sums that aren't proved safe are ch
 - That a press on a hull goes to the boat unless it's inside a log's outline, at a spread of
   positions where a safe boat lies on logs.
 - That holding a key on a boat, a log or a marked place does just what one press does.
+- That the page asks for a log to be laid down exactly when it can be, and that a marked place with
+  the focus shows where the log would end up. Both are compared with the slow model.
 - That a haul's outline, a log's marked places and the animation match the move, on random beaches.
 - That the numbers in each beach's name and advice are true, and that each beach finds the score and
   the game that earlier versions saved for it.

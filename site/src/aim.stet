@@ -2,7 +2,7 @@
 import ./beach { Beach, Roller, rows }
 import ./carry { open_places, resting_places }
 import ./forecast { landing }
-import ./geometry { Point, lane_size, row_size, shore_x, y_of }
+import ./geometry { Point, lane_size, row_size, shore_x, x_of, y_of }
 import ./motion { Spot }
 import ./moves { Move }
 
@@ -11,6 +11,13 @@ pub fn spot_at(point: Point, span: Int, lanes: Int) -> Spot {
   Spot {
     lane: (point.y - y_of(0.0, lanes)) / lane_size - F64(span) / 2.0,
     row: (point.x - shore_x) / row_size - 0.5,
+  }
+}
+
+pub fn middle_of(roller: Roller, lanes: Int) -> Point {
+  Point {
+    x: x_of(F64(roller.row) + 0.5),
+    y: y_of(F64(roller.lane) + F64(roller.span) / 2.0, lanes),
   }
 }
 

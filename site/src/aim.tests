@@ -1,4 +1,3 @@
-import ./geometry { x_of }
 import ./model { model_of }
 import ./random_beaches { random_beach }
 import ./rolling { settled }

@@ -1,5 +1,5 @@
 // The log that the player has picked up. It can be dragged, or pressed and then put down.
-import ./aim { carry_to, destinations, place_at, spot_at }
+import ./aim { carry_to, destinations, middle_of, place_at, spot_at }
 import ./beach { Roller }
 import ./geometry { Point }
 import ./play
@@ -61,6 +61,11 @@ pub fn pointer_cancel() {
   if @is_dragging { play.put_back() }
   @grip = none
   @pointer = none
+}
+
+// A keyboard aims by giving a marked place the focus.
+pub fn aim_at(place: Roller) {
+  if not @is_dragging { @pointer = middle_of(place, play.beach.lanes) }
 }
 
 pub fn stop_aiming() {

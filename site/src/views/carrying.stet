@@ -81,6 +81,8 @@ pub view Destinations(roller: Int) {
       role="button"
       tabindex="0"
       aria-label="Lay it {words.place_label(play.beach, place)}"
+      on.focus={hand.aim_at(place)}
+      on.blur={hand.stop_aiming()}
       on.click={
         event.stop_propagation()
         hand.put_down(place)

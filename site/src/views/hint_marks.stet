@@ -1,6 +1,7 @@
 // Rings that pick out what a hint is about.
+import ../aim { middle_of }
 import ../beach { Roller }
-import ../geometry { Point, row_size, x_of, y_of }
+import ../geometry { row_size, x_of, y_of }
 import ../motion { spot_of }
 import ../moves { Move }
 import ../play
@@ -45,13 +46,6 @@ view Ring(roller: Roller) {
 
 // An arc from the middle of one log to the middle of another.
 fn route(from: Roller, to: Roller) -> Text {
-  (a, b) = (middle_of(from), middle_of(to))
+  (a, b) = (middle_of(from, play.beach.lanes), middle_of(to, play.beach.lanes))
   "M {a.x} {a.y} Q {(a.x + b.x) / 2.0} {min(a.y, b.y) - 110.0} {b.x} {b.y}"
-}
-
-fn middle_of(roller: Roller) -> Point {
-  Point {
-    x: x_of(F64(roller.row) + 0.5),
-    y: y_of(F64(roller.lane) + F64(roller.span) / 2.0, play.beach.lanes),
-  }
 }
