@@ -11,6 +11,14 @@ in the fewest that are possible.
 
 It's written in Stet, whose pages are experimental. It has been tried only in Chromium.
 
+## Questions for the owner
+
+- The brief says that the player "alternates hauling and carrying". Here they can come in any order.
+  If they had to take strict turns, six beaches couldn't be won at all (1, 2, 3, 5, 6 and 11), and
+  beach 4 couldn't within its limit, so those would have to be drawn again. Is any order right?
+- Two tabs on the same beach share one saved game, so a move in one replaces the other's. Should
+  a tab follow the other's moves instead?
+
 ## How to play
 
 Press a boat to haul it. Pointing at one first outlines what would move, in red if it can't be done.
@@ -96,8 +104,9 @@ These hold for any beach, and not just the twelve. The rules of a move are writt
 
 **Where the proofs stop.** They're about the functions that the page calls. That it passes them the
 move that you meant, and draws and saves what they return, is only tested. They don't say that a
-hint is the best one, or that there is one. Nor do they say why a carry is refused.
-They hold for calls that return: indexes and sums that aren't proved safe are checked at run time.
+hint is the best one, or that there is one. Nor do they say why a carry is refused. A haul's reason
+is proved where it's worked out, and that `Game.play` hands it on unchanged is only tested. They
+hold for calls that return: indexes and sums that aren't proved safe are checked at run time.
 
 ## What's only tested
 
@@ -110,7 +119,8 @@ They hold for calls that return: indexes and sums that aren't proved safe are ch
   These searches all use the game's own moves.
 - That what's drawn, counted and saved agrees with the game. Random sessions of hauls, carries,
   hints, undo, redo, restarts, reloads and changes of beach are played by keyboard, and compared with
-  a model of the page. Another test clicks at random, and compares the page with its saved game.
+  a model of the page, which has a game for each beach. Another test clicks at random, and compares
+  the page with its saved game.
   That the game belongs to the beach that's named is a `tested claim`, tried as page tests run.
 - That a press on a hull goes to the boat unless it's inside a log's outline, at a spread of
   positions where a safe boat lies on logs.

@@ -68,6 +68,7 @@ proof fn only_the_convoy_can_move(before: Beach, after: Beach, leader: Int, conv
   claim has_moved_boats(before, convoy, after.boats)
   claim has_moved_rollers(before, convoy, after.rollers)
 
+  // What a lawful haul moved is a group that could go alone, as the convoy is.
   moved = moved_between(before, after)
   prove moved.could_go_alone(before, leader)
 
