@@ -105,8 +105,8 @@ These hold for any beach, and not just the twelve. The rules of a move are writt
 **Where the proofs stop.** They're about the functions that the page calls. That it passes them the
 move that you meant, and draws and saves what they return, is only tested. They don't say that a
 hint is the best one, or that there is one. Nor do they say why a carry is refused. A haul's reason
-is proved where it's worked out, and that `Game.play` hands it on unchanged is only tested. They
-hold for calls that return: indexes and sums that aren't proved safe are checked at run time.
+is proved where it's worked out, and that `Game.play` hands it on unchanged is only tested. The
+proofs hold for calls that return: indexes and sums that aren't proved safe are checked at run time.
 
 ## What's only tested
 
@@ -120,8 +120,8 @@ hold for calls that return: indexes and sums that aren't proved safe are checked
 - That what's drawn, counted and saved agrees with the game. Random sessions of hauls, carries,
   hints, undo, redo, restarts, reloads and changes of beach are played by keyboard, and compared with
   a model of the page, which has a game for each beach. Another test clicks at random, and compares
-  the page with its saved game.
-  That the game belongs to the beach that's named is a `tested claim`, tried as page tests run.
+  the page with its saved game. That the game belongs to the beach that's named is a
+  `tested claim`, tried as page tests run.
 - That a press on a hull goes to the boat unless it's inside a log's outline, at a spread of
   positions where a safe boat lies on logs.
 - That holding a key on a boat, a log or a marked place does just what one press does.
