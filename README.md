@@ -2,7 +2,7 @@
 
 A puzzle in a web page. A storm is coming, and a village has to haul its fishing boats up the beach
 on too few logs. There are twelve beaches, each with a limit of moves, and three stars for doing it
-in the fewest that are possible.
+in the fewest that are possible. You can also build your own, and send them to a friend.
 
     stet run --watch    # serves it at http://127.0.0.1:8080, and needs Node 22.15 or later
     stet test           # some page tests need Chromium
@@ -10,14 +10,6 @@ in the fewest that are possible.
     stet release        # writes the site to site/dist
 
 It's written in Stet, whose pages are experimental. It has been tried only in Chromium.
-
-## Questions for the owner
-
-- The brief says that the player "alternates hauling and carrying". Here they can come in any order.
-  If they had to take strict turns, six beaches couldn't be won at all (1, 2, 3, 5, 6 and 11), and
-  beach 4 couldn't within its limit, so those would have to be drawn again. Is any order right?
-- Two tabs on the same beach share one saved game, so a move in one replaces the other's. Should
-  a tab follow the other's moves instead?
 
 ## How to play
 
@@ -58,6 +50,41 @@ The brief left these open, and this is how they were decided.
 
 A number of boats or logs that a beach's name or advice gives is true of that beach. Nobody loses a
 score or a game when a beach is renamed, since they're saved under the name that it first had.
+
+## Your own beaches
+
+These must always hold:
+
+- Every beach that can be played, however it arrived, can be won in its par and in no fewer moves.
+- A link gives back the very beach that it was made from.
+- Building, keeping, opening or deleting one beach never changes another's score or game.
+
+**Building.** A beach has 1 to 4 lanes, and up to 4 boats (3 to 7 spaces long), 8 logs and 4 posts.
+Boats are named in the order placed, so removing one renames those that came after her. Logs may go
+under hulls, and nothing rolls. An edit is refused, with its reason, if it passes a limit, leaves
+something off the beach, overlaps two things of a kind, or leaves a log across a post. A post that
+isn't between two lanes is off the beach. There's one draft, which lasts until it's kept, cleared or
+replaced by a copy of a beach. Undo takes back any of those, until the page is reloaded.
+
+**Checking.** Check asks for a boat below the tide mark, for each such boat to be balanced, and for
+no log to be about to roll, in that order. Then it looks for the shortest win of up to 15 moves. A
+search gives up once it has met more than **50,000 positions**, and the beach is then too big to
+check. That depends on the layout alone, and not on the device or the order of placing. Hint has the
+same bound on each of its searches, and says so when it can't see that far. Any edit discards
+Check's answer, and so do Undo and Redo. An edit that's refused doesn't.
+
+**Keeping.** A beach with a par can be kept under a name of 1 to 24 characters (Unicode code
+points), not all spaces. It plays as the twelve do, but its stars don't count toward the 36. Two
+beaches are the same if they have the same lanes, and the same things in the same places. Keeping
+one again only renames it, so its boats keep their names. Deleting a beach asks first, and removes
+its score and its game. In any tab where it was open, beach 1 opens just as it was left.
+
+**Sharing.** A link holds a beach's name and layout after its `#`, so no server sees them. It holds
+no par. Opening it checks the beach, keeps it and opens it. If it's already there, it keeps its name,
+and opens as if it had been chosen from the list. A link that's damaged, passes a limit or gets no
+par changes nothing saved. Either way the beach is then taken out of the address, so a reload returns
+to the beach last played. A par in the browser's storage isn't trusted either: a kept beach is
+checked again before it's played.
 
 ## What's proved
 
