@@ -22,3 +22,12 @@ test "a game that's won needs no hint" {
   moves: List<Move> = [:haul(0), :haul(0), :carry(0, 0, 9), :haul(0), :haul(0)]
   expect hint_for(first_beach_after(moves)) is none
 }
+
+test "a hint that's cut short gives up, and never guesses" {
+  game = first_beach_after(dawdling(each(0..=9)))
+  expect hint_for(game, most: 0) fails TooLarge {}
+  for most in 1..=10 {
+    hint = hint_for(game, most: most) catch _ { continue }
+    expect hint == hint_for(game)
+  }
+}

@@ -100,7 +100,12 @@ pub fn put_back() { @held = none }
 
 pub fn ask_for_hint() {
   @held = none
-  if hint_for(@game) is some(hint) { @notice = :hinted(hint) }
+  if hint_notice(@game) is some(next) { @notice = next }
+}
+
+fn hint_notice(current: Game) -> Notice? {
+  hint = hint_for(current) catch _ { return :news("Hint can't see that far.") }
+  :hinted(try hint)
 }
 
 pub fn undo_move() {

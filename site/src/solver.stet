@@ -5,12 +5,19 @@ import ./convoy { hull_travel }
 import ./game { is_rescue, reached }
 import ./moves { Layout, Move, Step, beach_after, layout_of, try_move }
 
+// A search gives up once it has met more positions than this. It counts them, and not the time that
+// it takes, so that every device gets the same answer.
+pub const most_positions = 50_000
+
+pub data TooLarge {}
+
 // `least_total` counts the moves so far, and the fewest that could still be needed.
 data Attempt { beach: Beach, moves: List<Move>, least_total: Int }
 
 // Returns none if it can't be done in `limit` moves.
-pub fn shortest_rescue(start: Beach, limit: Int) -> List<Move>? {
-  claim if result is some(moves) { is_rescue(start, moves, limit) }
+pub fn shortest_rescue(start: Beach, limit: Int, most: Int = most_positions) -> List<Move>?
+    fails TooLarge {
+  claim if succeeds and result is some(moves) { is_rescue(start, moves, limit) }
 
   var queue = Heap<Attempt>(), fewest_to = Map<Layout, Int>()
   queue.push(Attempt { beach: start, moves: [], least_total: hauls_needed(start) }, is_likelier)
@@ -19,6 +26,7 @@ pub fn shortest_rescue(start: Beach, limit: Int) -> List<Move>? {
 
     if attempt.least_total > limit { return none }
     if attempt.beach.is_fleet_safe() { return attempt.moves }
+    if fewest_to.size > most { fail TooLarge {} }
     made = attempt.moves.size + 1
     for step in possible_steps(attempt.beach) {
       edit fewest = fewest_to.get_or_insert(layout_of(step.after), made + 1)

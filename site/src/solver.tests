@@ -40,3 +40,9 @@ test "there's no rescue for a boat that can never be balanced" {
 test "a fleet that's safe needs no moves" {
   expect shortest_rescue(charted("........aaaa...."), 0) == []
 }
+
+test "a search that's cut short gives up, and doesn't say that there's no rescue" {
+  beach = levels[9].beach()
+  expect shortest_rescue(beach, 15, most: 1000) fails TooLarge {}
+  expect shortest_rescue(beach, 15, most: 2000)?.size == 11
+}
