@@ -130,3 +130,8 @@ pub fn design_of(beach: Beach) -> Design fails Flaw {
 pub fn Design.number_of(self, at: Int) -> Int {
   @pieces[..at].count(piece => piece.kind == @pieces[at].kind)
 }
+
+// The same design with its pieces in a fixed order, whatever order they were placed in.
+pub fn Design.sorted(self) -> Design {
+  Design { lanes: @lanes, pieces: @pieces.sorted_by(it => (Int(it.kind), it.lane, it.row)) }
+}

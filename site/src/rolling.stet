@@ -39,7 +39,7 @@ proof fn rollings_agree_below(start: Beach, one: Beach, other: Beach, row: Int) 
   if row > 0 { rollings_agree_below(start, one, other, row - 1) }
 }
 
-fn next_to_roll(beach: Beach) -> Int? {
+pub fn next_to_roll(beach: Beach) -> Int? {
   for i, roller in beach.rollers {
     if beach.would_roll(i, roller) { return i }
   }

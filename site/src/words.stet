@@ -3,6 +3,7 @@ import ./beach { Beach, Roller, Side }
 import ./haul { Snag }
 import ./hint { Hint }
 import ./moves { Refusal, Step }
+import ./rating { Verdict, highest_par }
 
 const boat_names: List<Text> = ["Puffin", "Selkie", "Marigold", "Tern"]
 
@@ -134,5 +135,16 @@ fn snag_excuse(snag: Snag) -> Text {
     :roller_at_wall(_) => "A log would jam against the sea wall."
     :roller_meets_post(_) => "A long log would jam against a post."
     :roller_meets_stern(_, boat) => "A log would jam against {boat_name(boat)}'s stern."
+  }
+}
+
+pub fn finding(answer: Verdict) -> Text {
+  match answer {
+    :rated(rated) => "Par {rated.par}."
+    :faulty(:no_boat_in_danger) => "Add a boat that's below the tide mark."
+    :faulty(:tips(boat, side)) => snag_excuse(:tips(boat, side))
+    :faulty(:would_roll) => "A loose log would roll. Lay it against something."
+    :faulty(:unwinnable) => "It can't be won in {highest_par} moves."
+    :faulty(:too_big) => "This beach is too big to check. Try fewer logs."
   }
 }

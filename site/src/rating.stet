@@ -1,0 +1,36 @@
+// Checks a design, and finds its par.
+import ./beach { Beach, Side }
+import ./design { Design }
+import ./rolling { next_to_roll }
+import ./solver { most_positions, shortest_rescue }
+
+pub const highest_par = 15
+
+// Why a design gets no par. The numbers are positions in its beach's lists.
+pub type Fault = no_boat_in_danger | tips(boat: Int, bare: Side) | would_roll | unwinnable | too_big
+
+// Other modules can only get one from `rate`, so they can't make up a par.
+pub type Rated { pub readonly design: Design, pub readonly par: Size }
+
+pub type Verdict = rated(Rated) | faulty(Fault)
+
+pub fn rate(design: Design, most: Int = most_positions) -> Verdict {
+  if fault_at_rest(design.beach()) is some(fault) { return :faulty(fault) }
+
+  // The order of the pieces breaks the search's ties, and so could decide whether it's too big.
+  rescue = shortest_rescue(design.sorted().beach(), highest_par, most: most) catch _ {
+    return :faulty(:too_big)
+  }
+
+  moves = rescue else return :faulty(:unwinnable)
+  :rated(Rated { design, par: moves.size })
+}
+
+fn fault_at_rest(beach: Beach) -> Fault? {
+  if beach.is_fleet_safe() { return :no_boat_in_danger }
+  for b, boat in beach.boats {
+    if not boat.is_safe() and boat.bare_side(beach.rollers) is some(side) { return :tips(b, side) }
+  }
+
+  if next_to_roll(beach) is none { none } else { :would_roll }
+}
