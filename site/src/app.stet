@@ -1,12 +1,14 @@
 // Boats on Rollers: haul a fleet up the beach before the storm comes.
 import widgets/shortcuts
 import widgets/tooltips
-import ./commands { Order, commands_for }
+import ./builder
+import ./commands { Order, builder_commands, commands_for }
 import ./play
 import ./progress
 import ./sound
-import ./views/bars { BottomBar, TopBar }
+import ./views/bars { BottomBar, BuilderBottomBar, BuilderTopBar, TopBar }
 import ./views/beaches { Beaches }
+import ./views/draft { Draft }
 import ./views/ending { Ending }
 import ./views/help { Help }
 import ./views/plan { Plan }
@@ -15,6 +17,8 @@ import ./views/rain { Rain }
 
 // Nothing else can write over a player's scores or game.
 claim never uses Storage.set except [
+  builder.save_draft,
+  builder.set_open,
   progress.record_win,
   progress.save_attempt,
   sound.toggle_muting,
@@ -25,7 +29,11 @@ type OpenDialog = beaches | help
 var open_dialog: OpenDialog? = none
 var listener = shortcuts.Listener()
 
-live commands = commands_for(play.beach.boats.size)
+live commands = if builder.is_open {
+  builder_commands()
+} else {
+  commands_for(play.beach.boats.size)
+}
 
 fn obey(order: Order) {
   match order {
@@ -40,6 +48,9 @@ fn obey(order: Order) {
     :hint => play.ask_for_hint()
     :browse => @open_dialog = :beaches
     :help => @open_dialog = :help
+    :choose(tool) => builder.choose(tool)
+    :undo_edit => builder.undo_edit()
+    :redo_edit => builder.redo_edit()
   }
 }
 
@@ -50,19 +61,31 @@ view Page() {
       order = @listener.press(event, @commands) else return
 
       // A key that's held a moment too long mustn't spend moves.
-      if not event.repeat or order is :undo | :redo { obey(order) }
+      if not event.repeat or order is :undo | :redo | :undo_edit | :redo_edit { obey(order) }
     }
   >
-    <TopBar on.browse={obey(:browse)} on.help={obey(:help)}/>
-    <div class="stage">
-      <Profile/>
-      <Plan/>
-      <Rain storm={play.storm}/>
-      if play.has_storm_come { <Ending on.browse={obey(:browse)}/> }
-    </div>
-    <BottomBar/>
+    if builder.is_open { <Building/> } else { <Playing/> }
     if @open_dialog == :beaches { <Beaches on.close={@open_dialog = none}/> }
-    if @open_dialog == :help { <Help on.close={@open_dialog = none}/> }
+    if @open_dialog == :help {
+      <Help commands={@commands} on.close={@open_dialog = none}/>
+    }
     <tooltips.Tooltips/>
   </main>
+}
+
+view Playing() {
+  <TopBar on.browse={obey(:browse)} on.help={obey(:help)}/>
+  <div class="stage">
+    <Profile/>
+    <Plan/>
+    <Rain storm={play.storm}/>
+    if play.has_storm_come { <Ending on.browse={obey(:browse)}/> }
+  </div>
+  <BottomBar/>
+}
+
+view Building() {
+  <BuilderTopBar on.browse={obey(:browse)}/>
+  <div class="stage"><Draft/></div>
+  <BuilderBottomBar/>
 }

@@ -1,8 +1,20 @@
 // The keyboard's shortcuts. The help dialog lists them from here too.
 import widgets/shortcuts { Command }
+import ./builder { Tool, tool_name, tools }
 import ./words { boat_name }
 
-pub type Order = haul(boat: Int) | put_back | undo | redo | restart | hint | browse | help
+pub type Order =
+  | haul(boat: Int)
+  | put_back
+  | undo
+  | redo
+  | restart
+  | hint
+  | browse
+  | help
+  | choose(Tool)
+  | undo_edit
+  | redo_edit
 
 pub fn commands_for(boat_count: Int) -> List<Command<Order>> {
   hauls = List.filled_by(boat_count, boat => {
@@ -15,6 +27,19 @@ pub fn commands_for(boat_count: Int) -> List<Command<Order>> {
     Command { id: Order.redo, label: "Redo", keys: "y" },
     Command { id: Order.restart, label: "Restart", keys: "r" },
     Command { id: Order.hint, label: "Hint", keys: "h" },
+    Command { id: Order.browse, label: "Choose a beach", keys: "b" },
+    Command { id: Order.help, label: "How to play", keys: "?" },
+  ]
+}
+
+pub fn builder_commands() -> List<Command<Order>> {
+  choices = List.filled_by(tools.size, at => {
+    Command { id: Order.choose(tools[at]), label: "{tool_name(tools[at])} tool", keys: "{at + 1}" }
+  })
+
+  choices + [
+    Command { id: Order.undo_edit, label: "Undo", keys: "z" },
+    Command { id: Order.redo_edit, label: "Redo", keys: "y" },
     Command { id: Order.browse, label: "Choose a beach", keys: "b" },
     Command { id: Order.help, label: "How to play", keys: "?" },
   ]

@@ -100,7 +100,7 @@ fn Piece.lies_across(self, other: Piece) -> Bool {
 
 fn Piece.boat(self) -> Boat { Boat { lane: @lane, stern: @row, length: @length } }
 
-fn Piece.roller(self) -> Roller { Roller { lane: @lane, span: @length, row: @row } }
+pub fn Piece.roller(self) -> Roller { Roller { lane: @lane, span: @length, row: @row } }
 
 fn Piece.post(self) -> Post { Post { lane: @lane, row: @row } }
 

@@ -24,12 +24,30 @@ pub fn lee_shore() -> Design {
 // With its longest log in row 9 this takes 15 moves, and with it in row 1 it takes 16.
 pub fn long_haul(row: Int) -> Design {
   boats = [boat(1, 2, 5), boat(2, 3, 7), boat(3, 2, 8)].list()
-  built(3, boats + [log(1, 3, span: 2), log(1, 5, span: 2), log(2, 6), log(3, 4), log(3, 6), log(1, row, span: 3)])
+  built(
+    3,
+    boats + [
+      log(1, 3, span: 2),
+      log(1, 5, span: 2),
+      log(2, 6),
+      log(3, 4),
+      log(3, 6),
+      log(1, row, span: 3),
+    ],
+  )
 }
 
 // It takes some 12,000 positions to find that this can't be won.
 pub fn tangle() -> Design {
-  logs = [log(1, 3, span: 4), log(3, 6, span: 2), log(2, 4), log(2, 5), log(2, 7), log(4, 5), log(4, 8)]
+  logs = [
+    log(1, 3, span: 4),
+    log(3, 6, span: 2),
+    log(2, 4),
+    log(2, 5),
+    log(2, 7),
+    log(4, 5),
+    log(4, 8),
+  ]
   built(4, [boat(2, 1, 6), boat(4, 3, 7), post(2, 6), post(1, 14)].list() + logs)
 }
 

@@ -50,6 +50,11 @@ test "random presses never break the page, or set it at odds with the saved game
     tab.run_random_steps(10)
     wait(3s)
     expect tab.count(css(".plan")) == 1
+    if tab.count(css(".draft")) == 1 {
+      tab.press("escape")
+      tab.click("Back to the game")
+    }
+
     played = saved_game(tab)
     expect_counted(tab, played)
     expect_drawn(tab, played)

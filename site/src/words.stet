@@ -1,5 +1,6 @@
 // What the page says.
-import ./beach { Beach, Roller, Side }
+import ./beach { Beach, Roller, Side, most_lanes }
+import ./design { Design, Edit, Flaw, Kind }
 import ./haul { Snag }
 import ./hint { Hint }
 import ./moves { Refusal, Step }
@@ -146,5 +147,50 @@ pub fn finding(answer: Verdict) -> Text {
     :faulty(:would_roll) => "A loose log would roll. Lay it against something."
     :faulty(:unwinnable) => "It can't be won in {highest_par} moves."
     :faulty(:too_big) => "This beach is too big to check. Try fewer logs."
+  }
+}
+
+fn piece_place(design: Design, at: Int) -> Text {
+  piece = design.pieces[at]
+  match piece.kind {
+    :boat => "in lane {piece.lane + 1}, rows {piece.row + 1} to {piece.row + piece.length}"
+    :log => whereabouts(piece.roller())
+    :post => square_place(:post, piece.lane, piece.row)
+  }
+}
+
+fn square_place(kind: Kind, lane: Int, row: Int) -> Text {
+  across = if kind == :post { "between lanes {lane} and {lane + 1}" } else { "in lane {lane + 1}" }
+  "{across}, row {row + 1}"
+}
+
+pub fn square_label(kind: Kind, lane: Int, row: Int) -> Text {
+  "Put it {square_place(kind, lane, row)}"
+}
+
+pub fn piece_label(design: Design, at: Int) -> Text {
+  kind = design.pieces[at].kind
+  name = if kind == :boat { boat_name(design.number_of(at)) } else { "the {kind.name}" }
+  "{name} {piece_place(design, at)}"
+}
+
+pub fn edit_report(before: Design, change: Edit, after: Design) -> Text {
+  match change {
+    :set_lanes(count) => "The beach has {count.with_noun("lane", "lanes")}."
+    :place(_) => "You put {piece_label(after, before.pieces.size)}."
+    :move(at, _, _) => "You put {piece_label(after, at)}."
+    :remove(at) => "You take away {piece_label(before, at)}."
+  }
+}
+
+pub fn objection(flaw: Flaw) -> Text {
+  match flaw {
+    :lane_count => "A beach has 1 to {most_lanes} lanes."
+    :too_many(kind) => "A beach can't have more than {kind.most} {kind.name}s."
+    :wrong_length(kind) => "A {kind.name} is {kind.shortest} to {kind.longest} spaces long."
+    :off_the_beach(:post) => "That would leave a post off the beach. It needs a lane on each side."
+    :off_the_beach(kind) => "That would leave a {kind.name} off the beach."
+    :overlap(kind) => "Two {kind.name}s would overlap."
+    :log_across_post => "That would leave a log across a post."
   }
 }

@@ -1,18 +1,15 @@
 // The bars above and below the beach.
 import icons { Icon }
+import ../builder { Tool }
 import ../hand
 import ../play
 import ../sound
 import ../words
+import ./builder_bars { LanePicker, Workbench }
 
 pub view TopBar(on.browse, on.help) {
   <header>
-    <h1>"Boats on Rollers"</h1>
-    <button class="chooser" aria-haspopup="dialog" on.click={on.browse()}>
-      <Icon name={icons.map}/>
-      <span>"{play.level_number + 1}. {play.level.name}"</span>
-      <Icon name={icons.chevron_down}/>
-    </button>
+    <Heading title="{play.level_number + 1}. {play.level.name}" on.browse={on.browse()}/>
     <Countdown/>
     <button
       class="icon"
@@ -33,6 +30,15 @@ pub view TopBar(on.browse, on.help) {
       <Icon name={icons.circle_question_mark}/>
     </button>
   </header>
+}
+
+view Heading(title: Str, on.browse) {
+  <h1>"Boats on Rollers"</h1>
+  <button class="chooser" aria-haspopup="dialog" on.click={on.browse()}>
+    <Icon name={icons.map}/>
+    <span>{title}</span>
+    <Icon name={icons.chevron_down}/>
+  </button>
 }
 
 // There's a pip for each move. The gold ones are those that a perfect game would use.
@@ -109,5 +115,43 @@ pub view BottomBar() {
         <Icon name={icons.lightbulb}/>"Hint"
       </button>
     </div>
+  </footer>
+}
+
+pub view BuilderTopBar(on.browse) {
+  <header>
+    <Heading title="Builder" on.browse={on.browse()}/>
+    <LanePicker/>
+    <button
+      class="icon"
+      aria-label="Back to the game"
+      data-tip="Back to the game"
+      on.click={builder.set_open(false)}
+    >
+      <Icon name={icons.x}/>
+    </button>
+  </header>
+}
+
+table directions(tool: Tool, lanes: Int) -> Str {
+  :place(:boat) | _ => "Press where her stern should go, or use the arrow keys and Enter."
+  :place(:log)  | _ => "Press the first lane that it should lie across. It can go under a hull."
+  :place(:post) | 1 => "A post stands between two lanes, so add a lane first."
+  :place(:post) | _ => "Press the line between two lanes."
+}
+
+pub view BuilderBottomBar() {
+  live message = match builder.notice {
+    :opening => "Build a beach of your own."
+    :news(text) => text
+    :refused(flaw) => words.objection(flaw)
+  }
+
+  <footer>
+    <div class="words">
+      <p role="status" class.refused={builder.notice is :refused(_)}>{@message}</p>
+      <p class="advice">{directions(builder.tool, builder.draft.lanes)}</p>
+    </div>
+    <Workbench/>
   </footer>
 }

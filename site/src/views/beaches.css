@@ -10,7 +10,11 @@ ol {
   list-style: none;
 }
 
-li { display: grid; margin: 0 }
+.yours { justify-content: space-between }
+
+li { display: grid; grid-template: 1fr auto / 100%; gap: 0.25rem; margin: 0 }
+.actions { display: flex; flex-wrap: wrap; gap: 0.25rem }
+.actions button { flex: 1 1 auto; color: var(--mist) }
 .level { display: grid; grid-template-columns: 100%; align-content: start; gap: 0.3rem; padding: 0.5rem; border-radius: 0.6rem; text-align: start }
 .level[aria-current="true"] { box-shadow: 0 0 0 2px var(--gold) }
 .level > svg { width: 100%; height: auto; border-radius: 0.35rem }

@@ -2,6 +2,7 @@
 import icons { Icon }
 import widgets/dialog
 import ../beach { Beach, rows, tide_mark }
+import ../builder
 import ../levels { Level, levels }
 import ../play
 import ../progress
@@ -16,19 +17,48 @@ pub view Beaches(on.close) {
     </header>
     <ol>
       for number, level in levels key number {
-        <li>
-          <Card
-            number={number}
-            level={level}
-            on.choose={
-              play.open_level(number)
-              on.close()
-            }
-          />
-        </li>
+        <Entry number={number} level={level} on.close={on.close()}/>
       }
     </ol>
+    <header class="yours">
+      <h2>"Your beaches"</h2>
+      <button
+        class="primary"
+        on.click={
+          builder.set_open(true)
+          on.close()
+        }
+      >
+        <Icon name={icons.hammer}/>"Build a beach"
+      </button>
+    </header>
   </dialog.Dialog>
+}
+
+view Entry(number: Int, level: Level, on.close) {
+  <li>
+    <Card
+      number={number}
+      level={level}
+      on.choose={
+        builder.set_open(false)
+        play.open_level(number)
+        on.close()
+      }
+    />
+    <div class="actions">
+      <button
+        class="small"
+        aria-label="Build on a copy of {level.name}"
+        on.click={
+          builder.open_on_copy(level.beach())
+          on.close()
+        }
+      >
+        "Build on a copy"
+      </button>
+    </div>
+  </li>
 }
 
 view Card(number: Int, level: Level, on.choose) {

@@ -4,13 +4,12 @@ import widgets/dialog
 import widgets/shortcuts
 import ../beach { Beach }
 import ../chart { read_chart }
-import ../commands { commands_for }
+import ../commands { Order }
 import ../geometry { lane_size, row_size, shore_x, x_of, y_of }
 import ../motion { spot_of }
-import ../play
 import ./pieces { Hull, Timber, log_placement }
 
-pub view Help(on.close) {
+pub view Help(commands: [shortcuts.Command<Order>], on.close) {
   <dialog.Dialog class="help" aria-label="How to play" on.close={on.close()}>
     <header>
       <h2>"How to play"</h2>
@@ -35,7 +34,7 @@ pub view Help(on.close) {
         "They stop at a post, a bow or another log. You can carry any log with a white outline, even one under a boat that's safe."
       </Rule>
     </div>
-    <shortcuts.Sheet class="keys" commands={commands_for(play.beach.boats.size)}/>
+    <shortcuts.Sheet class="keys" commands={commands}/>
   </dialog.Dialog>
 }
 

@@ -11,7 +11,7 @@ import ./pieces { Hull, Posts, Timber, log_placement }
 import ./preview { Preview }
 import ./shore { Sand, Sea }
 
-var framing = framing_now()
+pub var framing = framing_now()
 
 live lanes = play.beach.lanes
 

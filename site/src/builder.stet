@@ -1,0 +1,100 @@
+// The draft in the builder, and what the page is showing of it.
+import storage
+import extra/undo
+import ./beach { Beach }
+import ./design { Design, Edit, Flaw, Kind, Piece, design_of }
+import ./words
+
+pub type Tool = place(Kind)
+
+pub const tools: List<Tool> = [:place(:boat), :place(:log), :place(:post)]
+
+pub table tool_name(tool: Tool) -> Str {
+  :place(:boat) => "Boat"
+  :place(:log)  => "Log"
+  :place(:post) => "Post"
+}
+
+pub type Notice = opening | news(Text) | refused(Flaw)
+
+pub var tool = Tool.place(:boat)
+pub var notice = Notice.opening
+
+// How long the next piece of each kind will be.
+var lengths = Map.of(Kind.all, kind => (kind, if kind == :boat { 4 } else { 1 }))
+var history = undo.History<Design>.new()
+
+// Every tab has the same draft, but each remembers for itself whether it's in the builder.
+live saved_draft = storage.slot("draft", Design.empty(), on.outside_change: follow_other_tab())
+live saved_is_open = storage.slot("building", false, area: :session)
+
+pub live draft = @saved_draft.value
+pub live beach = @draft.beach()
+pub live is_open = @saved_is_open.value
+pub live can_undo = @history.can_undo()
+pub live can_redo = @history.can_redo()
+
+pub fn set_open(is_wanted: Bool) {
+  if is_wanted == @is_open { return }
+  @saved_is_open.set(is_wanted)
+  @notice = :opening
+}
+
+pub fn open_on_copy(original: Beach) {
+  copied = design_of(original) catch _ { panic("a beach is past the builder's limits") }
+  set_open(true)
+  step_to(copied, "Here's your copy. Undo brings back the draft that you had.")
+}
+
+pub fn choose(next: Tool) { @tool = next }
+
+pub fn length_of(kind: Kind) -> Int { @lengths[kind] }
+
+pub fn set_length(kind: Kind, length: Int) { @lengths[kind] = length }
+
+// What a press on this square would do.
+pub fn edit_at(lane: Int, row: Int) -> Edit? {
+  match @tool {
+    :place(kind) => :place(Piece { kind, lane, row, length: length_of(kind) })
+  }
+}
+
+pub fn make(change: Edit) {
+  next = @draft.after(change) catch flaw {
+    @notice = :refused(flaw)
+    return
+  }
+
+  step_to(next, words.edit_report(@draft, change, next))
+}
+
+pub fn clear() { step_to(Design.empty(), "The beach is bare again.") }
+
+fn step_to(next: Design, report: Str) {
+  if next == @draft { return }
+  @history.record(@draft)
+  show(next, report)
+}
+
+pub fn undo_edit() {
+  var design = copy @draft
+  if @history.undo(edit design) { show(design, "You think better of it.") }
+}
+
+pub fn redo_edit() {
+  var design = copy @draft
+  if @history.redo(edit design) { show(design, "You were right the first time.") }
+}
+
+fn show(next: Design, report: Str) {
+  save_draft(next)
+  @notice = :news(report)
+}
+
+fn save_draft(next: Design) { @saved_draft.set(next) }
+
+// Undo would otherwise wipe out the other tab's work.
+fn follow_other_tab() {
+  @history.clear()
+  @notice = :news("The draft was changed in another tab.")
+}

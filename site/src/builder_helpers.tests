@@ -1,0 +1,64 @@
+import test_tabs { BrowserTab, css, open_tab }
+import ./design { Design, Piece }
+import ./page_helpers { position }
+
+// Sound would move a test to Chromium, which takes much longer.
+pub fn open_muted(browser: Str = "") -> BrowserTab {
+  tab = open_tab("/", browser: browser)
+  tab.set_frame_rate(3)
+  if tab.attribute("Mute", "aria-pressed") == "false" { tab.click("Mute") }
+  tab
+}
+
+pub fn enter_builder(tab: BrowserTab) {
+  tab.click(css(".chooser"))
+  tab.click("Build a beach")
+}
+
+pub fn square_for(piece: Piece) -> Text {
+  (lane, row) = (piece.lane + 1, piece.row + 1)
+  if piece.kind == :post {
+    return "Put it between lanes {lane - 1} and {lane}, row {row}"
+  }
+
+  "Put it in lane {lane}, row {row}"
+}
+
+pub fn place(tab: BrowserTab, piece: Piece) {
+  tab.click(["Boat", "Log", "Post"][Int(piece.kind)])
+  if piece.kind != :post { tab.type("Length", "{piece.length} long") }
+  tab.click(square_for(piece))
+}
+
+// The draft has to be empty.
+pub fn build(tab: BrowserTab, design: Design) {
+  enter_builder(tab)
+  tab.click(design.lanes.with_noun("lane", "lanes"))
+  for piece in design.pieces { place(tab, piece) }
+}
+
+// Compares the drawing with a design, in the builder or in a game that's at its start.
+pub fn expect_shown(tab: BrowserTab, design: Design) {
+  expect tab.count(css(".plan .lane")) == design.lanes
+  expect tab.count(css(".plan :is(.boat, .log, .post)")) == design.pieces.size
+  for at, piece in design.pieces {
+    name = piece.kind.name
+    nth = design.pieces[..=at].count(it => it.kind == piece.kind)
+    drawn = ".{name}:nth-child({nth} of .{name})"
+    (x, y) = (150.0 + 56.0 * F64(piece.row), 228.0 + 52.0 * F64(2 * piece.lane - design.lanes))
+    match piece.kind {
+      :boat => {
+        expect position(tab, name, nth) == (x, y + 52.0)
+        expect tab.texts(css("{drawn} .name"))
+          == [["Puffin", "Selkie", "Marigold", "Tern"][nth - 1]]
+        expect tab.attribute(css("{drawn} g:has(> .mast)"), "transform")
+          == "translate({28 * piece.length} 0)"
+      }
+      :log => {
+        expect position(tab, name, nth) == (x + 28.0, y + 52.0 * F64(piece.length))
+        expect tab.attribute(css("{drawn} .bark"), "height") == "{104 * piece.length - 16}"
+      }
+      :post => expect position(tab, name, nth) == (x + 28.0, y)
+    }
+  }
+}

@@ -1,0 +1,58 @@
+// The builder's controls, which go in the bars above and below the beach.
+import icons { Icon }
+import ../beach { most_lanes }
+import ../builder { tool_name, tools }
+import ../design { Kind }
+
+pub view LanePicker() {
+  <div class="lanes" role="group" aria-label="Lanes">
+    <span aria-hidden="true">"Lanes"</span>
+    for count in 1..=most_lanes {
+      <button
+        aria-label={count.with_noun("lane", "lanes")}
+        aria-pressed={builder.draft.lanes == count}
+        on.click={builder.make(:set_lanes(count))}
+      >
+        "{count}"
+      </button>
+    }
+  </div>
+}
+
+pub view Workbench() {
+  <div class="workbench">
+    <div role="group" aria-label="Tools">
+      for at, tool in tools key at {
+        <button aria-pressed={builder.tool == tool} on.click={builder.choose(tool)}>
+          {tool_name(tool)}
+        </button>
+      }
+      <span class="length">
+        if builder.tool is :place(kind) and kind != :post { <LengthPicker key={kind} kind={kind}/> }
+      </span>
+    </div>
+    <div>
+      <button disabled={not builder.can_undo} on.click={builder.undo_edit()}>
+        <Icon name={icons.undo_2}/>"Undo"
+      </button>
+      <button disabled={not builder.can_redo} on.click={builder.redo_edit()}>
+        <Icon name={icons.redo_2}/>"Redo"
+      </button>
+      <button disabled={builder.draft.pieces.is_empty()} on.click={builder.clear()}>
+        <Icon name={icons.eraser}/>"Clear"
+      </button>
+    </div>
+  </div>
+}
+
+view LengthPicker(kind: Kind) {
+  <select
+    aria-label="Length"
+    value={builder.length_of(kind)}
+    on.change={builder.set_length(kind, value)}
+  >
+    for length in kind.shortest..=kind.longest {
+      <option value="{length}">"{length} long"</option>
+    }
+  </select>
+}

@@ -1,0 +1,61 @@
+// The builder's draft, from above.
+import ../beach { rows }
+import ../builder
+import ../geometry { shore_x, x_of, y_of }
+import ../motion { spot_of }
+import ./capstan { Capstan, Rope }
+import ./pieces { Hull, Posts, Timber, log_placement }
+import ./placing { Squares }
+import ./plan
+import ./shore { Sand, Sea }
+
+live lanes = builder.draft.lanes
+
+pub view Draft() {
+  <svg class="plan draft" viewBox={plan.framing.view_box()} role="group" aria-label="Your draft">
+    <g transform={plan.framing.transform()}>
+      <Sand lanes={@lanes}/>
+      <Sea is_surging={false}/>
+      <Numbers/>
+      <Pieces/>
+      if builder.tool is :place(kind) { <Squares kind={kind}/> }
+    </g>
+  </svg>
+}
+
+fn middle_of(lane: Int) -> F64 { y_of(F64(lane) + 0.5, @lanes) }
+
+view Numbers() {
+  <g class="numbers" aria-hidden="true">
+    for row in 0..rows {
+      <g transform="translate({x_of(F64(row) + 0.5)} {y_of(F64(@lanes), @lanes) + 8.0})">
+        <text y="6">"{row + 1}"</text>
+      </g>
+    }
+
+    for lane in 0..@lanes {
+      <g transform="translate({shore_x - 16.0} {middle_of(lane)})">
+        <text y="6">"{lane + 1}"</text>
+      </g>
+    }
+  </g>
+}
+
+view Pieces() {
+  for i, roller in builder.beach.rollers key i {
+    <g class="log" transform={log_placement(spot_of(roller), roller.span, @lanes)}>
+      <Timber span={roller.span} row={F64(roller.row)}/>
+    </g>
+  }
+  <Posts beach={builder.beach}/>
+  for i, boat in builder.beach.boats key i {
+    <Rope bow_x={x_of(F64(boat.bow())) - 6.0} y={middle_of(boat.lane)}/>
+  }
+
+  for lane in 0..@lanes { <Capstan y={middle_of(lane)} hauled={0.0}/> }
+  for i, boat in builder.beach.boats key i {
+    <g class="boat paint-{i}" transform="translate({x_of(F64(boat.stern))} {middle_of(boat.lane)})">
+      <Hull number={i} length={boat.length}/>
+    </g>
+  }
+}
