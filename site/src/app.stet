@@ -3,6 +3,7 @@ import widgets/shortcuts
 import widgets/tooltips
 import ./builder
 import ./commands { Order, builder_commands, commands_for }
+import ./dragging
 import ./play
 import ./progress
 import ./sound
@@ -49,6 +50,11 @@ fn obey(order: Order) {
     :browse => @open_dialog = :beaches
     :help => @open_dialog = :help
     :choose(tool) => builder.choose(tool)
+    :let_go => {
+      if builder.held is some(piece) { Window.focus("piece-{piece}") }
+      builder.hold(none)
+      dragging.cancel()
+    }
     :undo_edit => builder.undo_edit()
     :redo_edit => builder.redo_edit()
   }

@@ -5,20 +5,25 @@ import ./beach { Beach }
 import ./design { Design, Edit, Flaw, Kind, Piece, design_of }
 import ./words
 
-pub type Tool = place(Kind)
+pub type Tool = place(Kind) | move | remove
 
-pub const tools: List<Tool> = [:place(:boat), :place(:log), :place(:post)]
+pub const tools: List<Tool> = [:place(:boat), :place(:log), :place(:post), :move, :remove]
 
 pub table tool_name(tool: Tool) -> Str {
   :place(:boat) => "Boat"
   :place(:log)  => "Log"
   :place(:post) => "Post"
+  :move         => "Move"
+  :remove       => "Remove"
 }
 
 pub type Notice = opening | news(Text) | refused(Flaw)
 
 pub var tool = Tool.place(:boat)
 pub var notice = Notice.opening
+
+// The piece that's being moved, by its position in the draft.
+pub var held: Int? = none
 
 // How long the next piece of each kind will be.
 var lengths = Map.of(Kind.all, kind => (kind, if kind == :boat { 4 } else { 1 }))
@@ -37,6 +42,7 @@ pub live can_redo = @history.can_redo()
 pub fn set_open(is_wanted: Bool) {
   if is_wanted == @is_open { return }
   @saved_is_open.set(is_wanted)
+  @held = none
   @notice = :opening
 }
 
@@ -46,7 +52,12 @@ pub fn open_on_copy(original: Beach) {
   step_to(copied, "Here's your copy. Undo brings back the draft that you had.")
 }
 
-pub fn choose(next: Tool) { @tool = next }
+pub fn choose(next: Tool) {
+  @tool = next
+  @held = none
+}
+
+pub fn hold(piece: Int?) { @held = piece }
 
 pub fn length_of(kind: Kind) -> Int { @lengths[kind] }
 
@@ -56,10 +67,13 @@ pub fn set_length(kind: Kind, length: Int) { @lengths[kind] = length }
 pub fn edit_at(lane: Int, row: Int) -> Edit? {
   match @tool {
     :place(kind) => :place(Piece { kind, lane, row, length: length_of(kind) })
+    :move => :move(try @held, lane, row)
+    :remove => none
   }
 }
 
 pub fn make(change: Edit) {
+  @held = none
   next = @draft.after(change) catch flaw {
     @notice = :refused(flaw)
     return
@@ -88,7 +102,7 @@ pub fn redo_edit() {
 
 fn show(next: Design, report: Str) {
   save_draft(next)
-  @notice = :news(report)
+  note_change(report)
 }
 
 fn save_draft(next: Design) { @saved_draft.set(next) }
@@ -96,5 +110,10 @@ fn save_draft(next: Design) { @saved_draft.set(next) }
 // Undo would otherwise wipe out the other tab's work.
 fn follow_other_tab() {
   @history.clear()
-  @notice = :news("The draft was changed in another tab.")
+  note_change("The draft was changed in another tab.")
+}
+
+fn note_change(report: Str) {
+  @held = none
+  @notice = :news(report)
 }

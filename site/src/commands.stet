@@ -13,6 +13,7 @@ pub type Order =
   | browse
   | help
   | choose(Tool)
+  | let_go
   | undo_edit
   | redo_edit
 
@@ -38,6 +39,7 @@ pub fn builder_commands() -> List<Command<Order>> {
   })
 
   choices + [
+    Command { id: Order.let_go, label: "Put a piece back", keys: "escape" },
     Command { id: Order.undo_edit, label: "Undo", keys: "z" },
     Command { id: Order.redo_edit, label: "Redo", keys: "y" },
     Command { id: Order.browse, label: "Choose a beach", keys: "b" },

@@ -5,7 +5,7 @@ import ./geometry { Point }
 import ./play
 
 // A press that wanders less than this, in the plan's units, is still a press and not a drag.
-const drag_distance = 14.0
+pub const drag_distance = 14.0
 
 // A pointer that went down on a log, and hasn't come up.
 data Grip { roller: Int, pointer_id: Int, start: Point? = none, is_dragging: Bool = false }

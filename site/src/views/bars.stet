@@ -138,10 +138,13 @@ table directions(tool: Tool, lanes: Int) -> Str {
   :place(:log)  | _ => "Press the first lane that it should lie across. It can go under a hull."
   :place(:post) | 1 => "A post stands between two lanes, so add a lane first."
   :place(:post) | _ => "Press the line between two lanes."
+  :move         | _ => "Drag a boat, a log or a post, or press it and then press where it should go."
+  :remove       | _ => "Press a boat, a log or a post to take it away."
 }
 
 pub view BuilderBottomBar() {
   live message = match builder.notice {
+    _ if builder.held is some(piece) => "Where should {words.piece_label(builder.draft, piece)} go?"
     :opening => "Build a beach of your own."
     :news(text) => text
     :refused(flaw) => words.objection(flaw)
@@ -149,7 +152,9 @@ pub view BuilderBottomBar() {
 
   <footer>
     <div class="words">
-      <p role="status" class.refused={builder.notice is :refused(_)}>{@message}</p>
+      <p role="status" class.refused={builder.held is none and builder.notice is :refused(_)}>
+        {@message}
+      </p>
       <p class="advice">{directions(builder.tool, builder.draft.lanes)}</p>
     </div>
     <Workbench/>

@@ -13,8 +13,8 @@ button[aria-pressed="true"], button[aria-pressed="true"]:hover { background: var
 @media (width < 700px), (height < 480px) {
   .lanes { gap: 0.2rem; font-size: 0.85rem }
   .lanes button { width: 1.9rem }
-  .workbench > div { gap: 0.25rem }
-  .workbench button { min-width: 0; padding-inline: 0.3rem }
+  .workbench > div { gap: 0.25rem; min-width: 0 }
+  .workbench button { min-width: 0; padding-inline: 0.25rem; font-size: 0.85rem }
   .workbench :global(svg) { display: none }
   .length { width: 5.6rem }
 }

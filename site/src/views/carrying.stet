@@ -53,7 +53,7 @@ fn put_down_by_key(roller: Int, place: Roller) {
 
 // A log takes presses all over its squares, to be easy to hit. But where a hull lies on it, it
 // takes only those inside its outline, and leaves the rest to the boat.
-view Target(span: Int, is_loaded: Bool) {
+pub view Target(span: Int, is_loaded: Bool) {
   live length = F64(span) * lane_size
   live margin = if is_loaded { lane_size / 2.0 - half_beam } else { lane_size / 2.0 }
 

@@ -1,24 +1,34 @@
 // The builder's draft, from above.
 import ../beach { rows }
 import ../builder
+import ../dragging
 import ../geometry { shore_x, x_of, y_of }
 import ../motion { spot_of }
 import ./capstan { Capstan, Rope }
 import ./pieces { Hull, Posts, Timber, log_placement }
-import ./placing { Squares }
+import ./placing { Controls }
 import ./plan
 import ./shore { Sand, Sea }
 
 live lanes = builder.draft.lanes
 
 pub view Draft() {
-  <svg class="plan draft" viewBox={plan.framing.view_box()} role="group" aria-label="Your draft">
+  <svg
+    class="plan draft"
+    viewBox={plan.framing.view_box()}
+    role="group"
+    aria-label="Your draft"
+    on.pointerdown={dragging.pointer_down(plan.framing.point_under(event))}
+    on.pointermove={dragging.pointer_move(event, plan.framing.point_under(event))}
+    on.pointerup={dragging.pointer_up(event)}
+    on.pointercancel={dragging.cancel()}
+  >
     <g transform={plan.framing.transform()}>
       <Sand lanes={@lanes}/>
       <Sea is_surging={false}/>
       <Numbers/>
       <Pieces/>
-      if builder.tool is :place(kind) { <Squares kind={kind}/> }
+      <Controls/>
     </g>
   </svg>
 }

@@ -2,9 +2,12 @@
 import ../beach { rows }
 import ../builder
 import ../design { Edit, Kind, Piece }
+import ../dragging
 import ../geometry { Framing, lane_size, row_size, x_of, y_of }
+import ../motion { spot_of }
 import ../words
-import ./pieces { half_beam, log_length }
+import ./carrying { Target }
+import ./pieces { half_beam, log_length, log_placement }
 import ./plan
 
 // The lane and row of the square that last had the focus.
@@ -14,6 +17,56 @@ var cursor = (0, 0)
 var aimed: (Int, Int)? = none
 
 live lanes = builder.draft.lanes
+
+pub view Controls() {
+  if builder.tool is :place(kind) {
+    <Squares kind={kind}/>
+  } else if builder.held is some(at) {
+    <g class="held"><Outline piece={builder.draft.pieces[at]}/></g>
+    <Squares kind={builder.draft.pieces[at].kind}/>
+  } else {
+    <Handles/>
+    if dragging.change is some(change) { <Ghost change={change}/> }
+  }
+}
+
+// The logs' lie over the boats', so that a log can be reached under a hull.
+view Handles() {
+  for kind in Kind.all {
+    for at, piece in builder.draft.pieces key at {
+      if piece.kind == kind { <Handle at={at} piece={piece}/> }
+    }
+  }
+}
+
+view Handle(at: Int, piece: Piece) {
+  <g
+    id="piece-{at}"
+    class="piece"
+    role="button"
+    tabindex="0"
+    aria-label="{builder.tool_name(builder.tool)} {words.piece_label(builder.draft, at)}"
+    on.pointerdown={if builder.tool == :move { dragging.grab(at, event) }}
+    on.pointermove={}
+    on.click={if not dragging.has_just_dragged { press_piece(at) }}
+    on.keydown.enter.prevent={if not event.repeat { press_piece(at) }}
+    on.keydown.space.prevent={if not event.repeat { press_piece(at) }}
+  >
+    if piece.kind == :log {
+      roller = piece.roller()
+      <g transform={log_placement(spot_of(roller), roller.span, @lanes)}>
+        <Target span={roller.span} is_loaded={builder.beach.is_loaded(roller)}/>
+      </g>
+    }
+    <Outline piece={piece}/>
+  </g>
+}
+
+fn press_piece(at: Int) {
+  if builder.tool == :remove { return builder.make(:remove(at)) }
+  builder.hold(at)
+  focus_square((builder.draft.pieces[at].lane, builder.draft.pieces[at].row))
+}
 
 // A post's squares straddle the lines between lanes, so there's none for the first lane.
 fn first_lane(kind: Kind) -> Int {
@@ -41,11 +94,12 @@ fn focus_square(square: (Int, Int)) { Window.focus("square-{square.0}-{square.1}
 
 fn press_square(lane: Int, row: Int) {
   @aimed = none
+  if builder.held is some(at) { Window.focus("piece-{at}") }
   if builder.edit_at(lane, row) is some(change) { builder.make(change) }
 }
 
 // A button for each place where a piece of this kind could start. Tab stops at only one of them.
-pub view Squares(kind: Kind) {
+view Squares(kind: Kind) {
   if @aimed is some((lane, row)) and builder.edit_at(lane, row) is some(change) {
     <Ghost change={change}/>
   }
@@ -91,6 +145,9 @@ fn is_refused(change: Edit) -> Bool {
 view Ghost(change: Edit) {
   <g class="proposed" class.refused={is_refused(change)}>
     if change is :place(piece) { <Outline piece={piece}/> }
+    if change is :move(at, lane, row) {
+      <Outline piece={Piece { ..builder.draft.pieces[at], lane, row }}/>
+    }
   </g>
 }
 
