@@ -55,6 +55,7 @@ fn obey(order: Order) {
       builder.hold(none)
       dragging.cancel()
     }
+    :check_draft => builder.check_draft()
     :undo_edit => builder.undo_edit()
     :redo_edit => builder.redo_edit()
   }

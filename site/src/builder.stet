@@ -1,8 +1,10 @@
 // The draft in the builder, and what the page is showing of it.
 import storage
+import worker
 import extra/undo
 import ./beach { Beach }
 import ./design { Design, Edit, Flaw, Kind, Piece, design_of }
+import ./rating { Verdict, rate }
 import ./words
 
 pub type Tool = place(Kind) | move | remove
@@ -25,6 +27,9 @@ pub var notice = Notice.opening
 // The piece that's being moved, by its position in the draft.
 pub var held: Int? = none
 
+// What Check said of the draft. Any change to the draft discards it.
+pub var answer: Verdict? = none
+
 // How long the next piece of each kind will be.
 var lengths = Map.of(Kind.all, kind => (kind, if kind == :boat { 4 } else { 1 }))
 var history = undo.History<Design>.new()
@@ -39,11 +44,12 @@ pub live is_open = @saved_is_open.value
 pub live can_undo = @history.can_undo()
 pub live can_redo = @history.can_redo()
 
+tested claim if @answer is some(:rated(rated)) { rated.design == @draft }
+
 pub fn set_open(is_wanted: Bool) {
   if is_wanted == @is_open { return }
   @saved_is_open.set(is_wanted)
-  @held = none
-  @notice = :opening
+  start_afresh(:opening)
 }
 
 pub fn open_on_copy(original: Beach) {
@@ -102,7 +108,7 @@ pub fn redo_edit() {
 
 fn show(next: Design, report: Str) {
   save_draft(next)
-  note_change(report)
+  start_afresh(:news(report))
 }
 
 fn save_draft(next: Design) { @saved_draft.set(next) }
@@ -110,10 +116,24 @@ fn save_draft(next: Design) { @saved_draft.set(next) }
 // Undo would otherwise wipe out the other tab's work.
 fn follow_other_tab() {
   @history.clear()
-  note_change("The draft was changed in another tab.")
+  start_afresh(:news("The draft was changed in another tab."))
 }
 
-fn note_change(report: Str) {
+fn start_afresh(take next: Notice) {
+  check_draft.stop()
+  @answer = none
   @held = none
-  @notice = :news(report)
+  @notice = next
 }
+
+pub action check_draft() {
+  skip if running
+
+  design = @draft
+  @held = none
+  @notice = :news("Checking…")
+  @answer = await worker.run(() => rate(design))
+  @notice = :news(@answer.map(words.finding) else words.no_worker)
+}
+
+pub fn stop_checking() { start_afresh(:news("You stopped the check.")) }

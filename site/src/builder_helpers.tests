@@ -1,6 +1,6 @@
-import test_tabs { BrowserTab, css, open_tab }
+import test_tabs { BrowserTab, css, open_tab, wait }
 import ./design { Design, Piece }
-import ./page_helpers { position }
+import ./page_helpers { position, status }
 
 // Sound would move a test to Chromium, which takes much longer.
 pub fn open_muted(browser: Str = "") -> BrowserTab {
@@ -35,6 +35,12 @@ pub fn build(tab: BrowserTab, design: Design) {
   enter_builder(tab)
   tab.click(design.lanes.with_noun("lane", "lanes"))
   for piece in design.pieces { place(tab, piece) }
+}
+
+pub fn check_draft(tab: BrowserTab) -> Text {
+  tab.click("Check")
+  wait(1s)
+  status(tab)
 }
 
 // Compares the drawing with a design, in the builder or in a game that's at its start.

@@ -1,4 +1,4 @@
-import test_tabs { BrowserTab, css, open_blank_tab }
+import test_tabs { BrowserTab, css, open_blank_tab, wait }
 import ./builder_helpers { build, enter_builder, expect_shown, open_muted, place, square_for }
 import ./design { Design, design_of }
 import ./designs { boat, built, lee_shore, log, post, tangle }
@@ -95,6 +95,9 @@ test "Lee Shore can be built by the keyboard alone" {
   keys = "right right right enter down right enter 2 up left enter right right right enter right enter down left enter right space"
   for key in keys.words() { tab.press(key) }
   expect_shown(tab, lee_shore())
+  tab.press("c")
+  wait(1s)
+  expect status(tab) == "Par 7."
 }
 
 fn tab_to(tab: BrowserTab, target: Str, key: Str = "tab") {
@@ -123,6 +126,9 @@ test "Lee Shore can be built by touch alone, on a phone" {
   }
 
   expect_shown(tab, lee_shore())
+  tab.tap("Check")
+  wait(1s)
+  expect status(tab) == "Par 7."
   for (width, height) in [(390, 800), (320, 568), (740, 360), (720, 900)] {
     tab.resize(width, height)
     for box in tab.bounding_boxes(css(":is(header, footer) :is(button, select)")) {

@@ -14,6 +14,7 @@ pub type Order =
   | help
   | choose(Tool)
   | let_go
+  | check_draft
   | undo_edit
   | redo_edit
 
@@ -40,6 +41,7 @@ pub fn builder_commands() -> List<Command<Order>> {
 
   choices + [
     Command { id: Order.let_go, label: "Put a piece back", keys: "escape" },
+    Command { id: Order.check_draft, label: "Check", keys: "c" },
     Command { id: Order.undo_edit, label: "Undo", keys: "z" },
     Command { id: Order.redo_edit, label: "Redo", keys: "y" },
     Command { id: Order.browse, label: "Choose a beach", keys: "b" },

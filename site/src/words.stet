@@ -139,6 +139,8 @@ fn snag_excuse(snag: Snag) -> Text {
   }
 }
 
+pub const no_worker = "The search couldn't be started. Try again when you're online."
+
 pub fn finding(answer: Verdict) -> Text {
   match answer {
     :rated(rated) => "Par {rated.par}."

@@ -41,8 +41,19 @@ pub view Workbench() {
       <button disabled={builder.draft.pieces.is_empty()} on.click={builder.clear()}>
         <Icon name={icons.eraser}/>"Clear"
       </button>
+      <CheckButton/>
     </div>
   </div>
+}
+
+// It's one button, so that it keeps the focus as a check starts and ends.
+view CheckButton() {
+  live is_checking = builder.check_draft.running
+
+  <button on.click={if @is_checking { builder.stop_checking() } else { builder.check_draft() }}>
+    <Icon name={if @is_checking { icons.square } else { icons.check }}/>
+    if @is_checking { "Stop" } else { "Check" }
+  </button>
 }
 
 view LengthPicker(kind: Kind) {

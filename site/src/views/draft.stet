@@ -1,13 +1,16 @@
 // The builder's draft, from above.
-import ../beach { rows }
+import ../beach { Boat, rows }
 import ../builder
 import ../dragging
 import ../geometry { shore_x, x_of, y_of }
 import ../motion { spot_of }
+import ../rating { Fault }
+import ../rolling { settled }
 import ./capstan { Capstan, Rope }
 import ./pieces { Hull, Posts, Timber, log_placement }
 import ./placing { Controls }
 import ./plan
+import ./preview { Cross, HalfMark }
 import ./shore { Sand, Sea }
 
 live lanes = builder.draft.lanes
@@ -28,12 +31,17 @@ pub view Draft() {
       <Sea is_surging={false}/>
       <Numbers/>
       <Pieces/>
+      if builder.answer is some(:faulty(fault)) { <Marks fault={fault}/> }
       <Controls/>
     </g>
   </svg>
 }
 
 fn middle_of(lane: Int) -> F64 { y_of(F64(lane) + 0.5, @lanes) }
+
+fn hull_placement(boat: Boat) -> Text {
+  "translate({x_of(F64(boat.stern))} {middle_of(boat.lane)})"
+}
 
 view Numbers() {
   <g class="numbers" aria-hidden="true">
@@ -64,8 +72,21 @@ view Pieces() {
 
   for lane in 0..@lanes { <Capstan y={middle_of(lane)} hauled={0.0}/> }
   for i, boat in builder.beach.boats key i {
-    <g class="boat paint-{i}" transform="translate({x_of(F64(boat.stern))} {middle_of(boat.lane)})">
+    <g class="boat paint-{i}" transform={hull_placement(boat)}>
       <Hull number={i} length={boat.length}/>
     </g>
+  }
+}
+
+view Marks(fault: Fault) {
+  if fault is :tips(number, side) {
+    boat = builder.beach.boats[number]
+    <HalfMark length={boat.length} side={side} placement={hull_placement(boat)}/>
+  } else if fault == :would_roll {
+    rolled = settled(builder.beach)
+    for i, roller in builder.beach.rollers key i {
+      if rolled.rollers[i] == roller { continue }
+      <g class="loose" transform={log_placement(spot_of(roller), roller.span, @lanes)}><Cross/></g>
+    }
   }
 }

@@ -77,16 +77,21 @@ view Trouble(snag: Snag) {
 // The half that has no log under it, either now or where the haul would leave the boat.
 view BareHalf(boat: Boat, side: Side) {
   live ahead = if boat.has_roller(side, play.beach.rollers) { hull_travel } else { 0 }
-  live size = F64(boat.length / 2) * row_size
-  live x = if side == :aft { 0.0 } else { F64(boat.length) * row_size - @size }
 
-  <g class="bare-half" transform={hull_placement(boat, @ahead)}>
+  <HalfMark length={boat.length} side={side} placement={hull_placement(boat, @ahead)}/>
+}
+
+pub view HalfMark(length: Int, side: Side, placement: Str) {
+  live size = F64(length / 2) * row_size
+  live x = if side == :aft { 0.0 } else { F64(length) * row_size - @size }
+
+  <g class="bare-half" transform={placement}>
     <rect x={@x} y="-34" width={@size} height="68" rx="12"/>
     <g transform="translate({@x + @size / 2.0} 0)"><Cross/></g>
   </g>
 }
 
-view Cross() {
+pub view Cross() {
   <circle class="cross" r="14"/>
   <path class="cross" d="M -5 -5 l 10 10 M 5 -5 l -10 10"/>
 }
