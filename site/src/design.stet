@@ -1,4 +1,5 @@
 // A beach that a player has built, or is still building, and the edits that can be made to it.
+import codec
 import json { Json }
 import ./beach { Beach, Boat, Post, Roller, is_orderly, most_lanes, rows }
 
@@ -135,3 +136,18 @@ pub fn Design.number_of(self, at: Int) -> Int {
 pub fn Design.sorted(self) -> Design {
   Design { lanes: @lanes, pieces: @pieces.sorted_by(it => (Int(it.kind), it.lane, it.row)) }
 }
+
+pub fn Design.has_layout_of(self, other: Design) -> Bool { @sorted() == other.sorted() }
+
+// The number of lanes, the number of pieces, and then four bytes for each piece.
+pub fn Design.to_bytes(self) -> List<u8> {
+  var bytes: List<u8> = [u8(@lanes), u8(@pieces.size)]
+  for piece in @pieces {
+    bytes.extend([u8(Int(piece.kind)), u8(piece.lane), u8(piece.row), u8(piece.length)])
+  }
+
+  bytes
+}
+
+// What its score and its game are saved under. It's made from the layout alone.
+pub fn Design.saved_name(self) -> Text { "own:{codec.hex(@sorted().to_bytes())}" }

@@ -1,6 +1,7 @@
 // The ticket's beaches, and random ones. Lanes and rows count from 1 here, as on the page.
 import random { Rng }
 import ./design { Design, Edit, Kind, Piece }
+import ./rating { Rated, rate }
 
 pub fn boat(lane: Int, stern: Int, bow: Int) -> Piece {
   Piece { kind: :boat, lane: lane - 1, row: stern - 1, length: bow - stern + 1 }
@@ -15,6 +16,11 @@ pub fn post(lane: Int, row: Int) -> Piece { Piece { kind: :post, lane, row: row 
 
 pub fn built(lanes: Int, pieces: [Piece]) -> Design {
   Design(lanes, pieces.list()) catch _ { panic("the design has a flaw") }
+}
+
+pub fn rated(design: Design) -> Rated {
+  :rated(it) = rate(design) else panic("the design has no par")
+  it
 }
 
 pub fn lee_shore() -> Design {

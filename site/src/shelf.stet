@@ -1,0 +1,34 @@
+// The beaches that a player has kept.
+import json { Json }
+import unicode
+import ./design { Design }
+import ./rating { Rated }
+
+pub type Name = Text where it.char_count() <= 24 and not unicode.trim(it).is_empty()
+
+// This `par` is only for the list of beaches. It may have been tampered with, so no game uses it.
+pub data Kept { name: Name, design: Design, par: Size }
+Kept is Json
+
+pub data Shelf { beaches: List<Kept> = [] }
+Shelf is Json
+
+fn Shelf.position_of(self, design: Design) -> Int? {
+  @beaches.find_where(kept => kept.design.has_layout_of(design))
+}
+
+pub fn Shelf.find(self, design: Design) -> Kept? { @beaches[try @position_of(design)] }
+
+// A beach that's already here keeps its own order of pieces, which its saved moves go by.
+pub fn Shelf.keep(edit self, name: Name, rated: Rated) {
+  if @position_of(rated.design) is some(at) {
+    @beaches[at].name = name
+    @beaches[at].par = rated.par
+  } else {
+    @beaches.push(Kept { name, design: rated.design, par: rated.par })
+  }
+}
+
+pub fn Shelf.remove(edit self, design: Design) {
+  @beaches.retain(kept => not kept.design.has_layout_of(design))
+}
