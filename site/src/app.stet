@@ -1,17 +1,20 @@
 // Boats on Rollers: haul a fleet up the beach before the storm comes.
 import widgets/shortcuts
+import widgets/toasts
 import widgets/tooltips
 import ./builder
-import ./commands { Order, builder_commands, commands_for }
+import ./commands { Order, builder_commands, commands_for, dialog_commands }
 import ./dragging
+import ./opening
 import ./play
 import ./progress
 import ./sound
-import ./views/bars { BottomBar, BuilderBottomBar, BuilderTopBar, TopBar }
+import ./views/bars { BottomBar, BuilderBottomBar, BuilderTopBar, TopBar, Waiting }
 import ./views/beaches { Beaches }
 import ./views/draft { Draft }
 import ./views/ending { Ending }
 import ./views/help { Help }
+import ./views/naming { Naming }
 import ./views/plan { Plan }
 import ./views/profile { Profile }
 import ./views/rain { Rain }
@@ -20,6 +23,7 @@ import ./views/rain { Rain }
 claim never uses Storage.set except [
   builder.save_draft,
   builder.set_open,
+  progress.keep,
   progress.record_win,
   progress.save_attempt,
   sound.toggle_muting,
@@ -32,6 +36,8 @@ var listener = shortcuts.Listener()
 
 live commands = if builder.is_open {
   builder_commands()
+} else if opening.is_waiting {
+  dialog_commands()
 } else {
   commands_for(play.beach.boats.size)
 }
@@ -71,11 +77,18 @@ view Page() {
       if not event.repeat or order is :undo | :redo | :undo_edit | :redo_edit { obey(order) }
     }
   >
-    if builder.is_open { <Building/> } else { <Playing/> }
+    if builder.is_open {
+      <Building/>
+    } else if opening.is_waiting {
+      <Waiting on.browse={obey(:browse)}/>
+    } else {
+      <Playing/>
+    }
     if @open_dialog == :beaches { <Beaches on.close={@open_dialog = none}/> }
     if @open_dialog == :help {
       <Help commands={@commands} on.close={@open_dialog = none}/>
     }
+    <toasts.ToastList/>
     <tooltips.Tooltips/>
   </main>
 }
@@ -95,4 +108,7 @@ view Building() {
   <BuilderTopBar on.browse={obey(:browse)}/>
   <div class="stage"><Draft/></div>
   <BuilderBottomBar/>
+  if builder.is_naming and builder.answer is some(:rated(rated)) {
+    <Naming rated={rated} on.close={builder.set_naming(false)}/>
+  }
 }

@@ -30,6 +30,9 @@ pub var held: Int? = none
 // What Check said of the draft. Any change to the draft discards it.
 pub var answer: Verdict? = none
 
+// Whether the dialog that keeps the draft is open.
+pub var is_naming = false
+
 // How long the next piece of each kind will be.
 var lengths = Map.of(Kind.all, kind => (kind, if kind == :boat { 4 } else { 1 }))
 var history = undo.History<Design>.new()
@@ -64,6 +67,8 @@ pub fn choose(next: Tool) {
 }
 
 pub fn hold(piece: Int?) { @held = piece }
+
+pub fn set_naming(is_wanted: Bool) { @is_naming = is_wanted }
 
 pub fn length_of(kind: Kind) -> Int { @lengths[kind] }
 
@@ -122,6 +127,7 @@ fn follow_other_tab() {
 fn start_afresh(take next: Notice) {
   check_draft.stop()
   @answer = none
+  @is_naming = false
   @held = none
   @notice = next
 }

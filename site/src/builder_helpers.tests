@@ -1,6 +1,6 @@
 import test_tabs { BrowserTab, css, open_tab, wait }
 import ./design { Design, Piece }
-import ./page_helpers { position, status }
+import ./page_helpers { carry, position, press, status }
 
 // Sound would move a test to Chromium, which takes much longer.
 pub fn open_muted(browser: Str = "") -> BrowserTab {
@@ -41,6 +41,43 @@ pub fn check_draft(tab: BrowserTab) -> Text {
   tab.click("Check")
   wait(1s)
   status(tab)
+}
+
+pub fn keep_draft(tab: BrowserTab, name: Str) {
+  _ = check_draft(tab)
+  tab.click("Keep")
+  tab.type("Name", name)
+  tab.click("Keep it")
+}
+
+pub fn keep(tab: BrowserTab, name: Str, design: Design) {
+  build(tab, design)
+  keep_draft(tab, name)
+}
+
+// The name and the record of each of your beaches, and then the total of stars.
+pub fn listing(tab: BrowserTab) -> List<Text> {
+  tab.click(css(".chooser"))
+  texts = tab.texts(css(".own .level :is(strong, small)")) + tab.texts(css(".total"))
+  tab.click("Close")
+  texts
+}
+
+pub fn choose_own(tab: BrowserTab, number: Int) {
+  tab.click(css(".chooser"))
+  tab.click(css(".own li:nth-child({number}) .level"))
+}
+
+pub fn begin_lee_shore(tab: BrowserTab) {
+  press(tab, "Haul Puffin")
+  carry(tab, "lane 1, row 1", "lane 1, row 12")
+}
+
+pub fn win_lee_shore(tab: BrowserTab) {
+  begin_lee_shore(tab)
+  for _ in 0..2 { press(tab, "Haul Puffin") }
+  carry(tab, "lane 1, row 14", "lane 2, row 11")
+  for _ in 0..2 { press(tab, "Haul Selkie") }
 }
 
 // Compares the drawing with a design, in the builder or in a game that's at its start.

@@ -23,15 +23,15 @@ pub fn commands_for(boat_count: Int) -> List<Command<Order>> {
     Command { id: Order.haul(boat), label: "Haul {boat_name(boat)}", keys: "{boat + 1}" }
   })
 
-  hauls + [
-    Command { id: Order.put_back, label: "Put a log back", keys: "escape" },
-    Command { id: Order.undo, label: "Undo", keys: "z" },
-    Command { id: Order.redo, label: "Redo", keys: "y" },
-    Command { id: Order.restart, label: "Restart", keys: "r" },
-    Command { id: Order.hint, label: "Hint", keys: "h" },
-    Command { id: Order.browse, label: "Choose a beach", keys: "b" },
-    Command { id: Order.help, label: "How to play", keys: "?" },
-  ]
+  hauls
+    + [
+      Command { id: Order.put_back, label: "Put a log back", keys: "escape" },
+      Command { id: Order.undo, label: "Undo", keys: "z" },
+      Command { id: Order.redo, label: "Redo", keys: "y" },
+      Command { id: Order.restart, label: "Restart", keys: "r" },
+      Command { id: Order.hint, label: "Hint", keys: "h" },
+    ]
+    + dialog_commands()
 }
 
 pub fn builder_commands() -> List<Command<Order>> {
@@ -39,11 +39,18 @@ pub fn builder_commands() -> List<Command<Order>> {
     Command { id: Order.choose(tools[at]), label: "{tool_name(tools[at])} tool", keys: "{at + 1}" }
   })
 
-  choices + [
-    Command { id: Order.let_go, label: "Put a piece back", keys: "escape" },
-    Command { id: Order.check_draft, label: "Check", keys: "c" },
-    Command { id: Order.undo_edit, label: "Undo", keys: "z" },
-    Command { id: Order.redo_edit, label: "Redo", keys: "y" },
+  choices
+    + [
+      Command { id: Order.let_go, label: "Put a piece back", keys: "escape" },
+      Command { id: Order.check_draft, label: "Check", keys: "c" },
+      Command { id: Order.undo_edit, label: "Undo", keys: "z" },
+      Command { id: Order.redo_edit, label: "Redo", keys: "y" },
+    ]
+    + dialog_commands()
+}
+
+pub fn dialog_commands() -> List<Command<Order>> {
+  [
     Command { id: Order.browse, label: "Choose a beach", keys: "b" },
     Command { id: Order.help, label: "How to play", keys: "?" },
   ]

@@ -1,17 +1,33 @@
 // The beaches, in the order that they're played. chart.stet explains the drawings.
 import ./beach { Beach }
 import ./chart { read_chart }
+import ./design { Design }
 
 // How many moves more than the fewest possible the storm allows.
 const spare_moves = 4
 
+// The twelve are drawn below, and a player's own come from the builder.
+pub type Source = chart(Text) | built(Design)
+
 // `par` is the fewest moves that save the fleet. A level that's renamed needs its `first_name`.
-pub data Level { name: Text, first_name: Text? = none, advice: Text, par: Size, chart: Text }
+pub data Level { name: Text, first_name: Text? = none, advice: Text, par: Size, source: Source }
 
 // What scores and games are saved under. It never changes, since players' browsers already have it.
-pub fn Level.saved_name(self) -> Text { @first_name else @name }
+pub fn Level.saved_name(self) -> Text {
+  if @source is :built(design) { design.saved_name() } else { @first_name else @name }
+}
 
-pub fn Level.beach(self) -> Beach { read_chart(@chart) else panic("a level's chart is wrong") }
+pub fn Level.beach(self) -> Beach {
+  match @source {
+    :chart(chart) => read_chart(chart) else panic("a level's chart is wrong")
+    :built(design) => design.beach()
+  }
+}
+
+pub fn own_level(name: Str, design: Design, par: Size) -> Level {
+  advice = "This is one of your beaches. It can be won in {par.with_noun("move", "moves")}."
+  Level { name, advice, par, source: :built(design) }
+}
 
 pub fn Level.limit(self) -> Size { @par + spare_moves }
 
@@ -26,104 +42,104 @@ pub const levels: List<Level> = [
     name: "First Drops",
     advice: "Press the boat to haul it. When a log drops out behind, carry it round to the bow.",
     par: 5,
-    chart: ".aAaA|..........",
+    source: :chart(".aAaA|.........."),
   },
   Level {
     name: "Side by Side",
     advice: "A long log can lie under two hulls. Haul either boat, and both of them go.",
     par: 6,
-    chart: """
+    source: :chart("""
       .AaAa|..........
        | | |
       .BbBbB..........
-      """,
+      """),
   },
   Level {
     name: "Lend a Log",
     advice: "Once a boat is past the tide mark, you can take the logs from under it.",
     par: 8,
-    chart: """
+    source: :chart("""
       ..||.aaAaaA.....
         ||
       .bBBb...........
-      """,
+      """),
   },
   Level {
     name: "Hand-Me-Downs",
     advice: "What drops out of one boat rolls down to the next. Leave room at the top for both.",
     par: 6,
-    chart: "AaAa..BBbB......",
+    source: :chart("AaAa..BBbB......"),
   },
   Level {
     name: "The Mooring Post",
     advice: "A long log can't get past a post, but a short one slips by.",
     par: 8,
-    chart: """
+    source: :chart("""
       |AaAa...........
       ||         o
       |BbBb...........
-      """,
+      """),
   },
   Level {
     name: "Three's Company",
     advice: "A post has caught a spare log, and the big boat could lend two more.",
     par: 9,
-    chart: """
+    source: :chart("""
       ...aaAaAa.|.....
            |   o|
       .bBBb|....|.....
         ||
       .cCCc...........
-      """,
+      """),
   },
   Level {
     name: "Not Yet",
     advice: "A log that goes under too early is a log that you can't have later.",
     par: 8,
-    chart: """
+    source: :chart("""
       ..aAaA|.........
          | |
       .BbBb|..........
-      """,
+      """),
   },
   Level {
     name: "Nose to Tail",
     advice: "Two boats share a lane, and the one in front has a long way to go.",
     par: 8,
-    chart: """
+    source: :chart("""
       ..aAaAbBbB......
          | |   |
       ..cCcC|..|......
-      """,
+      """),
   },
   Level {
     name: "Parting Ways",
     advice: "The posts will let nothing long through, so these two can't go together.",
     par: 10,
-    chart: """
+    source: :chart("""
       .|.|aAaA........
        | | |   o o
       .BbBb||.........
-      """,
+      """),
   },
   Level {
     name: "Odd One Out",
     advice: "One boat is on her own, and she has the short logs that the others need.",
     par: 11,
-    chart: """
+    source: :chart("""
       .aAaA|..........
         | ||    o
       .bBbB|..........
 
       ..cCcC..........
-      """,
+      """),
   },
   Level {
     name: "Six Logs",
     first_name: "Five Logs",
     advice: "Four boats, six logs, and the wind is getting up.",
     par: 12,
-    chart: """
+    source: :chart("""
       .|aAaaAa........
        | |  |
       .BbBB.|.........
@@ -131,13 +147,13 @@ pub const levels: List<Level> = [
       ..CcCc..........
         | |
       .dDdD...........
-      """,
+      """),
   },
   Level {
     name: "All Hands",
     advice: "Get the whole fleet onto the same logs, and bring it home as one.",
     par: 10,
-    chart: """
+    source: :chart("""
       ...aAAa.........
           ||
       ...bBBb|........
@@ -145,6 +161,6 @@ pub const levels: List<Level> = [
       .cCcC..|........
         | |  |
       .dDdD..|........
-      """,
+      """),
   },
 ]

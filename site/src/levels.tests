@@ -6,7 +6,7 @@ import ./solver { shortest_rescue }
 
 test "a level is drawn truly, and starts with every boat balanced and nothing rolling" {
   for level in levels {
-    expect chart_of(level.beach()) == level.chart
+    expect level.source == :chart(chart_of(level.beach()))
     expect level.beach().boats.all(boat => boat.bare_side(level.beach().rollers) is none)
     expect settled(level.beach()) == level.beach()
   }

@@ -54,7 +54,7 @@ pub fn win_first_beach(tab: BrowserTab) {
 
 pub fn choose_beach(tab: BrowserTab, number: Int) {
   tab.click(css(".chooser"))
-  tab.click(css("li:nth-child({number}) .level"))
+  tab.click(css("ol:not(.own) li:nth-child({number}) .level"))
 }
 
 // The hint's words are the labels of the controls to press.

@@ -3,17 +3,18 @@ import extra/undo
 import ./carry { is_pinned }
 import ./game { Game, replay }
 import ./hint { Hint, hint_for }
-import ./levels { levels }
+import ./levels { Level, levels }
 import ./motion { Motion, Pose, Spot, motion_of, pose_of, rewinding }
 import ./moves { Move, Refusal }
 import ./progress
+import ./rating { Rated }
 import ./sound { play_effect }
 import ./words
 
 pub type Notice = opening | news(Text) | refused(Refusal) | hinted(Hint)
 
-pub var level_number = 0
-pub var game = new_game(0)
+pub var level = levels[0]
+pub var game = new_game(levels[0])
 pub var notice = Notice.opening
 pub var held: Int? = none
 
@@ -26,7 +27,8 @@ pub var previewed: Int? = none
 var history = undo.History<Game>.new()
 var motion: Motion? = none
 
-pub live level = levels[@level_number]
+// It's none on a beach of your own.
+pub live level_number = levels.find(@level)
 pub live beach = @game.beach
 pub live outcome = @game.outcome()
 pub live is_at_standstill = @game.is_at_standstill()
@@ -42,7 +44,7 @@ pub live storm = if @has_storm_come { 1.0 } else { F64(@game.moves.size) / F64(@
 // The game is always one of the beach that's named above it, whatever Undo or a reload brings back.
 tested claim @game.start == @level.beach() and @game.limit == @level.limit()
 
-fn new_game(number: Int) -> Game { Game(levels[number].beach(), levels[number].limit()) }
+fn new_game(chosen: Level) -> Game { Game(chosen.beach(), chosen.limit()) }
 
 // A move that's made while the last is still being shown cuts that one short.
 pub fn make(move: Move, carried_from: Spot? = none) {
@@ -122,7 +124,7 @@ pub fn redo_move() {
 pub fn restart() {
   if @game.moves.is_empty() { return }
   from = @pose
-  @history.record(replace(edit @game, new_game(@level_number)))
+  @history.record(replace(edit @game, new_game(@level)))
   jump(from, :opening)
 }
 
@@ -133,10 +135,21 @@ fn jump(from: Pose, take next_notice: Notice) {
   show(rewinding(from, @beach))
 }
 
+pub fn open_level(number: Int) { open(levels[number]) }
+
+pub fn open_own(rated: Rated) {
+  if progress.level_for(rated) is some(own) { open(own) }
+}
+
 // A beach's game goes on from where it was left, unless it's over.
-pub fn open_level(number: Int) {
-  if number != @level_number {
-    load(number, progress.saved_moves(levels[number]))
+fn open(chosen: Level) {
+  if chosen.source == @level.source {
+    @level.name = chosen.name
+
+    // It may only have been standing in for the beach that a reload would return to.
+    progress.save_attempt(chosen, progress.saved_moves(chosen))
+  } else {
+    load(chosen)
     save()
   }
 
@@ -148,16 +161,19 @@ fn save() {
   if @outcome == :won { progress.record_win(@level, @game.moves.size) }
 }
 
-task resume {
-  attempt = progress.last_attempt()
-  if levels.find_where(it => it.saved_name() == attempt.level) is some(number) {
-    load(number, attempt.moves)
-  }
+// Resuming shows a game just as it was left, and saves nothing. If none of the twelve has this
+// name, it's beach 1's.
+pub fn resume_level(saved_name: Str) {
+  load(levels.first_where(it => it.saved_name() == saved_name) else levels[0])
 }
 
-fn load(number: Int, moves: [Move]) {
-  @level_number = number
-  resumed = replay(@level.beach(), @level.limit(), moves)
+pub fn resume_own(rated: Rated) {
+  if progress.level_for(rated) is some(own) { load(own) }
+}
+
+fn load(chosen: Level) {
+  @level = chosen
+  resumed = replay(chosen.beach(), chosen.limit(), progress.saved_moves(chosen))
   @history.clear()
   for count in 0..resumed.moves.size { @history.record(resumed.rewound_to(count)) }
   @game = resumed

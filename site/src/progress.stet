@@ -2,8 +2,11 @@
 // put in a new order.
 import json { Json }
 import storage
+import ./design { Design }
 import ./levels { Level, levels }
 import ./moves { Move }
+import ./rating { Rated }
+import ./shelf { Kept, Name, Shelf }
 
 // The fewest moves in which each level has been won.
 data Scores { best: Map<Text, Int> = Map() }
@@ -51,8 +54,11 @@ fn Attempt.record(edit self, name: Str, moves: [Move]) {
 
 live scores = storage.slot("scores", Scores {})
 live attempt = storage.slot("attempt", Attempt {})
+live saved_shelf = storage.slot("beaches", Shelf {})
 
 pub live total_stars = levels.sum(level => stars(level))
+pub live own_beaches = @saved_shelf.value.beaches
+pub live are_beaches_saved = not @saved_shelf.has_failed
 
 pub fn best(level: Level) -> Int? { @scores.value.best.get(level.saved_name()) }
 
@@ -71,3 +77,9 @@ pub fn save_attempt(level: Level, moves: [Move]) {
   name = level.saved_name()
   @attempt.change(it => it.record(name, moves))
 }
+
+pub fn find_own(design: Design) -> Kept? { @saved_shelf.value.find(design) }
+
+pub fn level_for(rated: Rated) -> Level? { @saved_shelf.value.level_for(rated) }
+
+pub fn keep(name: Name, rated: Rated) { @saved_shelf.change(it => it.keep(name, rated)) }

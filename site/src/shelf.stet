@@ -2,6 +2,7 @@
 import json { Json }
 import unicode
 import ./design { Design }
+import ./levels { Level, own_level }
 import ./rating { Rated }
 
 pub type Name = Text where it.char_count() <= 24 and not unicode.trim(it).is_empty()
@@ -18,6 +19,12 @@ fn Shelf.position_of(self, design: Design) -> Int? {
 }
 
 pub fn Shelf.find(self, design: Design) -> Kept? { @beaches[try @position_of(design)] }
+
+// The level to play, if this layout is here. It has the par that was just found.
+pub fn Shelf.level_for(self, rated: Rated) -> Level? {
+  kept = try @find(rated.design)
+  own_level(kept.name, kept.design, rated.par)
+}
 
 // A beach that's already here keeps its own order of pieces, which its saved moves go by.
 pub fn Shelf.keep(edit self, name: Name, rated: Rated) {

@@ -9,6 +9,9 @@ import ./moves { Layout, Move, Step, beach_after, layout_of, try_move }
 // it takes, so that every device gets the same answer.
 pub const most_positions = 50_000
 
+// A search of this many is over in a blink, so it needn't be sent to a worker.
+pub const few_positions = 1000
+
 pub data TooLarge {}
 
 // `least_total` counts the moves so far, and the fewest that could still be needed.

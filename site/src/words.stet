@@ -15,6 +15,11 @@ fn listed(names: [Text]) -> Text {
   if names.size == 1 { last } else { "{names[..names.size - 1].join(", ")} and {last}" }
 }
 
+// A beach of your own has no number.
+pub fn title(number: Int?, name: Str) -> Text {
+  if number is some(index) { "{index + 1}. {name}" } else { name }
+}
+
 pub fn opening(beach: Beach) -> Text {
   fleet = if beach.boats.size == 1 { boat_name(0) } else { "every boat" }
   "A storm is coming. Haul {fleet} clear of the tide mark."
@@ -22,7 +27,7 @@ pub fn opening(beach: Beach) -> Text {
 
 pub fn verdict(moves: Int, par: Int) -> Text {
   if moves == par {
-    "You did it in {moves} moves, and nobody could do it in fewer."
+    "You did it in {moves.with_noun("move", "moves")}, and nobody could do it in fewer."
   } else {
     "You did it in {moves} moves. It can be done in {par}."
   }

@@ -21,6 +21,8 @@ footer { min-height: 4.75rem }
 .standstill { font-weight: 700; color: var(--gold) }
 .tools { display: flex; gap: 0.5rem }
 
+.waiting { display: grid; place-content: center; justify-items: center; gap: 1rem }
+
 @media (width < 1000px) {
   .pips { display: none }
 }

@@ -2,6 +2,7 @@
 import icons { Icon }
 import ../builder { Tool }
 import ../hand
+import ../opening
 import ../play
 import ../sound
 import ../words
@@ -9,7 +10,7 @@ import ./builder_bars { LanePicker, Workbench }
 
 pub view TopBar(on.browse, on.help) {
   <header>
-    <Heading title="{play.level_number + 1}. {play.level.name}" on.browse={on.browse()}/>
+    <Heading title={words.title(play.level_number, play.level.name)} on.browse={on.browse()}/>
     <Countdown/>
     <button
       class="icon"
@@ -159,4 +160,14 @@ pub view BuilderBottomBar() {
     </div>
     <Workbench/>
   </footer>
+}
+
+// This stands in for the game while a large beach is checked, so that no move goes to the wrong
+// one.
+pub view Waiting(on.browse) {
+  <header><Heading title="Beaches" on.browse={on.browse()}/></header>
+  <div class="waiting">
+    <p role="status">"Checking the beach…"</p>
+    <button on.click={opening.stop()}>"Stop"</button>
+  </div>
 }

@@ -18,9 +18,9 @@ li { display: grid; grid-template: 1fr auto / 100%; gap: 0.25rem; margin: 0 }
 .level { display: grid; grid-template-columns: 100%; align-content: start; gap: 0.3rem; padding: 0.5rem; border-radius: 0.6rem; text-align: start }
 .level[aria-current="true"] { box-shadow: 0 0 0 2px var(--gold) }
 .level > svg { width: 100%; height: auto; border-radius: 0.35rem }
-strong { font: 700 1.05rem/1.2 var(--font-heading) }
+strong { font: 700 1.05rem/1.2 var(--font-heading); overflow-wrap: anywhere }
 .record { display: flex; flex-wrap: wrap; align-items: center; justify-content: space-between }
-small { color: var(--mist) }
+small, .none { color: var(--mist) }
 
 .wet { fill: #cfb581 }
 .dry { fill: #f0dfb3 }

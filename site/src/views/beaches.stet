@@ -3,9 +3,12 @@ import icons { Icon }
 import widgets/dialog
 import ../beach { Beach, rows, tide_mark }
 import ../builder
-import ../levels { Level, levels }
+import ../levels { Level, levels, own_level }
+import ../opening
 import ../play
 import ../progress
+import ../shelf { Kept }
+import ../words
 import ./stars { Stars }
 
 pub view Beaches(on.close) {
@@ -17,7 +20,12 @@ pub view Beaches(on.close) {
     </header>
     <ol>
       for number, level in levels key number {
-        <Entry number={number} level={level} on.close={on.close()}/>
+        <Entry
+          number={number}
+          level={level}
+          on.choose={opening.choose_level(number)}
+          on.close={on.close()}
+        />
       }
     </ol>
     <header class="yours">
@@ -32,17 +40,36 @@ pub view Beaches(on.close) {
         <Icon name={icons.hammer}/>"Build a beach"
       </button>
     </header>
+    if progress.own_beaches.is_empty() {
+      <p class="none">
+        "The beaches that you build, and those that friends send you, are kept here."
+      </p>
+    } else {
+      <ol class="own" aria-label="Your beaches">
+        for at, kept in progress.own_beaches key at {
+          <OwnEntry kept={kept} on.close={on.close()}/>
+        }
+      </ol>
+    }
   </dialog.Dialog>
 }
 
-view Entry(number: Int, level: Level, on.close) {
+view OwnEntry(kept: Kept, on.close) {
+  <Entry
+    number={none}
+    level={own_level(kept.name, kept.design, kept.par)}
+    on.choose={opening.choose_own(kept)}
+    on.close={on.close()}
+  />
+}
+
+view Entry(number: Int?, level: Level, on.choose, on.close) {
   <li>
     <Card
       number={number}
       level={level}
       on.choose={
-        builder.set_open(false)
-        play.open_level(number)
+        on.choose()
         on.close()
       }
     />
@@ -61,8 +88,8 @@ view Entry(number: Int, level: Level, on.close) {
   </li>
 }
 
-view Card(number: Int, level: Level, on.choose) {
-  live is_current = number == play.level_number
+view Card(number: Int?, level: Level, on.choose) {
+  live is_current = level.source == play.level.source
 
   <button
     class="plain level"
@@ -71,7 +98,7 @@ view Card(number: Int, level: Level, on.choose) {
     on.click={on.choose()}
   >
     <Thumbnail beach={level.beach()}/>
-    <strong>"{number + 1}. {level.name}"</strong>
+    <strong>{words.title(number, level.name)}</strong>
     <span class="record">
       <Stars count={progress.stars(level)}/>
       <small>

@@ -42,6 +42,13 @@ pub view Workbench() {
         <Icon name={icons.eraser}/>"Clear"
       </button>
       <CheckButton/>
+      <button
+        class="primary"
+        disabled={builder.answer is not some(:rated(_))}
+        on.click={builder.set_naming(true)}
+      >
+        "Keep"
+      </button>
     </div>
   </div>
 }

@@ -2,6 +2,7 @@
 // seen.
 import icons { Icon }
 import ../levels { levels }
+import ../opening
 import ../play
 import ../words
 import ./stars { Stars }
@@ -14,14 +15,13 @@ pub view Ending(on.browse) {
 
 view Won(on.browse) {
   live moves = play.game.moves.size
-  live has_next = play.level_number + 1 < levels.size
 
   <div class="award"><Stars count={play.level.stars_for(@moves)}/></div>
   <h2>"High and dry"</h2>
   <p>{words.verdict(@moves, play.level.par)}</p>
   <div class="choices">
-    if @has_next {
-      <button class="primary" autofocus on.click={play.open_level(play.level_number + 1)}>
+    if play.level_number is some(number) and number + 1 < levels.size {
+      <button class="primary" autofocus on.click={opening.choose_level(number + 1)}>
         "Next beach"<Icon name={icons.arrow_right}/>
       </button>
     } else {
