@@ -1,6 +1,7 @@
 // The ticket's beaches, and random ones. Lanes and rows count from 1 here, as on the page.
 import random { Rng }
-import ./design { Design, Edit, Kind, Piece }
+import ./design { Design, Edit, Kind, Piece, design_of }
+import ./helpers { charted }
 import ./rating { Rated, rate }
 
 pub fn boat(lane: Int, stern: Int, bow: Int) -> Piece {
@@ -55,6 +56,29 @@ pub fn tangle() -> Design {
     log(4, 8),
   ]
   built(4, [boat(2, 1, 6), boat(4, 3, 7), post(2, 6), post(1, 14)].list() + logs)
+}
+
+pub fn too_big() -> Design {
+  design_of(charted("""
+    ................
+             o
+    ...bBBbB......|.
+                  |
+    ....aAaA...CccC|
+    """))
+}
+
+// This has par 6, but once Puffin has been hauled, it's too big for a hint.
+pub fn maze() -> Design {
+  design_of(charted("""
+    ...|......|.....
+      o|     o|
+    ...|...|.BBbb|||
+       |   |  |  |
+    ...AaAa|..|..|..
+
+    ................
+    """))
 }
 
 // Many of these are just off the beach, or just past a limit.

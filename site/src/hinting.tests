@@ -1,4 +1,7 @@
 import test_tabs { BoundingBox, BrowserTab, css, open_tab, wait }
+import ./builder_helpers { keep, open_muted }
+import ./design { design_of }
+import ./designs { maze }
 import ./levels { levels }
 import ./page_helpers { carry_the_log, choose_beach, follow_hint, position, press, status }
 
@@ -97,4 +100,26 @@ test "a mark surrounds just the boat that the hint names, and no part of it lies
   }
 
   expect marked == Set.of(["Puffin", "Selkie", "Marigold"])
+}
+
+test "a long search for a hint goes on in the background, until the game changes" {
+  set_time_limit(120s)
+  tab = open_muted()
+  keep(tab, "Large", design_of(levels[9].beach()))
+  tab.press("h")
+  expect status(tab) == "Looking for a hint…"
+  wait(1s)
+  expect status(tab) == "Haul Marigold."
+  for key in ["h", "3"] { tab.press(key) }
+  wait(3s)
+  expect status(tab) == "Marigold rolls up the beach." and tab.count(css(".hint")) == 0
+}
+
+test "Hint says when it can't see that far" {
+  set_time_limit(240s)
+  tab = open_muted()
+  keep(tab, "Maze", maze())
+  tab.press("1")
+  press(tab, "Hint")
+  expect status(tab) == "Hint can't see that far." and tab.count(css(".hint")) == 0
 }

@@ -1,4 +1,5 @@
 // The game in progress, and what the page is showing of it.
+import worker
 import extra/undo
 import ./carry { is_pinned }
 import ./game { Game, replay }
@@ -8,10 +9,11 @@ import ./motion { Motion, Pose, Spot, motion_of, pose_of, rewinding }
 import ./moves { Move, Refusal }
 import ./progress
 import ./rating { Rated }
+import ./solver { few_positions, most_positions }
 import ./sound { play_effect }
 import ./words
 
-pub type Notice = opening | news(Text) | refused(Refusal) | hinted(Hint)
+pub type Notice = opening | news(Text) | refused(Refusal) | looking | hinted(Hint) | cannot_see
 
 pub var level = levels[0]
 pub var game = new_game(levels[0])
@@ -102,11 +104,25 @@ pub fn put_back() { @held = none }
 
 pub fn ask_for_hint() {
   @held = none
-  if hint_notice(@game) is some(next) { @notice = next }
+
+  // No search on the twelve is long enough to need a worker.
+  most = if @level_number is none { few_positions } else { most_positions }
+  next = hint_notice(@game, most) else return
+  @notice = if next == :cannot_see { :looking } else { next }
 }
 
-fn hint_notice(current: Game) -> Notice? {
-  hint = hint_for(current) catch _ { return :news("Hint can't see that far.") }
+// Whatever changes the game changes the notice too, which stops this.
+task look_further {
+  run while @notice == :looking
+  restart on @game
+
+  current = @game
+  found = await worker.run(() => hint_notice(current, most_positions) else Notice.opening)
+  @notice = found else :news(words.no_worker)
+}
+
+fn hint_notice(current: Game, most: Int) -> Notice? {
+  hint = hint_for(current, most: most) catch _ { return :cannot_see }
   :hinted(try hint)
 }
 

@@ -1,6 +1,6 @@
 import random
 import ./design { Edit, design_of }
-import ./designs { boat, built, lee_shore, log, long_haul, tangle }
+import ./designs { boat, built, lee_shore, log, long_haul, tangle, too_big }
 import ./helpers { every_move }
 import ./levels { levels }
 import ./model { Model, model_of }
@@ -41,7 +41,7 @@ test "a copy of each of the twelve gets the par that it has" {
 test "a large search gets its answer, unless it passes the bound" {
   set_time_limit(120s)
   expect rate(tangle()) == :faulty(:unwinnable)
-  expect finding(rate(tangle(), most: 1000)) == "This beach is too big to check. Try fewer logs."
+  expect finding(rate(too_big())) == "This beach is too big to check. Try fewer logs."
 }
 
 test "the bound at which a beach is too big is the same in any order of placing" {

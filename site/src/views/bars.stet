@@ -64,6 +64,8 @@ pub view BottomBar() {
       "Lay the log on a marked place, or drop it anywhere and let it roll."
     _ if play.held is not none => "There's nowhere else to lay this log."
     :opening => words.opening(play.beach)
+    :looking => "Looking for a hint…"
+    :cannot_see => "Hint can't see that far."
     :hinted(hint) => words.suggestion(play.beach, hint)
     :news(text) => text
     :refused(refusal) => words.excuse(refusal)
