@@ -1,4 +1,5 @@
 // Boats on Rollers: haul a fleet up the beach before the storm comes.
+import widgets/dialog
 import widgets/shortcuts
 import widgets/toasts
 import widgets/tooltips
@@ -23,11 +24,15 @@ import ./views/rain { Rain }
 claim never uses Storage.set except [
   builder.save_draft,
   builder.set_open,
+  progress.delete,
   progress.keep,
   progress.record_win,
   progress.save_attempt,
   sound.toggle_muting,
 ]
+
+// Deleting a beach asks first.
+claim before progress.delete(_) { dialog.confirm returned true }
 
 type OpenDialog = beaches | help
 
@@ -88,6 +93,7 @@ view Page() {
     if @open_dialog == :help {
       <Help commands={@commands} on.close={@open_dialog = none}/>
     }
+    <dialog.ConfirmDialog/>
     <toasts.ToastList/>
     <tooltips.Tooltips/>
   </main>

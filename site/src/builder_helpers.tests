@@ -68,6 +68,18 @@ pub fn choose_own(tab: BrowserTab, number: Int) {
   tab.click(css(".own li:nth-child({number}) .level"))
 }
 
+pub fn delete(tab: BrowserTab, name: Str) {
+  tab.click(css(".chooser"))
+  tab.click("Delete {name}")
+  tab.click(css(".confirm .danger"))
+  tab.click("Close")
+}
+
+// Everything that the browser has saved of beaches, scores and games.
+pub fn saved_texts(tab: BrowserTab) -> List<Text?> {
+  ["beaches", "scores", "attempt", "draft"].map(key => tab.stored(:local, key))
+}
+
 pub fn begin_lee_shore(tab: BrowserTab) {
   press(tab, "Haul Puffin")
   carry(tab, "lane 1, row 1", "lane 1, row 12")

@@ -160,8 +160,6 @@ pub fn open_own(rated: Rated) {
 // A beach's game goes on from where it was left, unless it's over.
 fn open(chosen: Level) {
   if chosen.source == @level.source {
-    @level.name = chosen.name
-
     // It may only have been standing in for the beach that a reload would return to.
     progress.save_attempt(chosen, progress.saved_moves(chosen))
   } else {
@@ -185,6 +183,14 @@ pub fn resume_level(saved_name: Str) {
 
 pub fn resume_own(rated: Rated) {
   if progress.level_for(rated) is some(own) { load(own) }
+}
+
+// A beach of your own can be renamed or deleted while it's open, in this tab or another.
+task follow_shelf {
+  restart on progress.own_beaches
+
+  :built(design) = @level.source else return
+  if progress.find_own(design) is some(kept) { @level.name = kept.name } else { load(levels[0]) }
 }
 
 fn load(chosen: Level) {

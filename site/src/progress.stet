@@ -24,6 +24,15 @@ fn Scores.record(edit self, name: Str, moves: Int) {
   @best[name] = min(moves, @best.get(name) else moves)
 }
 
+fn Scores.forget(edit self, name: Str) {
+  claim @best.get(name) is none
+  claim every other: Text {
+    if other != name { @best.get(other) == (old @best).get(other) }
+  }
+
+  _ = @best.swap_remove(name)
+}
+
 // Only the moves are kept, and they're played again, so a saved game can't break the rules.
 // `level` and `moves` are the game that was played last, and `set_aside` has other levels' games.
 pub data Attempt {
@@ -50,6 +59,15 @@ fn Attempt.record(edit self, name: Str, moves: [Move]) {
   _ = @set_aside.swap_remove(name)
   @level = name
   @moves = moves.list()
+}
+
+fn Attempt.forget(edit self, name: Str) {
+  claim @moves_on(name).is_empty()
+  claim every other: Text {
+    if other != name { @moves_on(other) == (old self).moves_on(other) }
+  }
+
+  if name == @level { @moves.clear() } else { _ = @set_aside.swap_remove(name) }
 }
 
 live scores = storage.slot("scores", Scores {})
@@ -83,3 +101,10 @@ pub fn find_own(design: Design) -> Kept? { @saved_shelf.value.find(design) }
 pub fn level_for(rated: Rated) -> Level? { @saved_shelf.value.level_for(rated) }
 
 pub fn keep(name: Name, rated: Rated) { @saved_shelf.change(it => it.keep(name, rated)) }
+
+pub fn delete(design: Design) {
+  name = design.saved_name()
+  @saved_shelf.change(it => it.remove(design))
+  @scores.change(it => it.forget(name))
+  @attempt.change(it => it.forget(name))
+}

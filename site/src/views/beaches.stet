@@ -31,6 +31,7 @@ pub view Beaches(on.close) {
     <header class="yours">
       <h2>"Your beaches"</h2>
       <button
+        id="build-a-beach"
         class="primary"
         on.click={
           builder.set_open(true)
@@ -60,10 +61,29 @@ view OwnEntry(kept: Kept, on.close) {
     level={own_level(kept.name, kept.design, kept.par)}
     on.choose={opening.choose_own(kept)}
     on.close={on.close()}
-  />
+  >
+    <button class="small" aria-label="Delete {kept.name}" on.click={ask_to_delete(kept)}>
+      "Delete"
+    </button>
+  </Entry>
 }
 
-view Entry(number: Int?, level: Level, on.choose, on.close) {
+action ask_to_delete(kept: Kept) {
+  skip if running
+
+  detail = "Its best score and its game will go too."
+  if await dialog.confirm(
+    "Delete {kept.name}?",
+    detail: detail,
+    accept: "Delete",
+    is_destructive: true,
+  ) {
+    progress.delete(kept.design)
+    Window.focus("build-a-beach")
+  }
+}
+
+view Entry(number: Int?, level: Level, on.choose, on.close, children: view()) {
   <li>
     <Card
       number={number}
@@ -84,6 +104,7 @@ view Entry(number: Int?, level: Level, on.choose, on.close) {
       >
         "Build on a copy"
       </button>
+      children()
     </div>
   </li>
 }

@@ -1,0 +1,65 @@
+import test_tabs { BrowserTab, css }
+import ./builder_helpers { choose_own, delete, keep, keep_draft, listing, open_muted, saved_texts }
+import ./designs { lee_shore }
+import ./page_helpers { moves_left, press, win_first_beach }
+
+with test_tabs
+
+fn keep_first_drops(tab: BrowserTab) {
+  tab.click(css(".chooser"))
+  tab.click("Build on a copy of First Drops")
+  keep_draft(tab, "First Drops")
+}
+
+test "a copy of beach 1 shares nothing with it, even by the same name" {
+  set_time_limit(120s)
+  tab = open_muted()
+  press(tab, "Haul Puffin")
+  keep_first_drops(tab)
+  expect moves_left(tab) == "9 moves left"
+  win_first_beach(tab)
+  expect listing(tab) == ["First Drops", "Best 5, par 5", "0 of 36 stars"]
+  delete(tab, "First Drops")
+  for _ in 0..2 {
+    expect tab.is_visible("1. First Drops") and moves_left(tab) == "8 moves left"
+    tab.reload()
+  }
+
+  keep_first_drops(tab)
+  expect listing(tab) == ["First Drops", "Par 5", "0 of 36 stars"] and tab.is_disabled("Undo")
+}
+
+test "deleting asks first" {
+  tab = open_muted()
+  keep_first_drops(tab)
+  before = saved_texts(tab)
+  tab.click(css(".chooser"))
+  tab.click("Delete First Drops")
+  expect tab.is_visible("Delete First Drops?")
+  tab.click("Cancel")
+  expect saved_texts(tab) == before and tab.count(css(".own li")) == 1
+}
+
+test "beach 1's game isn't restarted when a deletion opens it, even if it's over" {
+  set_time_limit(120s)
+  tab = open_muted()
+  win_first_beach(tab)
+  keep_first_drops(tab)
+  delete(tab, "First Drops")
+  tab.reload()
+  expect tab.is_visible("High and dry") and listing(tab) == ["3 of 36 stars"]
+}
+
+test "a tab follows another's renaming or deleting of the beach that it has open" {
+  set_time_limit(120s)
+  (first, second) = (open_muted(), open_muted())
+  keep(first, "Lee Shore", lee_shore())
+  choose_own(second, 1)
+  press(second, "Haul Puffin")
+  keep(first, "Ebb", lee_shore())
+  expect second.texts(css(".chooser")) == ["Ebb"]
+  second.reload()
+  expect moves_left(second) == "10 moves left"
+  delete(first, "Ebb")
+  expect second.texts(css(".chooser")) == ["1. First Drops"]
+}
