@@ -149,5 +149,19 @@ pub fn Design.to_bytes(self) -> List<u8> {
   bytes
 }
 
+// Reads the design that these bytes begin with. It's none if they don't, or if it has a flaw.
+pub fn read_design(bytes: [u8]) -> Design? {
+  [lanes, count, ..] = bytes else return none
+  if bytes.size < 2 + 4 * Int(count) { return none }
+  var pieces = List<Piece>()
+  for number in 0..Int(count) {
+    at = 2 + 4 * number
+    kind = try Kind.all.get(bytes[at])
+    pieces.push(Piece { kind, lane: bytes[at + 1], row: bytes[at + 2], length: bytes[at + 3] })
+  }
+
+  Design(lanes, pieces) catch _ { return none }
+}
+
 // What its score and its game are saved under. It's made from the layout alone.
 pub fn Design.saved_name(self) -> Text { "own:{codec.hex(@sorted().to_bytes())}" }
