@@ -1,26 +1,41 @@
 // The ways into a beach. One of your own is checked first, since its par could have been made up.
+import router
 import worker
 import widgets/toasts
 import ./builder
 import ./design { Design }
+import ./link { Shared, read_fragment }
 import ./play
 import ./progress
-import ./rating { Rated, rate }
+import ./rating { Rated, Verdict, rate }
 import ./shelf { Kept, Name }
 import ./solver { few_positions }
 import ./words
 
-// Why a beach is being opened.
-type Errand = resume | choose
+const bad_link = "That link doesn't hold a beach that can be played."
 
-pub live is_waiting = check_and_open.running
+pub live is_waiting = resume_own.running or open_own.running or receive.running
 
 task resume {
   name = progress.last_attempt().level
   play.resume_level(name)
   if progress.own_beaches.first_where(kept => kept.design.saved_name() == name) is some(kept) {
-    check_and_open(kept.design, :resume)
+    resume_own(kept.design)
   }
+}
+
+task watch_address {
+  restart on router.fragment()
+
+  if not router.fragment().is_empty() { follow_link(router.fragment()) }
+}
+
+fn follow_link(fragment: Str) {
+  // The beach is taken out of the address, or a reload would open it again.
+  router.replace(Href.on_this_site(router.url.cut('#').0) else "/")
+  shared = read_fragment(fragment) else return complain(bad_link)
+  builder.set_open(false)
+  receive(shared)
 }
 
 pub fn choose_level(number: Int) {
@@ -30,7 +45,7 @@ pub fn choose_level(number: Int) {
 
 pub fn choose_own(kept: Kept) {
   make_way()
-  check_and_open(kept.design, :choose)
+  open_own(kept.design)
 }
 
 pub fn keep(name: Name, rated: Rated) {
@@ -42,30 +57,54 @@ pub fn keep(name: Name, rated: Rated) {
   make_way()
 }
 
-pub fn stop() { check_and_open.stop() }
+pub fn stop() {
+  resume_own.stop()
+  open_own.stop()
+  receive.stop()
+}
 
 fn make_way() {
   stop()
   builder.set_open(false)
 }
 
-action check_and_open(design: Design, errand: Errand) {
+action resume_own(design: Design) {
   restart if running
 
-  var verdict = rate(design, most: few_positions)
-  if verdict == :faulty(:too_big) {
-    verdict = await worker.run(() => rate(design)) else return complain(words.no_worker)
-  }
+  if await check_kept(design) is some(rated) { play.resume_own(rated) }
+}
 
-  :rated(rated) = verdict else return complain("That beach can't be played.")
-  if progress.find_own(design) is some(kept) and kept.par != rated.par {
-    progress.keep(kept.name, rated)
-  }
+action open_own(design: Design) {
+  restart if running
 
-  match errand {
-    :resume => play.resume_own(rated)
-    :choose => play.open_own(rated)
-  }
+  if await check_kept(design) is some(rated) { play.open_own(rated) }
+}
+
+// The beach that was played last goes on opening meanwhile, in case this one gets no par.
+action receive(shared: Shared) {
+  restart if running
+
+  rated = await check_or_complain(shared.design, bad_link) else return
+  progress.keep(progress.find_own(shared.design)?.name else shared.name, rated)
+  resume_own.stop()
+  open_own.stop()
+  play.open_own(rated)
+}
+
+// This also puts right the par that's listed, if it was wrong.
+fn check_kept(design: Design) -> Rated? {
+  rated = try await check_or_complain(design, "That beach can't be played.")
+  kept = try progress.find_own(design)
+  if kept.par != rated.par { progress.keep(kept.name, rated) }
+  rated
+}
+
+fn check_or_complain(design: Design, complaint: Str) -> Rated? {
+  var verdict: Verdict? = rate(design, most: few_positions)
+  if verdict == :faulty(:too_big) { verdict = await worker.run(() => rate(design)) }
+  if verdict is some(:rated(rated)) { return rated }
+  complain(if verdict is none { words.no_worker } else { complaint })
+  none
 }
 
 fn complain(text: Str) { toasts.show(text, kind: :error, duration: 15s) }

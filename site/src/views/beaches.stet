@@ -1,9 +1,13 @@
 // The dialog for choosing a level.
+import browser
 import icons { Icon }
+import router
 import widgets/dialog
+import widgets/toasts
 import ../beach { Beach, rows, tide_mark }
 import ../builder
 import ../levels { Level, levels, own_level }
+import ../link { Shared, fragment_for }
 import ../opening
 import ../play
 import ../progress
@@ -48,23 +52,44 @@ pub view Beaches(on.close) {
     } else {
       <ol class="own" aria-label="Your beaches">
         for at, kept in progress.own_beaches key at {
-          <OwnEntry kept={kept} on.close={on.close()}/>
+          <OwnEntry key={kept.design.saved_name() + kept.name} kept={kept} on.close={on.close()}/>
         }
       </ol>
     }
   </dialog.Dialog>
 }
 
+fn link_to(kept: Kept) -> Text {
+  path = router.url.cut('#').0.cut('?').0
+  "{window.origin}{path}#{fragment_for(Shared { name: kept.name, design: kept.design })}"
+}
+
 view OwnEntry(kept: Kept, on.close) {
+  // A link that the browser wouldn't copy is shown, so that it can be copied by hand.
+  var uncopied: Text? = none
+
+  action copy_link() {
+    skip if running
+
+    link = link_to(kept)
+    if await Clipboard.write(link) { toasts.show("Link copied.") } else { @uncopied = link }
+  }
+
   <Entry
     number={none}
     level={own_level(kept.name, kept.design, kept.par)}
     on.choose={opening.choose_own(kept)}
     on.close={on.close()}
   >
+    <button class="small" aria-label="Copy link to {kept.name}" on.click={copy_link()}>
+      "Copy link"
+    </button>
     <button class="small" aria-label="Delete {kept.name}" on.click={ask_to_delete(kept)}>
       "Delete"
     </button>
+    if @uncopied is some(link) {
+      <label>"Copy this link" <input readonly autofocus value={link}/></label>
+    }
   </Entry>
 }
 
