@@ -38,6 +38,9 @@ dialog { background: var(--night); color: var(--cream) }
 dialog header { display: flex; align-items: center; gap: 1rem }
 dialog h2 { margin: 0; font: italic 700 1.6rem/1.2 var(--font-heading) }
 
+/* Toasts go under the top bar, where they cover no button. */
+.toasts { --toasts-inset: 3.75rem 1rem auto auto }
+
 @media (orientation: portrait) {
   .stage { display: flex; flex-direction: column; min-height: 0 }
   .stage .profile { flex: none; height: auto }

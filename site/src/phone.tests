@@ -1,4 +1,6 @@
 import test_tabs { BrowserTab, css, open_blank_tab, wait }
+import ./builder_helpers { keep }
+import ./designs { long_haul }
 import ./page_helpers { choose_beach, status, sterns }
 
 with test_tabs
@@ -44,5 +46,16 @@ test "everything fits a phone, whichever way it's turned" {
     expect hint.x + hint.width <= F64(width) and hint.y + hint.height <= F64(height)
     boat = tab.bounding_box("Haul Puffin")
     expect (boat.height > boat.width) == (height > width)
+  }
+}
+
+test "the longest name and the highest par fit every size of window" {
+  set_time_limit(120s)
+  tab = open_phone()
+  keep(tab, "W".repeat(24), long_haul(9))
+  for width in [320, 720, 1000] {
+    tab.resize(width, 680)
+    help = tab.bounding_box("How to play")
+    expect help.x + help.width <= F64(width)
   }
 }

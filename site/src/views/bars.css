@@ -3,6 +3,10 @@ header, footer { display: flex; align-items: center; gap: 0.5rem 1.25rem; paddin
 h1 { margin: 0; font: italic 700 1.6rem/1.2 var(--font-heading); color: var(--gold) }
 p { margin: 0 }
 
+header .icon { flex: none }
+.chooser { flex: 0 1 auto; min-width: 0 }
+.chooser span { overflow: hidden; text-overflow: ellipsis; white-space: nowrap }
+
 .countdown { display: flex; align-items: center; gap: 0.9rem; margin-inline-start: auto }
 .moves-left { min-width: 6.6rem; white-space: nowrap; color: var(--mist) }
 .moves-left strong { font: 700 1.6rem/1 var(--font-sans); color: var(--cream) }
@@ -36,9 +40,6 @@ footer { min-height: 4.75rem }
 
 @media (width < 700px) {
   h1 { position: absolute; clip-path: inset(50%) }
-  header .icon { flex: none }
-  .chooser { flex: 0 1 auto; min-width: 0 }
-  .chooser span { overflow: hidden; text-overflow: ellipsis; white-space: nowrap }
 
   /* The words keep one height, so that the beach doesn't jump as they change. */
   footer { flex-direction: column; align-items: stretch }

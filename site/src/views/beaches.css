@@ -10,11 +10,12 @@ ol {
   list-style: none;
 }
 
-.yours { justify-content: space-between }
+.yours { flex-wrap: wrap; justify-content: space-between; margin-top: 1.5rem }
 
 li { display: grid; grid-template: 1fr auto / 100%; gap: 0.25rem; margin: 0 }
 .actions { display: flex; flex-wrap: wrap; gap: 0.25rem }
 .actions button { flex: 1 1 auto; color: var(--mist) }
+.actions > :is(:first-child, label) { width: 100% }
 .level { display: grid; grid-template-columns: 100%; align-content: start; gap: 0.3rem; padding: 0.5rem; border-radius: 0.6rem; text-align: start }
 .level[aria-current="true"] { box-shadow: 0 0 0 2px var(--gold) }
 .level > svg { width: 100%; height: auto; border-radius: 0.35rem }
