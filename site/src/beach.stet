@@ -130,6 +130,12 @@ pub fn Beach.is_fleet_safe(self) -> Bool { @boats.all(boat => boat.is_safe()) }
 
 // Whether the roller at `index` could be put in this place without touching anything else.
 pub fn Beach.has_room_for(self, index: Int, place: Roller) -> Bool {
+  claim result
+    == (place.is_within(@lanes)
+      and not place.hits_any(@posts)
+      and not @is_loaded(place)
+      and every i, other in @rollers { i == index or not other.overlaps(place) })
+
   if not place.is_within(@lanes) or place.hits_any(@posts) or @is_loaded(place) { return false }
   for i, other in @rollers {
     if i != index and other.overlaps(place) { return false }

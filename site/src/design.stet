@@ -31,6 +31,36 @@ pub type Design { pub readonly lanes: Int, pub readonly pieces: List<Piece> }
 
 pub Design is Json
 
+// The builder's limits, written for the prover.
+pub spec fn is_sound(lanes: Int, pieces: [Piece]) -> Bool {
+  1 <= lanes <= 4
+    and pieces.count(it => it.kind == :boat) <= 4
+    and pieces.count(it => it.kind == :log) <= 8
+    and pieces.count(it => it.kind == :post) <= 4
+    and (every piece in pieces { fits(piece, lanes) })
+    and every i, a in pieces {
+      every j, b in pieces { i == j or not clashes(a, b) }
+    }
+}
+
+spec fn fits(it: Piece, lanes: Int) -> Bool {
+  0 <= it.lane < lanes and 0 <= it.row < 16 and match it.kind {
+    :boat => 3 <= it.length <= 7 and it.row + it.length <= 16
+    :log => 1 <= it.length and it.lane + it.length <= lanes
+    :post => it.length == 1 and it.lane >= 1
+  }
+}
+
+spec fn clashes(a: Piece, b: Piece) -> Bool {
+  match (a.kind, b.kind) {
+    (:boat, :boat) => a.lane == b.lane and a.row <= b.row < a.row + a.length
+    (:log, :log) => a.row == b.row and a.lane <= b.lane < a.lane + a.length
+    (:log, :post) => a.row == b.row and a.lane < b.lane < a.lane + a.length
+    (:post, :post) => a.row == b.row and a.lane == b.lane
+    else => false
+  }
+}
+
 // The numbers are positions in a design's pieces.
 pub type Edit =
   | set_lanes(Int)
@@ -39,6 +69,9 @@ pub type Edit =
   | remove(piece: Int)
 
 pub fn Design.new(lanes: Int, take pieces: List<Piece>) -> Design fails Flaw {
+  claim succeeds == is_sound(lanes, old pieces)
+  claim if succeeds { result.lanes == lanes and result.pieces == old pieces }
+
   if flaw_in(lanes, pieces) is some(flaw) { fail flaw }
   Design { lanes, pieces }
 }
@@ -58,19 +91,33 @@ pub fn Design.after(self, change: Edit) -> Design fails Flaw {
 }
 
 fn flaw_in(lanes: Int, pieces: [Piece]) -> Flaw? {
+  claim (result is none) == is_sound(lanes, pieces)
+  claim never panics
+  claim terminates
+
   if not 1 <= lanes <= most_lanes { return :lane_count }
   for kind in Kind.all {
     if pieces.count(piece => piece.kind == kind) > kind.most { return :too_many(kind) }
   }
 
-  for piece in pieces {
+  for at, piece in pieces {
+    invariant every earlier in 0..at { fits(pieces[earlier], lanes) }
+
     kind = piece.kind
     if not kind.shortest <= piece.length <= kind.longest { return :wrong_length(kind) }
     if not piece.is_within(lanes) { return :off_the_beach(kind) }
   }
 
   for later, piece in pieces {
-    for other in pieces[..later] {
+    invariant every i in 0..later {
+      every j in 0..later { i == j or not clashes(pieces[i], pieces[j]) }
+    }
+
+    for at, other in pieces[..later] {
+      invariant every i in 0..at {
+        not clashes(pieces[i], piece) and not clashes(piece, pieces[i])
+      }
+
       if piece.overlaps(other) { return :overlap(piece.kind) }
       if piece.lies_across(other) or other.lies_across(piece) { return :log_across_post }
     }
@@ -106,8 +153,15 @@ pub fn Piece.roller(self) -> Roller { Roller { lane: @lane, span: @length, row: 
 fn Piece.post(self) -> Post { Post { lane: @lane, row: @row } }
 
 pub fn Design.beach(self) -> Beach {
+  claim result.lanes == @lanes and are_made_of(@pieces, result.posts, result.boats, result.rollers)
+
+  prove is_sound(@lanes, @pieces)
   var boats = List<Boat>(), rollers = List<Roller>(), posts = List<Post>()
-  for piece in @pieces {
+  for at, piece in @pieces {
+    invariant are_made_of(@pieces[..at], posts, boats, rollers)
+    invariant is_orderly(@lanes, posts, boats, rollers)
+
+    prove every other in @pieces[..at] { not clashes(piece, other) and not clashes(other, piece) }
     match piece.kind {
       :boat => boats.push(piece.boat())
       :log => rollers.push(piece.roller())
@@ -118,13 +172,28 @@ pub fn Design.beach(self) -> Beach {
   Beach(@lanes, posts, boats, rollers)
 }
 
+pub spec fn are_made_of(pieces: [Piece], posts: [Post], boats: [Boat], rollers: [Roller]) -> Bool {
+  (every post: Post { posts.has(post) == pieces.has(post_piece(post)) })
+    and (every boat: Boat { boats.has(boat) == pieces.has(boat_piece(boat)) })
+    and every roller: Roller { rollers.has(roller) == pieces.has(log_piece(roller)) }
+}
+
+fn boat_piece(it: Boat) -> Piece {
+  Piece { kind: :boat, lane: it.lane, row: it.stern, length: it.length }
+}
+
+fn log_piece(it: Roller) -> Piece {
+  Piece { kind: :log, lane: it.lane, row: it.row, length: it.span }
+}
+
+fn post_piece(it: Post) -> Piece { Piece { kind: :post, lane: it.lane, row: it.row } }
+
 // It fails if the builder couldn't have made this beach.
 pub fn design_of(beach: Beach) -> Design fails Flaw {
-  boats =
-    beach.boats.map(it => Piece { kind: :boat, lane: it.lane, row: it.stern, length: it.length })
-  logs = beach.rollers.map(it => Piece { kind: :log, lane: it.lane, row: it.row, length: it.span })
-  posts = beach.posts.map(it => Piece { kind: :post, lane: it.lane, row: it.row })
-  Design(beach.lanes, boats + logs + posts)
+  Design(
+    beach.lanes,
+    beach.boats.map(boat_piece) + beach.rollers.map(log_piece) + beach.posts.map(post_piece),
+  )
 }
 
 // Where this piece comes among those of its kind, which is its position in the beach's lists.
@@ -134,13 +203,44 @@ pub fn Design.number_of(self, at: Int) -> Int {
 
 // The same design with its pieces in a fixed order, whatever order they were placed in.
 pub fn Design.sorted(self) -> Design {
-  Design { lanes: @lanes, pieces: @pieces.sorted_by(it => (Int(it.kind), it.lane, it.row)) }
+  claim result.lanes == @lanes and is_permutation(result.pieces, @pieces)
+  claim result.pieces.strictly_sorted(comes_before)
+
+  pieces = @pieces.sorted_by(it => (Int(it.kind), it.lane, it.row))
+  prove is_sound(@lanes, @pieces)
+  prove is_sound(@lanes, pieces)
+  Design { lanes: @lanes, pieces }
 }
 
-pub fn Design.has_layout_of(self, other: Design) -> Bool { @sorted() == other.sorted() }
+spec fn comes_before(a: Piece, b: Piece) -> Bool {
+  (Int(a.kind), a.lane, a.row) < (Int(b.kind), b.lane, b.row)
+}
+
+pub fn Design.has_layout_of(self, other: Design) -> Bool {
+  claim result == has_same_layout(self, other)
+
+  (mine, theirs) = (@sorted(), other.sorted())
+  prove if has_same_layout(self, other) { mine.pieces == theirs.pieces } by {
+    same_members_sorted(mine.pieces, theirs.pieces, comes_before)
+  }
+
+  mine == theirs
+}
+
+pub spec fn has_same_layout(one: Design, other: Design) -> Bool {
+  one.lanes == other.lanes
+    and (every piece in one.pieces { other.pieces.has(piece) })
+    and every piece in other.pieces { one.pieces.has(piece) }
+}
 
 // The number of lanes, the number of pieces, and then four bytes for each piece.
 pub fn Design.to_bytes(self) -> List<u8> {
+  claim result.size == 2 + 4 * @pieces.size and begins_with(result, self)
+  claim result.size <= 66
+  claim never panics
+
+  prove is_sound(@lanes, @pieces)
+  proof kinds_add_up(@pieces)
   var bytes: List<u8> = [u8(@lanes), u8(@pieces.size)]
   for piece in @pieces {
     bytes.extend([u8(Int(piece.kind)), u8(piece.lane), u8(piece.row), u8(piece.length)])
@@ -149,8 +249,35 @@ pub fn Design.to_bytes(self) -> List<u8> {
   bytes
 }
 
+proof fn kinds_add_up(pieces: [Piece]) {
+  claim pieces.size
+    == pieces.count(it => it.kind == :boat)
+      + pieces.count(it => it.kind == :log)
+      + pieces.count(it => it.kind == :post)
+}
+
+pub spec fn begins_with(bytes: [u8], design: Design) -> Bool {
+  bytes.size >= 2 + 4 * design.pieces.size
+    and bytes[0] == design.lanes
+    and bytes[1] == design.pieces.size
+    and every n, piece in design.pieces { spells(bytes, n, piece) }
+}
+
+spec fn spells(bytes: [u8], n: Int, piece: Piece) -> Bool {
+  0 <= n
+    and 6 + 4 * n <= bytes.size
+    and bytes[2 + 4 * n] == Int(piece.kind)
+    and bytes[3 + 4 * n] == piece.lane
+    and bytes[4 + 4 * n] == piece.row
+    and bytes[5 + 4 * n] == piece.length
+}
+
 // Reads the design that these bytes begin with. It's none if they don't, or if it has a flaw.
 pub fn read_design(bytes: [u8]) -> Design? {
+  claim every design: Design {
+    if begins_with(bytes, design) { result == design }
+  }
+
   [lanes, count, ..] = bytes else return none
   if bytes.size < 2 + 4 * Int(count) { return none }
   var pieces = List<Piece>()
@@ -165,3 +292,16 @@ pub fn read_design(bytes: [u8]) -> Design? {
 
 // What its score and its game are saved under. It's made from the layout alone.
 pub fn Design.saved_name(self) -> Text { "own:{codec.hex(@sorted().to_bytes())}" }
+
+// Two beaches share a score and a game exactly when they have the same layout.
+pub proof fn saved_names_tell_layouts_apart(one: Design, other: Design) {
+  claim (one.saved_name() == other.saved_name()) == has_same_layout(one, other)
+
+  prove one.has_layout_of(other) == has_same_layout(one, other)
+
+  (ones, others) = (one.sorted().to_bytes(), other.sorted().to_bytes())
+  prove one.saved_name().bytes[4..] == codec.hex(ones).bytes
+  prove other.saved_name().bytes[4..] == codec.hex(others).bytes
+  prove if one.saved_name() == other.saved_name() { ones == others }
+  prove read_design(ones) == one.sorted() and read_design(others) == other.sorted()
+}

@@ -55,8 +55,11 @@ pub spec fn is_lawful_carry(
 // A loaded log stays where it is. Any other goes straight downhill, never through a post, a hull or
 // another log, and stops only when it's caught.
 pub spec fn is_lawful_rolling(before: Beach, after: Beach) -> Bool {
-  has_rolled_lawfully_so_far(before, after)
-    and every roller in after.rollers { is_covered(after, roller) or is_caught(after, roller) }
+  has_rolled_lawfully_so_far(before, after) and is_at_rest(after)
+}
+
+pub spec fn is_at_rest(beach: Beach) -> Bool {
+  every roller in beach.rollers { is_covered(beach, roller) or is_caught(beach, roller) }
 }
 
 pub spec fn has_rolled_lawfully_so_far(before: Beach, after: Beach) -> Bool {
@@ -83,7 +86,7 @@ spec fn logs_keep_their_order(before: Beach, after: Beach) -> Bool {
   }
 }
 
-spec fn is_covered(beach: Beach, roller: Roller) -> Bool {
+pub spec fn is_covered(beach: Beach, roller: Roller) -> Bool {
   any boat in beach.boats { is_under(roller, boat) }
 }
 
@@ -91,7 +94,7 @@ spec fn is_barred(beach: Beach, place: Roller) -> Bool {
   is_covered(beach, place) or place.hits_any(beach.posts)
 }
 
-spec fn is_caught(beach: Beach, roller: Roller) -> Bool {
+pub spec fn is_caught(beach: Beach, roller: Roller) -> Bool {
   if roller.row == 0 { return true }
   below = roller.at(roller.row - 1)
   is_barred(beach, below) or any other in beach.rollers { other.overlaps(below) }

@@ -2,7 +2,7 @@
 // design's bytes, the name and a checksum, in base64.
 import codec
 import crc { crc32 }
-import ./design { Design, read_design }
+import ./design { Design, begins_with, read_design }
 import ./shelf { Name }
 
 const prefix = "beach="
@@ -11,13 +11,25 @@ const checksum_size = 4
 pub data Shared { name: Name, design: Design }
 
 pub fn fragment_for(shared: Shared) -> Text {
+  prefix + codec.base64_with(bytes_for(shared), codec.base64_url_safe)
+}
+
+fn bytes_for(shared: Shared) -> List<u8> {
+  spec name_start = 2 + 4 * shared.design.pieces.size
+  claim result.size == name_start + shared.name.size + checksum_size
+  claim begins_with(result, shared.design)
+  claim result[name_start..result.size - checksum_size] == shared.name.bytes
+
   var bytes = shared.design.to_bytes()
   bytes.extend(shared.name)
   bytes.put_be32(crc32(0, bytes))
-  prefix + codec.base64_with(bytes, codec.base64_url_safe)
+  bytes
 }
 
 pub fn read_fragment(fragment: Str) -> Shared? {
+  // Nothing is read but a link just as it would be made.
+  claim if result is some(shared) { fragment_for(shared) == fragment }
+
   bytes = try codec.from_base64_exact(try fragment.strip_prefix(prefix), codec.base64_url_safe)
   design = try read_design(bytes)
   (name_start, name_end) = (design.to_bytes().size, bytes.size - checksum_size)
@@ -26,4 +38,16 @@ pub fn read_fragment(fragment: Str) -> Shared? {
 
   // Writing it out again tests the checksum.
   if fragment_for(shared) == fragment { shared } else { none }
+}
+
+// A link gives back the very beach that it was made from, with its name and its order of pieces.
+pub proof fn link_gives_back(shared: Shared) {
+  claim read_fragment(fragment_for(shared)) == shared
+
+  bytes = bytes_for(shared)
+  encoded = codec.base64_with(bytes, codec.base64_url_safe)
+  codec.base64_round_trip(bytes, codec.base64_url_safe)
+  prove fragment_for(shared).strip_prefix(prefix) == some(encoded)
+  prove codec.from_base64_exact(encoded, codec.base64_url_safe) == some(bytes)
+  prove read_design(bytes) == shared.design
 }

@@ -1,6 +1,7 @@
 // Checks a design, and finds its par.
-import ./beach { Beach, Side }
+import ./beach { Beach, Boat, Side }
 import ./design { Design }
+import ./laws { is_at_rest, is_balanced }
 import ./rolling { next_to_roll }
 import ./solver { most_positions, shortest_rescue }
 
@@ -27,10 +28,28 @@ pub fn rate(design: Design, most: Int = most_positions) -> Verdict {
 }
 
 fn fault_at_rest(beach: Beach) -> Fault? {
+  spec all_stand = every boat in beach.boats { stands(boat, beach) }
+  spec all_are_safe = every boat in beach.boats { boat.stern >= 8 }
+  claim (result == :no_boat_in_danger) == all_are_safe
+  claim if result is some(:tips(b, _)) {
+    0 <= b < beach.boats.size
+      and not stands(beach.boats[b], beach)
+      and every boat in beach.boats[..b] { stands(boat, beach) }
+  }
+
+  claim (result is some(:tips(_, _))) == not all_stand
+  claim if all_stand and not all_are_safe {
+    if is_at_rest(beach) { result is none } else { result == :would_roll }
+  }
+
   if beach.is_fleet_safe() { return :no_boat_in_danger }
   for b, boat in beach.boats {
     if not boat.is_safe() and boat.bare_side(beach.rollers) is some(side) { return :tips(b, side) }
   }
 
   if next_to_roll(beach) is none { none } else { :would_roll }
+}
+
+spec fn stands(boat: Boat, beach: Beach) -> Bool {
+  boat.stern >= 8 or is_balanced(boat, beach.rollers)
 }

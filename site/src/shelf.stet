@@ -1,7 +1,7 @@
 // The beaches that a player has kept.
 import json { Json }
 import unicode
-import ./design { Design }
+import ./design { Design, has_same_layout }
 import ./levels { Level, own_level }
 import ./rating { Rated }
 
@@ -28,6 +28,21 @@ pub fn Shelf.level_for(self, rated: Rated) -> Level? {
 
 // A beach that's already here keeps its own order of pieces, which its saved moves go by.
 pub fn Shelf.keep(edit self, name: Name, rated: Rated) {
+  claim any kept in @beaches {
+    kept.name == name and has_same_layout(kept.design, rated.design)
+  }
+
+  claim if any kept in old @beaches { has_same_layout(kept.design, rated.design) } {
+    @beaches.size == old @beaches.size
+  } else {
+    @beaches == old @beaches + [Kept { name, design: rated.design, par: rated.par }]
+  }
+
+  claim @beaches.size >= old @beaches.size and every at, was in old @beaches {
+    @beaches[at].design == was.design
+      and (@beaches[at] == was or has_same_layout(was.design, rated.design))
+  }
+
   if @position_of(rated.design) is some(at) {
     @beaches[at].name = name
     @beaches[at].par = rated.par
@@ -37,5 +52,9 @@ pub fn Shelf.keep(edit self, name: Name, rated: Rated) {
 }
 
 pub fn Shelf.remove(edit self, design: Design) {
+  claim every kept: Kept {
+    @beaches.has(kept) == ((old @beaches).has(kept) and not has_same_layout(kept.design, design))
+  }
+
   @beaches.retain(kept => not kept.design.has_layout_of(design))
 }
