@@ -66,6 +66,10 @@ something off the beach, overlaps two things of a kind, or leaves a log across a
 isn't between two lanes is off the beach. There's one draft, which lasts until it's kept, cleared or
 replaced by a copy of a beach. Undo takes back any of those, until the page is reloaded.
 
+Choose Boat, Log or Post, and press a square. With Move, drag a piece, or press it and then a square.
+With Remove, press it. By keyboard, 1 to 5 choose the tool, the arrows and Enter work the squares, and
+C checks. A tab that's reloaded in the builder stays there.
+
 **Checking.** Check asks for a boat below the tide mark, for each such boat to be balanced, and for
 no log to be about to roll, in that order. Then it looks for the shortest win of up to 15 moves. A
 search gives up once it has met more than **50,000 positions**, and the beach is then too big to
@@ -127,7 +131,21 @@ These hold for any beach, and not just the twelve. The rules of a move are writt
 - Recording a win keeps the better of the two scores for that beach, and changes no other.
 - Saving the game on one beach changes no other beach's game.
 - The compiler checks that the page writes to the browser's storage only to record a win, save the
-  game or set the mute button.
+  game or the draft, keep or delete a beach, enter or leave the builder, or set the mute button.
+
+**Your own beaches**
+
+- A draft or a kept beach is always within the builder's limits, with everything on the beach, no
+  two things of a kind overlapping and no log across a post. No layout that keeps to that is refused.
+- The beach that's played from a layout has just that layout's lanes, boats, logs and posts.
+- Check's first three answers are each given exactly when they're the first that applies, and the
+  boat that would tip is the first that would.
+- A link reads back as the very name and layout that it was made from, in the same order of placing.
+  Nothing reads as a beach but the very link that would be made from it.
+- Two of your beaches are saved under one name exactly when they have the same layout. Removing the
+  score and the game under one name changes no other's.
+- Keeping a layout that's already there adds nothing, and leaves its order of placing alone. Keeping
+  or deleting a beach changes no other on the list.
 
 **Where the proofs stop.** They're about the functions that the page calls. That it passes them the
 move that you meant, and draws and saves what they return, is only tested. They don't say that a
@@ -157,6 +175,10 @@ proofs hold for calls that return: indexes and sums that aren't proved safe are 
 - That a haul's outline, a log's marked places and the animation match the move, on random beaches.
 - That the numbers in each beach's name and advice are true, and that each beach finds the score and
   the game that earlier versions saved for it.
+- That an edit does what was asked or gives a true reason, against a slow model on random edits.
+- That being too big to check doesn't depend on the order of placing, on shuffles of four beaches.
+- That a link is refused if it's cut short, or any one character is changed, added or dropped.
+- Building, checking, keeping, deleting and sharing on the page, by examples, some with two tabs.
 - The rest of the page, by examples: dragging, the words, the marks for refusals and the phone's
   layout. One test wins all twelve beaches by following the hints, and another opens the page on
   every standstill that can be reached.
@@ -176,11 +198,13 @@ It's all in site/src.
 | beach, convoy, haul, carry, rolling, moves, game | The rules, which know nothing of the page |
 | laws, squares | What the rules are proved to keep, and what it means to be in the same place |
 | levels, chart, solver, hint | The beaches, drawn as text, and the search for a shortest win |
+| design, rating, shelf, link | Your own beaches: their limits, their pars, the list of them and their links |
 | geometry, motion, aim, forecast, words | Plain functions that work out what to show |
 | play, hand, progress, sound, commands | The page's state, and its keys |
+| builder, dragging, opening | The builder's state, and the ways into a beach |
 | app, views/ | The HTML and the SVG, with a style sheet beside each view |
 
-The page uses Stet's look, icons, dialog, shortcuts, tooltips and undo. It leaves out toasts, since
-one line of status under the beach covers none of the game. It leaves out extra/sortable, since a
-log is dragged to a place in a picture and not in a list, and extra/zoomable, since the whole beach
-always fits the window.
+The page uses Stet's look, icons, dialog, shortcuts, toasts, tooltips and undo. Toasts are only for
+a link that's copied or a beach that won't open, since one line of status under the beach covers none
+of the game. It leaves out extra/sortable, since a log is dragged to a place in a picture and not in a
+list, and extra/zoomable, since the whole beach always fits the window.
