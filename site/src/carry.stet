@@ -26,9 +26,24 @@ pub fn carry(beach: Beach, index: Int, lane: Lane, row: Row) -> Beach fails Hitc
 
 // Every place where this roller could be put down.
 pub fn open_places(beach: Beach, index: Int) -> List<Roller> {
+  claim every it: Roller {
+    if is_open_place(beach, index, it) { result.has(it) }
+  }
+
   var places = List<Roller>()
   for lane in 0..beach.lanes {
+    invariant every it: Roller {
+      if is_open_place(beach, index, it) and it.lane < lane { places.has(it) }
+    }
+
     for row in 0..rows {
+      invariant every it: Roller {
+        if is_open_place(beach, index, it)
+            and (it.lane < lane or (it.lane == lane and it.row < row)) {
+          places.has(it)
+        }
+      }
+
       place = Roller { ..beach.rollers[index], lane, row }
       if beach.has_room_for(index, place) { places.push(place) }
     }
@@ -39,6 +54,22 @@ pub fn open_places(beach: Beach, index: Int) -> List<Roller> {
 
 // The places where something would catch this roller, apart from the one that it's in.
 pub fn resting_places(beach: Beach, index: Int) -> List<Roller> {
+  claim every it: Roller {
+    if is_resting_place(beach, index, it) { result.has(it) }
+  }
+
   open_places(beach, index)
     .filter(place => place != beach.rollers[index] and not beach.would_roll(index, place))
+}
+
+spec fn is_open_place(beach: Beach, index: Int, place: Roller) -> Bool {
+  0 <= index < beach.rollers.size
+    and place.span == beach.rollers[index].span
+    and beach.has_room_for(index, place)
+}
+
+pub spec fn is_resting_place(beach: Beach, index: Int, place: Roller) -> Bool {
+  is_open_place(beach, index, place)
+    and place != beach.rollers[index]
+    and not beach.would_roll(index, place)
 }

@@ -109,7 +109,15 @@ fn shift(beach: Beach, move: Move) -> Beach fails Refusal {
 // Where everything is, without regard to which of two like rollers is which.
 pub data Layout { sterns: List<Int>, rollers: List<Roller> }
 
+pub spec fn is_layout_of(layout: Layout, beach: Beach) -> Bool {
+  layout.sterns.size == beach.boats.size
+    and (every b, boat in beach.boats { layout.sterns[b] == boat.stern })
+    and is_permutation(layout.rollers, beach.rollers)
+}
+
 pub fn layout_of(beach: Beach) -> Layout {
+  claim is_layout_of(result, beach)
+
   Layout {
     sterns: beach.boats.map(boat => boat.stern),
     rollers: beach.rollers.sorted_by(roller => (roller.row, roller.lane)),

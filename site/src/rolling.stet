@@ -30,7 +30,7 @@ pub fn settled(start: Beach) -> Beach {
 }
 
 // A log is stopped only by what lies below it, so this works up from the water a row at a time.
-proof fn rollings_agree_below(start: Beach, one: Beach, other: Beach, row: Int) {
+pub proof fn rollings_agree_below(start: Beach, one: Beach, other: Beach, row: Int) {
   require is_lawful_rolling(start, one) and is_lawful_rolling(start, other)
   claim every r, roller in start.rollers {
     if roller.row < row { one.rollers[r] == other.rollers[r] }
