@@ -2,6 +2,7 @@
 import codec
 import json { Json }
 import ./beach { Beach, Boat, Post, Roller, is_orderly, most_lanes, rows }
+import ./winning { alike_beaches_win_alike, are_alike, can_win }
 
 // A log can be as long as the beach is wide.
 pub table Kind | most: Int | shortest: Int | longest: Int {
@@ -304,4 +305,18 @@ pub proof fn saved_names_tell_layouts_apart(one: Design, other: Design) {
   prove other.saved_name().bytes[4..] == codec.hex(others).bytes
   prove if one.saved_name() == other.saved_name() { ones == others }
   prove read_design(ones) == one.sorted() and read_design(others) == other.sorted()
+}
+
+// The order of placing makes no difference to how soon a beach can be won.
+pub proof fn same_layouts_win_alike(one: Design, other: Design) {
+  require has_same_layout(one, other)
+  claim are_alike(one.beach(), other.beach())
+  claim every moves: Int { can_win(one.beach(), moves) == can_win(other.beach(), moves) }
+
+  (a, b) = (one.beach(), other.beach())
+  prove are_alike(a, b) and are_alike(b, a)
+  prove every moves: Int { can_win(a, moves) == can_win(b, moves) } by {
+    if can_win(a, moves) { alike_beaches_win_alike(a, b, moves) }
+    if can_win(b, moves) { alike_beaches_win_alike(b, a, moves) }
+  }
 }

@@ -2,6 +2,7 @@
 import ./beach { Beach }
 import ./laws { has_same_logs, is_lawful_step }
 import ./moves { Move, Refusal, Step, beach_after, has_allowed_move, is_allowed, try_move }
+import ./winning { a_step_stays_on_the_way, can_win, has_par, is_on_the_way }
 
 pub type Outcome = playing | won | lost
 
@@ -14,6 +15,7 @@ pub type Game {
 }
   claim has_same_logs(@start, @beach)
   claim @moves.size <= @limit
+  claim is_on_the_way(@start, @moves.size, @beach)
 
   // The moves are a true record, so they're all that has to be saved.
   claim reached(@start, @moves) == some(@beach)
@@ -66,6 +68,7 @@ pub fn Game.play(edit self, move: Move) -> Step fails Refusal {
 
   if @outcome() != :playing { fail Refusal.game_over }
   step = try_move(@beach, move)
+  proof a_step_stays_on_the_way(@start, @moves.size, step)
   @beach = step.after
   @moves.push(move)
   step
@@ -117,6 +120,14 @@ pub proof fn rewinding_restores(earlier: Game, later: Game) {
 pub proof fn rescue_wins(start: Beach, limit: Size, moves: [Move]) {
   require is_rescue(start, moves, limit)
   claim replay(start, limit, moves).outcome() == :won
+}
+
+// Nobody ever beats a par.
+pub proof fn no_win_is_under_par(game: Game, par: Int) {
+  require game.outcome() == :won and has_par(game.start, par)
+  claim game.moves.size >= par
+
+  prove can_win(game.start, game.moves.size)
 }
 
 proof fn first_moves_lead_somewhere(start: Beach, moves: [Move], count: Int) {

@@ -1,9 +1,10 @@
 // Checks a design, and finds its par.
 import ./beach { Beach, Boat, Side }
-import ./design { Design }
+import ./design { Design, same_layouts_win_alike }
 import ./laws { is_at_rest, is_balanced }
 import ./rolling { next_to_roll }
 import ./solver { most_positions, shortest_rescue }
+import ./winning { alike_beaches_rest_alike, can_win, has_par }
 
 pub const highest_par = 15
 
@@ -12,16 +13,29 @@ pub type Fault = no_boat_in_danger | tips(boat: Int, bare: Side) | would_roll | 
 
 // Other modules can only get one from `rate`, so they can't make up a par.
 pub type Rated { pub readonly design: Design, pub readonly par: Size }
+  claim 1 <= @par <= 15 and has_par(@design.beach(), @par)
 
 pub type Verdict = rated(Rated) | faulty(Fault)
 
 pub fn rate(design: Design, most: Int = most_positions) -> Verdict {
+  claim if result is :rated(rated) { rated.design == design }
+  claim if fault_at_rest(design.beach()) is some(fault) {
+    result == :faulty(fault)
+  } else {
+    result is :rated(_) | :faulty(:unwinnable | :too_big)
+  }
+
+  claim if result == :faulty(:unwinnable) {
+    every moves in 0..=15 { not can_win(design.beach(), moves) }
+  }
+
   if fault_at_rest(design.beach()) is some(fault) { return :faulty(fault) }
 
   // The order of the pieces breaks the search's ties, and so could decide whether it's too big.
-  rescue = shortest_rescue(design.sorted().beach(), highest_par, most: most) catch _ {
-    return :faulty(:too_big)
-  }
+  start = design.sorted().beach()
+  proof same_layouts_win_alike(design, design.sorted())
+  proof alike_beaches_rest_alike(design.beach(), start)
+  rescue = shortest_rescue(start, highest_par, most: most) catch _ { return :faulty(:too_big) }
 
   moves = rescue else return :faulty(:unwinnable)
   :rated(Rated { design, par: moves.size })

@@ -1,9 +1,10 @@
 // The beaches that a player has kept.
 import json { Json }
 import unicode
-import ./design { Design, has_same_layout }
+import ./design { Design, has_same_layout, same_layouts_win_alike }
 import ./levels { Level, own_level }
 import ./rating { Rated }
+import ./winning { has_par }
 
 pub type Name = Text where it.char_count() <= 24 and not unicode.trim(it).is_empty()
 
@@ -22,7 +23,11 @@ pub fn Shelf.find(self, design: Design) -> Kept? { @beaches[try @position_of(des
 
 // The level to play, if this layout is here. It has the par that was just found.
 pub fn Shelf.level_for(self, rated: Rated) -> Level? {
+  claim if result is some(level) { has_par(level.beach(), level.par) }
+  claim (result is not none) == any kept in @beaches { has_same_layout(kept.design, rated.design) }
+
   kept = try @find(rated.design)
+  proof same_layouts_win_alike(kept.design, rated.design)
   own_level(kept.name, kept.design, rated.par)
 }
 

@@ -6,7 +6,10 @@ import ./game { is_rescue, reached }
 import ./laws { has_same_ground, is_at_rest }
 import ./moves { Layout, Move, Step, beach_after, is_layout_of, layout_of, try_move }
 import ./pruning { every_step_has_a_short_cut, is_worth_trying }
-import ./winning { alike_beaches_win_alike, are_alike, can_win, leads_from }
+import ./winning {
+  a_safe_fleet_ends_the_way, a_step_stays_on_the_way, alike_beaches_win_alike, are_alike, can_win,
+  is_on_the_way, leads_from,
+}
 
 part solver_proof
 
@@ -42,6 +45,7 @@ type Search {
 pub fn shortest_rescue(start: Beach, limit: Int, most: Int = most_positions) -> List<Move>?
     fails TooLarge {
   claim if succeeds and result is some(moves) { is_rescue(start, moves, limit) }
+  claim if succeeds and result is some(moves) { can_win(start, moves.size) }
 
   // No win is missed, and none is shorter.
   claim every count: Int {
@@ -66,7 +70,11 @@ pub fn shortest_rescue(start: Beach, limit: Int, most: Int = most_positions) -> 
 
     attempt = search.take_likeliest() else return none
     if attempt.least_total > limit { return none }
-    if attempt.beach.is_fleet_safe() { return attempt.moves }
+    if attempt.beach.is_fleet_safe() {
+      proof a_safe_fleet_ends_the_way(start, attempt.moves.size, attempt.beach)
+      return attempt.moves
+    }
+
     if search.fewest_to.size > most { fail TooLarge {} }
     search.follow_up(attempt)
   }
@@ -129,6 +137,7 @@ fn Search.offer(edit self, attempt: Attempt, step: Step) {
 
   least_total = made + hauls_needed(step.after)
   next = Attempt { beach: step.after, moves: attempt.moves + [step.move], least_total }
+  proof a_step_stays_on_the_way(@start, attempt.moves.size, step)
   prove next.is_true_from(@start)
   @met = proof_only(@met + [next])
   @fewest_to[layout] = made

@@ -8,6 +8,7 @@ spec fn is_step_from(beach: Beach, step: Step) -> Bool {
 spec fn Attempt.is_true_from(self, start: Beach) -> Bool {
   reached(start, @moves) == some(@beach)
     and is_position_on(start, @beach)
+    and is_on_the_way(start, @moves.size, @beach)
     and @moves.size <= @least_total
     and needs_at_least(@beach, @least_total - @moves.size)
 }

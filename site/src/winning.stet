@@ -18,10 +18,36 @@ pub spec fn can_win(beach: Beach, moves: Int) -> Bool {
     or any step: Step { leads_from(beach, step) and can_win(step.after, moves - 1) }
 }
 
+// It can be won in `par` moves, and in no fewer.
+pub spec fn has_par(beach: Beach, par: Int) -> Bool {
+  can_win(beach, par) and every moves: Int {
+    if can_win(beach, moves) { moves >= par }
+  }
+}
+
 pub spec fn leads_from(beach: Beach, step: Step) -> Bool {
   opaque
 
   step.before == beach and is_lawful_step(step)
+}
+
+// A win from `beach` gives one from `start` that's `made` moves longer.
+pub spec fn is_on_the_way(start: Beach, made: Int, beach: Beach) -> Bool {
+  every total: Int {
+    if can_win(beach, total - made) { can_win(start, total) }
+  }
+}
+
+pub proof fn a_step_stays_on_the_way(start: Beach, made: Int, step: Step) {
+  require is_on_the_way(start, made, step.before) and is_lawful_step(step)
+  claim is_on_the_way(start, made + 1, step.after)
+
+  prove leads_from(step.before, step)
+}
+
+pub proof fn a_safe_fleet_ends_the_way(start: Beach, made: Size, beach: Beach) {
+  require is_on_the_way(start, made, beach) and beach.is_fleet_safe()
+  claim can_win(start, made)
 }
 
 // They have the same things in the same places, in any order.
@@ -48,6 +74,11 @@ pub proof fn alike_beaches_win_alike(one: Beach, other: Beach, moves: Int) {
     copied_step_is_lawful(step, other)
     alike_beaches_win_alike(step.after, copied_step(step, other).after, moves - 1)
   }
+}
+
+pub proof fn alike_beaches_rest_alike(one: Beach, other: Beach) {
+  require are_alike(one, other) and is_at_rest(one)
+  claim is_at_rest(other)
 }
 
 // In what follows, `a` becomes `a2`, and `b` is like `a` and becomes `b2`.
