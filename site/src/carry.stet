@@ -32,10 +32,6 @@ pub fn open_places(beach: Beach, index: Int) -> List<Roller> {
 
   var places = List<Roller>()
   for lane in 0..beach.lanes {
-    invariant every it: Roller {
-      if is_open_place(beach, index, it) and it.lane < lane { places.has(it) }
-    }
-
     for row in 0..rows {
       invariant every it: Roller {
         if is_open_place(beach, index, it)

@@ -86,7 +86,7 @@ spec fn logs_keep_their_order(before: Beach, after: Beach) -> Bool {
   }
 }
 
-pub spec fn is_covered(beach: Beach, roller: Roller) -> Bool {
+spec fn is_covered(beach: Beach, roller: Roller) -> Bool {
   any boat in beach.boats { is_under(roller, boat) }
 }
 
@@ -94,7 +94,7 @@ spec fn is_barred(beach: Beach, place: Roller) -> Bool {
   is_covered(beach, place) or place.hits_any(beach.posts)
 }
 
-pub spec fn is_caught(beach: Beach, roller: Roller) -> Bool {
+spec fn is_caught(beach: Beach, roller: Roller) -> Bool {
   if roller.row == 0 { return true }
   below = roller.at(roller.row - 1)
   is_barred(beach, below) or any other in beach.rollers { other.overlaps(below) }

@@ -46,7 +46,6 @@ pub proof fn link_gives_back(shared: Shared) {
 
   bytes = bytes_for(shared)
   encoded = codec.base64_with(bytes, codec.base64_url_safe)
-  codec.base64_round_trip(bytes, codec.base64_url_safe)
   prove fragment_for(shared).strip_prefix(prefix) == some(encoded)
   prove codec.from_base64_exact(encoded, codec.base64_url_safe) == some(bytes)
   prove read_design(bytes) == shared.design

@@ -1,6 +1,6 @@
 // The solver only tries carrying a log to a resting place. This proves that it misses nothing by
 // that. None of it is compiled.
-import ./beach { Beach, Roller }
+import ./beach { Beach, Roller, rows }
 import ./carry { is_pinned, is_resting_place }
 import ./laws { is_at_rest, is_lawful_carry, is_lawful_rolling, is_lawful_step }
 import ./moves { Move, Step }
@@ -31,22 +31,16 @@ pub proof fn every_step_has_a_short_cut(step: Step) {
   decreases if step.move is :carry(_, _, row) { row } else { 0 }
   claim has_a_short_cut(step)
 
-  prove leads_from(step.before, step)
-
   if step.move is :carry(log, lane, row) {
     place = step.shifted.rollers[log]
-    prove place == Roller { ..step.before.rollers[log], lane, row }
     if step.before.would_roll(log, place) {
       shifted = lowered(step.shifted, log)
-      prove is_lawful_carry(step.before, shifted, log, lane, row - 1)
       lowered_log_rolls_the_same(step.shifted, step.after, log)
       every_step_has_a_short_cut(Step { ..step, move: :carry(log, lane, row - 1), shifted })
     } else if place == step.before.rollers[log] {
       // Nothing would have moved, so this wasn't a lawful step.
       prove step.shifted == step.before
-      rollings_agree_below(step.before, step.before, step.after, 16)
-    } else {
-      prove is_worth_trying(step.before, step.move)
+      rollings_agree_below(step.before, step.before, step.after, rows)
     }
   }
 }

@@ -1,6 +1,6 @@
 // Rollers that nothing rests on roll downhill until something catches them.
 import ./beach { Beach, rows }
-import ./laws { has_rolled_lawfully_so_far, is_at_rest, is_caught, is_covered, is_lawful_rolling }
+import ./laws { has_rolled_lawfully_so_far, is_at_rest, is_lawful_rolling }
 
 pub fn settled(start: Beach) -> Beach {
   claim terminates
@@ -43,7 +43,6 @@ pub fn next_to_roll(beach: Beach) -> Int? {
   claim (result is none) == is_at_rest(beach)
 
   for i, roller in beach.rollers {
-    prove beach.would_roll(i, roller) == not (is_covered(beach, roller) or is_caught(beach, roller))
     if beach.would_roll(i, roller) { return i }
   }
 

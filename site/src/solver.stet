@@ -56,7 +56,6 @@ pub fn shortest_rescue(start: Beach, limit: Int, most: Int = most_positions) -> 
 
   var search = Search(start)
   loop {
-    invariant search.start == start and has_met(search.met, start, 0)
     invariant if is_at_rest(start) { is_unbroken(search.met, search.queue.items()) }
 
     spec queued = search.queue.items()
@@ -109,12 +108,7 @@ fn Search.follow_up(edit self, attempt: Attempt) {
   claim if is_at_rest(@start) { is_followed_up(@met, attempt) }
 
   steps = possible_steps(attempt.beach)
-  for at, step in steps {
-    invariant @has_grown_from(old self)
-    invariant every i in 0..at { has_met(@met, steps[i].after, attempt.moves.size + 1) }
-
-    @offer(attempt, step)
-  }
+  for step in steps { @offer(attempt, step) }
 }
 
 // Queues this step, unless its position has already been reached in as few moves.
@@ -138,7 +132,6 @@ fn Search.offer(edit self, attempt: Attempt, step: Step) {
   least_total = made + hauls_needed(step.after)
   next = Attempt { beach: step.after, moves: attempt.moves + [step.move], least_total }
   proof a_step_stays_on_the_way(@start, attempt.moves.size, step)
-  prove next.is_true_from(@start)
   @met = proof_only(@met + [next])
   @fewest_to[layout] = made
   @queue.push(next, is_likelier)
@@ -169,7 +162,6 @@ pub fn possible_steps(beach: Beach) -> List<Step> {
   moves = moves_to_try(beach)
   var steps = List<Step>()
   for at, move in moves {
-    invariant every step in steps { is_step_from(beach, step) }
     invariant every step: Step {
       if leads_from(beach, step) and moves[..at].has(step.move) { steps.has(step) }
     }
@@ -195,9 +187,7 @@ fn moves_to_try(beach: Beach) -> List<Move> {
   }
 
   var moves = List.filled_by(beach.boats.size, boat => Move.haul(boat))
-  prove every boat in 0..beach.boats.size { moves.has(:haul(boat)) } by {
-    prove moves[boat] == :haul(boat)
-  }
+  prove every boat in 0..beach.boats.size { moves.has(:haul(boat)) }
 
   for index, roller in beach.rollers {
     invariant every move: Move {

@@ -41,8 +41,6 @@ pub spec fn is_on_the_way(start: Beach, made: Int, beach: Beach) -> Bool {
 pub proof fn a_step_stays_on_the_way(start: Beach, made: Int, step: Step) {
   require is_on_the_way(start, made, step.before) and is_lawful_step(step)
   claim is_on_the_way(start, made + 1, step.after)
-
-  prove leads_from(step.before, step)
 }
 
 pub proof fn a_safe_fleet_ends_the_way(start: Beach, made: Size, beach: Beach) {
@@ -65,7 +63,6 @@ pub proof fn alike_beaches_win_alike(one: Beach, other: Beach, moves: Int) {
   decreases max(moves, 0)
   claim can_win(other, moves)
 
-  prove one.is_fleet_safe() == other.is_fleet_safe()
   prove every step: Step {
     if moves > 0 and leads_from(one, step) and can_win(step.after, moves - 1) {
       can_win(other, moves)
@@ -179,10 +176,7 @@ proof fn copied_rolling_is_lawful(a: Beach, a2: Beach, b: Beach, b2: Beach) {
   require change_alike(a, a2, b, b2) and is_lawful_rolling(a, a2)
   claim is_lawful_rolling(b, b2)
 
-  prove has_same_logs(b, b2)
-  prove b2.boats == b.boats
   prove has_rolled_lawfully_so_far(b, b2)
-  prove is_at_rest(b2)
 }
 
 proof fn copied_carry_is_lawful(
@@ -198,9 +192,6 @@ proof fn copied_carry_is_lawful(
   require change_alike(a, a2, b, b2) and is_lawful_carry(a, a2, i, lane, row)
   require b.rollers.get(j) == a.rollers[i]
   claim is_lawful_carry(b, b2, j, lane, row)
-
-  prove has_same_logs(b, b2)
-  prove b2.boats == b.boats
 }
 
 proof fn copied_haul_is_lawful(a: Beach, a2: Beach, b: Beach, b2: Beach, i: Int, j: Int) {
@@ -249,6 +240,8 @@ proof fn copied_haul_moves_no_more(
 
   prove follows(b.boats, group.boats, a.boats, twin.boats)
   prove follows(b.rollers, group.logs, a.rollers, twin.logs)
+
+  // The same boats and logs could go alone on the first beach, so they include all that moved.
   prove twin.could_go_alone(a, i)
   prove twin.includes(moved_between(a, a2))
 }
