@@ -8,6 +8,7 @@
 .thwart { fill: var(--paint) }
 .mast { fill: #22303a; stroke: var(--paint); stroke-width: 3 }
 .name { font: italic 700 17px var(--font-heading); fill: #33240f; text-anchor: middle }
+.tight { font-size: 13px }
 .number { font: 700 15px var(--font-sans); fill: #fffaf0; text-anchor: middle }
 
 .bark { fill: var(--bark, #6a4222); stroke: #38210e; stroke-width: 1.5 }

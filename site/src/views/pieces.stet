@@ -28,7 +28,7 @@ pub view Hull(number: Int, length: Int) {
     class="coil"
     d="M {@bow - 34.0} 0 a 2 2 0 0 1 4 0 a 4 4 0 0 1 -8 0 a 6 6 0 0 1 12 0 H {@bow}"
   />
-  <text class="name" x={@bow / 4.0 - 2.0} y="5">{boat_name(number)}</text>
+  <text class="name" class.tight={length <= 3} x={@bow / 4.0 - 2.0} y="5">{boat_name(number)}</text>
   <g transform="translate({@bow / 2.0} 0)">
     <rect class="thwart" x="-4" y="-27" width="8" height="54"/>
     <circle class="mast" r="14"/>
