@@ -1,0 +1,113 @@
+// Keeps, opens, plays and deletes beaches at random, and compares what's saved with a model.
+import json
+import random
+import test_tabs { BrowserTab, wait }
+import ./builder_helpers { choose_own, delete, keep, listing, open_muted }
+import ./design { Design }
+import ./designs { boat, built, log }
+import ./levels { levels }
+import ./link { Shared, fragment_for }
+import ./page_helpers { choose_beach, moves_left }
+import ./progress { Attempt }
+
+with test_tabs
+
+// Beach 0 stands for the first of the twelve. The others are your own, and two hauls win each.
+data Model {
+  open: Int = 0,
+  kept: List<Int> = [],
+  names: List<Text> = List.filled(4, ""),
+  hauls: List<Int> = List.filled(4, 0),
+  is_won: List<Bool> = List.filled(4, false),
+}
+
+fn layout(beach: Int) -> Design {
+  built(beach, [boat(1, 6, 11), log(1, 8), log(1, 11), log(1, 12)])
+}
+
+fn Model.choose(edit self, beach: Int) {
+  @open = beach
+  if beach > 0 and @hauls[beach] == 2 { @hauls[beach] = 0 }
+}
+
+fn Model.keep(edit self, beach: Int, name: Str) {
+  if not @kept.has(beach) { @kept.push(beach) }
+  @names[beach] = name
+  @choose(beach)
+}
+
+fn Model.delete(edit self, beach: Int) {
+  @kept.retain(it => it != beach)
+  @hauls[beach] = 0
+  @is_won[beach] = false
+  if @open == beach { @open = 0 }
+}
+
+// On beach 1 a third haul would tip the boat.
+fn Model.haul(edit self) {
+  @hauls[@open] = min(@hauls[@open] + 1, 2)
+  if @open > 0 and @hauls[@open] == 2 { @is_won[@open] = true }
+}
+
+fn Model.expect_agrees(self, tab: BrowserTab) {
+  expect moves_left(tab) == "{(if @open == 0 { 9 } else { 6 }) - @hauls[@open]} moves left"
+  var listed = List<Text>()
+  for beach in @kept {
+    listed.extend([@names[beach], if @is_won[beach] { "Best 2, par 2" } else { "Par 2" }])
+  }
+
+  expect listing(tab) == listed + ["2 of 36 stars"]
+  saved = json.decode<Attempt>(tab.stored(:local, "attempt") else panic("no game was saved"))
+  for beach, count in @hauls {
+    name = if beach == 0 { "First Drops" } else { layout(beach).saved_name() }
+    expect count
+      == if saved.level == name { saved.moves.size } else { saved.set_aside.get(name)?.size else 0 }
+  }
+}
+
+test "whatever is done with one beach, every other keeps its score and its game" {
+  set_time_limit(240s)
+  var rng = random.new(each(0..3)), model = Model {}
+  tab = open_muted()
+  tab.store(:local, "scores", `{"best":{"First Drops":6}}`)
+  choose_beach(tab, 1)
+  for turn in 0..40 {
+    (beach, name) = (rng.between(1, 3), "Turn {turn}")
+    var pieces = layout(beach).pieces
+    rng.shuffle(edit pieces)
+    match rng.below(9) {
+      0 => {
+        keep(tab, name, built(beach, pieces))
+        model.keep(beach, name)
+      }
+      1 => {
+        tab.visit("/#{fragment_for(Shared { name, design: built(beach, pieces) })}")
+        model.keep(beach, if model.kept.has(beach) { copy model.names[beach] } else { name })
+      }
+      2 => if model.kept.has(beach) {
+        delete(tab, model.names[beach])
+        model.delete(beach)
+      }
+      3 => if model.kept.find(beach) is some(at) {
+        choose_own(tab, at + 1)
+        model.choose(beach)
+      } else {
+        choose_beach(tab, 1)
+        model.choose(0)
+      }
+      4 => tab.reload()
+      else => {
+        tab.press("1")
+        model.haul()
+      }
+    }
+
+    wait(2s)
+    model.expect_agrees(tab)
+  }
+}
+
+test "none of the twelve is saved under a name that one of your own could have" {
+  expect layout(1).saved_name().starts_with("own:")
+  expect not levels.any(level => level.saved_name().starts_with("own:"))
+}
