@@ -73,7 +73,8 @@ C checks. A tab that's reloaded in the builder stays there.
 **Checking.** Check asks for a boat below the tide mark, for each such boat to be balanced, and for
 no log to be about to roll, in that order. Then it looks for the shortest win of up to 15 moves. A
 search gives up once it has met more than **50,000 positions**, and the beach is then too big to
-check. That depends on the layout alone, and not on the device or the order of placing. Hint has the
+check. That depends on the layout alone, and not on the device or the order of placing. On a desktop,
+the searches that were timed took about a second and 150 MB to get that far, in a worker. Hint has the
 same bound on each of its searches, and says so when it can't see that far. Any edit discards
 Check's answer, and so do Undo and Redo. An edit that's refused doesn't.
 
@@ -139,13 +140,18 @@ These hold for any beach, and not just the twelve. The rules of a move are writt
   two things of a kind overlapping and no log across a post. No layout that keeps to that is refused.
 - The beach that's played from a layout has just that layout's lanes, boats, logs and posts.
 - Check's first three answers are each given exactly when they're the first that applies, and the
-  boat that would tip is the first that would.
+  boat that would tip is the first that would. Which half of her it names is only tested.
+- A beach that gets a par can be won in that many lawful moves and in no fewer, in any order of
+  placing, and no game on it is won in fewer. That's also true of the level that's made from a kept
+  beach, whatever par was saved. One that "can't be won in 15 moves" can't be. That a beach gets an
+  answer, and isn't just called too big, is only tested.
 - A link reads back as the very name and layout that it was made from, in the same order of placing.
-  Nothing reads as a beach but the very link that would be made from it.
+  That nothing else reads as a beach is checked on every call, by making the link again.
 - Two of your beaches are saved under one name exactly when they have the same layout. Removing the
   score and the game under one name changes no other's.
 - Keeping a layout that's already there adds nothing, and leaves its order of placing alone. Keeping
   or deleting a beach changes no other on the list.
+- The page deletes a beach only after a yes to a question.
 
 **Where the proofs stop.** They're about the functions that the page calls. That it passes them the
 move that you meant, and draws and saves what they return, is only tested. They don't say that a
@@ -160,8 +166,7 @@ proofs hold for calls that return: indexes and sums that aren't proved safe are 
 - That a hint's win is a shortest one, that it takes back the fewest moves, and that no win is
   missed. Hints are compared with a plain search at up to 60 positions spread over each beach, along
   games that stray from the best path, and at every position of some small random beaches.
-- That each beach can be won in its par and in no fewer moves. Two different searches agree on it.
-  These searches all use the game's own moves.
+- That the pars written down for the twelve are right. The proved search and a plain one agree on them.
 - That what's drawn, counted and saved agrees with the game. Random sessions of hauls, carries,
   hints, undo, redo, restarts, reloads and changes of beach are played by keyboard, and compared with
   a model of the page, which has a game for each beach. Another test clicks at random, and compares
@@ -178,6 +183,8 @@ proofs hold for calls that return: indexes and sums that aren't proved safe are 
 - That an edit does what was asked or gives a true reason, against a slow model on random edits.
 - That being too big to check doesn't depend on the order of placing, on shuffles of four beaches.
 - That a link is refused if it's cut short, or any one character is changed, added or dropped.
+- That the page never changes one beach's score or game for another's sake. Random sessions of
+  keeping, following links, playing and deleting are compared with a model.
 - Building, checking, keeping, deleting and sharing on the page, by examples, some with two tabs.
 - The rest of the page, by examples: dragging, the words, the marks for refusals and the phone's
   layout. One test wins all twelve beaches by following the hints, and another opens the page on
@@ -196,6 +203,7 @@ It's all in site/src.
 | Files | What they have |
 |-|-|
 | beach, convoy, haul, carry, rolling, moves, game | The rules, which know nothing of the page |
+| winning, pruning, solver_proof | What it means to win in so many moves, and why the search finds the fewest |
 | laws, squares | What the rules are proved to keep, and what it means to be in the same place |
 | levels, chart, solver, hint | The beaches, drawn as text, and the search for a shortest win |
 | design, rating, shelf, link | Your own beaches: their limits, their pars, the list of them and their links |
