@@ -36,6 +36,10 @@ doesn't say so while any move is allowed, even if the beach can no longer be won
 - A log that nothing rests on rolls downhill until a post, a bow or another log catches it. Posts
   along the water's edge catch the rest, so no log is ever created or lost.
 
+A beach's limit is its par plus its spare moves, and a win on the last move is still a win. The twelve
+have 4 spare moves. A win in par earns three stars, one that uses no more than half of the spare
+moves, rounded down, earns two, and any other earns one.
+
 The brief left these open, and this is how they were decided.
 
 - A haul is one move and so is a carry, and they can come in any order. A refused move is free.
@@ -58,6 +62,8 @@ These must always hold:
 - Every beach that can be played, however it arrived, can be won in its par and in no fewer moves.
 - A link gives back the very beach that it was made from.
 - Building, keeping, opening or deleting one beach never changes another's score or game.
+- No game goes past its beach's limit, and none is lost before it.
+- Three stars are given exactly for a win in par, whatever the spare moves.
 
 **Building.** A beach has 1 to 4 lanes, and up to 4 boats (3 to 7 spaces long), 8 logs and 4 posts.
 Boats are named in the order placed, so removing one renames those that came after her. Logs may go
@@ -79,17 +85,24 @@ same bound on each of its searches, and says so when it can't see that far. Any 
 Check's answer, and so do Undo and Redo. An edit that's refused doesn't.
 
 **Keeping.** A beach with a par can be kept under a name of 1 to 24 characters (Unicode code
-points), not all spaces. It plays as the twelve do, but its stars don't count toward the 36. Two
-beaches are the same if they have the same lanes, and the same things in the same places. Keeping
-one again only renames it, so its boats keep their names. Deleting a beach asks first, and removes
+points), not all spaces, and with 0 to 8 spare moves. That choice starts at 4 each time, even on a
+copy of a beach that has some other number. The list gives each beach's limit, as in "Storm in 9
+moves". It plays as the twelve do, but its stars don't count toward the 36.
+
+Two beaches are the same if they have the same lanes, the same things in the same places, and the
+same spare moves. Keeping one again only renames it, so its boats keep their names. With other spare
+moves it's another beach, with its own name, score and game. Deleting a beach asks first, and removes
 its score and its game. In any tab where it was open, beach 1 opens just as it was left.
 
-**Sharing.** A link holds a beach's name and layout after its `#`, so no server sees them. It holds
-no par. Opening it checks the beach, keeps it and opens it. If it's already there, it keeps its name,
-and opens as if it had been chosen from the list. A link that's damaged, passes a limit or gets no
-par changes nothing saved. Either way the beach is then taken out of the address, so a reload returns
-to the beach last played. A par in the browser's storage isn't trusted either: a kept beach is
-checked again before it's played.
+**Sharing.** A link holds a beach's name, layout and spare moves after its `#`, so no server sees
+them. It holds no par. Opening it checks the beach, keeps it and opens it. If it's already there, it
+keeps its name, and opens as if it had been chosen from the list. A link that's damaged, passes a
+limit or gets no par changes nothing saved. Either way the beach is then taken out of the address, so
+a reload returns to the beach last played. A par in the browser's storage isn't trusted either: a
+kept beach is checked again before it's played.
+
+A beach that was kept, or a link that was made, before spare moves could be chosen has 4 of them.
+Such a beach keeps its score and its game, and its link is still the same.
 
 ## What's proved
 
