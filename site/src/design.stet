@@ -1,5 +1,4 @@
 // A beach that a player has built, or is still building, and the edits that can be made to it.
-import codec
 import json { Json }
 import ./beach { Beach, Boat, Post, Roller, is_orderly, most_lanes, rows }
 import ./winning { alike_beaches_win_alike, are_alike, can_win }
@@ -287,20 +286,6 @@ pub fn read_design(bytes: [u8]) -> Design? {
   }
 
   Design(lanes, pieces) catch _ { return none }
-}
-
-// What its score and its game are saved under. It's made from the layout alone.
-pub fn Design.saved_name(self) -> Text { "own:{codec.hex(@sorted().to_bytes())}" }
-
-// Two beaches share a score and a game exactly when they have the same layout.
-pub proof fn saved_names_tell_layouts_apart(one: Design, other: Design) {
-  claim (one.saved_name() == other.saved_name()) == has_same_layout(one, other)
-
-  prove one.has_layout_of(other) == has_same_layout(one, other)
-
-  (ones, others) = (one.sorted().to_bytes(), other.sorted().to_bytes())
-  prove one.saved_name().bytes[4..] == codec.hex(ones).bytes
-  prove other.saved_name().bytes[4..] == codec.hex(others).bytes
 }
 
 // The order of placing makes no difference to how soon a beach can be won.

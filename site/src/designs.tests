@@ -1,5 +1,6 @@
 // The ticket's beaches, and random ones. Lanes and rows count from 1 here, as on the page.
 import random { Rng }
+import ./challenge { Challenge, SpareMoves }
 import ./design { Design, Edit, Kind, Piece, design_of }
 import ./helpers { charted }
 import ./rating { Rated, rate }
@@ -22,6 +23,10 @@ pub fn built(lanes: Int, pieces: [Piece]) -> Design {
 pub fn rated(design: Design) -> Rated {
   :rated(it) = rate(design) else panic("the design has no par")
   it
+}
+
+pub fn sparing(spare_moves: SpareMoves, design: Design) -> Challenge {
+  Challenge { design, spare_moves }
 }
 
 pub fn lee_shore() -> Design {

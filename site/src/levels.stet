@@ -1,40 +1,42 @@
 // The beaches, in the order that they're played. chart.stet explains the drawings.
 import ./beach { Beach }
+import ./challenge { Challenge, SpareMoves, usual_spare_moves }
 import ./chart { read_chart }
-import ./design { Design }
-
-// How many moves more than the fewest possible the storm allows.
-const spare_moves = 4
 
 // The twelve are drawn below, and a player's own come from the builder.
-pub type Source = chart(Text) | built(Design)
+pub type Source = chart(Text) | built(Challenge)
 
 // `par` is the fewest moves that save the fleet. A level that's renamed needs its `first_name`.
 pub data Level { name: Text, first_name: Text? = none, advice: Text, par: Size, source: Source }
 
 // What scores and games are saved under. It never changes, since players' browsers already have it.
 pub fn Level.saved_name(self) -> Text {
-  if @source is :built(design) { design.saved_name() } else { @first_name else @name }
+  if @source is :built(own) { own.saved_name() } else { @first_name else @name }
 }
 
 pub fn Level.beach(self) -> Beach {
   match @source {
     :chart(chart) => read_chart(chart) else panic("a level's chart is wrong")
-    :built(design) => design.beach()
+    :built(own) => own.design.beach()
   }
 }
 
-pub fn own_level(name: Str, design: Design, par: Size) -> Level {
+pub fn own_level(name: Str, challenge: Challenge, par: Size) -> Level {
   advice = "This is one of your beaches. It can be won in {par.with_noun("move", "moves")}."
-  Level { name, advice, par, source: :built(design) }
+  Level { name, advice, par, source: :built(challenge) }
 }
 
-pub fn Level.limit(self) -> Size { @par + spare_moves }
+pub fn Level.spare_moves(self) -> SpareMoves {
+  if @source is :built(own) { own.spare_moves } else { usual_spare_moves }
+}
+
+pub fn Level.limit(self) -> Size { @par + @spare_moves() }
 
 pub fn Level.stars_for(self, moves: Int) -> Int {
   claim 1 <= result <= 3 and (result == 3) == (moves <= @par)
+  claim (result == 1) == (2 * (moves - @par) > @spare_moves())
 
-  if moves <= @par { 3 } else if moves <= @par + spare_moves / 2 { 2 } else { 1 }
+  if moves <= @par { 3 } else if moves <= @par + @spare_moves() / 2 { 2 } else { 1 }
 }
 
 pub const levels: List<Level> = [

@@ -1,4 +1,5 @@
 import ./beach { Beach }
+import ./designs { lee_shore, sparing }
 import ./game { replay }
 import ./helpers { chart_of }
 import ./rolling { settled }
@@ -25,6 +26,16 @@ test "par earns three stars, and the limit one" {
   level = levels[0]
   expect (level.par, level.limit()) == (5, 9)
   expect [5, 6, 7, 8, 9].map(moves => level.stars_for(moves)) == [3, 2, 2, 1, 1]
+}
+
+test "a win that uses up to half of the spare moves, rounded down, earns two stars" {
+  (spare_moves, stars) =
+    each((0, "3"), (1, "31"), (2, "321"), (3, "3211"), (5, "322111"), (8, "322221111"))
+
+  level = own_level("Lee Shore", sparing(spare_moves, lee_shore()), 7)
+  var earned = ""
+  for moves in 7..=level.limit() { earned.add("{level.stars_for(moves)}") }
+  expect earned == stars
 }
 
 const number_words: List<Text> = [

@@ -3,6 +3,7 @@ import router
 import worker
 import widgets/toasts
 import ./builder
+import ./challenge { Challenge, SpareMoves, usual_spare_moves }
 import ./design { Design }
 import ./link { Shared, read_fragment }
 import ./play
@@ -19,9 +20,8 @@ pub live is_waiting = resume_own.running or open_own.running or receive.running
 task resume {
   name = progress.last_attempt().level
   play.resume_level(name)
-  if progress.own_beaches.first_where(kept => kept.design.saved_name() == name) is some(kept) {
-    resume_own(kept.design)
-  }
+  kept = progress.own_beaches.first_where(it => it.challenge().saved_name() == name) else return
+  resume_own(kept.challenge())
 }
 
 task watch_address {
@@ -45,12 +45,12 @@ pub fn choose_level(number: Int) {
 
 pub fn choose_own(kept: Kept) {
   make_way()
-  open_own(kept.design)
+  open_own(kept.challenge())
 }
 
-pub fn keep(name: Name, rated: Rated) {
-  progress.keep(name, rated)
-  play.open_own(rated)
+pub fn keep(name: Name, rated: Rated, spare_moves: SpareMoves) {
+  progress.keep(name, rated, spare_moves)
+  play.open_own(rated, spare_moves)
 
   // If storage is full, the draft is the only copy that would outlast a reload.
   if progress.are_beaches_saved { builder.clear() }
@@ -68,34 +68,35 @@ fn make_way() {
   builder.set_open(false)
 }
 
-action resume_own(design: Design) {
+action resume_own(challenge: Challenge) {
   restart if running
 
-  if await check_kept(design) is some(rated) { play.resume_own(rated) }
+  if await check_kept(challenge) is some(rated) { play.resume_own(rated, challenge.spare_moves) }
 }
 
-action open_own(design: Design) {
+action open_own(challenge: Challenge) {
   restart if running
 
-  if await check_kept(design) is some(rated) { play.open_own(rated) }
+  if await check_kept(challenge) is some(rated) { play.open_own(rated, challenge.spare_moves) }
 }
 
 // The beach that was played last goes on opening meanwhile, in case this one gets no par.
 action receive(shared: Shared) {
   restart if running
 
-  rated = await check_or_complain(shared.design, bad_link) else return
-  progress.keep(progress.find_own(shared.design)?.name else shared.name, rated)
+  challenge = Challenge { design: shared.design, spare_moves: usual_spare_moves }
+  rated = await check_or_complain(challenge.design, bad_link) else return
+  progress.keep(progress.find_own(challenge)?.name else shared.name, rated, challenge.spare_moves)
   resume_own.stop()
   open_own.stop()
-  play.open_own(rated)
+  play.open_own(rated, challenge.spare_moves)
 }
 
 // This also puts right the par that's listed, if it was wrong.
-fn check_kept(design: Design) -> Rated? {
-  rated = try await check_or_complain(design, "That beach can't be played.")
-  kept = try progress.find_own(design)
-  if kept.par != rated.par { progress.keep(kept.name, rated) }
+fn check_kept(challenge: Challenge) -> Rated? {
+  rated = try await check_or_complain(challenge.design, "That beach can't be played.")
+  kept = try progress.find_own(challenge)
+  if kept.par != rated.par { progress.keep(kept.name, rated, kept.spare_moves) }
   rated
 }
 

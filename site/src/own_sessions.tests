@@ -4,7 +4,7 @@ import random
 import test_tabs { BrowserTab, wait }
 import ./builder_helpers { choose_own, delete, keep, listing, open_muted }
 import ./design { Design }
-import ./designs { boat, built, log }
+import ./designs { boat, built, log, sparing }
 import ./levels { levels }
 import ./link { Shared, fragment_for }
 import ./page_helpers { choose_beach, moves_left }
@@ -59,7 +59,7 @@ fn Model.expect_agrees(self, tab: BrowserTab) {
   expect listing(tab) == listed + ["2 of 36 stars"]
   saved = json.decode<Attempt>(tab.stored(:local, "attempt") else panic("no game was saved"))
   for beach, count in @hauls {
-    name = if beach == 0 { "First Drops" } else { layout(beach).saved_name() }
+    name = if beach == 0 { "First Drops" } else { sparing(4, layout(beach)).saved_name() }
     expect count
       == if saved.level == name { saved.moves.size } else { saved.set_aside.get(name)?.size else 0 }
   }
@@ -108,6 +108,6 @@ test "whatever is done with one beach, every other keeps its score and its game"
 }
 
 test "none of the twelve is saved under a name that one of your own could have" {
-  expect layout(1).saved_name().starts_with("own:")
+  expect sparing(4, layout(1)).saved_name().starts_with("own:")
   expect not levels.any(level => level.saved_name().starts_with("own:"))
 }

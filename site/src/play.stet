@@ -2,6 +2,7 @@
 import worker
 import extra/undo
 import ./carry { is_pinned }
+import ./challenge { SpareMoves }
 import ./game { Game, replay }
 import ./hint { Hint, hint_for }
 import ./levels { Level, levels }
@@ -153,8 +154,8 @@ fn jump(from: Pose, take next_notice: Notice) {
 
 pub fn open_level(number: Int) { open(levels[number]) }
 
-pub fn open_own(rated: Rated) {
-  if progress.level_for(rated) is some(own) { open(own) }
+pub fn open_own(rated: Rated, spare_moves: SpareMoves) {
+  if progress.level_for(rated, spare_moves) is some(own) { open(own) }
 }
 
 // A beach's game goes on from where it was left, unless it's over.
@@ -181,16 +182,16 @@ pub fn resume_level(saved_name: Str) {
   load(levels.first_where(it => it.saved_name() == saved_name) else levels[0])
 }
 
-pub fn resume_own(rated: Rated) {
-  if progress.level_for(rated) is some(own) { load(own) }
+pub fn resume_own(rated: Rated, spare_moves: SpareMoves) {
+  if progress.level_for(rated, spare_moves) is some(own) { load(own) }
 }
 
 // A beach of your own can be renamed or deleted while it's open, in this tab or another.
 task follow_shelf {
   restart on progress.own_beaches
 
-  :built(design) = @level.source else return
-  if progress.find_own(design) is some(kept) { @level.name = kept.name } else { load(levels[0]) }
+  :built(own) = @level.source else return
+  if progress.find_own(own) is some(kept) { @level.name = kept.name } else { load(levels[0]) }
 }
 
 fn load(chosen: Level) {

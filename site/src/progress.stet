@@ -2,7 +2,7 @@
 // put in a new order.
 import json { Json }
 import storage
-import ./design { Design }
+import ./challenge { Challenge, SpareMoves }
 import ./levels { Level, levels }
 import ./moves { Move }
 import ./rating { Rated }
@@ -96,15 +96,19 @@ pub fn save_attempt(level: Level, moves: [Move]) {
   @attempt.change(it => it.record(name, moves))
 }
 
-pub fn find_own(design: Design) -> Kept? { @saved_shelf.value.find(design) }
+pub fn find_own(challenge: Challenge) -> Kept? { @saved_shelf.value.find(challenge) }
 
-pub fn level_for(rated: Rated) -> Level? { @saved_shelf.value.level_for(rated) }
+pub fn level_for(rated: Rated, spare_moves: SpareMoves) -> Level? {
+  @saved_shelf.value.level_for(rated, spare_moves)
+}
 
-pub fn keep(name: Name, rated: Rated) { @saved_shelf.change(it => it.keep(name, rated)) }
+pub fn keep(name: Name, rated: Rated, spare_moves: SpareMoves) {
+  @saved_shelf.change(it => it.keep(name, rated, spare_moves))
+}
 
-pub fn delete(design: Design) {
-  name = design.saved_name()
-  @saved_shelf.change(it => it.remove(design))
+pub fn delete(challenge: Challenge) {
+  name = challenge.saved_name()
+  @saved_shelf.change(it => it.remove(challenge))
   @scores.change(it => it.forget(name))
   @attempt.change(it => it.forget(name))
 }

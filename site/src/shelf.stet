@@ -1,7 +1,8 @@
 // The beaches that a player has kept.
 import json { Json }
 import unicode
-import ./design { Design, has_same_layout, same_layouts_win_alike }
+import ./challenge { Challenge, SpareMoves, are_the_same, usual_spare_moves }
+import ./design { Design, same_layouts_win_alike }
 import ./levels { Level, own_level }
 import ./rating { Rated }
 import ./winning { has_par }
@@ -9,57 +10,66 @@ import ./winning { has_par }
 pub type Name = Text where it.char_count() <= 24 and not unicode.trim(it).is_empty()
 
 // This `par` is only for the list of beaches. It may have been tampered with, so no game uses it.
-pub data Kept { name: Name, design: Design, par: Size }
+pub data Kept { name: Name, design: Design, par: Size, spare_moves: SpareMoves = usual_spare_moves }
 Kept is Json
+
+pub fn Kept.challenge(self) -> Challenge {
+  Challenge { design: @design, spare_moves: @spare_moves }
+}
 
 pub data Shelf { beaches: List<Kept> = [] }
 Shelf is Json
 
-fn Shelf.position_of(self, design: Design) -> Int? {
-  @beaches.find_where(kept => kept.design.has_layout_of(design))
+fn Shelf.position_of(self, challenge: Challenge) -> Int? {
+  @beaches.find_where(kept => kept.challenge().is_same_as(challenge))
 }
 
-pub fn Shelf.find(self, design: Design) -> Kept? { @beaches[try @position_of(design)] }
+pub fn Shelf.find(self, challenge: Challenge) -> Kept? { @beaches[try @position_of(challenge)] }
 
-// The level to play, if this layout is here. It has the par that was just found.
-pub fn Shelf.level_for(self, rated: Rated) -> Level? {
+// The level to play, if this beach is here. It has the par that was just found.
+pub fn Shelf.level_for(self, rated: Rated, spare_moves: SpareMoves) -> Level? {
+  spec wanted = Challenge { design: rated.design, spare_moves }
   claim if result is some(level) { has_par(level.beach(), level.par) }
-  claim (result is not none) == any kept in @beaches { has_same_layout(kept.design, rated.design) }
+  claim if result is some(level) {
+    level.par == rated.par and level.limit() == rated.par + spare_moves
+  }
 
-  kept = try @find(rated.design)
+  claim (result is not none) == any kept in @beaches { are_the_same(kept.challenge(), wanted) }
+
+  kept = try @find(Challenge { design: rated.design, spare_moves })
   proof same_layouts_win_alike(kept.design, rated.design)
-  own_level(kept.name, kept.design, rated.par)
+  own_level(kept.name, kept.challenge(), rated.par)
 }
 
 // A beach that's already here keeps its own order of pieces, which its saved moves go by.
-pub fn Shelf.keep(edit self, name: Name, rated: Rated) {
-  claim any kept in @beaches {
-    kept.name == name and has_same_layout(kept.design, rated.design)
-  }
+pub fn Shelf.keep(edit self, name: Name, rated: Rated, spare_moves: SpareMoves) {
+  spec wanted = Challenge { design: rated.design, spare_moves }
+  claim any kept in @beaches { kept.name == name and are_the_same(kept.challenge(), wanted) }
 
-  claim if any kept in old @beaches { has_same_layout(kept.design, rated.design) } {
+  claim if any kept in old @beaches { are_the_same(kept.challenge(), wanted) } {
     @beaches.size == old @beaches.size
   } else {
-    @beaches == old @beaches + [Kept { name, design: rated.design, par: rated.par }]
+    @beaches == old @beaches + [Kept { name, design: rated.design, par: rated.par, spare_moves }]
   }
 
   claim @beaches.size >= old @beaches.size and every at, was in old @beaches {
-    @beaches[at].design == was.design
-      and (@beaches[at] == was or has_same_layout(was.design, rated.design))
+    @beaches[at].challenge() == was.challenge()
+      and (@beaches[at] == was or are_the_same(was.challenge(), wanted))
   }
 
-  if @position_of(rated.design) is some(at) {
+  if @position_of(Challenge { design: rated.design, spare_moves }) is some(at) {
     @beaches[at].name = name
     @beaches[at].par = rated.par
   } else {
-    @beaches.push(Kept { name, design: rated.design, par: rated.par })
+    @beaches.push(Kept { name, design: rated.design, par: rated.par, spare_moves })
   }
 }
 
-pub fn Shelf.remove(edit self, design: Design) {
+pub fn Shelf.remove(edit self, challenge: Challenge) {
   claim every kept: Kept {
-    @beaches.has(kept) == ((old @beaches).has(kept) and not has_same_layout(kept.design, design))
+    @beaches.has(kept)
+      == ((old @beaches).has(kept) and not are_the_same(kept.challenge(), challenge))
   }
 
-  @beaches.retain(kept => not kept.design.has_layout_of(design))
+  @beaches.retain(kept => not kept.challenge().is_same_as(challenge))
 }

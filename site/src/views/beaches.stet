@@ -52,7 +52,11 @@ pub view Beaches(on.close) {
     } else {
       <ol class="own" aria-label="Your beaches">
         for at, kept in progress.own_beaches key at {
-          <OwnEntry key={kept.design.saved_name() + kept.name} kept={kept} on.close={on.close()}/>
+          <OwnEntry
+            key={kept.challenge().saved_name() + kept.name}
+            kept={kept}
+            on.close={on.close()}
+          />
         }
       </ol>
     }
@@ -77,7 +81,7 @@ view OwnEntry(kept: Kept, on.close) {
 
   <Entry
     number={none}
-    level={own_level(kept.name, kept.design, kept.par)}
+    level={own_level(kept.name, kept.challenge(), kept.par)}
     on.choose={opening.choose_own(kept)}
     on.close={on.close()}
   >
@@ -103,7 +107,7 @@ action ask_to_delete(kept: Kept) {
     accept: "Delete",
     is_destructive: true,
   ) {
-    progress.delete(kept.design)
+    progress.delete(kept.challenge())
     Window.focus("build-a-beach")
   }
 }

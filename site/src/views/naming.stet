@@ -1,5 +1,6 @@
 // The dialog that asks for a beach's name, and keeps it.
 import widgets/dialog
+import ../challenge { Challenge, usual_spare_moves }
 import ../opening
 import ../progress
 import ../rating { Rated }
@@ -13,13 +14,14 @@ pub view Naming(rated: Rated, on.close) {
     @is_refused = Name.of(@typed) is none
     name = Name.of(@typed) else return
     on.close()
-    opening.keep(name, rated)
+    opening.keep(name, rated, usual_spare_moves)
   }
 
   <dialog.Dialog aria-label="Keep this beach" on.close={on.close()}>
     <form on.submit={keep()}>
       <h2>"Keep this beach"</h2>
-      if progress.find_own(rated.design) is some(kept) {
+      if progress.find_own(Challenge { design: copy rated.design, spare_moves: usual_spare_moves })
+          is some(kept) {
         <p>"You already have it, as " <bdi>{kept.name}</bdi>", so this only renames it."</p>
       }
       <label>
