@@ -1,6 +1,6 @@
 // A layout and its spare moves, which together tell one of your own beaches from another.
 import codec
-import ./design { Design, has_same_layout }
+import ./design { Design, begins_with, has_same_layout, read_design }
 
 pub const most_spare_moves = 8
 
@@ -25,9 +25,31 @@ pub spec fn are_the_same(one: Challenge, other: Challenge) -> Bool {
 // With the usual spare moves it's just the design's bytes, as in older links and saved names. Any
 // other number goes first, after a zero, which no design begins with.
 pub fn Challenge.to_bytes(self) -> List<u8> {
+  claim result.size == byte_count(self) and opens_with(result, self)
+
   var bytes: List<u8> = if @spare_moves == usual_spare_moves { [] } else { [0, u8(@spare_moves)] }
   bytes.extend(@design.to_bytes())
   bytes
+}
+
+pub spec fn byte_count(it: Challenge) -> Int {
+  (if it.spare_moves == 4 { 2 } else { 4 }) + 4 * it.design.pieces.size
+}
+
+pub spec fn opens_with(bytes: [u8], it: Challenge) -> Bool {
+  if it.spare_moves == 4 { return begins_with(bytes, it.design) }
+  bytes.size >= 2 and bytes[0] == 0 and bytes[1] == it.spare_moves and begins_with(bytes[2..], it.design)
+}
+
+// Reads the challenge that these bytes begin with. It's none if they don't, or if it passes a limit.
+pub fn read_challenge(bytes: [u8]) -> Challenge? {
+  claim every challenge: Challenge { if opens_with(bytes, challenge) { result == challenge } }
+
+  if bytes is [0, count, ..] {
+    Challenge { design: try read_design(bytes[2..]), spare_moves: try SpareMoves.of(count) }
+  } else {
+    Challenge { design: try read_design(bytes), spare_moves: usual_spare_moves }
+  }
 }
 
 // What its score and its game are saved under. The order of placing makes no difference to it.

@@ -1,26 +1,26 @@
 // Writes a beach as the part of an address that follows the #, and reads it back. That's the
-// design's bytes, the name and a checksum, in base64.
+// challenge's bytes, the name and a checksum, in base64.
 import codec
 import crc { crc32 }
-import ./design { Design, begins_with, read_design }
+import ./challenge { Challenge, byte_count, opens_with, read_challenge }
 import ./shelf { Name }
 
 const prefix = "beach="
 const checksum_size = 4
 
-pub data Shared { name: Name, design: Design }
+pub data Shared { name: Name, challenge: Challenge }
 
 pub fn fragment_for(shared: Shared) -> Text {
   prefix + codec.base64_with(bytes_for(shared), codec.base64_url_safe)
 }
 
 fn bytes_for(shared: Shared) -> List<u8> {
-  spec name_start = 2 + 4 * shared.design.pieces.size
+  spec name_start = byte_count(shared.challenge)
   claim result.size == name_start + shared.name.size + checksum_size
-  claim begins_with(result, shared.design)
+  claim opens_with(result, shared.challenge)
   claim result[name_start..result.size - checksum_size] == shared.name.bytes
 
-  var bytes = shared.design.to_bytes()
+  var bytes = shared.challenge.to_bytes()
   bytes.extend(shared.name)
   bytes.put_be32(crc32(0, bytes))
   bytes
@@ -31,16 +31,17 @@ pub fn read_fragment(fragment: Str) -> Shared? {
   claim if result is some(shared) { fragment_for(shared) == fragment }
 
   bytes = try codec.from_base64_exact(try fragment.strip_prefix(prefix), codec.base64_url_safe)
-  design = try read_design(bytes)
-  (name_start, name_end) = (design.to_bytes().size, bytes.size - checksum_size)
+  challenge = try read_challenge(bytes)
+  (name_start, name_end) = (challenge.to_bytes().size, bytes.size - checksum_size)
   if name_start > name_end { return none }
-  shared = Shared { name: try Name.of(try bytes[name_start..name_end].utf8()), design }
+  shared = Shared { name: try Name.of(try bytes[name_start..name_end].utf8()), challenge }
 
   // Writing it out again tests the checksum.
   if fragment_for(shared) == fragment { shared } else { none }
 }
 
-// A link gives back the very beach that it was made from, with its name and its order of pieces.
+// A link gives back the very beach that it was made from, with its name, its spare moves and its
+// order of pieces.
 pub proof fn link_gives_back(shared: Shared) {
   claim read_fragment(fragment_for(shared)) == shared
 
@@ -48,5 +49,5 @@ pub proof fn link_gives_back(shared: Shared) {
   encoded = codec.base64_with(bytes, codec.base64_url_safe)
   prove fragment_for(shared).strip_prefix(prefix) == some(encoded)
   prove codec.from_base64_exact(encoded, codec.base64_url_safe) == some(bytes)
-  prove read_design(bytes) == shared.design
+  prove read_challenge(bytes) == shared.challenge
 }

@@ -3,7 +3,7 @@ import router
 import worker
 import widgets/toasts
 import ./builder
-import ./challenge { Challenge, SpareMoves, usual_spare_moves }
+import ./challenge { Challenge, SpareMoves }
 import ./design { Design }
 import ./link { Shared, read_fragment }
 import ./play
@@ -84,7 +84,7 @@ action open_own(challenge: Challenge) {
 action receive(shared: Shared) {
   restart if running
 
-  challenge = Challenge { design: shared.design, spare_moves: usual_spare_moves }
+  challenge = shared.challenge
   rated = await check_or_complain(challenge.design, bad_link) else return
   progress.keep(progress.find_own(challenge)?.name else shared.name, rated, challenge.spare_moves)
   resume_own.stop()

@@ -81,7 +81,7 @@ test "whatever is done with one beach, every other keeps its score and its game"
         model.keep(beach, name)
       }
       1 => {
-        tab.visit("/#{fragment_for(Shared { name, design: built(beach, pieces) })}")
+        tab.visit("/#{fragment_for(Shared { name, challenge: sparing(4, built(beach, pieces)) })}")
         model.keep(beach, if model.kept.has(beach) { copy model.names[beach] } else { name })
       }
       2 => if model.kept.has(beach) {

@@ -1,7 +1,8 @@
 import test_tabs { BrowserTab, css, open_tab, wait }
-import ./builder_helpers { build, expect_shown, keep, listing, open_muted, saved_texts }
+import ./builder_helpers { build, choose_own, expect_shown, keep, listing, open_muted, saved_texts }
+import ./challenge { SpareMoves }
 import ./design { Design, design_of }
-import ./designs { built, lee_shore, log, long_haul, too_big }
+import ./designs { built, lee_shore, log, long_haul, sparing, too_big }
 import ./levels { levels }
 import ./link { Shared, fragment_for }
 import ./page_helpers { choose_beach, moves_left, press }
@@ -12,7 +13,9 @@ with test_tabs
 const odd_name = "Åse's <b> & 100% #1?"
 const refusal = "That link doesn't hold a beach that can be played."
 
-fn link_to(name: Name, design: Design) -> Text { "/#{fragment_for(Shared { name, design })}" }
+fn link_to(name: Name, design: Design, spare_moves: SpareMoves = 4) -> Text {
+  "/#{fragment_for(Shared { name, challenge: sparing(spare_moves, design) })}"
+}
 
 fn large() -> Design { design_of(levels[9].beach()) }
 
@@ -53,6 +56,21 @@ test "a link to a beach that's already here changes neither its name nor its boa
   tab.visit(link_to("Theirs", built(2, lee_shore().pieces.reversed())))
   expect tab.texts(css(".chooser")) == ["Mine"]
   expect_shown(tab, lee_shore())
+}
+
+test "a link carries its spare moves, and leaves the same layout with others alone" {
+  tab = open_muted()
+  tab.visit(link_to("Mine", lee_shore()))
+  press(tab, "Haul Puffin")
+  link = link_to("Theirs", lee_shore(), spare_moves: 1)
+  tab.visit(link)
+  expect tab.texts(css(".chooser")) == ["Theirs"] and moves_left(tab) == "8 moves left"
+  tab.click(css(".chooser"))
+  tab.click("Copy link to Theirs")
+  expect tab.copied() is some(text) and text.ends_with(link)
+  tab.click("Close")
+  choose_own(tab, 1)
+  expect tab.texts(css(".chooser")) == ["Mine"] and moves_left(tab) == "10 moves left"
 }
 
 test "a link that's damaged or gets no par changes nothing, and the last game goes on" {

@@ -65,7 +65,7 @@ pub view Beaches(on.close) {
 
 fn link_to(kept: Kept) -> Text {
   path = router.url.cut('#').0.cut('?').0
-  "{window.origin}{path}#{fragment_for(Shared { name: kept.name, design: kept.design })}"
+  "{window.origin}{path}#{fragment_for(Shared { name: kept.name, challenge: kept.challenge() })}"
 }
 
 view OwnEntry(kept: Kept, on.close) {
