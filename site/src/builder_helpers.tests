@@ -15,6 +15,11 @@ pub fn enter_builder(tab: BrowserTab) {
   tab.click("Build a beach")
 }
 
+pub fn build_on_copy(tab: BrowserTab, name: Str) {
+  tab.click(css(".chooser"))
+  tab.click("Build on a copy of {name}")
+}
+
 pub fn square_for(piece: Piece) -> Text {
   (lane, row) = (piece.lane + 1, piece.row + 1)
   if piece.kind == :post {
@@ -43,22 +48,31 @@ pub fn check_draft(tab: BrowserTab) -> Text {
   status(tab)
 }
 
-pub fn keep_draft(tab: BrowserTab, name: Str) {
+pub fn keep_draft(tab: BrowserTab, name: Str, spare_moves: Int? = none) {
   _ = check_draft(tab)
   tab.click("Keep")
   tab.type("Name", name)
+  if spare_moves is some(count) { tab.type("Spare moves", "{count}") }
   tab.click("Keep it")
 }
 
-pub fn keep(tab: BrowserTab, name: Str, design: Design) {
+pub fn keep(tab: BrowserTab, name: Str, design: Design, spare_moves: Int? = none) {
   build(tab, design)
-  keep_draft(tab, name)
+  keep_draft(tab, name, spare_moves: spare_moves)
 }
 
 // The name and the record of each of your beaches, and then the total of stars.
 pub fn listing(tab: BrowserTab) -> List<Text> {
   tab.click(css(".chooser"))
-  texts = tab.texts(css(".own .level :is(strong, small)")) + tab.texts(css(".total"))
+  texts = tab.texts(css(".own .level :is(strong, .record small)")) + tab.texts(css(".total"))
+  tab.click("Close")
+  texts
+}
+
+// What the list says of each beach's limit.
+pub fn storms(tab: BrowserTab) -> List<Text> {
+  tab.click(css(".chooser"))
+  texts = tab.texts(css(".level .storm"))
   tab.click("Close")
   texts
 }

@@ -1,13 +1,14 @@
 import test_tabs { BrowserTab, css }
-import ./builder_helpers { choose_own, delete, keep, keep_draft, listing, open_muted, saved_texts }
+import ./builder_helpers {
+  build_on_copy, choose_own, delete, keep, keep_draft, listing, open_muted, saved_texts,
+}
 import ./designs { lee_shore }
 import ./page_helpers { moves_left, press, win_first_beach }
 
 with test_tabs
 
 fn keep_first_drops(tab: BrowserTab) {
-  tab.click(css(".chooser"))
-  tab.click("Build on a copy of First Drops")
+  build_on_copy(tab, "First Drops")
   keep_draft(tab, "First Drops")
 }
 

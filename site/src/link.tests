@@ -1,7 +1,7 @@
 import random
 import ./challenge { SpareMoves }
-import ./designs { lee_shore, random_edit, sparing }
 import ./design { Design }
+import ./designs { lee_shore, random_edit, sparing }
 
 fn lee_shore_link(spare_moves: SpareMoves) -> Text {
   fragment_for(Shared { name: "Lee Shore", challenge: sparing(spare_moves, lee_shore()) })

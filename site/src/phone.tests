@@ -1,7 +1,7 @@
 import test_tabs { BrowserTab, css, open_blank_tab, wait }
 import ./builder_helpers { keep }
 import ./designs { long_haul }
-import ./page_helpers { choose_beach, status, sterns }
+import ./page_helpers { choose_beach, moves_left, status, sterns }
 
 with test_tabs
 
@@ -49,13 +49,22 @@ test "everything fits a phone, whichever way it's turned" {
   }
 }
 
-test "the longest name and the highest par fit every size of window" {
+test "the longest name and the highest limit fit every size of window" {
   set_time_limit(120s)
   tab = open_phone()
-  keep(tab, "W".repeat(24), long_haul(9))
-  for width in [320, 720, 1000] {
-    tab.resize(width, 680)
-    help = tab.bounding_box("How to play")
-    expect help.x + help.width <= F64(width)
+  keep(tab, "W".repeat(24), long_haul(9), spare_moves: 8)
+  expect moves_left(tab) == "23 moves left"
+  for (width, height) in [
+    (320, 680), (720, 680), (1000, 680), (1280, 800), (667, 375), (390, 800),
+  ] {
+    tab.resize(width, height)
+    expect not tab.overflows_horizontally(css("html"))
+    boxes = tab.bounding_boxes(css("main > header :is(button, .moves-left)"))
+    expect boxes.size == 4
+    for at, box in boxes {
+      right = boxes.get(at + 1)?.x else F64(width)
+      expect box.x >= 0.0 and box.x + box.width <= right
+      expect box.y >= 0.0 and box.y + box.height <= F64(height)
+    }
   }
 }

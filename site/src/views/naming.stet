@@ -1,6 +1,6 @@
-// The dialog that asks for a beach's name, and keeps it.
+// The dialog that asks for a beach's name and its spare moves, and keeps it.
 import widgets/dialog
-import ../challenge { Challenge, usual_spare_moves }
+import ../challenge { Challenge, SpareMoves, most_spare_moves, usual_spare_moves }
 import ../opening
 import ../progress
 import ../rating { Rated }
@@ -8,22 +8,20 @@ import ../shelf { Name }
 
 pub view Naming(rated: Rated, on.close) {
   var typed = ""
+  var spare_moves: SpareMoves = usual_spare_moves
   var is_refused = false
+  live already_kept = progress.find_own(Challenge { design: rated.design, spare_moves: @spare_moves })
 
   fn keep() {
     @is_refused = Name.of(@typed) is none
     name = Name.of(@typed) else return
     on.close()
-    opening.keep(name, rated, usual_spare_moves)
+    opening.keep(name, rated, @spare_moves)
   }
 
   <dialog.Dialog aria-label="Keep this beach" on.close={on.close()}>
     <form on.submit={keep()}>
       <h2>"Keep this beach"</h2>
-      if progress.find_own(Challenge { design: copy rated.design, spare_moves: usual_spare_moves })
-          is some(kept) {
-        <p>"You already have it, as " <bdi>{kept.name}</bdi>", so this only renames it."</p>
-      }
       <label>
         "Name"
         <input autofocus autocomplete="off" aria-invalid={@is_refused} value={edit @typed}/>
@@ -31,6 +29,18 @@ pub view Naming(rated: Rated, on.close) {
       if @is_refused {
         <p class="danger" role="alert">"A name needs 1 to 24 characters, not all spaces."</p>
       }
+      <label>
+        "Spare moves"
+        <select value={edit @spare_moves}>
+          for count in 0..=most_spare_moves { <option value="{count}">"{count}"</option> }
+        </select>
+      </label>
+      // This comes and goes with the choice, so a screen reader has to be told.
+      <div aria-live="polite">
+        if @already_kept is some(kept) {
+          <p>"You already have it, as " <bdi>{kept.name}</bdi>", so this only renames it."</p>
+        }
+      </div>
       <footer>
         <button type="button" on.click={on.close()}>"Cancel"</button>
         <button class="primary">"Keep it"</button>
