@@ -157,6 +157,12 @@ test "two tabs play an easy and a hard beach of one layout, and neither disturbs
   expect moves_left(second) == "12 moves left"
 }
 
+test "the help tells of the choice" {
+  tab = open_muted()
+  tab.click("How to play")
+  expect tab.has_text(css(".help"), "4 spare moves, and you choose from 0 to 8 when you keep one")
+}
+
 // The version before spare moves wrote these.
 const old_beaches = `{"beaches":[{"name":"Old","design":{"lanes":1,"pieces":[{"kind":"boat","lane":0,"row":1,"length":4},{"kind":"log","lane":0,"row":2,"length":1},{"kind":"log","lane":0,"row":4,"length":1},{"kind":"log","lane":0,"row":5,"length":1}]},"par":5}]}`
 const old_scores = `{"best":{"own:010400000104010002010100040101000501":5}}`

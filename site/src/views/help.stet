@@ -34,6 +34,9 @@ pub view Help(commands: [shortcuts.Command<Order>], on.close) {
         "They stop at a post, a bow or another log. You can carry any log with a white outline, even one under a boat that's safe."
       </Rule>
     </div>
+    <p>
+      "A beach's par is the fewest moves that can win it. The storm allows you that many, plus some spare moves. The twelve beaches have 4 spare moves, and you choose from 0 to 8 when you keep one of your own. A win in par earns three stars, one that uses no more than half of the spare moves earns two, and any other earns one."
+    </p>
     <shortcuts.Sheet class="keys" commands={commands}/>
   </dialog.Dialog>
 }
