@@ -2,7 +2,8 @@
 import json
 import random
 import test_tabs { BrowserTab, wait }
-import ./builder_helpers { choose_own, delete, keep, listing, open_muted }
+import ./builder_helpers { choose_own, delete, keep, listing, open_muted, storms }
+import ./challenge { Challenge, SpareMoves }
 import ./design { Design }
 import ./designs { boat, built, log, sparing }
 import ./levels { levels }
@@ -16,13 +17,23 @@ with test_tabs
 data Model {
   open: Int = 0,
   kept: List<Int> = [],
-  names: List<Text> = List.filled(4, ""),
-  hauls: List<Int> = List.filled(4, 0),
-  is_won: List<Bool> = List.filled(4, false),
+  names: List<Text> = List.filled(6, ""),
+  hauls: List<Int> = List.filled(6, 0),
+  is_won: List<Bool> = List.filled(6, false),
 }
 
+// Beaches 1, 4 and 5 differ only in their spare moves.
+const lanes: List<Int> = [1, 1, 2, 3, 1, 1]
+const spare_moves: List<SpareMoves> = [4, 4, 4, 4, 0, 8]
+
 fn layout(beach: Int) -> Design {
-  built(beach, [boat(1, 6, 11), log(1, 8), log(1, 11), log(1, 12)])
+  built(lanes[beach], [boat(1, 6, 11), log(1, 8), log(1, 11), log(1, 12)])
+}
+
+fn challenge(beach: Int) -> Challenge { sparing(spare_moves[beach], layout(beach)) }
+
+fn limit(beach: Int) -> Int {
+  (if beach == 0 { 5 } else { 2 }) + spare_moves[beach]
 }
 
 fn Model.choose(edit self, beach: Int) {
@@ -50,16 +61,18 @@ fn Model.haul(edit self) {
 }
 
 fn Model.expect_agrees(self, tab: BrowserTab) {
-  expect moves_left(tab) == "{(if @open == 0 { 9 } else { 6 }) - @hauls[@open]} moves left"
+  left = limit(@open) - @hauls[@open]
+  expect moves_left(tab) == if left == 1 { "1 move left" } else { "{left} moves left" }
   var listed = List<Text>()
   for beach in @kept {
     listed.extend([@names[beach], if @is_won[beach] { "Best 2, par 2" } else { "Par 2" }])
   }
 
   expect listing(tab) == listed + ["2 of 36 stars"]
+  expect storms(tab) == @kept.map(beach => "Storm in {limit(beach)} moves")
   saved = json.decode<Attempt>(tab.stored(:local, "attempt") else panic("no game was saved"))
   for beach, count in @hauls {
-    name = if beach == 0 { "First Drops" } else { sparing(4, layout(beach)).saved_name() }
+    name = if beach == 0 { "First Drops" } else { challenge(beach).saved_name() }
     expect count
       == if saved.level == name { saved.moves.size } else { saved.set_aside.get(name)?.size else 0 }
   }
@@ -72,16 +85,17 @@ test "whatever is done with one beach, every other keeps its score and its game"
   tab.store(:local, "scores", `{"best":{"First Drops":6}}`)
   choose_beach(tab, 1)
   for turn in 0..40 {
-    (beach, name) = (rng.between(1, 3), "Turn {turn}")
+    (beach, name) = (rng.between(1, 5), "Turn {turn}")
     var pieces = layout(beach).pieces
     rng.shuffle(edit pieces)
+    shuffled = sparing(spare_moves[beach], built(lanes[beach], pieces))
     match rng.below(9) {
       0 => {
-        keep(tab, name, built(beach, pieces))
+        keep(tab, name, shuffled.design, spare_moves: shuffled.spare_moves)
         model.keep(beach, name)
       }
       1 => {
-        tab.visit("/#{fragment_for(Shared { name, challenge: sparing(4, built(beach, pieces)) })}")
+        tab.visit("/#{fragment_for(Shared { name, challenge: shuffled })}")
         model.keep(beach, if model.kept.has(beach) { copy model.names[beach] } else { name })
       }
       2 => if model.kept.has(beach) {
@@ -108,6 +122,6 @@ test "whatever is done with one beach, every other keeps its score and its game"
 }
 
 test "none of the twelve is saved under a name that one of your own could have" {
-  expect sparing(4, layout(1)).saved_name().starts_with("own:")
+  expect challenge(1).saved_name().starts_with("own:")
   expect not levels.any(level => level.saved_name().starts_with("own:"))
 }
