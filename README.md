@@ -2,7 +2,8 @@
 
 A puzzle in a web page. A storm is coming, and a village has to haul its fishing boats up the beach
 on too few logs. There are twelve beaches, each with a limit of moves, and three stars for doing it
-in the fewest that are possible. You can also build your own, and send them to a friend.
+in the fewest that are possible. You can also build your own, choose how soon the storm comes to
+them, and send them to a friend.
 
     stet run --watch    # serves it at http://127.0.0.1:8080, and needs Node 22.15 or later
     stet test           # some page tests need Chromium
@@ -132,6 +133,8 @@ These hold for any beach, and not just the twelve. The rules of a move are writt
 - A game never goes over its limit of moves, takes none once it's over, and isn't changed by one
   that's refused. No move changes its limit or its starting beach. It's won exactly when every stern
   is past the tide mark.
+- A game that has its beach's limit never takes more moves than the par plus the spare moves, and
+  isn't lost in fewer. That the page gives each game that limit is only tested.
 - Replaying a game's moves gives that very game, and rewinding it gives the very game that it once
   was. Any other list of moves is replayed up to the first that's refused, and no further.
 - A game counts as being at a standstill exactly when it isn't over and would refuse every haul and
@@ -141,7 +144,8 @@ These hold for any beach, and not just the twelve. The rules of a move are writt
 
 - A move that a hint gives begins a win within the moves that are left. If it says to take back some
   moves, there are that many to take back, and the game can be won from there.
-- A win earns one to three stars, and three exactly when it's within par.
+- A win earns one to three stars: three exactly when it's within par, whatever the spare moves, and
+  one exactly when it uses more than half of them. If the par is right, no win is under it.
 - Recording a win keeps the better of the two scores for that beach, and changes no other.
 - Saving the game on one beach changes no other beach's game.
 - The compiler checks that the page writes to the browser's storage only to record a win, save the
@@ -158,12 +162,14 @@ These hold for any beach, and not just the twelve. The rules of a move are writt
   placing, and no game on it is won in fewer. That's also true of the level that's made from a kept
   beach, whatever par was saved. One that "can't be won in 15 moves" can't be. That a beach gets an
   answer, and isn't just called too big, is only tested.
-- A link reads back as the very name and layout that it was made from, in the same order of placing.
-  That nothing else reads as a beach is checked on every call, by making the link again.
-- Two of your beaches are saved under one name exactly when they have the same layout. Removing the
-  score and the game under one name changes no other's.
-- Keeping a layout that's already there adds nothing, and leaves its order of placing alone. Keeping
-  or deleting a beach changes no other on the list.
+- The level that's made from a kept beach has its spare moves, and a limit of those plus the par that
+  was just found.
+- A link reads back as the very name, layout and spare moves that it was made from, in the same order
+  of placing. That nothing else reads as a beach is checked on every call, by making the link again.
+- Two of your beaches are saved under one name exactly when they have the same layout and spare moves.
+  Removing the score and the game under one name changes no other's.
+- Keeping a layout that's already there with the same spare moves adds nothing, and leaves its order
+  of placing alone. Otherwise it's added. Keeping or deleting a beach changes no other on the list.
 - The page deletes a beach only after a yes to a question.
 
 **Where the proofs stop.** They're about the functions that the page calls. That it passes them the
@@ -183,8 +189,8 @@ proofs hold for calls that return: indexes and sums that aren't proved safe are 
 - That what's drawn, counted and saved agrees with the game. Random sessions of hauls, carries,
   hints, undo, redo, restarts, reloads and changes of beach are played by keyboard, and compared with
   a model of the page, which has a game for each beach. Another test clicks at random, and compares
-  the page with its saved game. That the game belongs to the beach that's named is a
-  `tested claim`, tried as page tests run.
+  the page with its saved game. That the game belongs to the beach that's named, and has its limit,
+  is a `tested claim`, tried as page tests run.
 - That a press on a hull goes to the boat unless it's inside a log's outline, at a spread of
   positions where a safe boat lies on logs.
 - That holding a key on a boat, a log or a marked place does just what one press does.
@@ -197,8 +203,11 @@ proofs hold for calls that return: indexes and sums that aren't proved safe are 
 - That being too big to check doesn't depend on the order of placing, on shuffles of four beaches.
 - That a link is refused if it's cut short, or any one character is changed, added or dropped.
 - That the page never changes one beach's score or game for another's sake. Random sessions of
-  keeping, following links, playing and deleting are compared with a model.
-- Building, checking, keeping, deleting and sharing on the page, by examples, some with two tabs.
+  keeping, following links, playing and deleting are compared with a model. Some of their beaches
+  differ only in their spare moves.
+- That a beach, a score, a game and a link from before spare moves could be chosen still open, with 4.
+- Building, checking, keeping, choosing spare moves, deleting and sharing on the page, by examples,
+  some with two tabs.
 - The rest of the page, by examples: dragging, the words, the marks for refusals and the phone's
   layout. One test wins all twelve beaches by following the hints, and another opens the page on
   every standstill that can be reached.
@@ -219,7 +228,7 @@ It's all in site/src.
 | winning, pruning, solver_proof | What it means to win in so many moves, and why the search finds the fewest |
 | laws, squares | What the rules are proved to keep, and what it means to be in the same place |
 | levels, chart, solver, hint | The beaches, drawn as text, and the search for a shortest win |
-| design, rating, shelf, link | Your own beaches: their limits, their pars, the list of them and their links |
+| design, challenge, rating, shelf, link | Your own beaches: their layouts, spare moves and pars, the list of them and their links |
 | geometry, motion, aim, forecast, words | Plain functions that work out what to show |
 | play, hand, progress, sound, commands | The page's state, and its keys |
 | builder, dragging, opening | The builder's state, and the ways into a beach |

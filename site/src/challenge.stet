@@ -38,12 +38,18 @@ pub spec fn byte_count(it: Challenge) -> Int {
 
 pub spec fn opens_with(bytes: [u8], it: Challenge) -> Bool {
   if it.spare_moves == 4 { return begins_with(bytes, it.design) }
-  bytes.size >= 2 and bytes[0] == 0 and bytes[1] == it.spare_moves and begins_with(bytes[2..], it.design)
+  bytes.size >= 2
+    and bytes[0] == 0
+    and bytes[1] == it.spare_moves
+    and begins_with(bytes[2..], it.design)
 }
 
-// Reads the challenge that these bytes begin with. It's none if they don't, or if it passes a limit.
+// Reads the challenge that these bytes begin with. It's none if they don't, or if it passes a
+// limit.
 pub fn read_challenge(bytes: [u8]) -> Challenge? {
-  claim every challenge: Challenge { if opens_with(bytes, challenge) { result == challenge } }
+  claim every challenge: Challenge {
+    if opens_with(bytes, challenge) { result == challenge }
+  }
 
   if bytes is [0, count, ..] {
     Challenge { design: try read_design(bytes[2..]), spare_moves: try SpareMoves.of(count) }

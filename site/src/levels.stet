@@ -2,6 +2,8 @@
 import ./beach { Beach }
 import ./challenge { Challenge, SpareMoves, usual_spare_moves }
 import ./chart { read_chart }
+import ./game { Game, no_win_is_under_par }
+import ./winning { has_par }
 
 // The twelve are drawn below, and a player's own come from the builder.
 pub type Source = chart(Text) | built(Challenge)
@@ -27,6 +29,8 @@ pub fn own_level(name: Str, challenge: Challenge, par: Size) -> Level {
 }
 
 pub fn Level.spare_moves(self) -> SpareMoves {
+  claim if @source is :chart(_) { result == 4 }
+
   if @source is :built(own) { own.spare_moves } else { usual_spare_moves }
 }
 
@@ -37,6 +41,21 @@ pub fn Level.stars_for(self, moves: Int) -> Int {
   claim (result == 1) == (2 * (moves - @par) > @spare_moves())
 
   if moves <= @par { 3 } else if moves <= @par + @spare_moves() / 2 { 2 } else { 1 }
+}
+
+// No game goes past its beach's limit, and none is lost before it.
+pub proof fn storm_comes_on_time(level: Level, game: Game) {
+  require game.limit == level.limit()
+  claim game.moves.size <= level.par + level.spare_moves()
+  claim if game.outcome() == :lost { game.moves.size == level.par + level.spare_moves() }
+}
+
+// Three stars are given exactly for a win in par, whatever the spare moves.
+pub proof fn three_stars_are_for_par(level: Level, game: Game) {
+  require game.outcome() == :won and has_par(game.start, level.par)
+  claim (level.stars_for(game.moves.size) == 3) == (game.moves.size == level.par)
+
+  no_win_is_under_par(game, level.par)
 }
 
 pub const levels: List<Level> = [

@@ -31,7 +31,9 @@ pub fn Shelf.level_for(self, rated: Rated, spare_moves: SpareMoves) -> Level? {
   spec wanted = Challenge { design: rated.design, spare_moves }
   claim if result is some(level) { has_par(level.beach(), level.par) }
   claim if result is some(level) {
-    level.par == rated.par and level.limit() == rated.par + spare_moves
+    level.par == rated.par
+      and level.spare_moves() == spare_moves
+      and level.limit() == rated.par + spare_moves
   }
 
   claim (result is not none) == any kept in @beaches { are_the_same(kept.challenge(), wanted) }

@@ -159,7 +159,9 @@ view Card(number: Int?, level: Level, on.choose) {
         }
       </small>
     </span>
-    if number is none { <small class="storm">"Storm in {level.limit().with_noun("move", "moves")}"</small> }
+    if number is none {
+      <small class="storm">"Storm in {level.limit().with_noun("move", "moves")}"</small>
+    }
   </button>
 }
 

@@ -10,7 +10,8 @@ pub view Naming(rated: Rated, on.close) {
   var typed = ""
   var spare_moves: SpareMoves = usual_spare_moves
   var is_refused = false
-  live already_kept = progress.find_own(Challenge { design: rated.design, spare_moves: @spare_moves })
+  live already_kept =
+    progress.find_own(Challenge { design: rated.design, spare_moves: @spare_moves })
 
   fn keep() {
     @is_refused = Name.of(@typed) is none
