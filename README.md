@@ -113,7 +113,8 @@ These hold for any beach, and not just the twelve. The rules of a move are writt
 **Moves**
 
 - The boat that a haul names goes exactly two spaces. A log that's under a hull at the start or the
-  end of a haul travels exactly half as far as that hull, so it stays put if the hull does.
+  end of a haul travels exactly half as far as that hull, so it stays put if the hull does. Loose
+  logs roll only after that.
 - In a haul every log keeps its lane, and goes one space if a moving hull or log pushes it, and
   otherwise none. Nothing moves that the hauled boat doesn't set moving.
 - Every boat that moves has a log on each side of its middle, when it starts and when it stops.
@@ -135,19 +136,23 @@ These hold for any beach, and not just the twelve. The rules of a move are writt
   is past the tide mark.
 - A game that has its beach's limit never takes more moves than the par plus the spare moves, and
   isn't lost in fewer. That the page gives each game that limit is only tested.
-- Replaying a game's moves gives that very game, and rewinding it gives the very game that it once
-  was. Any other list of moves is replayed up to the first that's refused, and no further.
-- A game counts as being at a standstill exactly when it isn't over and would refuse every haul and
-  every carry.
+- Replaying a game's saved moves gives that very game, and replaying the first few gives the game as
+  it was then. Any other list of moves is replayed up to the first that's refused, and no further.
+  Undo, Redo and Restart are only tested.
+- A game is at a standstill, where nothing can be moved, exactly when it isn't over and would refuse
+  every haul and every carry.
 
 **Hints and scores**
 
 - A move that a hint gives begins a win within the moves that are left. If it says to take back some
-  moves, there are that many to take back, and the game can be won from there.
+  moves, there are that many to take back, and the game can be won from there. That it can't be won
+  without taking them back is only tested.
 - A win earns one to three stars: three exactly when it's within par, whatever the spare moves, and
-  one exactly when it uses more than half of them. If the par is right, no win is under it.
+  one exactly when it uses more than half of them. If the par is right, no win is under it. The pars
+  of the twelve are only tested.
 - Recording a win keeps the better of the two scores for that beach, and changes no other.
-- Saving the game on one beach changes no other beach's game.
+- Saving the game on one beach changes no other beach's game. Which game is kept when two tabs have
+  the same beach open isn't proved.
 - The compiler checks that the page writes to the browser's storage only to record a win, save the
   game or the draft, keep or delete a beach, enter or leave the builder, or set the mute button.
 
@@ -156,27 +161,29 @@ These hold for any beach, and not just the twelve. The rules of a move are writt
 - A draft or a kept beach is always within the builder's limits, with everything on the beach, no
   two things of a kind overlapping and no log across a post. No layout that keeps to that is refused.
 - The beach that's played from a layout has just that layout's lanes, boats, logs and posts.
-- Check's first three answers are each given exactly when they're the first that applies, and the
-  boat that would tip is the first that would. Which half of her it names is only tested.
+- Check says that no boat is below the tide mark, that a boat would tip, or that a log would roll,
+  exactly when that's the first of the three to be true. It names the first boat that would tip.
+  Which half of her it names is only tested.
 - A beach that gets a par can be won in that many lawful moves and in no fewer, in any order of
-  placing, and no game on it is won in fewer. That's also true of the level that's made from a kept
-  beach, whatever par was saved. One that "can't be won in 15 moves" can't be. That a beach gets an
-  answer, and isn't just called too big, is only tested.
-- The level that's made from a kept beach has its spare moves, and a limit of those plus the par that
-  was just found.
+  placing, and no game on it is won in fewer. One that "can't be won in 15 moves" can't be. That a
+  beach gets an answer, and isn't just called too big, is only tested.
+- A kept beach is played with its true par, whatever par was saved, and with its own spare moves. Its
+  limit is the two together. That the page opens it in no other way is only tested.
 - A link reads back as the very name, layout and spare moves that it was made from, in the same order
   of placing. That nothing else reads as a beach is checked on every call, by making the link again.
-- Two of your beaches are saved under one name exactly when they have the same layout and spare moves.
-  Removing the score and the game under one name changes no other's.
+- Two of your beaches share a score and a game exactly when they have the same layout and spare moves,
+  whatever they're called. Removing one beach's score and game changes no other's.
 - Keeping a layout that's already there with the same spare moves adds nothing, and leaves its order
   of placing alone. Otherwise it's added. Keeping or deleting a beach changes no other on the list.
-- The page deletes a beach only after a yes to a question.
+- The page deletes a beach only after a yes to a question. That it's the beach that the question
+  named is only tested.
 
 **Where the proofs stop.** They're about the functions that the page calls. That it passes them the
-move that you meant, and draws and saves what they return, is only tested. They don't say that a
-hint is the best one, or that there is one. Nor do they say why a carry is refused. A haul's reason
-is proved where it's worked out, and that `Game.play` hands it on unchanged is only tested. The
-proofs hold for calls that return: indexes and sums that aren't proved safe are checked at run time.
+move that you meant, and draws and saves what they return, is only tested. So is that each of the
+twelve has a score and a game to itself. The proofs don't say that a hint is the best one, or that
+there is one. Nor do they say why a carry is refused. A haul's reason is proved where it's worked
+out, and that `Game.play` hands it on unchanged is only tested. The proofs hold for calls that
+return: indexes and sums that aren't proved safe are checked at run time.
 
 ## What's only tested
 
