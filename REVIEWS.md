@@ -61,3 +61,65 @@ Nothing that's proved was found false. Not tried: other browsers, a real phone, 
   under "beaches.unread", which the page never offers back.
 - **Hint can give up on a beach that Check accepted,** as README.md allows. It did on one of the 192,
   after random moves had used up the limit, and never at a beach's start.
+
+## 2027-01-09, second review, at d8fd7cc
+
+The code is the same as at the review above, so its three bugs are still open. This one looked
+elsewhere, on the built site in Chromium:
+
+- Links opened together, on a slow connection, over a dialog and with a query. Back and Forward, and
+  a tab that's restored by Back after another has changed things. A worker that's slow or missing.
+- Presses that slip a few pixels, by mouse and by touch. About 7,000 random presses, drags, keys,
+  reloads and resizes in two tabs, with animation on, which gave no error.
+- Hint off the best path, in about 2,000 random games on the twelve. Following it always won, and the
+  slowest took 0.14 seconds. Called from a test, it gave up at the start of none of the 24 largest
+  searches among about 4,000 random beaches that Check accepts.
+- A list of 1,000 beaches, which opens in 0.7 seconds. Keys inside dialogs, Caps Lock, forced colors,
+  the accessibility tree, and the level of the sound with and without Mute.
+
+Nothing that's proved was found false. Not tried: other browsers, a real phone, a real screen reader,
+listening to the sound.
+
+### Bugs
+
+**1. When two links load at the same time, one of the beaches is lost.**
+
+- Input: in a fresh browser, Ctrl-click these two links 0.7 seconds apart, with the server taking 2
+  seconds to send the page's script, which may be cached. Then look at "Your beaches".
+  - Easy: `/#beach=AAgBBAAAAQQBAAIBAQAEAQEABQFFYXN5REVelA`
+  - Hard: `/#beach=AAABBAAAAQQBAAIBAQAEAQEABQFIYXJkzIuY9w`
+- Right: both are kept, and each tab shows its own. README.md says that opening a link keeps the
+  beach and opens it.
+- Seen: only one is kept, in 10 tries of 10.
+- With no delay in the server, two tabs that are sent to links at the same moment lose a beach in 9
+  tries of 10, and three tabs in 10 of 10. A tab whose beach is lost shows "1. First Drops" with no
+  message, and the link is gone from its address. Tabs that start 0.1 seconds apart lose nothing.
+
+**2. A press that slips a few pixels spends a move that wasn't asked for, or is ignored.**
+
+- Input: in a touch window of 390 by 664, on beach 3, haul Puffin twice, which leaves 10 moves. Tap
+  the log in lane 1, row 10, with the finger sliding 7 pixels sideways before it lifts.
+- Right: the log is picked up, and 10 moves are left, as with a slide of 5. The finger never left the
+  log, and the browser counts it as a tap.
+- Seen: the log is carried to row 16, and 9 moves are left. Beaches 4, 6, 7 and 8 do the same with a
+  log under a safe boat. Undo takes it back.
+- With reduced motion, that one tap also presses the boat. On
+  `/#beach=AAACCAAAAQQBAAIBAQAEAQEABQEAAQgEAQEJAQEBCgEBAQsBU2xpcPcNHBs`, such a tap on the log in lane
+  2, row 11 carries it and hauls Selkie, so 5 moves left become 3.
+- With a mouse, at 1280 by 800, a click that slips 5 to 12 pixels is ignored on a boat or a log, and
+  in the builder on a square or a piece. A slip of 4 still hauls. If a log is in hand, such a click
+  on a log lays the held one down instead: in the position above, click the log to pick it up, and
+  click it again with a slip of 5 to put it back. It goes to row 16, and a move is spent.
+
+### For the owner to decide
+
+- **A link is forgotten before its beach is kept.** Open a link to a copy of beach 11 while the worker
+  can't be fetched. The page says "Try again when you're online", but the link has left the address,
+  so a reload shows beach 1. A reload during "Checking the beach…" drops it too, with no message.
+- **A screen reader isn't told where the boats are.** In a game, a boat is only "Haul Puffin", and
+  posts and logs that can't be lifted aren't in the accessibility tree at all. On beach 8 it gives the
+  place of one log, and of nothing else. The builder does give each piece's place.
+- **The builder is very small on a small phone on its side.** At 568 by 320, the whole beach is 73
+  pixels high, and a row is 9 pixels wide.
+- **Mute doesn't stop a sound that's already due.** Press it just after the winning haul, and the tune
+  still plays a second later.
