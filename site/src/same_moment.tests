@@ -1,0 +1,153 @@
+// A browser has no lock on its storage, so two tabs can each save before either has seen the
+// other's save. These tests stage that. Each deed is done in a browser of its own, from the same
+// start, and then what they all wrote is put together.
+import json
+import random
+import test_tabs { BrowserTab, css, open_blank_tab, wait }
+import ./builder_helpers { build_on_copy, choose_own, delete, keep_draft, open_muted }
+import ./challenge { Challenge, SpareMoves }
+import ./designs { boat, built, log, sparing }
+import ./link { Shared, fragment_for }
+import ./page_helpers { choose_beach, moves_left }
+import ./progress { Attempt }
+import ./shelf { Kept, Shelf }
+
+with test_tabs
+
+// Two hauls win each. Those with a number of hauls are kept already, and have had that many.
+table Own | spare_moves: SpareMoves | hauls: Int? {
+  fresh   | 0                       | 0
+  begun   | 1                       | 1
+  won     | 2                       | 2
+  spare   | 3                       | 1
+  sent    | 4                       | none
+  another | 5                       | none
+  made    | 6                       | none
+}
+
+fn Own.challenge(self) -> Challenge {
+  sparing(@spare_moves, built(1, [boat(1, 6, 11), log(1, 8), log(1, 11), log(1, 12)]))
+}
+
+type Deed = follow(Own) | choose(Own) | build(Own) | play(Own, keys: Text) | delete(Own) | browse
+
+const deeds: List<Deed> = [
+  :follow(:sent), :play(:fresh, "1"), :follow(:fresh), :play(:begun, "1"), :choose(:begun),
+  :play(:won, "z z"), :delete(:spare), :build(:made), :browse,
+  :follow(:another),
+]
+
+// Each beach's name, score and game after all of those.
+const outcome: List<Text> = [
+  "fresh: Par 2, 1 move left", "begun: Best 2, par 2, 3 moves left",
+  "won: Best 2, par 2, 3 moves left", "another: Par 2, 7 moves left", "made: Par 2, 8 moves left",
+  "sent: Par 2, 6 moves left",
+]
+
+fn Deed.run(self, tab: BrowserTab) {
+  match self {
+    :follow(own) =>
+      tab.visit("/#{fragment_for(Shared { name: own.name, challenge: own.challenge() })}")
+    :choose(own) => choose_own(tab, Int(own) + 1)
+    :build(own) => {
+      build_on_copy(tab, "begun")
+      keep_draft(tab, own.name, spare_moves: own.spare_moves)
+    }
+    :play(own, keys) => {
+      choose_own(tab, Int(own) + 1)
+      for key in keys.words() { tab.press(key) }
+    }
+    :delete(own) => delete(tab, own.name)
+    :browse => choose_beach(tab, 2)
+  }
+}
+
+data Saved { texts: Map<Text, Text?> }
+
+fn saved_by(tab: BrowserTab) -> Saved {
+  Saved { texts: Map.of(tab.stored_keys(:local), key => (key, tab.stored(:local, key))) }
+}
+
+fn Saved.text(self, key: Str) -> Text? { try @texts.get(key) }
+
+// Writes or removes each key that's different in `after`.
+fn Saved.apply(edit self, before: Saved, after: Saved) {
+  for key in before.texts.keys() + after.texts.keys() {
+    if after.text(key) != before.text(key) { @texts[key] = after.text(key) }
+  }
+}
+
+fn Saved.open(self, browser: Str) -> BrowserTab {
+  tab = open_blank_tab(browser: browser)
+  for key, text in @texts { tab.store(:local, key, text) }
+  tab.set_frame_rate(3)
+  tab.visit("/")
+  tab
+}
+
+fn start_by_playing() -> Saved {
+  tab = open_muted()
+  for own in Own.all {
+    hauls = own.hauls else continue
+    Deed.follow(own).run(tab)
+    for _ in 0..hauls { tab.press("1") }
+  }
+
+  choose_beach(tab, 1)
+  saved_by(tab)
+}
+
+fn start_from_earlier_version() -> Saved {
+  var beaches = List<Kept>(), attempt = Attempt { level: "First Drops" }
+  for own in Own.all {
+    hauls = own.hauls else continue
+    design = own.challenge().design
+    beaches.push(Kept { name: own.name, design, par: 2, spare_moves: own.spare_moves })
+    attempt.set_aside[own.challenge().saved_name()] = List.filled(hauls, :haul(0))
+  }
+
+  var saved = Saved { texts: Map() }
+  saved.texts["beaches"] = json.encode(Shelf { beaches })
+  saved.texts["attempt"] = json.encode(attempt)
+  saved.texts["scores"] = `{"best":{"NAME":2}}`.replace("NAME", Own.won.challenge().saved_name())
+  saved.texts["muted"] = "true"
+  saved
+}
+
+fn Saved.look(self, browser: Str) -> List<Text> {
+  tab = @open(browser)
+  tab.press("b")
+  (names, records) = (tab.texts(css(".own strong")), tab.texts(css(".own .record small")))
+  tab.click("Close")
+  var seen = List<Text>()
+  for at, name in names {
+    choose_own(tab, at + 1)
+    seen.push("{name}: {records[at]}, {moves_left(tab)}")
+  }
+
+  seen
+}
+
+test "whatever tabs do at the same moment, none undoes another's work" {
+  set_time_limit(240s)
+  before = if each(true, false) { start_by_playing() } else { start_from_earlier_version() }
+  var afters = List<Saved>(), rng = random.new(1)
+  for at, deed in deeds {
+    tab = before.open("deed {at}")
+    deed.run(tab)
+    wait(1s)
+    afters.push(saved_by(tab))
+    tab.close()
+  }
+
+  // An order and its reverse put each deed's writes both before and after each other's.
+  for round in 0..4 {
+    if round % 2 == 0 { rng.shuffle(edit afters) } else { afters.reverse() }
+    var together = copy before
+    for after in afters { together.apply(before, after) }
+    seen = together.look("round {round}")
+
+    // Beaches that arrive together can be listed in any order, after those that were there.
+    expect seen.first_items(3) + seen[3..].sorted() == outcome
+  }
+}
