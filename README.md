@@ -100,7 +100,8 @@ them. It holds no par. Opening it checks the beach, keeps it and opens it. If it
 keeps its name, and opens as if it had been chosen from the list. A link that's damaged, passes a
 limit or gets no par changes nothing saved. Either way the beach is then taken out of the address, so
 a reload returns to the beach last played. A par in the browser's storage isn't trusted either: a
-kept beach is checked again before it's played.
+kept beach is checked again before it's played. However many tabs open links at once, each beach is
+kept, and each tab shows its own. They're listed after those that were there, in any order.
 
 A beach that was kept, or a link that was made, before spare moves could be chosen has 4 of them.
 Such a beach keeps its score and its game, and its link is still the same.
@@ -245,3 +246,7 @@ The page uses Stet's look, icons, dialog, shortcuts, toasts, tooltips and undo. 
 a link that's copied or a beach that won't open, since one line of status under the beach covers none
 of the game. It leaves out extra/sortable, since a log is dragged to a place in a picture and not in a
 list, and extra/zoomable, since the whole beach always fits the window.
+
+Each beach, score and game is saved under a key of its own, by keyed.stet, so that tabs never rewrite
+one shared text. That isn't `storage.records`, which reads and saves a moment late, and so could lose
+a move to a reload. What earlier versions saved is read where it lies.

@@ -27,6 +27,7 @@ claim never uses Storage.set except [
   progress.delete,
   progress.keep,
   progress.record_win,
+  progress.return_to,
   progress.save_attempt,
   sound.toggle_muting,
 ]

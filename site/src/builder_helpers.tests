@@ -89,9 +89,9 @@ pub fn delete(tab: BrowserTab, name: Str) {
   tab.click("Close")
 }
 
-// Everything that the browser has saved of beaches, scores and games.
-pub fn saved_texts(tab: BrowserTab) -> List<Text?> {
-  ["beaches", "scores", "attempt", "draft"].map(key => tab.stored(:local, key))
+// Everything that the browser has saved, with its key.
+pub fn saved_texts(tab: BrowserTab) -> List<(Text, Text?)> {
+  tab.stored_keys(:local).map(key => (key, tab.stored(:local, key)))
 }
 
 pub fn begin_lee_shore(tab: BrowserTab) {

@@ -1,14 +1,15 @@
 import json
 import test_tabs { css, wait }
 import ./builder_helpers {
-  begin_lee_shore, build, check_draft, choose_own, enter_builder, expect_shown, keep, keep_draft,
-  listing, open_muted, place, win_lee_shore,
+  begin_lee_shore, build, build_on_copy, check_draft, choose_own, enter_builder, expect_shown, keep,
+  keep_draft, listing, open_muted, place, win_lee_shore,
 }
 import ./design { Design, design_of }
-import ./designs { boat, built, lee_shore, log, long_haul }
+import ./designs { boat, built, lee_shore, log, long_haul, sparing }
 import ./levels { levels }
+import ./link { Shared, fragment_for }
 import ./page_helpers { choose_beach, follow_hint, log_rows, moves_left, position, press, sterns }
-import ./shelf { Kept, Shelf }
+import ./shelf { Kept, Shelf, Shelved }
 
 with test_tabs
 
@@ -30,7 +31,7 @@ test "only a draft whose check gave a par can be kept, and only under a fit name
     expect tab.is_visible("A name needs 1 to 24 characters, not all spaces.")
   }
 
-  expect tab.stored(:local, "beaches") is none
+  expect tab.stored_keys(:local) == ["draft", "muted"]
 }
 
 test "a kept beach plays as the twelve do, and keeping it again only renames it" {
@@ -122,4 +123,29 @@ test "keeping a beach empties the draft, unless the beach couldn't be saved" {
   expect moves_left(tab) == "11 moves left"
   enter_builder(tab)
   expect_shown(tab, if is_full { lee_shore() } else { Design.empty() })
+}
+
+test "a beach that couldn't be saved is saved along with the next, once there's room" {
+  tab = open_muted()
+  build_on_copy(tab, "First Drops")
+  tab.set_storage_full(true)
+  keep_draft(tab, "Ebb")
+  expect tab.count(css(".toasts *", text: "Your changes couldn't be saved on this device.")) > 0
+  tab.set_storage_full(false)
+  build_on_copy(tab, "Side by Side")
+  keep_draft(tab, "Flood")
+  tab.reload()
+  expect listing(tab) == ["Ebb", "Par 5", "Flood", "Par 6", "0 of 36 stars"]
+}
+
+test "if two tabs keep one layout at once in different orders, a game goes by the one that's kept" {
+  tab = open_muted()
+  tab.visit("/#{fragment_for(Shared { name: "Ebb", challenge: sparing(4, lee_shore()) })}")
+  design = built(2, lee_shore().pieces.reversed())
+  theirs = Shelved { kept: Kept { name: "Flood", design, par: 7 }, place: 1 }
+  tab.store(:local, "beach/{theirs.kept.challenge().saved_name()}", json.encode(theirs))
+  expect_shown(tab, design)
+  tab.press("2")
+  tab.reload()
+  expect tab.texts(css(".chooser")) == ["Flood"] and moves_left(tab) == "10 moves left"
 }

@@ -18,7 +18,7 @@ const bad_link = "That link doesn't hold a beach that can be played."
 pub live is_waiting = resume_own.running or open_own.running or receive.running
 
 task resume {
-  name = progress.last_attempt().level
+  name = progress.last_played
   play.resume_level(name)
   kept = progress.own_beaches.first_where(it => it.challenge().saved_name() == name) else return
   resume_own(kept.challenge())

@@ -1,5 +1,4 @@
 // Keeps, opens, plays and deletes beaches at random, and compares what's saved with a model.
-import json
 import random
 import test_tabs { BrowserTab, wait }
 import ./builder_helpers { choose_own, delete, keep, listing, open_muted, storms }
@@ -9,7 +8,7 @@ import ./designs { boat, built, log, sparing }
 import ./levels { levels }
 import ./link { Shared, fragment_for }
 import ./page_helpers { choose_beach, moves_left }
-import ./progress { Attempt }
+import ./reading_back { saved_moves }
 
 with test_tabs
 
@@ -70,11 +69,9 @@ fn Model.expect_agrees(self, tab: BrowserTab) {
 
   expect listing(tab) == listed + ["2 of 36 stars"]
   expect storms(tab) == @kept.map(beach => "Storm in {limit(beach)} moves")
-  saved = json.decode<Attempt>(tab.stored(:local, "attempt") else panic("no game was saved"))
   for beach, count in @hauls {
     name = if beach == 0 { "First Drops" } else { challenge(beach).saved_name() }
-    expect count
-      == if saved.level == name { saved.moves.size } else { saved.set_aside.get(name)?.size else 0 }
+    expect saved_moves(tab, name).size == count
   }
 }
 

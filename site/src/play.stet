@@ -5,7 +5,7 @@ import ./carry { is_pinned }
 import ./challenge { SpareMoves }
 import ./game { Game, replay }
 import ./hint { Hint, hint_for }
-import ./levels { Level, levels }
+import ./levels { Level, levels, own_level }
 import ./motion { Motion, Pose, Spot, motion_of, pose_of, rewinding }
 import ./moves { Move, Refusal }
 import ./progress
@@ -160,14 +160,8 @@ pub fn open_own(rated: Rated, spare_moves: SpareMoves) {
 
 // A beach's game goes on from where it was left, unless it's over.
 fn open(chosen: Level) {
-  if chosen.source == @level.source {
-    // It may only have been standing in for the beach that a reload would return to.
-    progress.save_attempt(chosen, progress.saved_moves(chosen))
-  } else {
-    load(chosen)
-    save()
-  }
-
+  if chosen.source != @level.source { load(chosen) }
+  progress.return_to(chosen)
   if @outcome != :playing { restart() }
 }
 
@@ -191,7 +185,12 @@ task follow_shelf {
   restart on progress.own_beaches
 
   :built(own) = @level.source else return
-  if progress.find_own(own) is some(kept) { @level.name = kept.name } else { load(levels[0]) }
+  kept = progress.find_own(own) else return load(levels[0])
+  @level.name = kept.name
+
+  // Two tabs can keep one layout at once, in different orders of placing. Saved moves go by the one
+  // that's kept.
+  if kept.challenge() != own { load(own_level(kept.name, kept.challenge(), @level.par)) }
 }
 
 fn load(chosen: Level) {

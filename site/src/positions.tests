@@ -5,7 +5,6 @@ import ./game { Game }
 import ./levels { Level }
 import ./moves { layout_of }
 import ./page_helpers { moves_left }
-import ./progress { Attempt }
 import ./solver { possible_steps }
 
 // A shortest game to each position that can be reached on this beach.
@@ -35,11 +34,8 @@ pub fn spread_of(games: [Game], count: Int) -> List<Game> {
 }
 
 pub fn open_game(tab: BrowserTab, level: Level, game: Game) {
-  tab.store(:local, "attempt", json.encode(Attempt {
-    level: level.saved_name(),
-    moves: game.moves,
-  }))
-
+  tab.store(:local, "game/{level.saved_name()}", json.encode(game.moves))
+  tab.store(:local, "last", json.encode(level.saved_name()))
   tab.reload()
   expect moves_left(tab).starts_with("{game.moves_left()} move")
 }

@@ -6,7 +6,6 @@ import ./levels { levels }
 import ./model { Model, Piece, model_of }
 import ./moves { Move }
 import ./page_helpers { log_rows, moves_left, position, sterns }
-import ./progress { Attempt }
 
 // A game, as the number of its beach and the moves that have been made.
 pub data Played { level: Int, moves: List<Move> = [] }
@@ -26,17 +25,20 @@ pub fn Played.is_won(self) -> Bool { not @model().pieces.any(piece => piece.is_i
 
 pub fn Played.is_over(self) -> Bool { @is_won() or @moves_left() == 0 }
 
+pub fn saved_moves(tab: BrowserTab, name: Str) -> List<Move> {
+  text = tab.stored(:local, "game/{name}") else return []
+  json.try_decode<List<Move>>(text) else panic("the saved game can't be read")
+}
+
 pub fn saved_game(tab: BrowserTab) -> Played {
-  text = tab.stored(:local, "attempt") else return Played { level: 0 }
-  attempt = json.try_decode<Attempt>(text) else panic("the saved game can't be read")
-  level = levels.find_where(it => it.saved_name() == attempt.level) else panic("no such beach")
-  Played { level, moves: attempt.moves }
+  last = tab.stored(:local, "last") else return Played { level: 0 }
+  level = levels.find_where(it => json.encode(it.saved_name()) == last) else panic("no such beach")
+  Played { level, moves: saved_moves(tab, levels[level].saved_name()) }
 }
 
 pub fn saved_best(tab: BrowserTab, level: Int) -> Int? {
-  text = try tab.stored(:local, "scores")
-  scores = json.try_decode<Map<Text, Map<Text, Int>>>(text) else panic("the scores can't be read")
-  (try scores.get("best")).get(levels[level].saved_name())
+  text = try tab.stored(:local, "score/{levels[level].saved_name()}")
+  text.to_int() else panic("the score can't be read")
 }
 
 // These are right at once, even while things are still moving.

@@ -64,12 +64,13 @@ test "changing beach in the middle of a haul shows the new one at rest" {
 test "a saved game that has been tampered with goes only as far as the rules allow" {
   tab = open_tab("/")
   press(tab, "Haul Puffin")
-  saved = tab.stored(:local, "attempt") else panic("nothing was saved")
+  key = "game/First Drops"
+  saved = tab.stored(:local, key) else panic("nothing was saved")
   one_haul = saved.cut('[').1?.cut(']').0 else panic("no moves were saved")
-  tab.store(:local, "attempt", saved.replace(one_haul, List.filled(4, Text(one_haul)).join(",")))
+  tab.store(:local, key, saved.replace(one_haul, List.filled(4, Text(one_haul)).join(",")))
   tab.reload()
   expect sterns(tab) == [5.0] and moves_left(tab) == "7 moves left"
-  tab.store(:local, "attempt", "not a game")
+  tab.store(:local, key, "not a game")
   tab.reload()
   expect sterns(tab) == [1.0]
 }

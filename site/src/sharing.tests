@@ -102,5 +102,5 @@ test "a link to a beach that's too big is refused, and its check can be stopped"
   tab.visit(link_to("Large", large()))
   tab.click("Stop")
   wait(1s)
-  expect tab.is_visible("1. First Drops") and saved_texts(tab).all(text => text is none)
+  expect tab.is_visible("1. First Drops") and saved_texts(tab).is_empty()
 }

@@ -75,3 +75,28 @@ pub fn Shelf.remove(edit self, challenge: Challenge) {
 
   @beaches.retain(kept => not kept.challenge().is_same_as(challenge))
 }
+
+// A beach as it's saved, by itself. Those that are kept at the same moment can share a `place`.
+pub data Shelved { kept: Kept, place: Size }
+Shelved is Json { is_saved = true }
+
+// A beach keeps the place that it has, and a new one goes last. `saved` is by saved name.
+pub fn place_for(challenge: Challenge, saved: Map<Text, Shelved>) -> Size {
+  if saved.get(challenge.saved_name()) is some(it) { return it.place }
+  (saved.values().map(it => it.place).max() else 0) + 1
+}
+
+// This shelf's beaches stay in their order, and the others follow. A beach that's in both is as
+// `saved` has it.
+pub fn Shelf.along_with(self, saved: Map<Text, Shelved>) -> Shelf {
+  var others = copy saved, beaches = List<Kept>()
+  for kept in @beaches {
+    beaches.push(others.swap_remove(kept.challenge().saved_name())?.kept else kept)
+  }
+
+  for name in others.keys().sorted_by(name => (others[name].place, name)) {
+    beaches.push(others[name].kept)
+  }
+
+  Shelf { beaches }
+}

@@ -53,3 +53,18 @@ test "a beach's saved name is made from its layout and its spare moves" {
   expect sparing(4, design).saved_name() == "own:02020100020202010b01"
   expect sparing(7, design).saved_name() == "own:000702020100020202010b01"
 }
+
+test "saved beaches follow a shelf's own by their places, and a tie goes by the saved name" {
+  kept = List.filled_by(6, at => {
+    Kept { name: "{at}", design: lee_shore(), par: 7, spare_moves: at }
+  })
+
+  renamed = Kept { ..kept[1], name: "Ebb" }
+  var entries = [(kept[5], 3), (kept[3], 2), (renamed, 4), (kept[2], 2), (kept[4], 1)].list()
+  if each(false, true) { entries.reverse() }
+  saved =
+    Map.of(entries, ((it, place)) => (it.challenge().saved_name(), Shelved { kept: it, place }))
+  shelf = Shelf { beaches: [kept[1], kept[0]] }.along_with(saved)
+  expect shelf.beaches == [renamed, kept[0], kept[4], kept[2], kept[3], kept[5]]
+  expect [3, 8].map(spare_moves => place_for(sparing(spare_moves, lee_shore()), saved)) == [2, 5]
+}

@@ -1,0 +1,69 @@
+// What was saved by the version that kept all the beaches in one text.
+import test_tabs { BrowserTab, css, open_blank_tab }
+import ./builder_helpers { build_on_copy, choose_own, delete, keep_draft, listing }
+import ./page_helpers { moves_left }
+
+with test_tabs
+
+const easy = "/#beach=AAgBBAAAAQQBAAIBAQAEAQEABQFFYXN5REVelA"
+const hard = "/#beach=AAABBAAAAQQBAAIBAQAEAQEABQFIYXJkzIuY9w"
+const fair = "/#beach=AAMBBAAAAQQBAAIBAQAEAQEABQFGYWlyB1OoMg"
+
+// That version wrote these, once Hard had been won and Puffin hauled once on Easy.
+const beaches = `{"beaches":[{"name":"Hard","design":{"lanes":1,"pieces":[{"kind":"boat","lane":0,"row":1,"length":4},{"kind":"log","lane":0,"row":2,"length":1},{"kind":"log","lane":0,"row":4,"length":1},{"kind":"log","lane":0,"row":5,"length":1}]},"par":5,"spare_moves":0},{"name":"Easy","design":{"lanes":1,"pieces":[{"kind":"boat","lane":0,"row":1,"length":4},{"kind":"log","lane":0,"row":2,"length":1},{"kind":"log","lane":0,"row":4,"length":1},{"kind":"log","lane":0,"row":5,"length":1}]},"par":5,"spare_moves":8}]}`
+const scores = `{"best":{"own:0000010400000104010002010100040101000501":5}}`
+const attempt = `{"level":"own:0008010400000104010002010100040101000501","moves":[{"haul":0}],"set_aside":{"own:0000010400000104010002010100040101000501":[{"haul":0},{"haul":0},{"carry":[0,0,9]},{"haul":0},{"haul":0}]}}`
+
+fn upgraded() -> BrowserTab {
+  tab = open_blank_tab()
+  tab.store(:local, "beaches", beaches)
+  tab.store(:local, "scores", scores)
+  tab.store(:local, "attempt", attempt)
+  tab.store(:local, "muted", "true")
+  tab.set_frame_rate(3)
+  tab.visit("/")
+  tab
+}
+
+test "beaches stay in their order, with their scores and games, until they're deleted" {
+  tab = upgraded()
+  expect tab.texts(css(".chooser")) == ["Easy"] and moves_left(tab) == "12 moves left"
+  expect listing(tab) == ["Hard", "Best 5, par 5", "Easy", "Par 5", "0 of 36 stars"]
+  delete(tab, "Hard")
+  tab.reload()
+  expect listing(tab) == ["Easy", "Par 5", "0 of 36 stars"]
+  tab.visit(hard)
+  expect tab.is_disabled("Undo")
+  expect listing(tab) == ["Easy", "Par 5", "Hard", "Par 5", "0 of 36 stars"]
+}
+
+test "a beach that's renamed keeps its place, and a deletion takes both of its names" {
+  tab = upgraded()
+  tab.visit(fair)
+  build_on_copy(tab, "Hard")
+  keep_draft(tab, "Gale", spare_moves: 0)
+  tab.reload()
+  expect listing(tab)
+    == ["Gale", "Best 5, par 5", "Easy", "Par 5", "Fair", "Par 5", "0 of 36 stars"]
+  delete(tab, "Gale")
+  tab.reload()
+  expect listing(tab) == ["Easy", "Par 5", "Fair", "Par 5", "0 of 36 stars"]
+}
+
+test "a game that's been taken back to its start doesn't return" {
+  tab = upgraded()
+  tab.click("Undo")
+  choose_own(tab, 1)
+  tab.reload()
+  tab.visit(easy)
+  expect moves_left(tab) == "13 moves left"
+}
+
+test "a list or a beach that can't be read is left out, and the rest go on" {
+  tab = upgraded()
+  tab.visit(fair)
+  tab.store(:local, "beaches", beaches[..40])
+  tab.store(:local, "beach/own:01", "not a beach")
+  tab.reload()
+  expect listing(tab) == ["Fair", "Par 5", "0 of 36 stars"]
+}
