@@ -160,6 +160,9 @@ pub fn open_own(rated: Rated, spare_moves: SpareMoves) {
 
 // A beach's game goes on from where it was left, unless it's over.
 fn open(chosen: Level) {
+  // Opening a beach never writes a game, so it can't erase one, whatever another tab is doing.
+  claim progress.save_attempt never called
+
   if chosen.source != @level.source { load(chosen) }
   progress.return_to(chosen)
   if @outcome != :playing { restart() }

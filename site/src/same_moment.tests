@@ -33,7 +33,7 @@ type Deed = follow(Own) | choose(Own) | build(Own) | play(Own, keys: Text) | del
 
 const deeds: List<Deed> = [
   :follow(:sent), :play(:fresh, "1"), :follow(:fresh), :play(:begun, "1"), :choose(:begun),
-  :play(:won, "z z"), :delete(:spare), :build(:made), :browse,
+  :play(:won, "z z"), :follow(:won), :choose(:won), :delete(:spare), :build(:made), :browse,
   :follow(:another),
 ]
 

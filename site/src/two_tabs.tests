@@ -1,5 +1,8 @@
-import test_tabs { BrowserTab, wait }
+import random
+import test_tabs { BrowserTab, css, wait }
 import ./builder_helpers { build_on_copy, choose_own, keep_draft, open_muted }
+import ./designs { boat, built, log, sparing }
+import ./link { Shared, fragment_for }
 import ./page_helpers { carry, choose_beach, moves_left, press }
 
 with test_tabs
@@ -53,4 +56,68 @@ test "a tab that's behind catches up when its beach is chosen, and can undo the 
   expect moves_left(first) == "7 moves left"
   first.click("Undo")
   expect moves_left(first) == "8 moves left"
+}
+
+// Two hauls win either beach. Its name is its number, and so are its spare moves.
+fn link_to(beach: Int) -> Text {
+  design = built(1, [boat(1, 6, 11), log(1, 8), log(1, 11), log(1, 12)])
+  "/#{fragment_for(Shared { name: "{beach}", challenge: sparing(beach, design) })}"
+}
+
+data Shown { beach: Int, hauls: Int = 0 }
+
+// `kept` has the hauls in each beach's game, and `last` is the beach that a reload returns to.
+data Model { kept: List<Int> = [0, 0], last: Int = 1 }
+
+fn Model.open(edit self, beach: Int) -> Shown {
+  if @kept[beach] == 2 { @kept[beach] = 0 }
+  @last = beach
+  Shown { beach, hauls: @kept[beach] }
+}
+
+fn Model.move(edit self, edit shown: Shown, hauls: Int) {
+  if hauls == shown.hauls { return }
+  shown.hauls = hauls
+  @kept[shown.beach] = hauls
+  @last = shown.beach
+}
+
+test "whichever tab opens a beach, it shows the game that was moved last, unless that's over" {
+  set_time_limit(240s)
+  var rng = random.new(each(0..3)), model = Model {}
+  var shown = [Shown { beach: 0 }, Shown { beach: 1 }]
+  tabs = [open_muted(), open_muted()]
+  for beach, tab in tabs { tab.visit(link_to(beach)) }
+  for _ in 0..50 {
+    // The tabs meet on one beach most of the time.
+    (at, beach) = (rng.below(2), if rng.chance(0.8) { 0 } else { 1 })
+    match rng.below(8) {
+      0 | 1 => {
+        choose_own(tabs[at], beach + 1)
+        shown[at] = model.open(beach)
+      }
+      2 => {
+        tabs[at].visit(link_to(beach))
+        shown[at] = model.open(beach)
+      }
+      3 => {
+        tabs[at].reload()
+        shown[at] = Shown { beach: model.last, hauls: model.kept[model.last] }
+      }
+      4 => {
+        tabs[at].press("r")
+        model.move(edit shown[at], 0)
+      }
+      else => {
+        tabs[at].press("1")
+        hauls = min(shown[at].hauls + 1, 2)
+        model.move(edit shown[at], hauls)
+      }
+    }
+
+    for number, tab in tabs {
+      expect tab.texts(css(".chooser")) == ["{shown[number].beach}"]
+      expect tab.count(css(".pips .spent")) == shown[number].hauls
+    }
+  }
 }
