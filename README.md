@@ -23,7 +23,9 @@ and Redo.
 
 The browser keeps your scores, and your game on each beach, which goes on when you come back to it.
 A game that's over starts afresh instead, and Undo brings it back. If two tabs play the same beach,
-the game that's kept is the one that was moved last.
+the game that's kept is the one that was moved last, and Undo, Redo and Restart count as moves for
+that. Choosing a beach, following its link or keeping it again opens the game that's kept for it,
+whichever tab played that, even if the beach is already open.
 
 Exactly when a game isn't over and no haul or carry is allowed, the page says "Nothing can be
 moved. Take back a move, or restart." in place of the beach's advice, and to a screen reader. It
@@ -63,6 +65,7 @@ These must always hold:
 - Every beach that can be played, however it arrived, can be won in its par and in no fewer moves.
 - A link gives back the very beach that it was made from.
 - Building, keeping, opening or deleting one beach never changes another's score or game.
+- Opening a beach, in any tab and at any moment, never loses a kept beach or an unfinished game.
 - No game goes past its beach's limit, and none is lost before it.
 - Three stars are given exactly for a win in par, whatever the spare moves.
 

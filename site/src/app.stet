@@ -26,6 +26,7 @@ claim never uses Storage.set except [
   builder.set_open,
   progress.delete,
   progress.keep,
+  progress.put_away,
   progress.record_win,
   progress.return_to,
   progress.save_attempt,

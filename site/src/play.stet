@@ -129,17 +129,26 @@ fn hint_notice(current: Game, most: Int) -> Notice? {
 
 pub fn undo_move() {
   from = @pose
-  if @history.undo(edit @game) { jump(from, :news("You think better of it.")) }
+  if not @history.undo(edit @game) { return }
+  jump(from, :news("You think better of it."))
+  save()
 }
 
 pub fn redo_move() {
   from = @pose
-  if @history.redo(edit @game) { jump(from, :news("You were right the first time.")) }
+  if not @history.redo(edit @game) { return }
+  jump(from, :news("You were right the first time."))
+  save()
 }
 
-// A restart can be undone like a move.
 pub fn restart() {
   if @game.moves.is_empty() { return }
+  start_again()
+  save()
+}
+
+// This can be undone like a move.
+fn start_again() {
   from = @pose
   @history.record(replace(edit @game, new_game(@level)))
   jump(from, :opening)
@@ -148,7 +157,6 @@ pub fn restart() {
 fn jump(from: Pose, take next_notice: Notice) {
   @held = none
   @notice = next_notice
-  save()
   show(rewinding(from, @beach))
 }
 
@@ -158,14 +166,22 @@ pub fn open_own(rated: Rated, spare_moves: SpareMoves) {
   if progress.level_for(rated, spare_moves) is some(own) { open(own) }
 }
 
-// A beach's game goes on from where it was left, unless it's over.
+// A beach's game goes on from where it was left, in this tab or another, unless it's over.
 fn open(chosen: Level) {
   // Opening a beach never writes a game, so it can't erase one, whatever another tab is doing.
   claim progress.save_attempt never called
 
-  if chosen.source != @level.source { load(chosen) }
+  progress.read_games_again()
+  if chosen.source != @level.source or saved_game(chosen) != @game { load(chosen) }
   progress.return_to(chosen)
-  if @outcome != :playing { restart() }
+  if @outcome != :playing {
+    progress.put_away(chosen)
+    start_again()
+  }
+}
+
+fn saved_game(chosen: Level) -> Game {
+  replay(chosen.beach(), chosen.limit(), progress.saved_moves(chosen))
 }
 
 fn save() {
@@ -198,7 +214,7 @@ task follow_shelf {
 
 fn load(chosen: Level) {
   @level = chosen
-  resumed = replay(chosen.beach(), chosen.limit(), progress.saved_moves(chosen))
+  resumed = saved_game(chosen)
   @history.clear()
   for count in 0..resumed.moves.size { @history.record(resumed.rewound_to(count)) }
   @game = resumed

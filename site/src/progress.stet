@@ -69,6 +69,10 @@ live kept_beaches = per_beach<Shelved>("beach/")
 // Only the moves are kept, and they're played again, so a saved game can't break the rules.
 live games = per_beach<List<Move>>("game/")
 
+// A finished game that gave way to a fresh one when its beach was opened. Noting it here, and not
+// erasing it, spares any game that another tab saves at that moment.
+live games_put_away = per_beach<List<Move>>("put-away/")
+
 // Losing this costs nobody any work, so it needs no notice.
 live last_opened = storage.slot("last", "", shows_notice: false)
 
@@ -103,7 +107,20 @@ pub fn record_win(level: Level, moves: Int) {
 
 pub fn saved_moves(level: Level) -> List<Move> {
   name = level.saved_name()
-  @games.all.get(name) else @earlier_games.value.moves_on(name)
+  moves = @games.all.get(name) else @earlier_games.value.moves_on(name)
+  if @games_put_away.all.get(name) == moves { [] } else { moves }
+}
+
+// A tab may not have heard of another's latest move yet.
+pub fn read_games_again() {
+  @games.read_again()
+  @games_put_away.read_again()
+}
+
+pub fn put_away(level: Level) {
+  claim before keyed.per_beach.set(name, _) { name == level.saved_name() }
+
+  @games_put_away.set(level.saved_name(), saved_moves(level))
 }
 
 pub fn save_attempt(level: Level, moves: [Move]) {
@@ -111,6 +128,7 @@ pub fn save_attempt(level: Level, moves: [Move]) {
   claim before keyed.per_beach.set(name, _) { name == level.saved_name() }
 
   @games.set(level.saved_name(), moves.list())
+  @games_put_away.set(level.saved_name(), none)
   return_to(level)
 }
 
@@ -153,4 +171,5 @@ fn forget(name: Str) {
   @kept_beaches.set(name, none)
   @best_scores.set(name, none)
   @games.set(name, none)
+  @games_put_away.set(name, none)
 }

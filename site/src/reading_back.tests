@@ -27,6 +27,7 @@ pub fn Played.is_over(self) -> Bool { @is_won() or @moves_left() == 0 }
 
 pub fn saved_moves(tab: BrowserTab, name: Str) -> List<Move> {
   text = tab.stored(:local, "game/{name}") else return []
+  if tab.stored(:local, "put-away/{name}") == text { return [] }
   json.try_decode<List<Move>>(text) else panic("the saved game can't be read")
 }
 

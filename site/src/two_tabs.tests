@@ -121,3 +121,11 @@ test "whichever tab opens a beach, it shows the game that was moved last, unless
     }
   }
 }
+
+test "choosing a beach finds a move that this tab hasn't heard of" {
+  tab = open_muted()
+  win(tab)
+  tab.store(:local, "game/First Drops", `[{"haul":0}]`, is_heard: false)
+  choose_beach(tab, 1)
+  expect moves_left(tab) == "8 moves left"
+}
