@@ -1,0 +1,93 @@
+// Presses that slip a few pixels before they're let go.
+import test_tabs { BrowserTab, css, open_blank_tab, wait }
+import ./builder_helpers { build_on_copy }
+import ./page_helpers { choose_beach, log_rows, moves_left, point_at_row }
+
+with test_tabs
+
+data Device { tab: BrowserTab, is_touch: Bool }
+
+fn open_device(width: Int, height: Int, is_touch: Bool, browser: Str = "tab") -> Device {
+  tab = open_blank_tab(browser: browser)
+  if is_touch { tab.add_touch_screen() }
+  tab.resize(width, height)
+  tab.set_frame_rate(3)
+  tab.store(:local, "muted", "true")
+  tab.visit("/")
+  Device { tab, is_touch }
+}
+
+// Goes down at a point of the window, and through each of these offsets from it.
+fn Device.press_at(self, x: F64, y: F64, path: [(F64, F64)]) {
+  page = css("main")
+  if @is_touch {
+    @tab.finger_down(page, x, y)
+    for (right, down) in path { @tab.finger_move(page, x + right, y + down) }
+    @tab.finger_up()
+  } else {
+    @tab.point_at(page, x, y)
+    @tab.pointer_down()
+    for (right, down) in path { @tab.point_at(page, x + right, y + down) }
+    @tab.pointer_up()
+  }
+
+  wait(2s)
+}
+
+fn Device.slip_on(self, target: Str, pixels: F64) {
+  box = @tab.bounding_box(target)
+  @press_at(box.x + box.width / 2.0, box.y + box.height / 2.0, [(pixels, 0.0)])
+}
+
+const loaded_log = "Pick up the log in lane 1, row 10"
+
+fn make_puffin_safe(tab: BrowserTab) {
+  choose_beach(tab, 3)
+  for _ in 0..2 { tab.press("1") }
+  wait(2s)
+}
+
+test "a tap that slides on a log under a safe boat only picks it up" {
+  phone = open_device(390, 664, true)
+  make_puffin_safe(phone.tab)
+  phone.slip_on(loaded_log, each(7.0, 12.0))
+  expect phone.tab.count(css(".lifted")) == 1 and moves_left(phone.tab) == "10 moves left"
+}
+
+test "with reduced motion, such a tap neither carries the log nor hauls the boat" {
+  phone = open_device(390, 664, true)
+  phone.tab.set_reduced_motion(true)
+  phone.tab.visit("/#beach=AAACCAAAAQQBAAIBAQAEAQEABQEAAQgEAQEJAQEBCgEBAQsBU2xpcPcNHBs")
+  wait(1s)
+  phone.slip_on("Pick up the log in lane 2, row 11", each(7.0, 12.0))
+  expect phone.tab.count(css(".lifted")) == 1 and moves_left(phone.tab) == "5 moves left"
+}
+
+test "a click that slips hauls a boat, and a longer drag still carries a log" {
+  mouse = open_device(1280, 800, false)
+  tab = mouse.tab
+  for pixels in [5.0, 12.0] { mouse.slip_on("Haul Puffin", pixels) }
+  expect moves_left(tab) == "7 moves left"
+  point_at_row(tab, 0.5)
+  tab.pointer_down()
+  point_at_row(tab, 9.5)
+  tab.pointer_up()
+  expect moves_left(tab) == "6 moves left"
+}
+
+test "a click that slips on the log in hand puts it back" {
+  mouse = open_device(1280, 800, false)
+  make_puffin_safe(mouse.tab)
+  mouse.slip_on(loaded_log, 0.0)
+  expect mouse.tab.count(css(".lifted")) == 1
+  mouse.slip_on(loaded_log, 5.0)
+  expect mouse.tab.count(css(".lifted")) == 0 and moves_left(mouse.tab) == "10 moves left"
+}
+
+test "in the builder, a click that slips puts a log where it began" {
+  mouse = open_device(1280, 800, false)
+  build_on_copy(mouse.tab, "First Drops")
+  mouse.tab.click("Log")
+  mouse.slip_on("Put it in lane 1, row 12", 8.0)
+  expect log_rows(mouse.tab) == [2.0, 4.0, 5.0, 11.0]
+}
