@@ -1,6 +1,7 @@
 // Presses that slip a few pixels before they're let go.
+import random { Rng }
 import test_tabs { BrowserTab, css, open_blank_tab, wait }
-import ./builder_helpers { build_on_copy }
+import ./builder_helpers { build_on_copy, saved_texts }
 import ./page_helpers { choose_beach, log_rows, moves_left, point_at_row }
 
 with test_tabs
@@ -90,4 +91,73 @@ test "in the builder, a click that slips puts a log where it began" {
   mouse.tab.click("Log")
   mouse.slip_on("Put it in lane 1, row 12", 8.0)
   expect log_rows(mouse.tab) == [2.0, 4.0, 5.0, 11.0]
+}
+
+// A point anywhere in one of the things that match.
+fn point_in(tab: BrowserTab, selector: Str, edit rng: Rng) -> (F64, F64) {
+  boxes = tab.bounding_boxes(css(selector))
+  box = boxes[rng.below(boxes.size)]
+  ((box.x + rng.float() * box.width).floor(), (box.y + rng.float() * box.height).floor())
+}
+
+fn offset(pixels: F64, edit rng: Rng) -> (F64, F64) {
+  angle = rng.float() * 6.283
+  (pixels * angle.cos(), pixels * angle.sin())
+}
+
+const in_game: List<Text> = [
+  ".boat", ".boat, .near .side-hull", ".near .side-hull, .log", ".handle, .lane",
+  ".destination, .handle, .lane", ".tools button:nth-child(-n + 2)",
+]
+
+const in_builder: List<Text> = [".lane", ".boat, .log", ".boat, .log", "[aria-label=Tools] button"]
+
+test "anywhere in any window, a press that stays within 12 pixels does what a still one does" {
+  set_time_limit(240s)
+  (width, height, is_touch) = each((1280, 800, false), (568, 320, false), (390, 800, true))
+  is_building = each(false, true)
+  var rng = random.new(width)
+  still = open_device(width, height, is_touch, browser: "still")
+  slipping = open_device(width, height, is_touch, browser: "slipping")
+  for tab in [still.tab, slipping.tab] {
+    tab.set_reduced_motion(true)
+    if is_building { build_on_copy(tab, "Lend a Log") } else { make_puffin_safe(tab) }
+    if is_building { tab.click("Move") }
+    wait(1s)
+  }
+
+  targets = if is_building { in_builder } else { in_game }
+  for turn in 0..18 {
+    (x, y) = point_in(still.tab, targets[turn % targets.size], edit rng)
+    path = [offset(12.0, edit rng), offset(F64(4 * rng.below(4)), edit rng)]
+    still.press_at(x, y, [])
+    slipping.press_at(x, y, path)
+    expect slipping.tab.screen() == still.tab.screen()
+    expect saved_texts(slipping.tab) == saved_texts(still.tab)
+  }
+}
+
+test "no press or drag, of any length, makes more than one move" {
+  set_time_limit(240s)
+  device = open_device(390, 664, each(false, true))
+  tab = device.tab
+  tab.set_reduced_motion(true)
+  make_puffin_safe(tab)
+  var rng = random.new(1), carries = 0
+  for pixels in [7.0, 12.0, 13.0, 14.0, 16.0, 40.0] {
+    for _ in 0..3 {
+      (x, y) = point_in(tab, ".handle .outline", edit rng)
+      device.press_at(x, y, [offset(pixels, edit rng)])
+      if moves_left(tab) == "9 moves left" {
+        expect pixels > 12.0
+        carries += 1
+        tab.press("z")
+      }
+
+      tab.press("escape")
+      expect moves_left(tab) == "10 moves left"
+    }
+  }
+
+  expect carries > 0
 }
