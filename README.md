@@ -15,7 +15,9 @@ It's written in Stet, whose pages are experimental. It has been tried only in Ch
 ## How to play
 
 Press a boat to haul it. Pointing at one first outlines what would move, in red if it can't be done.
-Drag a log with a white outline to carry it, or press it and then press where it should go. Undo is
+Drag a log with a white outline to carry it, or press it and then press where it should go. A press
+that never strays more than 12 pixels does what a still one does where it began, in the builder too.
+In a dialog, a phone may take a shorter slide for a scroll. Undo is
 free. Hint gives the next move of a shortest win, or says how many moves to take back. A boat that
 it names gets a ring and an arrow, which leave her color, name and number in view. It all works by
 mouse, touch or keyboard, and `?` lists the keys. A key that's held down acts once, except for Undo

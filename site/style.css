@@ -34,6 +34,14 @@ button:not(.primary) { background: #243441; border-color: #3b4f5f; color: var(--
 button:not(.primary, :disabled):hover { background: #31475a }
 button.primary { background: var(--gold); color: #241a06 }
 
+/* A button that's held reaches further, so a click that slips 12px off its edge still counts.
+   The rest makes up for its border and its shrinking, and containment keeps it from scrolling. */
+button:active { position: relative; z-index: 1; contain: layout }
+button:active::before { content: ""; position: absolute; inset: calc(-14px - 1%) }
+
+/* Only a dialog scrolls, so elsewhere a finger that slides on a button is still pressing it. */
+button:not(dialog *) { touch-action: pinch-zoom }
+
 dialog { background: var(--night); color: var(--cream) }
 dialog header { display: flex; align-items: center; gap: 1rem }
 dialog h2 { margin: 0; font: italic 700 1.6rem/1.2 var(--font-heading) }

@@ -10,6 +10,7 @@ import ./opening
 import ./play
 import ./progress
 import ./sound
+import ./taps
 import ./views/bars { BottomBar, BuilderBottomBar, BuilderTopBar, TopBar, Waiting }
 import ./views/beaches { Beaches }
 import ./views/draft { Draft }
@@ -49,6 +50,8 @@ live commands = if builder.is_open {
   commands_for(play.beach.boats.size)
 }
 
+task follow_fingers { taps.listen() }
+
 fn obey(order: Order) {
   match order {
     :haul(boat) => play.make(:haul(boat))
@@ -66,7 +69,7 @@ fn obey(order: Order) {
     :let_go => {
       if builder.held is some(piece) { Window.focus("piece-{piece}") }
       builder.hold(none)
-      dragging.cancel()
+      dragging.pointer.cancel()
     }
     :check_draft => builder.check_draft()
     :undo_edit => builder.undo_edit()

@@ -53,7 +53,11 @@ test "a log that's pressed twice is put back" {
 test "a log with a boat on it can't be picked up" {
   tab = after_two_hauls()
   expect tab.count(css(".handle")) == 1
-  tab.fire_event(css(".log:nth-child(2 of .log)"), "click")
+
+  // This is the end of the log that shows beside the hull.
+  tab.point_at(css(".plan"), 178.0 + 56.0 * 6.0, 228.0 + 40.0)
+  tab.pointer_down()
+  tab.pointer_up()
   expect status(tab).starts_with("That log has a boat's weight on it.")
   expect tab.count(css(".lifted")) == 0
 }

@@ -1,56 +1,54 @@
-// A piece that's being dragged in the builder. It goes as many lanes and rows as the pointer does.
+// What the pointer does in the builder. A piece that's dragged goes as many lanes and rows as it
+// does.
 import ./builder
-import ./design { Design, Edit }
-import ./geometry { Point, lane_size, row_size }
-import ./hand { drag_distance }
+import ./design { Edit }
+import ./geometry { lane_size, row_size }
+import ./pressing { Drag, presses }
 
-// A pointer that went down on a piece of this draft, and hasn't come up. It has a `to` once it has
-// gone far enough to be a drag.
-data Grip { draft: Design, piece: Int, pointer_id: Int, from: Point? = none, to: Point? = none }
+pub type Target = piece(Int) | square(lane: Int, row: Int)
 
-var grip: Grip? = none
+// The square whose edit is outlined.
+pub var aimed: (Int, Int)? = none
 
-// The browser sends a click at the end of a drag, which mustn't pick the piece up.
-pub var has_just_dragged = false
+pub live pointer = presses<Target>(
+  target => target is :piece(_) and builder.tool == :move,
+  on.press: if value.target is some(target) { press(target) },
+  on.drop: if edit_for(value) is some(move) { builder.make(move) },
+)
 
 // What letting go would do.
-pub live change = proposed()
+pub live change = if @pointer.drag is some(drag) { edit_for(drag) } else { none }
 
-fn proposed() -> Edit? {
-  current = try @grip
+// A key or another tab can change these while a pointer is down.
+task follow_draft {
+  restart on builder.draft, builder.tool
 
-  // A key or another tab can change the draft in the middle of a drag.
-  if current.draft != builder.draft { return none }
-  (from, to, piece) = (try current.from, try current.to, current.draft.pieces[current.piece])
-  across = try ((to.y - from.y) / lane_size).round().to_int()
-  uphill = try ((to.x - from.x) / row_size).round().to_int()
-  :move(current.piece, piece.lane + across, piece.row + uphill)
+  @pointer.cancel()
 }
 
-pub fn grab(piece: Int, event: PointerEvent) {
-  if event.button == 0 {
-    @grip = Grip { draft: builder.draft, piece, pointer_id: event.id }
-  }
+fn edit_for(drag: Drag<Target>) -> Edit? {
+  :piece(at) = drag.target else return none
+  piece = try builder.draft.pieces.get(at)
+  across = try ((drag.to.y - drag.from.y) / lane_size).round().to_int()
+  uphill = try ((drag.to.x - drag.from.x) / row_size).round().to_int()
+  :move(at, piece.lane + across, piece.row + uphill)
 }
 
-pub fn pointer_down(point: Point) {
-  @has_just_dragged = false
-  if edit @grip is some(it) and it.from is none { it.from = point } else { cancel() }
-}
+pub fn aim(square: (Int, Int)?) { @aimed = square }
 
-pub fn pointer_move(event: PointerEvent, point: Point) {
-  if edit @grip is some(it) and it.pointer_id == event.id and it.from is some(from) {
-    if it.to is not none or point.distance_to(from) > drag_distance {
-      it.to = point
-      @has_just_dragged = true
+pub fn press(target: Target) {
+  match target {
+    :piece(at) if builder.tool == :remove => builder.make(:remove(at))
+    :piece(at) => {
+      builder.hold(at)
+      focus_square((builder.draft.pieces[at].lane, builder.draft.pieces[at].row))
+    }
+    :square(lane, row) => {
+      @aimed = none
+      if builder.held is some(at) { Window.focus("piece-{at}") }
+      if builder.edit_at(lane, row) is some(change) { builder.make(change) }
     }
   }
 }
 
-pub fn pointer_up(event: PointerEvent) {
-  if @grip?.pointer_id != event.id { return }
-  if proposed() is some(move) { builder.make(move) }
-  cancel()
-}
-
-pub fn cancel() { @grip = none }
+pub fn focus_square(square: (Int, Int)) { Window.focus("square-{square.0}-{square.1}") }

@@ -1,87 +1,61 @@
-// The log that the player has picked up. It can be dragged, or pressed and then put down.
+// What the pointer does in a game. A log can be dragged, or pressed and then put down.
 import ./aim { carry_to, destinations, middle_of, place_at, spot_at }
 import ./beach { Roller }
 import ./geometry { Point }
 import ./play
+import ./pressing { Press, presses }
 
-// A press that wanders less than this, in the plan's units, is still a press and not a drag.
-pub const drag_distance = 14.0
+// A log that can be lifted has a handle over it, so a press only gets to the `log` if it's pinned.
+pub type Target = boat(Int) | handle(Int) | log(Int) | place(Roller)
 
-// A pointer that went down on a log, and hasn't come up.
-data Grip { roller: Int, pointer_id: Int, start: Point? = none, is_dragging: Bool = false }
+var aimed_point: Point? = none
 
-var grip: Grip? = none
-var pointer: Point? = none
+pub live pointer = presses<Target>(
+  target => target is :handle(_),
+  on.press: press(value),
+  on.lift: if value is :handle(roller) { play.pick_up(roller) },
+  on.drop: drop_at(value.to, was_dragged: true),
+  on.abandon: play.put_back(),
+)
 
-// The browser sends a click at the end of a drag, which mustn't pick the log up again.
-var has_just_dragged = false
-
-pub live is_gripping = @grip is not none
-pub live is_dragging = (@grip?.is_dragging else false) and play.held is not none
-pub live dragged_to = if @is_dragging { @pointer } else { none }
+pub live dragged_to = if play.held is none { none } else { @pointer.drag?.to }
 pub live aimed_place = aimed()
 pub live marked_places = if play.held is some(log) { destinations(play.beach, log) } else { [] }
 
-fn aimed() -> Roller? { place_at(play.beach, try play.held, try @pointer) }
+// A key or another tab can change the game while a pointer is down.
+task follow_game {
+  restart on play.game
 
-pub fn grab(roller: Int, event: PointerEvent) {
-  if event.button == 0 and @grip is none { @grip = Grip { roller, pointer_id: event.id } }
+  @pointer.cancel()
 }
 
-pub fn pointer_down(point: Point) {
-  @has_just_dragged = false
-  if edit @grip is some(it) and it.start is none { it.start = point }
+fn aimed() -> Roller? {
+  place_at(play.beach, try play.held, try (@dragged_to else @aimed_point))
 }
 
-pub fn pointer_move(event: PointerEvent, point: Point) {
-  current = @grip else {
-    @pointer = point
-    return
-  }
-
-  if event.id != current.pointer_id { return }
-  @pointer = point
-  if not current.is_dragging and point.distance_to(current.start else point) > drag_distance {
-    @grip = Grip { ..current, is_dragging: true }
-    play.pick_up(current.roller)
+fn press(it: Press<Target>) {
+  match it.target {
+    some(:boat(number)) if play.held is none => play.make(:haul(number))
+    some(:log(roller)) if play.held is none => play.pick_up(roller)
+    some(:handle(roller)) => toggle(roller)
+    some(:place(place)) => put_down(place)
+    else => drop_at(it.point)
   }
 }
 
-pub fn pointer_up(event: PointerEvent, point: Point) {
-  current = @grip else return
-  if event.id != current.pointer_id { return }
-  @grip = none
-  if current.is_dragging {
-    @has_just_dragged = true
-    drop_at(point)
-  }
-}
-
-pub fn pointer_cancel() {
-  if @is_dragging { play.put_back() }
-  @grip = none
-  @pointer = none
-}
+pub fn aim(point: Point) { @aimed_point = point }
 
 // A keyboard aims by giving a marked place the focus.
-pub fn aim_at(place: Roller) {
-  if not @is_dragging { @pointer = middle_of(place, play.beach.lanes) }
-}
+pub fn aim_at(place: Roller) { aim(middle_of(place, play.beach.lanes)) }
 
-pub fn stop_aiming() {
-  if not @is_dragging { @pointer = none }
-}
-
-pub fn click_log(roller: Int) {
-  if not replace(edit @has_just_dragged, false) { toggle(roller) }
-}
+pub fn stop_aiming() { @aimed_point = none }
 
 pub fn toggle(roller: Int) {
-  @pointer = none
+  stop_aiming()
   if play.held == roller { play.put_back() } else { play.pick_up(roller) }
 }
 
-pub fn drop_at(point: Point) {
+fn drop_at(point: Point, was_dragged: Bool = false) {
   roller = play.held else return
   place = place_at(play.beach, roller, point) else {
     play.put_back()
@@ -89,7 +63,7 @@ pub fn drop_at(point: Point) {
   }
 
   from = spot_at(point, place.span, play.beach.lanes)
-  play.make(carry_to(roller, place), carried_from: if @has_just_dragged { from } else { none })
+  play.make(carry_to(roller, place), carried_from: if was_dragged { from } else { none })
 }
 
 pub fn put_down(place: Roller) {

@@ -83,8 +83,7 @@ fn refuse(refusal: Refusal) {
 }
 
 pub fn pick_up(index: Int) {
-  // The beach can be changed by a key while a pointer is still down on one of its logs.
-  roller = @beach.rollers.get(index) else return
+  roller = @beach.rollers[index]
   if @outcome != :playing {
     refuse(:game_over)
   } else if is_pinned(@beach, roller) {

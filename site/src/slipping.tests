@@ -161,3 +161,34 @@ test "no press or drag, of any length, makes more than one move" {
 
   expect carries > 0
 }
+
+test "a click that slips off the edge of a button still presses it" {
+  mouse = open_device(1280, 800, false)
+  for _ in 0..2 { mouse.tab.press("1") }
+  box = mouse.tab.bounding_box("Undo")
+  mouse.press_at(box.x + box.width - 1.0, box.y + box.height / 2.0, [(12.0, 0.0)])
+  expect moves_left(mouse.tab) == "8 moves left"
+}
+
+test "the second half of a double click doesn't pick up the log that the first laid down" {
+  tab = open_device(1280, 800, false).tab
+  tab.set_reduced_motion(true)
+  tab.click(css(".handle"))
+  wait(1s)
+  tab.double_click(css(".destination"))
+  wait(2s)
+  expect moves_left(tab) == "8 moves left" and tab.count(css(".lifted")) == 0
+}
+
+test "a press does nothing if a key changes the beach before it's let go" {
+  tab = open_device(1280, 800, false).tab
+  choose_beach(tab, 12)
+  wait(1s)
+  tab.hover(css(".paint-3 .number"))
+  tab.pointer_down()
+  tab.press("b")
+  tab.press_in(css("li:nth-child(1) .level"), "enter")
+  tab.pointer_up()
+  wait(2s)
+  expect moves_left(tab) == "9 moves left"
+}

@@ -26,9 +26,10 @@ export async function serve(folder, delay = 0) {
 }
 
 // Calls `use` with a function that makes a fresh browser, which in turn makes tabs.
-export async function withChromium(use) {
+export async function withChromium(use, extraFlags = []) {
   const profile = await mkdtemp(join(tmpdir(), "boats-"));
   const flags = ["--headless", "--remote-debugging-pipe", `--user-data-dir=${profile}`];
+  flags.push(...extraFlags);
   if (process.getuid() === 0) flags.push("--no-sandbox");
   const child = spawn("chromium", flags, { stdio: ["ignore", "ignore", "ignore", "pipe", "pipe"] });
   const send = connect(child.stdio[3], child.stdio[4]);

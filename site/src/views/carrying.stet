@@ -21,17 +21,14 @@ pub view Handles() {
       tabindex="0"
       aria-label="Pick up the {words.log_label(roller)}"
       aria-pressed={play.held == i}
-      on.pointerdown={hand.grab(i, event)}
+      on.pointerdown={hand.pointer.mark(:handle(i))}
       on.pointermove={
-        if not hand.is_gripping {
+        if not hand.pointer.is_down {
           event.stop_propagation()
           hand.stop_aiming()
         }
       }
-      on.click={
-        event.stop_propagation()
-        hand.click_log(i)
-      }
+      on.click={hand.pointer.mark(:handle(i))}
       on.keydown.enter.prevent={if not event.repeat { pick_up_by_key(i) }}
       on.keydown.space.prevent={if not event.repeat { pick_up_by_key(i) }}
     >
@@ -83,10 +80,8 @@ pub view Destinations(roller: Int) {
       aria-label="Lay it {words.place_label(play.beach, place)}"
       on.focus={hand.aim_at(place)}
       on.blur={hand.stop_aiming()}
-      on.click={
-        event.stop_propagation()
-        hand.put_down(place)
-      }
+      on.pointerdown={hand.pointer.mark(:place(place))}
+      on.click={hand.pointer.mark(:place(place))}
       on.keydown.enter.prevent={if not event.repeat { put_down_by_key(roller, place) }}
       on.keydown.space.prevent={if not event.repeat { put_down_by_key(roller, place) }}
     >

@@ -7,6 +7,7 @@ import ../motion { spot_of }
 import ../rating { Fault }
 import ../rolling { settled }
 import ./capstan { Capstan, Rope }
+import ./picture { Picture }
 import ./pieces { Hull, Posts, Timber, log_placement }
 import ./placing { Controls }
 import ./plan
@@ -16,15 +17,13 @@ import ./shore { Sand, Sea }
 live lanes = builder.draft.lanes
 
 pub view Draft() {
-  <svg
+  <Picture
+    pointer={dragging.pointer}
+    framing={plan.framing}
     class="plan draft"
     viewBox={plan.framing.view_box()}
     role="group"
     aria-label="Your draft"
-    on.pointerdown={dragging.pointer_down(plan.framing.point_under(event))}
-    on.pointermove={dragging.pointer_move(event, plan.framing.point_under(event))}
-    on.pointerup={dragging.pointer_up(event)}
-    on.pointercancel={dragging.cancel()}
   >
     <g transform={plan.framing.transform()}>
       <Sand lanes={@lanes}/>
@@ -34,7 +33,7 @@ pub view Draft() {
       if builder.answer is some(:faulty(fault)) { <Marks fault={fault}/> }
       <Controls/>
     </g>
-  </svg>
+  </Picture>
 }
 
 fn middle_of(lane: Int) -> F64 { y_of(F64(lane) + 0.5, @lanes) }

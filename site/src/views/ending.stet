@@ -1,6 +1,7 @@
 // What's shown once the storm has come. It isn't a modal dialog, so that the beach can still be
 // seen.
 import icons { Icon }
+import ../hand
 import ../levels { levels }
 import ../opening
 import ../play
@@ -8,7 +9,13 @@ import ../words
 import ./stars { Stars }
 
 pub view Ending(on.browse) {
-  <section class="ending" class.lost={play.outcome == :lost} aria-label="Result">
+  // A short drag by touch can be followed by a click, which mustn't land on a button here.
+  <section
+    class="ending"
+    class.lost={play.outcome == :lost}
+    style.pointer-events={if hand.pointer.is_click_due { "none" } else { "auto" }}
+    aria-label="Result"
+  >
     if play.outcome == :won { <Won on.browse={on.browse()}/> } else { <Lost/> }
   </section>
 }

@@ -2,7 +2,7 @@
 import ../beach { rows }
 import ../builder
 import ../design { Edit, Kind, Piece }
-import ../dragging
+import ../dragging { focus_square }
 import ../geometry { Framing, lane_size, row_size, x_of, y_of }
 import ../motion { spot_of }
 import ../words
@@ -12,9 +12,6 @@ import ./plan
 
 // The lane and row of the square that last had the focus.
 var cursor = (0, 0)
-
-// The square whose edit is outlined.
-var aimed: (Int, Int)? = none
 
 live lanes = builder.draft.lanes
 
@@ -46,11 +43,11 @@ view Handle(at: Int, piece: Piece) {
     role="button"
     tabindex="0"
     aria-label="{builder.tool_name(builder.tool)} {words.piece_label(builder.draft, at)}"
-    on.pointerdown={if builder.tool == :move { dragging.grab(at, event) }}
+    on.pointerdown={dragging.pointer.mark(:piece(at))}
     on.pointermove={}
-    on.click={if not dragging.has_just_dragged { press_piece(at) }}
-    on.keydown.enter.prevent={if not event.repeat { press_piece(at) }}
-    on.keydown.space.prevent={if not event.repeat { press_piece(at) }}
+    on.click={dragging.pointer.mark(:piece(at))}
+    on.keydown.enter.prevent={if not event.repeat { dragging.press(:piece(at)) }}
+    on.keydown.space.prevent={if not event.repeat { dragging.press(:piece(at)) }}
   >
     if piece.kind == :log {
       roller = piece.roller()
@@ -60,12 +57,6 @@ view Handle(at: Int, piece: Piece) {
     }
     <Outline piece={piece}/>
   </g>
-}
-
-fn press_piece(at: Int) {
-  if builder.tool == :remove { return builder.make(:remove(at)) }
-  builder.hold(at)
-  focus_square((builder.draft.pieces[at].lane, builder.draft.pieces[at].row))
 }
 
 // A post's squares straddle the lines between lanes, so there's none for the first lane.
@@ -90,17 +81,9 @@ fn stride(framing: Framing, key: Str) -> (Int, Int)? {
   if framing == :wide { (down, right) } else { (right, -down) }
 }
 
-fn focus_square(square: (Int, Int)) { Window.focus("square-{square.0}-{square.1}") }
-
-fn press_square(lane: Int, row: Int) {
-  @aimed = none
-  if builder.held is some(at) { Window.focus("piece-{at}") }
-  if builder.edit_at(lane, row) is some(change) { builder.make(change) }
-}
-
 // A button for each place where a piece of this kind could start. Tab stops at only one of them.
 view Squares(kind: Kind) {
-  if @aimed is some((lane, row)) and builder.edit_at(lane, row) is some(change) {
+  if dragging.aimed is some((lane, row)) and builder.edit_at(lane, row) is some(change) {
     <Ghost change={change}/>
   }
 
@@ -121,13 +104,17 @@ view Square(kind: Kind, lane: Int, row: Int) {
     role="button"
     tabindex={if nearest_square(kind, @cursor.0, @cursor.1) == (lane, row) { 0 } else { -1 }}
     aria-label={words.square_label(kind, lane, row)}
-    on.pointerenter={@aimed = (lane, row)}
-    on.pointerleave={@aimed = none}
-    on.focus={(@cursor, @aimed) = ((lane, row), (lane, row))}
-    on.blur={@aimed = none}
-    on.click={press_square(lane, row)}
-    on.keydown.enter.prevent={if not event.repeat { press_square(lane, row) }}
-    on.keydown.space.prevent={if not event.repeat { press_square(lane, row) }}
+    on.pointerenter={dragging.aim((lane, row))}
+    on.pointerleave={dragging.aim(none)}
+    on.focus={
+      @cursor = (lane, row)
+      dragging.aim((lane, row))
+    }
+    on.blur={dragging.aim(none)}
+    on.pointerdown={dragging.pointer.mark(:square(lane, row))}
+    on.click={dragging.pointer.mark(:square(lane, row))}
+    on.keydown.enter.prevent={if not event.repeat { dragging.press(:square(lane, row)) }}
+    on.keydown.space.prevent={if not event.repeat { dragging.press(:square(lane, row)) }}
     on.keydown={
       (across, uphill) = stride(plan.framing, event.key) else return
       event.prevent_default()

@@ -7,6 +7,7 @@ import ../words { boat_name }
 import ./capstan { Capstan, Rope }
 import ./carrying { Destinations, Handles, LiftedLog }
 import ./hint_marks { HintMarks }
+import ./picture { Picture }
 import ./pieces { Hull, Posts, Timber, log_placement }
 import ./preview { Preview }
 import ./shore { Sand, Sea }
@@ -28,21 +29,18 @@ task follow_window {
 }
 
 pub view Plan() {
-  // allow(a11y): the marked places are buttons, and do the click's job for a keyboard.
-  <svg
+  <Picture
+    pointer={hand.pointer}
+    framing={@framing}
     class="plan"
     viewBox={@framing.view_box()}
     role="group"
     aria-label="The beach"
-    on.pointerdown={hand.pointer_down(@framing.point_under(event))}
-    on.pointermove={hand.pointer_move(event, @framing.point_under(event))}
-    on.pointerup={hand.pointer_up(event, @framing.point_under(event))}
-    on.pointercancel={hand.pointer_cancel()}
+    on.point={hand.aim(value)}
     on.pointerleave={hand.stop_aiming()}
-    on.click={hand.drop_at(@framing.point_under(event))}
   >
     <g transform={@framing.transform()}><Layers/></g>
-  </svg>
+  </Picture>
 }
 
 view Layers() {
@@ -61,7 +59,6 @@ view Layers() {
   }
 }
 
-// A log that can be lifted has a handle over it, so a click only gets here if it's pinned.
 view Logs() {
   for i, roller in play.beach.rollers key i {
     spot = play.pose.rollers[i]
@@ -70,12 +67,8 @@ view Logs() {
       role="presentation"
       class.held={play.held == i}
       transform={log_placement(spot, roller.span, @lanes)}
-      on.click={
-        if play.held is none {
-          event.stop_propagation()
-          play.pick_up(i)
-        }
-      }
+      on.pointerdown={hand.pointer.mark(:log(i))}
+      on.click={hand.pointer.mark(:log(i))}
     >
       <Timber span={roller.span} row={spot.row}/>
     </g>
@@ -101,11 +94,6 @@ fn hauled_in(lane: Int) -> F64 {
   total
 }
 
-// With a log in hand, the click goes on to the plan, which puts the log down.
-fn click_boat(number: Int) {
-  if play.held is none { play.make(:haul(number)) }
-}
-
 view BoatButton(number: Int, boat: Boat) {
   <g
     class="boat paint-{number}"
@@ -117,7 +105,8 @@ view BoatButton(number: Int, boat: Boat) {
     on.pointerleave={play.stop_previewing()}
     on.focus={play.watch(number)}
     on.blur={play.stop_previewing()}
-    on.click={click_boat(number)}
+    on.pointerdown={hand.pointer.mark(:boat(number))}
+    on.click={hand.pointer.mark(:boat(number))}
     on.keydown.enter.prevent={if not event.repeat { play.make(:haul(number)) }}
     on.keydown.space.prevent={if not event.repeat { play.make(:haul(number)) }}
   >

@@ -1,4 +1,4 @@
-.profile { display: block; width: 100%; height: 100%; z-index: 0; box-shadow: 0 3px var(--night) }
+.profile { display: block; width: 100%; height: 100%; z-index: 0; touch-action: pinch-zoom; box-shadow: 0 3px var(--night) }
 
 .ground { fill: #bfa273 }
 .dry { fill: #e6d2a0 }

@@ -3,8 +3,10 @@
 import ../beach { Boat }
 import ../geometry { row_size, shore_x, tide_x, width, x_of }
 import ../play
+import ../pressing { presses }
 import ../words { boat_name }
 import ./backdrop { Cottages, Distance, Sky }
+import ./picture { Picture }
 
 const height = 220.0
 const shore_y = 204.0
@@ -19,8 +21,23 @@ const waterline: Text =
 
 live lane = play.beach.boats[play.watched].lane
 
+live pointer = presses<Int>(_ => false, on.press: if value.target is some(boat) { haul(boat) })
+
+// A key can change the beach while a pointer is down.
+task follow_game {
+  restart on play.game
+
+  @pointer.cancel()
+}
+
+fn haul(boat: Int) {
+  if play.held is none { play.make(:haul(boat)) }
+}
+
 pub view Profile() {
-  <svg
+  <Picture
+    pointer={@pointer}
+    framing={:wide}
     class="profile"
     viewBox="0 0 {width} {height}"
     preserveAspectRatio="xMidYMax"
@@ -40,7 +57,7 @@ pub view Profile() {
       <rect class="ground dry" x={tide_x} width="900" height="160"/>
     </g>
     <Cottages/>
-  </svg>
+  </Picture>
 }
 
 view Stakes() {
@@ -78,7 +95,8 @@ view SideHull(number: Int, boat: Boat) {
   <g
     class="side-hull paint-{number}"
     role="presentation"
-    on.click={if play.held is none { play.make(:haul(number)) }}
+    on.pointerdown={@pointer.mark(number)}
+    on.click={@pointer.mark(number)}
     transform="translate({x_of(play.pose.sterns[number])} {-2.0 * log_radius})"
   >
     if boat.is_safe() and not play.is_moving {

@@ -1,0 +1,49 @@
+// A phone sends no click for a tap that slides past its own limit, which may be as little as 8
+// pixels. So a button is pressed from here if a finger slides nearly that far, and still within
+// ours.
+import browser
+import ./geometry { Point }
+import ./pressing { most_slip }
+
+const safe_slip = 6.0
+
+data Tap { button: HTMLElement, start: Point, slip: F64 = 0.0 }
+
+var tap: Tap? = none
+
+pub fn listen() {
+  window.on_pointerdown(event => @tap = tap_of(event))
+  window.on_pointermove(event => follow(event))
+  window.on_pointercancel(_ => @tap = none)
+  window.on_touchend(event => finish(event), passive: false)
+}
+
+fn point_of(event: browser.PointerEvent) -> Point { Point { x: event.client_x, y: event.client_y } }
+
+fn tap_of(event: browser.PointerEvent) -> Tap? {
+  if event.pointer_type != "touch" or not event.is_primary { return none }
+  button = try (try event.target?.as<Element>()).closest("button")
+  Tap { button: try button.as<HTMLElement>(), start: point_of(event) }
+}
+
+fn follow(event: browser.PointerEvent) {
+  if edit @tap is some(it) {
+    it.slip = max(it.slip, point_of(event).distance_to(it.start))
+  }
+}
+
+fn finish(event: TouchEvent) {
+  ended = @tap.take() else return
+  if safe_slip < ended.slip <= most_slip and event.cancelable {
+    // This stops the browser's own click, if it would have sent one.
+    event.prevent_default()
+    press(ended.button)
+  }
+}
+
+action press(button: HTMLElement) {
+  overlap if running
+
+  button.focus()
+  await button.click()
+}
