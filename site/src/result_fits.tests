@@ -1,5 +1,9 @@
 import test_tabs { BoundingBox, BrowserTab, css, open_blank_tab, role, wait }
+import ./game { Game, replay }
+import ./levels { Level, levels }
 import ./page_helpers { carry }
+import ./positions { open_game }
+import ./solver { possible_steps, shortest_rescue }
 
 with test_tabs
 
@@ -54,5 +58,45 @@ test "on a small phone, a win or a loss leaves the buttons and the count of move
     expect tab.is_visible(role(:dialog, "Beaches"))
     tab.press("escape")
     wait(1s)
+  }
+}
+
+fn won_game(level: Level) -> Game {
+  moves = shortest_rescue(level.beach(), level.par) else panic("it has a par")
+  replay(level.beach(), level.limit(), moves)
+}
+
+// Carries come first, so that as many boats as possible are named in the result.
+fn lost_game(level: Level) -> Game {
+  var game = Game(level.beach(), level.limit())
+  while game.outcome() == :playing {
+    step = possible_steps(game.beach).min_by(it => it.move is :haul(_)) else panic("it's stuck")
+    _ = game.play(step.move)
+  }
+
+  game
+}
+
+// These lie on both sides of each size where the layout changes.
+const widths: List<Int> = [320, 390, 567, 568, 667, 699, 700, 999, 1000, 1920]
+const heights: List<Int> = [320, 375, 479, 480, 567, 568, 779, 780, 1080]
+
+test "the longest results fit every size of window, clear of everything else that can be pressed" {
+  set_time_limit(240s)
+  (level, is_won) = (levels[11], each(true, false))
+  game = if is_won { won_game(level) } else { lost_game(level) }
+  tab = open_phone()
+  open_game(tab, level, game)
+  if is_won and game.moves.last() is some(:haul(boat)) {
+    // The winning haul's long report takes room from the beach.
+    for key in ["z", "{boat + 1}"] { tab.press(key) }
+  } else {
+    expect tab.has_text(css(".ending"), "Puffin, Selkie, Marigold and Tern are still")
+  }
+
+  for width in widths {
+    for height in heights {
+      if width >= 568 or height >= 568 { expect_result_fits(tab, width, height) }
+    }
   }
 }
