@@ -23,6 +23,9 @@ it names gets a ring and an arrow, which leave her color, name and number in vie
 mouse, touch or keyboard, and `?` lists the keys. A key that's held down acts once, except for Undo
 and Redo.
 
+In windows down to 568 by 320, or 320 by 568 upright, the result of a game is wholly in view, and
+covers neither the bars' buttons nor the count of moves.
+
 The browser keeps your scores, and your game on each beach, which goes on when you come back to it.
 A game that's over starts afresh instead, and Undo brings it back. If two tabs play the same beach,
 the game that's kept is the one that was moved last, and Undo, Redo and Restart count as moves for

@@ -22,7 +22,12 @@ main {
 }
 
 /* The rows are in the ratio of the two drawings' heights, so both get one scale and line up. */
-.stage { position: relative; display: grid; grid-template: minmax(0, 220fr) minmax(0, 456fr) / 100% }
+.stage {
+  position: relative;
+  container-type: size;
+  display: grid;
+  grid-template: minmax(0, 220fr) minmax(0, 456fr) / 100%;
+}
 
 /* Each boat has its own paint, in every drawing. */
 .paint-0 { --paint: #c4442f }

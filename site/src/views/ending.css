@@ -1,7 +1,10 @@
+/* Its middle is as near to --x and --y as it can be without leaving the stage. */
 .ending {
+  --x: 24cqw;
+  --y: 62cqh;
   position: absolute;
-  inset: 62% auto auto 24%;
-  translate: -50% -50%;
+  inset: 0 auto auto 0;
+  translate: clamp(0px, var(--x) - 50%, 100cqw - 100%) clamp(0px, var(--y) - 50%, 100cqh - 100%);
   width: min(22rem, 44%);
   padding: 1.5rem;
   border-radius: 1rem;
@@ -11,7 +14,7 @@
 }
 
 /* The card keeps to the side of the beach that the boats have left, or never reached. */
-.lost { left: 76% }
+.lost { --x: 76cqw }
 
 h2 { margin: 0.2rem 0 0.4rem; font: italic 700 1.9rem/1.15 var(--font-heading) }
 p { margin: 0 0 1.1rem; color: var(--mist); text-wrap: balance }
@@ -27,6 +30,25 @@ p { margin: 0 0 1.1rem; color: var(--mist); text-wrap: balance }
 }
 
 @media (orientation: portrait) {
-  .ending { inset: 76% auto auto 50%; width: min(22rem, 90%); padding: 1rem }
-  .lost { top: 28% }
+  .ending { --x: 50cqw; --y: 76cqh; width: min(22rem, 90%); padding: 1rem }
+  .lost { --y: 28cqh }
+}
+
+/* On a low stage, the buttons go beside the words. */
+@container (height < 20rem) and (width >= 30rem) {
+  .ending {
+    --x: 50cqw;
+    --y: 100cqh;
+    display: grid;
+    grid-template-columns: auto 1fr auto;
+    align-items: center;
+    width: min(38rem, 98%);
+    padding: 0.5rem 0.75rem;
+    text-align: start;
+  }
+
+  .award { grid-area: 1 / 1; margin-inline-end: 0.5rem; font-size: 1.2rem }
+  h2 { grid-area: 1 / 2; margin: 0; font-size: 1.35rem }
+  p { grid-area: 2 / 1 / 3 / 3; margin: 0; font-size: 0.85rem; line-height: 1.25 }
+  .choices { grid-area: 1 / 3 / 3; margin-inline-start: 0.5rem }
 }
