@@ -79,7 +79,7 @@ fn lost_game(level: Level) -> Game {
 
 // These lie on both sides of each size where the layout changes.
 const widths: List<Int> = [320, 390, 567, 568, 667, 699, 700, 999, 1000, 1920]
-const heights: List<Int> = [320, 375, 479, 480, 567, 568, 779, 780, 1080]
+const heights: List<Int> = [320, 375, 479, 480, 539, 540, 568, 779, 780, 1080]
 
 test "the longest results fit every size of window, clear of everything else that can be pressed" {
   set_time_limit(240s)

@@ -34,8 +34,8 @@ p { margin: 0 0 1.1rem; color: var(--mist); text-wrap: balance }
   .lost { --y: 28cqh }
 }
 
-/* On a low stage, the buttons go beside the words. */
-@container (height < 20rem) and (width >= 30rem) {
+/* In a low window, the buttons go beside the words. */
+@media (height < 540px) and (width >= 480px) {
   .ending {
     --x: 50cqw;
     --y: 100cqh;
