@@ -20,8 +20,8 @@ that never strays more than 12 pixels does what a still one does where it began,
 In a dialog, a phone may take a shorter slide for a scroll. Undo is
 free. Hint gives the next move of a shortest win, or says how many moves to take back. A boat that
 it names gets a ring and an arrow, which leave her color, name and number in view. It all works by
-mouse, touch or keyboard, and `?` lists the keys. A key that's held down acts once, except for Undo
-and Redo.
+mouse, touch or keyboard, and `?` lists the keys. A key that's held down acts once, even if the focus
+moves meanwhile. Undo and Redo repeat, and so do Tab, the arrows and typing.
 
 In windows down to 568 by 320, or 320 by 568 upright, the result of a game is wholly in view, and
 covers neither the bars' buttons nor the count of moves.
@@ -71,6 +71,7 @@ These must always hold:
 - A link gives back the very beach that it was made from.
 - Building, keeping, opening or deleting one beach never changes another's score or game.
 - Opening a beach, in any tab and at any moment, never loses a kept beach or an unfinished game.
+- One press, one drag or one held key makes one move at most, apart from Undo and Redo.
 - No game goes past its beach's limit, and none is lost before it.
 - Three stars are given exactly for a win in par, whatever the spare moves.
 

@@ -1,4 +1,5 @@
 // Boats on Rollers: haul a fleet up the beach before the storm comes.
+import browser
 import widgets/dialog
 import widgets/shortcuts
 import widgets/toasts
@@ -51,6 +52,21 @@ live commands = if builder.is_open {
 }
 
 task follow_fingers { taps.listen() }
+
+// A repeat goes to whatever has the focus by then. Space would press a button there once it's let
+// go, and Escape would close another dialog. This listens on the window, since keys never leave a
+// dialog. Stet does the same for Enter.
+task ignore_repeats {
+  window.on_keydown(
+    event => {
+      is_typing = event.target?.as<HTMLInputElement>() is not none
+      if event.repeat and (event.key == "Escape" or (event.key == " " and not is_typing)) {
+        event.prevent_default()
+      }
+    },
+    capture: true,
+  )
+}
 
 fn obey(order: Order) {
   match order {

@@ -1,6 +1,6 @@
 // Keys that are held down while the focus moves.
 import test_tabs { BrowserTab, css, open_blank_tab, wait }
-import ./builder_helpers { build_on_copy, check_draft, keep_draft, saved_texts }
+import ./builder_helpers { build_on_copy, keep_draft, saved_texts }
 import ./page_helpers { carry }
 
 with test_tabs
@@ -67,7 +67,8 @@ fn Scene.set_up(self, tab: BrowserTab) {
     }
     :list => tab.focus(css(".chooser"))
     :keeping | :naming => {
-      _ = check_draft(tab)
+      tab.press("c")
+      wait(1s)
       tab.focus("Keep")
       if self == :naming {
         tab.press("enter")
