@@ -6,7 +6,7 @@ in the fewest that are possible. You can also build your own, choose how soon th
 them, and send them to a friend.
 
     stet run --watch    # serves it at http://127.0.0.1:8080, and needs Node 22.15 or later
-    stet test           # some page tests need Chromium
+    stet test --scripts # the scripts, and some page tests, need Chromium
     stet prove
     stet release        # writes the site to site/dist
 
@@ -15,13 +15,15 @@ It's written in Stet, whose pages are experimental. It has been tried only in Ch
 ## How to play
 
 Press a boat to haul it. Pointing at one first outlines what would move, in red if it can't be done.
-Drag a log with a white outline to carry it, or press it and then press where it should go. A press
-that never strays more than 12 pixels does what a still one does where it began, in the builder too.
-In a dialog, a phone may take a shorter slide for a scroll. Undo is
+Drag a log with a white outline to carry it, or press it and then press where it should go. Undo is
 free. Hint gives the next move of a shortest win, or says how many moves to take back. A boat that
 it names gets a ring and an arrow, which leave her color, name and number in view. It all works by
-mouse, touch or keyboard, and `?` lists the keys. A key that's held down acts once, even if the focus
-moves meanwhile. Undo and Redo repeat, and so do Tab, the arrows and typing.
+mouse, touch or keyboard, and `?` lists the keys.
+
+A press that never strays more than 12 pixels does what a still one does where it began, in the game
+and the builder. In a dialog, a phone may take a shorter slide for a scroll. A key that's held down
+acts once, even if the focus moves meanwhile. The keys for Undo and Redo repeat, and so do Tab, the
+arrows and typing.
 
 In windows down to 568 by 320, or 320 by 568 upright, the result of a game is wholly in view, and
 covers neither the bars' buttons nor the count of moves.
@@ -80,7 +82,8 @@ Boats are named in the order placed, so removing one renames those that came aft
 under hulls, and nothing rolls. An edit is refused, with its reason, if it passes a limit, leaves
 something off the beach, overlaps two things of a kind, or leaves a log across a post. A post that
 isn't between two lanes is off the beach. There's one draft, which lasts until it's kept, cleared or
-replaced by a copy of a beach. Undo takes back any of those, until the page is reloaded.
+replaced by a copy of a beach. Undo takes back any of those, until the page is reloaded or another
+tab edits the draft.
 
 Choose Boat, Log or Post, and press a square. With Move, drag a piece, or press it and then a square.
 With Remove, press it. By keyboard, 1 to 5 choose the tool, the arrows and Enter work the squares, and
@@ -105,15 +108,27 @@ moves it's another beach, with its own name, score and game. Deleting a beach as
 its score and its game. In any tab where it was open, beach 1 opens just as it was left.
 
 **Sharing.** A link holds a beach's name, layout and spare moves after its `#`, so no server sees
-them. It holds no par. Opening it checks the beach, keeps it and opens it. If it's already there, it
-keeps its name, and opens as if it had been chosen from the list. A link that's damaged, passes a
-limit or gets no par changes nothing saved. Either way the beach is then taken out of the address, so
-a reload returns to the beach last played. A par in the browser's storage isn't trusted either: a
-kept beach is checked again before it's played. However many tabs open links at once, each beach is
-kept, and each tab shows its own. They're listed after those that were there, in any order.
+them. It holds no par. Opening it takes the beach out of the address, checks it, and then keeps it
+and opens it. A reload returns to the beach that was last opened or played, in any tab. A beach that's
+already there keeps its name, and opens as if it had been chosen from the list. A link that's damaged,
+passes a limit or gets no par changes nothing saved. A par in the browser's storage isn't trusted
+either: a kept beach is checked again before it's played. However many tabs open links at once, each
+beach is kept, and each tab shows its own. They're listed after those that were there, in any order.
 
 A beach that was kept, or a link that was made, before spare moves could be chosen has 4 of them.
 Such a beach keeps its score and its game, and its link is still the same.
+
+## Limits
+
+- An edit in another tab ends the builder's Undo.
+- A link isn't kept until it's been checked. After a reload, a failure, Stop or another link in the
+  same tab before then, it has to be opened again.
+- A saved list that can't be read is shown as empty, and a saved beach that can't be read is left out.
+- Going back to an older version can lose what it doesn't know of. One from before each beach was
+  saved by itself sees none of the beaches, scores or games that have been saved since.
+- A screen reader isn't told where everything lies in a game.
+- The builder is cramped on a small phone on its side.
+- Mute doesn't stop a sound that's already due.
 
 ## What's proved
 
@@ -160,11 +175,14 @@ These hold for any beach, and not just the twelve. The rules of a move are writt
 - A win earns one to three stars: three exactly when it's within par, whatever the spare moves, and
   one exactly when it uses more than half of them. If the par is right, no win is under it. The pars
   of the twelve are only tested.
-- Recording a win keeps the better of the two scores for that beach, and changes no other.
-- Saving the game on one beach changes no other beach's game. Which game is kept when two tabs have
-  the same beach open isn't proved.
+- Recording a win works out the better of the two scores for that beach, and changes no other.
+- Saving a game or a score, or keeping or deleting a beach, sets only what's filed under that beach's
+  name. The filing itself, in keyed.stet, is only tested.
+- Opening a beach never saves a game. That it shows the game that was moved last, and puts away only
+  a finished one, is only tested.
 - The compiler checks that the page writes to the browser's storage only to record a win, save the
-  game or the draft, keep or delete a beach, enter or leave the builder, or set the mute button.
+  game or the draft, note which beach is open, put a finished game away, keep or delete a beach, enter
+  or leave the builder, or set the mute button.
 
 **Your own beaches**
 
@@ -185,6 +203,7 @@ These hold for any beach, and not just the twelve. The rules of a move are writt
   whatever they're called. Removing one beach's score and game changes no other's.
 - Keeping a layout that's already there with the same spare moves adds nothing, and leaves its order
   of placing alone. Otherwise it's added. Keeping or deleting a beach changes no other on the list.
+  Putting the list together from what's saved is only tested.
 - The page deletes a beach only after a yes to a question. That it's the beach that the question
   named is only tested.
 
@@ -210,7 +229,14 @@ return: indexes and sums that aren't proved safe are checked at run time.
   is a `tested claim`, tried as page tests run.
 - That a press on a hull goes to the boat unless it's inside a log's outline, at a spread of
   positions where a safe boat lies on logs.
-- That holding a key on a boat, a log or a marked place does just what one press does.
+- That holding a key on a boat, a log or a marked place does just what one press does, and so does
+  holding one while the focus moves to the result or a dialog.
+- That a press which slips does what a still one does, at random places in three sizes of window, and
+  that no press or drag makes two moves. A script tries taps in a browser that has a phone's own limit.
+- That the result is in view and clear of the bars' buttons, in some 80 sizes of window.
+- That tabs which act at the same moment lose no beach, score or game. A test stages that for each
+  kind of save, and a script opens links at once in a real browser. Random sessions in two tabs are
+  compared with a model of which game is kept.
 - That the page asks for a log to be laid down exactly when it can be, and that a marked place with
   the focus shows where the log would end up. Both are compared with the slow model.
 - That a haul's outline, a log's marked places and the animation match the move, on random beaches.
@@ -222,7 +248,8 @@ return: indexes and sums that aren't proved safe are checked at run time.
 - That the page never changes one beach's score or game for another's sake. Random sessions of
   keeping, following links, playing and deleting are compared with a model. Some of their beaches
   differ only in their spare moves.
-- That a beach, a score, a game and a link from before spare moves could be chosen still open, with 4.
+- That a beach, a score, a game and a link from before spare moves could be chosen still open, with 4,
+  and that what earlier versions saved keeps its order, and can be renamed and deleted.
 - Building, checking, keeping, choosing spare moves, deleting and sharing on the page, by examples,
   some with two tabs.
 - The rest of the page, by examples: dragging, the words, the marks for refusals and the phone's
@@ -233,11 +260,11 @@ Tests measure that a hinted boat's mark lies clear of her. That it's easy to see
 pictures.
 
 Nobody has listened to the sounds. The tests only check that the mute button is remembered. Nor has
-anyone tried a screen reader. The tests check that a standstill is told of in a live region.
+anyone tried a real phone or a screen reader. The tests check that a standstill is told of in a live region.
 
 ## The code
 
-It's all in site/src.
+It's all in site/src, apart from two scripts in site/test that drive the built page in Chromium.
 
 | Files | What they have |
 |-|-|
@@ -247,7 +274,9 @@ It's all in site/src.
 | levels, chart, solver, hint | The beaches, drawn as text, and the search for a shortest win |
 | design, challenge, rating, shelf, link | Your own beaches: their layouts, spare moves and pars, the list of them and their links |
 | geometry, motion, aim, forecast, words | Plain functions that work out what to show |
-| play, hand, progress, sound, commands | The page's state, and its keys |
+| play, hand, sound, commands | The page's state, and its keys |
+| progress, keyed | What the browser keeps |
+| pressing, taps | What counts as a press, on a picture and on a button |
 | builder, dragging, opening | The builder's state, and the ways into a beach |
 | app, views/ | The HTML and the SVG, with a style sheet beside each view |
 

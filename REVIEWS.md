@@ -1,5 +1,8 @@
 # Reviews
 
+The five bugs below have been fixed. The questions were settled as the program stood, apart from the
+tab that's behind, which now catches up. README.md gives the limits.
+
 ## 2027-01-09, at 68d1bfe
 
 Tried on the built site in Chromium, by real mouse, touch and key events:
