@@ -3,9 +3,9 @@
 import json { Json }
 import storage
 import ./challenge { Challenge, SpareMoves }
+import ./keyed { per_beach }
 import ./levels { Level, levels }
 import ./moves { Move }
-import ./keyed { per_beach }
 import ./rating { Rated }
 import ./shelf { Kept, Name, Shelf, Shelved, place_for }
 
@@ -124,6 +124,8 @@ pub fn put_away(level: Level) {
 }
 
 pub fn save_attempt(level: Level, moves: [Move]) {
+  claim keyed.per_beach.set<List<Move>>(level.saved_name(), some(moves)) called
+
   // Playing on one beach never costs anyone their game on another.
   claim before keyed.per_beach.set(name, _) { name == level.saved_name() }
 
