@@ -57,15 +57,12 @@ task follow_fingers { taps.listen() }
 // go, and Escape would close another dialog. This listens on the window, since keys never leave a
 // dialog. Stet does the same for Enter.
 task ignore_repeats {
-  window.on_keydown(
-    event => {
-      is_typing = event.target?.as<HTMLInputElement>() is not none
-      if event.repeat and (event.key == "Escape" or (event.key == " " and not is_typing)) {
-        event.prevent_default()
-      }
-    },
-    capture: true,
-  )
+  window.on_keydown(event => {
+    is_typing = event.target?.as<HTMLInputElement>() is not none
+    if event.repeat and (event.key == "Escape" or (event.key == " " and not is_typing)) {
+      event.prevent_default()
+    }
+  }, capture: true)
 }
 
 fn obey(order: Order) {

@@ -37,13 +37,7 @@ fn finish(event: TouchEvent) {
   if safe_slip < ended.slip <= most_slip and event.cancelable {
     // This stops the browser's own click, if it would have sent one.
     event.prevent_default()
-    press(ended.button)
+    ended.button.focus()
+    if ended.button.matches(":focus") { Window.click_match(":focus", 0) }
   }
-}
-
-action press(button: HTMLElement) {
-  overlap if running
-
-  button.focus()
-  await button.click()
 }
