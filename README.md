@@ -178,8 +178,8 @@ These hold for any beach, and not just the twelve. The rules of a move are writt
 - Recording a win works out the better of the two scores for that beach, and changes no other.
 - Saving a game or a score, or keeping or deleting a beach, sets only what's filed under that beach's
   name. The filing itself, in keyed.stet, is only tested.
-- Opening a beach never saves a game. That it shows the game that was moved last, and puts away only
-  a finished one, is only tested.
+- The step that opens a chosen or linked beach never saves a game. That it shows the game that was
+  moved last, and puts away only a finished one, is only tested.
 - The compiler checks that the page writes to the browser's storage only to record a win, save the
   game or the draft, note which beach is open, put a finished game away, keep or delete a beach, enter
   or leave the builder, or set the mute button.
@@ -196,7 +196,7 @@ These hold for any beach, and not just the twelve. The rules of a move are writt
   placing, and no game on it is won in fewer. One that "can't be won in 15 moves" can't be. That a
   beach gets an answer, and isn't just called too big, is only tested.
 - A kept beach is played with its true par, whatever par was saved, and with its own spare moves. Its
-  limit is the two together. That the page opens it in no other way is only tested.
+  limit is the two together. That the page never plays it with any other par is only tested.
 - A link reads back as the very name, layout and spare moves that it was made from, in the same order
   of placing. That nothing else reads as a beach is checked on every call, by making the link again.
 - Two of your beaches share a score and a game exactly when they have the same layout and spare moves,
