@@ -1,14 +1,6 @@
-import test_tabs { BrowserTab, css, open_tab, wait }
+import test_tabs { BrowserTab, css, wait }
 import ./design { Design, Piece }
 import ./page_helpers { carry, position, press, status }
-
-// Sound would move a test to Chromium, which takes much longer.
-pub fn open_muted(browser: Str = "") -> BrowserTab {
-  tab = open_tab("/", browser: browser)
-  tab.set_frame_rate(3)
-  if tab.attribute("Mute", "aria-pressed") == "false" { tab.click("Mute") }
-  tab
-}
 
 pub fn enter_builder(tab: BrowserTab) {
   tab.click(css(".chooser"))
@@ -87,11 +79,6 @@ pub fn delete(tab: BrowserTab, name: Str) {
   tab.click("Delete {name}")
   tab.click(css(".confirm .danger"))
   tab.click("Close")
-}
-
-// Everything that the browser has saved, with its key.
-pub fn saved_texts(tab: BrowserTab) -> List<(Text, Text?)> {
-  tab.stored_keys(:local).map(key => (key, tab.stored(:local, key)))
 }
 
 pub fn begin_lee_shore(tab: BrowserTab) {

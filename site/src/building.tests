@@ -1,15 +1,15 @@
-import test_tabs { BrowserTab, css, open_blank_tab, wait }
-import ./builder_helpers { build, enter_builder, expect_shown, open_muted, place, square_for }
+import test_tabs { BrowserTab, css, wait }
+import ./builder_helpers { build, enter_builder, expect_shown, place, square_for }
 import ./design { Design, design_of }
 import ./designs { boat, built, lee_shore, log, post, tangle }
 import ./levels { levels }
-import ./page_helpers { moves_left, press, status }
+import ./page_helpers { moves_left, open_page, press, status }
 
 with test_tabs
 
 test "the builder starts empty, and its draft survives a reload" {
   design = each(lee_shore(), tangle())
-  tab = open_muted()
+  tab = open_page()
   enter_builder(tab)
   expect_shown(tab, Design.empty())
   build(tab, design)
@@ -24,7 +24,7 @@ test "the builder starts empty, and its draft survives a reload" {
 }
 
 test "a refused edit gives its reason, and isn't a step to undo" {
-  tab = open_muted()
+  tab = open_page()
   build(tab, lee_shore())
   place(tab, post(1, 2))
   expect status(tab) == "You put the post between lanes 1 and 2, row 2."
@@ -43,7 +43,7 @@ test "a refused edit gives its reason, and isn't a step to undo" {
 }
 
 test "pointing at a square outlines the piece, in red if it would be refused" {
-  tab = open_muted()
+  tab = open_page()
   enter_builder(tab)
   tab.hover("Put it in lane 1, row 13")
   expect tab.count(css(".proposed")) == 1 and tab.count(css(".proposed.refused")) == 0
@@ -52,7 +52,7 @@ test "pointing at a square outlines the piece, in red if it would be refused" {
 }
 
 test "a copy shows a beach as it starts, and neither it nor the builder's keys touch the game" {
-  tab = open_muted()
+  tab = open_page()
   press(tab, "Haul Puffin")
   build(tab, lee_shore())
   tab.press("b")
@@ -67,7 +67,7 @@ test "a copy shows a beach as it starts, and neither it nor the builder's keys t
 }
 
 test "two tabs build one draft, and neither undoes the other's work" {
-  (first, second) = (open_muted(), open_muted())
+  (first, second) = (open_page(), open_page())
   for tab in [first, second] { enter_builder(tab) }
   place(first, boat(1, 1, 4))
   place(second, log(2, 1))
@@ -76,7 +76,7 @@ test "two tabs build one draft, and neither undoes the other's work" {
 }
 
 test "a saved draft that breaks the rules isn't shown" {
-  tab = open_muted()
+  tab = open_page()
   enter_builder(tab)
   tab.store(:local, "draft", `{"lanes":2,"pieces":[{"kind":"boat","lane":0,"row":15,"length":4}]}`)
   tab.reload()
@@ -85,7 +85,7 @@ test "a saved draft that breaks the rules isn't shown" {
 
 test "Lee Shore can be built by the keyboard alone" {
   set_time_limit(120s)
-  tab = open_muted()
+  tab = open_page()
   tab.press("b")
   tab_to(tab, "Build a beach")
   tab.press("enter")
@@ -111,10 +111,7 @@ fn tab_to(tab: BrowserTab, target: Str, key: Str = "tab") {
 
 test "Lee Shore can be built by touch alone, on a phone" {
   set_time_limit(120s)
-  tab = open_blank_tab()
-  tab.add_touch_screen()
-  tab.resize(390, 800)
-  tab.visit("/")
+  tab = open_page(window: (390, 800), is_touch: true)
   tab.tap(css(".chooser"))
   tab.tap("Build a beach")
   tab.type("Length", "6 long")

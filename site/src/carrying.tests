@@ -1,6 +1,6 @@
-import test_tabs { BrowserTab, css, open_blank_tab, open_tab, wait }
+import test_tabs { BrowserTab, css, open_tab, wait }
 import ./page_helpers {
-  carry, choose_beach, log_rows, moves_left, point_at_row, press, status, sterns,
+  carry, choose_beach, log_rows, moves_left, open_page, point_at_row, press, status, sterns,
 }
 
 with test_tabs
@@ -96,9 +96,7 @@ test "a log that's dropped off the beach, or would only roll back, goes back whe
 }
 
 test "a finger drags a log, and a drag that's interrupted puts it back" {
-  tab = open_blank_tab()
-  tab.add_touch_screen()
-  tab.visit("/")
+  tab = open_page(is_touch: true, has_sound: true)
   handle = "Pick up the log in lane 1, row 6"
   tab.finger_down(handle, 20.0, 40.0)
   tab.finger_move(css(".plan"), 178.0, 228.0)

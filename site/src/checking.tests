@@ -1,12 +1,12 @@
 import test_tabs { css, wait }
-import ./builder_helpers { build, check_draft, enter_builder, open_muted, place }
+import ./builder_helpers { build, check_draft, enter_builder, place }
 import ./designs { lee_shore, log, tangle }
-import ./page_helpers { position, status }
+import ./page_helpers { open_page, position, status }
 
 with test_tabs
 
 test "Check gives the par or the first fault, and marks the boat or the logs at fault" {
-  tab = open_muted()
+  tab = open_page()
   enter_builder(tab)
   expect check_draft(tab) == "Add a boat that's below the tide mark."
   build(tab, lee_shore())
@@ -46,7 +46,7 @@ test "Check gives the par or the first fault, and marks the boat or the logs at 
 
 test "an edit in the middle of a check means that its answer never comes" {
   set_time_limit(120s)
-  tab = open_muted()
+  tab = open_page()
   build(tab, tangle())
   expect check_draft(tab) == "It can't be won in 15 moves."
   tab.click("Remove")
@@ -58,7 +58,7 @@ test "an edit in the middle of a check means that its answer never comes" {
 }
 
 test "a check can be stopped, and started again" {
-  tab = open_muted()
+  tab = open_page()
   build(tab, lee_shore())
   tab.click("Check")
   tab.click("Stop")
@@ -68,7 +68,7 @@ test "a check can be stopped, and started again" {
 }
 
 test "an edit in another tab discards the answer too" {
-  (first, second) = (open_muted(), open_muted())
+  (first, second) = (open_page(), open_page())
   build(first, lee_shore().after(:remove(6)))
   _ = check_draft(first)
   expect first.count(css(".bare-half")) == 1

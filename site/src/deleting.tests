@@ -1,9 +1,7 @@
 import test_tabs { BrowserTab, css }
-import ./builder_helpers {
-  build_on_copy, choose_own, delete, keep, keep_draft, listing, open_muted, saved_texts,
-}
+import ./builder_helpers { build_on_copy, choose_own, delete, keep, keep_draft, listing }
 import ./designs { lee_shore }
-import ./page_helpers { moves_left, press, win_first_beach }
+import ./page_helpers { moves_left, open_page, press, saved_texts, win_first_beach }
 
 with test_tabs
 
@@ -14,7 +12,7 @@ fn keep_first_drops(tab: BrowserTab) {
 
 test "a copy of beach 1 shares nothing with it, even by the same name" {
   set_time_limit(120s)
-  tab = open_muted()
+  tab = open_page()
   press(tab, "Haul Puffin")
   keep_first_drops(tab)
   expect moves_left(tab) == "9 moves left"
@@ -31,7 +29,7 @@ test "a copy of beach 1 shares nothing with it, even by the same name" {
 }
 
 test "deleting asks first" {
-  tab = open_muted()
+  tab = open_page()
   keep_first_drops(tab)
   before = saved_texts(tab)
   tab.click(css(".chooser"))
@@ -43,7 +41,7 @@ test "deleting asks first" {
 
 test "beach 1's game isn't restarted when a deletion opens it, even if it's over" {
   set_time_limit(120s)
-  tab = open_muted()
+  tab = open_page()
   win_first_beach(tab)
   keep_first_drops(tab)
   delete(tab, "First Drops")
@@ -53,7 +51,7 @@ test "beach 1's game isn't restarted when a deletion opens it, even if it's over
 
 test "a tab follows another's renaming or deleting of the beach that it has open" {
   set_time_limit(120s)
-  (first, second) = (open_muted(), open_muted())
+  (first, second) = (open_page(), open_page())
   keep(first, "Lee Shore", lee_shore())
   choose_own(second, 1)
   press(second, "Haul Puffin")

@@ -1,9 +1,11 @@
 import test_tabs { BoundingBox, BrowserTab, css, open_tab, wait }
-import ./builder_helpers { keep, open_muted }
+import ./builder_helpers { keep }
 import ./design { design_of }
 import ./designs { maze }
 import ./levels { levels }
-import ./page_helpers { carry_the_log, choose_beach, follow_hint, position, press, status }
+import ./page_helpers {
+  carry_the_log, choose_beach, follow_hint, open_page, position, press, status,
+}
 
 with test_tabs
 
@@ -32,11 +34,7 @@ test "a hint says when it's too late, and taking back that many moves mends it" 
 test "following the hints wins every beach in par" {
   set_time_limit(120s)
   number = each(1..=12)
-  tab = open_tab("/")
-  tab.set_frame_rate(3)
-
-  // Sound would move these twelve games to Chromium, which takes ten times as long.
-  tab.click("Mute")
+  tab = open_page()
   choose_beach(tab, number)
   par = levels[number - 1].par
   for _ in 0..par { follow_hint(tab) }
@@ -80,10 +78,7 @@ fn expect_pointed_at(tab: BrowserTab, boat: Int) {
 test "a mark surrounds just the boat that the hint names, and no part of it lies on her" {
   set_time_limit(120s)
   (width, is_motion_reduced) = each((1280, false), (390, true))
-  tab = open_tab("/")
-  tab.resize(width, 800)
-  tab.set_reduced_motion(is_motion_reduced)
-  tab.set_frame_rate(3)
+  tab = open_page(window: (width, 800), is_motion_reduced: is_motion_reduced, has_sound: true)
   var marked = Set<Text>()
   for number in [4, 11] {
     choose_beach(tab, number)
@@ -104,7 +99,7 @@ test "a mark surrounds just the boat that the hint names, and no part of it lies
 
 test "a long search for a hint goes on in the background, until the game changes" {
   set_time_limit(120s)
-  tab = open_muted()
+  tab = open_page()
   keep(tab, "Large", design_of(levels[9].beach()))
   tab.press("h")
   expect status(tab) == "Looking for a hint…"
@@ -117,7 +112,7 @@ test "a long search for a hint goes on in the background, until the game changes
 
 test "Hint says when it can't see that far" {
   set_time_limit(240s)
-  tab = open_muted()
+  tab = open_page()
   keep(tab, "Maze", maze())
   tab.press("1")
   press(tab, "Hint")

@@ -1,18 +1,9 @@
 // Keys that are held down while the focus moves.
-import test_tabs { BrowserTab, css, open_blank_tab, wait }
-import ./builder_helpers { build_on_copy, keep_draft, saved_texts }
-import ./page_helpers { carry }
+import test_tabs { BrowserTab, css, wait }
+import ./builder_helpers { build_on_copy, keep_draft }
+import ./page_helpers { carry, open_page, saved_texts }
 
 with test_tabs
-
-fn open_browser(name: Str, is_reduced: Bool) -> BrowserTab {
-  tab = open_blank_tab(browser: name)
-  tab.set_reduced_motion(is_reduced)
-  tab.set_frame_rate(3)
-  tab.store(:local, "muted", "true")
-  tab.visit("/")
-  tab
-}
 
 fn hold(tab: BrowserTab, key: Str) {
   tab.key_down(key)
@@ -41,7 +32,7 @@ fn come_to_last_haul(tab: BrowserTab, will_win: Bool) {
 
 test "holding Space on the last haul leaves the result showing, and a new press goes on" {
   set_time_limit(120s)
-  tab = open_browser("held", each(false, true))
+  tab = open_page(browser: "held", is_motion_reduced: each(false, true))
   will_win = each(true, false)
   come_to_last_haul(tab, will_win)
   hold(tab, "space")
@@ -90,7 +81,10 @@ test "wherever the focus goes meanwhile, a held key does just what one press doe
   set_time_limit(240s)
   scene = Scene.all[each(0..Scene.all.size)]
   key = if scene == :deleting { each("escape", "space", "enter") } else { each("space", "enter") }
-  (pressed, held) = (open_browser("pressed", true), open_browser("held", true))
+  (pressed, held) = (
+    open_page(browser: "pressed", is_motion_reduced: true),
+    open_page(browser: "held", is_motion_reduced: true),
+  )
   for tab in [pressed, held] { scene.set_up(tab) }
   before = pressed.screen()
   pressed.press(key)
@@ -100,7 +94,7 @@ test "wherever the focus goes meanwhile, a held key does just what one press doe
 }
 
 test "a key that's held while a dialog is opened some other way presses nothing in it" {
-  tab = open_browser("held", true)
+  tab = open_page(browser: "held", is_motion_reduced: true)
   key = each("space", "enter")
   tab.focus("Haul Puffin")
   tab.key_down(key)

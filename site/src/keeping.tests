@@ -2,19 +2,21 @@ import json
 import test_tabs { css, wait }
 import ./builder_helpers {
   begin_lee_shore, build, build_on_copy, check_draft, choose_own, enter_builder, expect_shown, keep,
-  keep_draft, listing, open_muted, place, win_lee_shore,
+  keep_draft, listing, place, win_lee_shore,
 }
 import ./design { Design, design_of }
 import ./designs { boat, built, lee_shore, log, long_haul, sparing }
 import ./levels { levels }
 import ./link { Shared, fragment_for }
-import ./page_helpers { choose_beach, follow_hint, log_rows, moves_left, position, press, sterns }
+import ./page_helpers {
+  choose_beach, follow_hint, log_rows, moves_left, open_page, position, press, sterns,
+}
 import ./shelf { Kept, Shelf, Shelved }
 
 with test_tabs
 
 test "only a draft whose check gave a par can be kept, and only under a fit name" {
-  tab = open_muted()
+  tab = open_page()
   build(tab, lee_shore())
   expect tab.is_disabled("Keep")
   expect check_draft(tab) == "Par 7." and not tab.is_disabled("Keep")
@@ -36,7 +38,7 @@ test "only a draft whose check gave a par can be kept, and only under a fit name
 
 test "a kept beach plays as the twelve do, and keeping it again only renames it" {
   set_time_limit(120s)
-  tab = open_muted()
+  tab = open_page()
   keep(tab, "Lee Shore", lee_shore())
   expect moves_left(tab) == "11 moves left" and tab.texts(css(".chooser")) == ["Lee Shore"]
   win_lee_shore(tab)
@@ -72,7 +74,7 @@ test "following Hint wins a beach of par 15, and one of par 1" {
     (built(1, [boat(1, 8, 11), log(1, 9), log(1, 11)]), 1, "1 move"),
   )
 
-  tab = open_muted()
+  tab = open_page()
   keep(tab, "Mine", design)
   expect moves_left(tab) == "{par + 4} moves left"
   for _ in 0..par { follow_hint(tab) }
@@ -81,7 +83,7 @@ test "following Hint wins a beach of par 15, and one of par 1" {
 }
 
 test "a saved par that has been tampered with isn't played to" {
-  tab = open_muted()
+  tab = open_page()
   beaches = [lee_shore(), long_haul(1)].map(design => Kept { name: "Forged", design, par: 2 })
   tab.store(:local, "beaches", json.encode(Shelf { beaches }))
   choose_own(tab, 2)
@@ -93,7 +95,7 @@ test "a saved par that has been tampered with isn't played to" {
 
 test "while a large beach is being opened no key moves a boat, and it can be stopped or left" {
   set_time_limit(120s)
-  tab = open_muted()
+  tab = open_page()
   press(tab, "Haul Puffin")
   keep(tab, "Large", design_of(levels[9].beach()))
   tab.reload()
@@ -116,7 +118,7 @@ test "while a large beach is being opened no key moves a boat, and it can be sto
 
 test "keeping a beach empties the draft, unless the beach couldn't be saved" {
   is_full = each(false, true)
-  tab = open_muted()
+  tab = open_page()
   build(tab, lee_shore())
   tab.set_storage_full(is_full)
   keep_draft(tab, "Lee Shore")
@@ -126,7 +128,7 @@ test "keeping a beach empties the draft, unless the beach couldn't be saved" {
 }
 
 test "a beach that couldn't be saved is saved along with the next, once there's room" {
-  tab = open_muted()
+  tab = open_page()
   build_on_copy(tab, "First Drops")
   tab.set_storage_full(true)
   keep_draft(tab, "Ebb")
@@ -139,7 +141,7 @@ test "a beach that couldn't be saved is saved along with the next, once there's 
 }
 
 test "if two tabs keep one layout at once in different orders, a game goes by the one that's kept" {
-  tab = open_muted()
+  tab = open_page()
   tab.visit("/#{fragment_for(Shared { name: "Ebb", challenge: sparing(4, lee_shore()) })}")
   design = built(2, lee_shore().pieces.reversed())
   theirs = Shelved { kept: Kept { name: "Flood", design, par: 7 }, place: 1 }

@@ -1,6 +1,6 @@
 import random
 import test_tabs { BrowserTab, css, open_tab, role, wait }
-import ./page_helpers { carry_the_log, choose_beach, moves_left, press, status }
+import ./page_helpers { carry_the_log, choose_beach, moves_left, open_page, press, status }
 import ./reading_back { expect_counted, expect_drawn, saved_game }
 
 with test_tabs
@@ -42,8 +42,7 @@ test "help opens with its four pictures, and keeps the keys from the game behind
 
 test "random presses never break the page, or set it at odds with the saved game" {
   set_time_limit(240s)
-  tab = open_tab("/")
-  tab.set_frame_rate(3)
+  tab = open_page(has_sound: true)
   choose_beach(tab, 8)
   var most_moves = 0
   for _ in 0..12 {
@@ -102,13 +101,8 @@ test "holding Z or Y goes on undoing or redoing" {
 test "on anything on the beach, holding any other key does just what one press does" {
   set_time_limit(120s)
   number = each(1, 4, 6, 11)
-  (pressed, held) = (open_tab("/"), open_tab("/", browser: "other"))
-  for tab in [pressed, held] {
-    tab.set_frame_rate(3)
-    tab.click("Mute")
-    choose_beach(tab, number)
-  }
-
+  (pressed, held) = (open_page(), open_page(browser: "other"))
+  for tab in [pressed, held] { choose_beach(tab, number) }
   var rng = random.new(number)
   keys: List<Text> = ["enter", "enter", "space", "space", "1", "2", "3", "h", "r", "escape"]
   for _ in 0..40 {

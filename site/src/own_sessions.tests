@@ -1,13 +1,13 @@
 // Keeps, opens, plays and deletes beaches at random, and compares what's saved with a model.
 import random
 import test_tabs { BrowserTab, wait }
-import ./builder_helpers { choose_own, delete, keep, listing, open_muted, storms }
+import ./builder_helpers { choose_own, delete, keep, listing, storms }
 import ./challenge { Challenge, SpareMoves }
 import ./design { Design }
 import ./designs { boat, built, log, sparing }
 import ./levels { levels }
 import ./link { Shared, fragment_for }
-import ./page_helpers { choose_beach, moves_left }
+import ./page_helpers { choose_beach, moves_left, open_page }
 import ./reading_back { saved_moves }
 
 with test_tabs
@@ -78,7 +78,7 @@ fn Model.expect_agrees(self, tab: BrowserTab) {
 test "whatever is done with one beach, every other keeps its score and its game" {
   set_time_limit(240s)
   var rng = random.new(each(0..3)), model = Model {}
-  tab = open_muted()
+  tab = open_page()
   tab.store(:local, "scores", `{"best":{"First Drops":6}}`)
   choose_beach(tab, 1)
   for turn in 0..40 {

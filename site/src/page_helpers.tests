@@ -1,4 +1,30 @@
-import test_tabs { BrowserTab, css, role, wait }
+import test_tabs { BrowserTab, css, open_blank_tab, wait }
+
+// Opens the page in a new tab, once `saved` is in its browser's storage. Few frames make a test
+// quick, and so does silence, since sound would move it to Chromium.
+pub fn open_page(
+  browser: Str = "tab",
+  window: (Int, Int)? = none,
+  is_touch: Bool = false,
+  is_motion_reduced: Bool = false,
+  has_sound: Bool = false,
+  saved: List<(Text, Text?)> = [],
+) -> BrowserTab {
+  tab = open_blank_tab(browser: browser)
+  if window is some((width, height)) { tab.resize(width, height) }
+  if is_touch { tab.add_touch_screen() }
+  if is_motion_reduced { tab.set_reduced_motion(true) }
+  tab.set_frame_rate(3)
+  if not has_sound { tab.store(:local, "muted", "true") }
+  for (key, text) in saved { tab.store(:local, key, text) }
+  tab.visit("/")
+  tab
+}
+
+// Everything that the browser has saved, with its key.
+pub fn saved_texts(tab: BrowserTab) -> List<(Text, Text?)> {
+  tab.stored_keys(:local).map(key => (key, tab.stored(:local, key)))
+}
 
 // The x and y of the nth piece that matches, counting from 1.
 pub fn position(tab: BrowserTab, kind: Str, number: Int, within: Str = "") -> (F64, F64) {

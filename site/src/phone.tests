@@ -1,21 +1,14 @@
-import test_tabs { BrowserTab, css, open_blank_tab, wait }
+import test_tabs { css, wait }
 import ./builder_helpers { keep }
 import ./designs { long_haul }
-import ./page_helpers { choose_beach, moves_left, status, sterns }
+import ./page_helpers { choose_beach, moves_left, open_page, status, sterns }
 
 with test_tabs
 
-fn open_phone() -> BrowserTab {
-  tab = open_blank_tab()
-  tab.add_touch_screen()
-  tab.resize(360, 680)
-  tab.set_frame_rate(3)
-  tab.visit("/")
-  tab
-}
+const phone = (360, 680)
 
 test "on a phone, a tap hauls a boat up the screen" {
-  tab = open_phone()
+  tab = open_page(window: phone, is_touch: true, has_sound: true)
   before = tab.bounding_box("Haul Puffin")
   tab.tap("Haul Puffin")
   wait(2s)
@@ -24,7 +17,7 @@ test "on a phone, a tap hauls a boat up the screen" {
 }
 
 test "on a phone, a log is dropped in the lane and the row that the finger is over" {
-  tab = open_phone()
+  tab = open_page(window: phone, is_touch: true, has_sound: true)
   choose_beach(tab, 7)
   tab.finger_down("Pick up the log in lane 1, row 7", 20.0, 10.0)
 
@@ -37,7 +30,7 @@ test "on a phone, a log is dropped in the lane and the row that the finger is ov
 }
 
 test "everything fits a phone, whichever way it's turned" {
-  tab = open_phone()
+  tab = open_page(window: phone, is_touch: true, has_sound: true)
   choose_beach(tab, 5)
   for (width, height) in [(360, 680), (740, 360)] {
     tab.resize(width, height)
@@ -51,7 +44,7 @@ test "everything fits a phone, whichever way it's turned" {
 
 test "the longest name and the highest limit fit every size of window" {
   set_time_limit(120s)
-  tab = open_phone()
+  tab = open_page(window: phone, is_touch: true, has_sound: true)
   keep(tab, "W".repeat(24), long_haul(9), spare_moves: 8)
   expect moves_left(tab) == "23 moves left"
   for (width, height) in [

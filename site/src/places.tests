@@ -1,5 +1,6 @@
 // Lifts every log at a spread of positions, and compares what's offered with the slow model.
-import test_tabs { BrowserTab, css, open_tab }
+import test_tabs { css, open_tab }
+import ./aim { carry_to, destinations }
 import ./beach { Beach }
 import ./carry { is_pinned }
 import ./forecast { landing }
@@ -7,7 +8,6 @@ import ./helpers { every_move }
 import ./levels { levels }
 import ./model { model_of }
 import ./page_helpers { position, status }
-import ./aim { carry_to, destinations }
 import ./positions { open_game, reachable_games, spread_of }
 
 with test_tabs

@@ -1,6 +1,6 @@
 import test_tabs { css, open_tab }
 import ./page_helpers {
-  choose_beach, carry, moves_left, point_at_row, position, press, win_first_beach,
+  carry, choose_beach, moves_left, open_page, point_at_row, position, press, win_first_beach,
 }
 
 with test_tabs
@@ -38,8 +38,7 @@ test "a haul that would tip the boat marks the half that would be bare" {
 }
 
 test "a haul that would ram the boat ahead is marked where the two would meet" {
-  tab = open_tab("/")
-  tab.click("Mute")
+  tab = open_page()
   choose_beach(tab, 4)
   for boat in ["Selkie", "Puffin", "Puffin"] { press(tab, "Haul {boat}") }
   carry(tab, "lane 1, row 9", "lane 1, row 2")

@@ -1,8 +1,8 @@
-import test_tabs { BrowserTab, css, open_blank_tab, wait }
-import ./builder_helpers { build, enter_builder, expect_shown, open_muted }
+import test_tabs { BrowserTab, css, wait }
+import ./builder_helpers { build, enter_builder, expect_shown }
 import ./design { Design }
 import ./designs { boat, built, log, post }
-import ./page_helpers { status }
+import ./page_helpers { open_page, status }
 
 with test_tabs
 
@@ -14,7 +14,7 @@ fn start() -> Design {
 }
 
 fn with_tool(tool: Str) -> BrowserTab {
-  tab = open_muted()
+  tab = open_page()
   build(tab, start())
   tab.click(tool)
   tab
@@ -76,10 +76,7 @@ test "Escape or an undo in the middle of a drag ends it" {
 
 test "on a phone, a finger drags a boat up the screen, and taps a log to move or remove it" {
   set_time_limit(120s)
-  tab = open_blank_tab()
-  tab.add_touch_screen()
-  tab.resize(390, 800)
-  tab.visit("/")
+  tab = open_page(window: (390, 800), is_touch: true)
   build(tab, start())
   tab.tap("Move")
   tab.tap("Move {loaded_log}")
@@ -103,7 +100,7 @@ test "removing a boat renames the next, and a log can be taken from under a hull
 }
 
 test "a piece in hand is let go if another tab changes the draft" {
-  (first, second) = (with_tool("Move"), open_muted())
+  (first, second) = (with_tool("Move"), open_page())
   first.click("Move {loaded_log}")
   enter_builder(second)
   second.click("Clear")

@@ -1,21 +1,11 @@
-import test_tabs { BoundingBox, BrowserTab, css, open_blank_tab, role, wait }
+import test_tabs { BoundingBox, BrowserTab, css, role, wait }
 import ./game { Game, replay }
 import ./levels { Level, levels }
-import ./page_helpers { carry }
+import ./page_helpers { carry, open_page }
 import ./positions { open_game }
 import ./solver { possible_steps, shortest_rescue }
 
 with test_tabs
-
-fn open_phone() -> BrowserTab {
-  tab = open_blank_tab()
-  tab.add_touch_screen()
-  tab.set_reduced_motion(true)
-  tab.set_frame_rate(3)
-  tab.store(:local, "muted", "true")
-  tab.visit("/")
-  tab
-}
 
 fn is_inside(box: BoundingBox, outer: BoundingBox) -> Bool {
   outer.x <= box.x
@@ -40,7 +30,7 @@ fn expect_result_fits(tab: BrowserTab, width: Int, height: Int) {
 
 test "on a small phone, a win or a loss leaves the buttons and the count of moves clear" {
   set_time_limit(120s)
-  tab = open_phone()
+  tab = open_page(is_touch: true, is_motion_reduced: true)
   if each(true, false) {
     for _ in 0..2 { tab.press("1") }
     carry(tab, "lane 1, row 1", "lane 1, row 10")
@@ -85,7 +75,7 @@ test "the longest results fit every size of window, clear of everything else tha
   set_time_limit(240s)
   (level, is_won) = (levels[11], each(true, false))
   game = if is_won { won_game(level) } else { lost_game(level) }
-  tab = open_phone()
+  tab = open_page(is_touch: true, is_motion_reduced: true)
   open_game(tab, level, game)
   if is_won and game.moves.last() is some(:haul(boat)) {
     // The winning haul's long report takes room from the beach.

@@ -3,12 +3,12 @@
 // start, and then what they all wrote is put together.
 import json
 import random
-import test_tabs { BrowserTab, css, open_blank_tab, wait }
-import ./builder_helpers { build_on_copy, choose_own, delete, keep_draft, open_muted }
+import test_tabs { BrowserTab, css, wait }
+import ./builder_helpers { build_on_copy, choose_own, delete, keep_draft }
 import ./challenge { Challenge, SpareMoves }
 import ./designs { boat, built, log, sparing }
 import ./link { Shared, fragment_for }
-import ./page_helpers { choose_beach, moves_left }
+import ./page_helpers { choose_beach, moves_left, open_page, saved_texts }
 import ./progress { Attempt }
 import ./shelf { Kept, Shelf }
 
@@ -62,31 +62,17 @@ fn Deed.run(self, tab: BrowserTab) {
   }
 }
 
-data Saved { texts: Map<Text, Text?> }
+// All that a browser has saved, by key.
+type Saved = List<(Text, Text?)>
 
-fn saved_by(tab: BrowserTab) -> Saved {
-  Saved { texts: Map.of(tab.stored_keys(:local), key => (key, tab.stored(:local, key))) }
-}
-
-fn Saved.text(self, key: Str) -> Text? { try @texts.get(key) }
-
-// Writes or removes each key that's different in `after`.
-fn Saved.apply(edit self, before: Saved, after: Saved) {
-  for key in before.texts.keys() + after.texts.keys() {
-    if after.text(key) != before.text(key) { @texts[key] = after.text(key) }
-  }
-}
-
-fn Saved.open(self, browser: Str) -> BrowserTab {
-  tab = open_blank_tab(browser: browser)
-  for key, text in @texts { tab.store(:local, key, text) }
-  tab.set_frame_rate(3)
-  tab.visit("/")
-  tab
+// What has to be written or removed to turn one into the other.
+fn writes_between(before: Saved, after: Saved) -> Saved {
+  removed = before.filter(((key, _)) => not after.any(it => it.0 == key))
+  after.filter(it => not before.has(it)) + removed.map(((key, _)) => (key, none))
 }
 
 fn start_by_playing() -> Saved {
-  tab = open_muted()
+  tab = open_page()
   for own in Own.all {
     hauls = own.hauls else continue
     Deed.follow(own).run(tab)
@@ -94,7 +80,7 @@ fn start_by_playing() -> Saved {
   }
 
   choose_beach(tab, 1)
-  saved_by(tab)
+  saved_texts(tab)
 }
 
 fn start_from_earlier_version() -> Saved {
@@ -106,16 +92,14 @@ fn start_from_earlier_version() -> Saved {
     attempt.set_aside[own.challenge().saved_name()] = List.filled(hauls, :haul(0))
   }
 
-  var saved = Saved { texts: Map() }
-  saved.texts["beaches"] = json.encode(Shelf { beaches })
-  saved.texts["attempt"] = json.encode(attempt)
-  saved.texts["scores"] = `{"best":{"NAME":2}}`.replace("NAME", Own.won.challenge().saved_name())
-  saved.texts["muted"] = "true"
-  saved
+  [
+    ("beaches", json.encode(Shelf { beaches })),
+    ("attempt", json.encode(attempt)),
+    ("scores", `{"best":{"NAME":2}}`.replace("NAME", Own.won.challenge().saved_name())),
+  ]
 }
 
-fn Saved.look(self, browser: Str) -> List<Text> {
-  tab = @open(browser)
+fn look_at_each_beach(tab: BrowserTab) -> List<Text> {
   tab.press("b")
   (names, records) = (tab.texts(css(".own strong")), tab.texts(css(".own .record small")))
   tab.click("Close")
@@ -131,21 +115,20 @@ fn Saved.look(self, browser: Str) -> List<Text> {
 test "whatever tabs do at the same moment, none undoes another's work" {
   set_time_limit(240s)
   before = if each(true, false) { start_by_playing() } else { start_from_earlier_version() }
-  var afters = List<Saved>(), rng = random.new(1)
+  var writes = List<Saved>(), rng = random.new(1)
   for at, deed in deeds {
-    tab = before.open("deed {at}")
+    tab = open_page(browser: "deed {at}", saved: before)
     deed.run(tab)
     wait(1s)
-    afters.push(saved_by(tab))
+    writes.push(writes_between(before, saved_texts(tab)))
     tab.close()
   }
 
   // An order and its reverse put each deed's writes both before and after each other's.
   for round in 0..4 {
-    if round % 2 == 0 { rng.shuffle(edit afters) } else { afters.reverse() }
-    var together = copy before
-    for after in afters { together.apply(before, after) }
-    seen = together.look("round {round}")
+    if round % 2 == 0 { rng.shuffle(edit writes) } else { writes.reverse() }
+    together = before + writes.flat_map(it => it)
+    seen = look_at_each_beach(open_page(browser: "round {round}", saved: together))
 
     // Beaches that arrive together can be listed in any order, after those that were there.
     expect seen.first_items(3) + seen[3..].sorted() == outcome

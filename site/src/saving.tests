@@ -1,6 +1,6 @@
-import test_tabs { BrowserTab, css, open_blank_tab, open_tab, wait }
+import test_tabs { BrowserTab, css, open_tab, wait }
 import ./page_helpers {
-  carry, carry_the_log, choose_beach, follow_hint, log_rows, moves_left, press, sterns,
+  carry, carry_the_log, choose_beach, follow_hint, log_rows, moves_left, open_page, press, sterns,
   win_first_beach,
 }
 
@@ -83,13 +83,6 @@ test "muting is remembered" {
   expect tab.attribute("Mute", "aria-pressed") == "true"
 }
 
-fn open_with_saved(key: Str, value: Str) -> BrowserTab {
-  tab = open_blank_tab()
-  tab.store(:local, key, value)
-  tab.visit("/")
-  tab
-}
-
 // What players' browsers already call each beach. Renaming a beach mustn't change this list.
 const saved_names: List<Text> = [
   "First Drops", "Side by Side", "Lend a Log", "Hand-Me-Downs", "The Mooring Post",
@@ -101,7 +94,9 @@ test "every beach finds the score and the game that were saved for it" {
   set_time_limit(120s)
   number = each(1..=12)
   name = saved_names[number - 1]
-  tab = open_with_saved("scores", `{"best":{"NAME":13}}`.replace("NAME", name))
+  tab = open_page(has_sound: true, saved: [
+    ("scores", `{"best":{"NAME":13}}`.replace("NAME", name)),
+  ])
   tab.store(:local, "attempt", `{"level":"NAME","moves":[]}`.replace("NAME", name))
   tab.reload()
   expect tab.texts(css(".chooser"))[0].starts_with("{number}. ")
@@ -113,9 +108,8 @@ test "every beach finds the score and the game that were saved for it" {
 
 test "a score from when beach 11 was Five Logs is kept, and a worse win doesn't replace it" {
   set_time_limit(120s)
-  tab = open_with_saved("scores", `{"best":{"Five Logs":12}}`)
+  tab = open_page(saved: [("scores", `{"best":{"Five Logs":12}}`)])
   expect_best_of_12_on_beach_11(tab)
-  tab.click("Mute")
   choose_beach(tab, 11)
   press(tab, "Haul Puffin")
 
@@ -138,7 +132,9 @@ fn expect_best_of_12_on_beach_11(tab: BrowserTab) {
 }
 
 test "a game that was left on Five Logs goes on as Six Logs, and is saved again" {
-  tab = open_with_saved("attempt", `{"level":"Five Logs","moves":[{"haul":0}]}`)
+  tab = open_page(has_sound: true, saved: [
+    ("attempt", `{"level":"Five Logs","moves":[{"haul":0}]}`),
+  ])
   expect tab.is_visible("11. Six Logs") and moves_left(tab) == "15 moves left"
   press(tab, "Undo")
   expect moves_left(tab) == "16 moves left"
@@ -172,7 +168,9 @@ test "two tabs that take turns on different beaches lose neither game" {
 }
 
 test "a game that was saved by an earlier version is set aside like any other" {
-  tab = open_with_saved("attempt", `{"level":"Five Logs","moves":[{"haul":0}]}`)
+  tab = open_page(has_sound: true, saved: [
+    ("attempt", `{"level":"Five Logs","moves":[{"haul":0}]}`),
+  ])
   choose_beach(tab, 1)
   choose_beach(tab, 11)
   expect moves_left(tab) == "15 moves left"
@@ -180,8 +178,7 @@ test "a game that was saved by an earlier version is set aside like any other" {
 
 test "a beach whose game is over starts afresh, and Undo brings that game back" {
   set_time_limit(120s)
-  tab = open_tab("/")
-  tab.click("Mute")
+  tab = open_page()
   win_first_beach(tab)
   press(tab, "Next beach")
   choose_beach(tab, 1)
@@ -191,8 +188,7 @@ test "a beach whose game is over starts afresh, and Undo brings that game back" 
 }
 
 test "with storage full, the page says so, and beaches can still be changed and played" {
-  tab = open_tab("/")
-  tab.click("Mute")
+  tab = open_page()
   tab.set_storage_full(true)
   press(tab, "Haul Puffin")
   expect tab.is_visible("Your changes couldn't be saved on this device.")

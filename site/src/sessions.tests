@@ -1,11 +1,11 @@
 // Plays long random sessions on the page and on a model of it, and compares them after every press.
 import random { Rng }
-import test_tabs { BrowserTab, css, open_tab, wait }
+import test_tabs { BrowserTab, css, wait }
 import ./game { replay }
 import ./hint { hint_for }
 import ./levels { levels }
 import ./moves { Move }
-import ./page_helpers { choose_beach, follow_hint, position, status }
+import ./page_helpers { choose_beach, follow_hint, open_page, position, status }
 import ./reading_back { Played, expect_counted, expect_drawn, saved_best, saved_game }
 
 with test_tabs
@@ -164,11 +164,7 @@ test "after every press, what's drawn, counted and saved is what the model has" 
   set_time_limit(240s)
   level = each(0..levels.size)
   var rng = random.new(level), session = Session { now: Played { level } }
-  tab = open_tab("/")
-  tab.set_frame_rate(3)
-
-  // Sound would move this test to Chromium, which takes much longer.
-  tab.click("Mute")
+  tab = open_page()
   choose_beach(tab, level + 1)
   for _ in 0..40 {
     session.press(tab, presses[rng.below(presses.size)], edit rng)

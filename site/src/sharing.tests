@@ -1,11 +1,11 @@
 import test_tabs { BrowserTab, css, open_tab, wait }
-import ./builder_helpers { build, choose_own, expect_shown, keep, listing, open_muted, saved_texts }
+import ./builder_helpers { build, choose_own, expect_shown, keep, listing }
 import ./challenge { SpareMoves }
 import ./design { Design, design_of }
 import ./designs { built, lee_shore, log, long_haul, sparing, too_big }
 import ./levels { levels }
 import ./link { Shared, fragment_for }
-import ./page_helpers { choose_beach, moves_left, press }
+import ./page_helpers { choose_beach, moves_left, open_page, press, saved_texts }
 import ./shelf { Name }
 
 with test_tabs
@@ -20,7 +20,7 @@ fn link_to(name: Name, design: Design, spare_moves: SpareMoves = 4) -> Text {
 fn large() -> Design { design_of(levels[9].beach()) }
 
 // A link can be pasted over the open page, which doesn't load it again, or opened in a new tab.
-fn follow(tab: BrowserTab, link: Str, is_pasted: Bool, browser: Str = "") -> BrowserTab {
+fn follow(tab: BrowserTab, link: Str, is_pasted: Bool, browser: Str = "tab") -> BrowserTab {
   if not is_pasted { return open_tab(link, browser: browser) }
   tab.visit(link)
   tab
@@ -28,7 +28,7 @@ fn follow(tab: BrowserTab, link: Str, is_pasted: Bool, browser: Str = "") -> Bro
 
 test "a link gives a friend the very beach, once, and a reload goes to the beach last played" {
   set_time_limit(120s)
-  sender = open_muted()
+  sender = open_page()
   keep(sender, odd_name, lee_shore())
   sender.click(css(".chooser"))
   sender.click("Copy link to {odd_name}")
@@ -50,7 +50,7 @@ test "a link gives a friend the very beach, once, and a reload goes to the beach
 }
 
 test "a link to a beach that's already here changes neither its name nor its boats'" {
-  tab = open_muted()
+  tab = open_page()
   tab.visit(link_to("Mine", lee_shore()))
   build(tab, Design.empty())
   tab.visit(link_to("Theirs", built(2, lee_shore().pieces.reversed())))
@@ -59,7 +59,7 @@ test "a link to a beach that's already here changes neither its name nor its boa
 }
 
 test "a link carries its spare moves, and leaves the same layout with others alone" {
-  tab = open_muted()
+  tab = open_page()
   tab.visit(link_to("Mine", lee_shore()))
   press(tab, "Haul Puffin")
   link = link_to("Theirs", lee_shore(), spare_moves: 1)
@@ -76,7 +76,7 @@ test "a link carries its spare moves, and leaves the same layout with others alo
 test "a link that's damaged or gets no par changes nothing, and the last game goes on" {
   set_time_limit(120s)
   is_pasted = each(false, true)
-  tab = open_muted()
+  tab = open_page()
   tab.visit(link_to("Large", large()))
   wait(1s)
   press(tab, "Haul Marigold")

@@ -1,21 +1,15 @@
 // Presses that slip a few pixels before they're let go.
 import random { Rng }
-import test_tabs { BrowserTab, css, open_blank_tab, wait }
-import ./builder_helpers { build_on_copy, saved_texts }
-import ./page_helpers { choose_beach, log_rows, moves_left, point_at_row }
+import test_tabs { BrowserTab, css, wait }
+import ./builder_helpers { build_on_copy }
+import ./page_helpers { choose_beach, log_rows, moves_left, open_page, point_at_row, saved_texts }
 
 with test_tabs
 
 data Device { tab: BrowserTab, is_touch: Bool }
 
-fn open_device(width: Int, height: Int, is_touch: Bool, browser: Str = "tab") -> Device {
-  tab = open_blank_tab(browser: browser)
-  if is_touch { tab.add_touch_screen() }
-  tab.resize(width, height)
-  tab.set_frame_rate(3)
-  tab.store(:local, "muted", "true")
-  tab.visit("/")
-  Device { tab, is_touch }
+fn Device.new(width: Int, height: Int, is_touch: Bool, browser: Str = "tab") -> Device {
+  Device { tab: open_page(browser: browser, window: (width, height), is_touch: is_touch), is_touch }
 }
 
 // Goes down at a point of the window, and through each of these offsets from it.
@@ -49,14 +43,14 @@ fn make_puffin_safe(tab: BrowserTab) {
 }
 
 test "a tap that slides on a log under a safe boat only picks it up" {
-  phone = open_device(390, 664, true)
+  phone = Device(390, 664, true)
   make_puffin_safe(phone.tab)
   phone.slip_on(loaded_log, each(7.0, 12.0))
   expect phone.tab.count(css(".lifted")) == 1 and moves_left(phone.tab) == "10 moves left"
 }
 
 test "with reduced motion, such a tap neither carries the log nor hauls the boat" {
-  phone = open_device(390, 664, true)
+  phone = Device(390, 664, true)
   phone.tab.set_reduced_motion(true)
   phone.tab.visit("/#beach=AAACCAAAAQQBAAIBAQAEAQEABQEAAQgEAQEJAQEBCgEBAQsBU2xpcPcNHBs")
   wait(1s)
@@ -65,7 +59,7 @@ test "with reduced motion, such a tap neither carries the log nor hauls the boat
 }
 
 test "a click that slips hauls a boat, and a longer drag still carries a log" {
-  mouse = open_device(1280, 800, false)
+  mouse = Device(1280, 800, false)
   tab = mouse.tab
   for pixels in [5.0, 12.0] { mouse.slip_on("Haul Puffin", pixels) }
   expect moves_left(tab) == "7 moves left"
@@ -77,7 +71,7 @@ test "a click that slips hauls a boat, and a longer drag still carries a log" {
 }
 
 test "a click that slips on the log in hand puts it back" {
-  mouse = open_device(1280, 800, false)
+  mouse = Device(1280, 800, false)
   make_puffin_safe(mouse.tab)
   mouse.slip_on(loaded_log, 0.0)
   expect mouse.tab.count(css(".lifted")) == 1
@@ -86,7 +80,7 @@ test "a click that slips on the log in hand puts it back" {
 }
 
 test "in the builder, a click that slips puts a log where it began" {
-  mouse = open_device(1280, 800, false)
+  mouse = Device(1280, 800, false)
   build_on_copy(mouse.tab, "First Drops")
   mouse.tab.click("Log")
   mouse.slip_on("Put it in lane 1, row 12", 8.0)
@@ -117,8 +111,8 @@ test "anywhere in any window, a press that stays within 12 pixels does what a st
   (width, height, is_touch) = each((1280, 800, false), (568, 320, false), (390, 800, true))
   is_building = each(false, true)
   var rng = random.new(width)
-  still = open_device(width, height, is_touch, browser: "still")
-  slipping = open_device(width, height, is_touch, browser: "slipping")
+  still = Device(width, height, is_touch, browser: "still")
+  slipping = Device(width, height, is_touch, browser: "slipping")
   for tab in [still.tab, slipping.tab] {
     tab.set_reduced_motion(true)
     if is_building { build_on_copy(tab, "Lend a Log") } else { make_puffin_safe(tab) }
@@ -139,7 +133,7 @@ test "anywhere in any window, a press that stays within 12 pixels does what a st
 
 test "no press or drag, of any length, makes more than one move" {
   set_time_limit(240s)
-  device = open_device(390, 664, each(false, true))
+  device = Device(390, 664, each(false, true))
   tab = device.tab
   tab.set_reduced_motion(true)
   make_puffin_safe(tab)
@@ -163,7 +157,7 @@ test "no press or drag, of any length, makes more than one move" {
 }
 
 test "a click that slips off the edge of a button still presses it" {
-  mouse = open_device(1280, 800, false)
+  mouse = Device(1280, 800, false)
   for _ in 0..2 { mouse.tab.press("1") }
   box = mouse.tab.bounding_box("Undo")
   mouse.press_at(box.x + box.width - 1.0, box.y + box.height / 2.0, [(12.0, 0.0)])
@@ -171,7 +165,7 @@ test "a click that slips off the edge of a button still presses it" {
 }
 
 test "the second half of a double click doesn't pick up the log that the first laid down" {
-  tab = open_device(1280, 800, false).tab
+  tab = open_page(window: (1280, 800))
   tab.set_reduced_motion(true)
   tab.click(css(".handle"))
   wait(1s)
@@ -181,7 +175,7 @@ test "the second half of a double click doesn't pick up the log that the first l
 }
 
 test "a press does nothing if a key changes the beach before it's let go" {
-  tab = open_device(1280, 800, false).tab
+  tab = open_page(window: (1280, 800))
   choose_beach(tab, 12)
   wait(1s)
   tab.hover(css(".paint-3 .number"))

@@ -1,10 +1,9 @@
-import test_tabs { BrowserTab, css, open_blank_tab }
+import test_tabs { BrowserTab, css }
 import ./builder_helpers {
-  build, build_on_copy, check_draft, choose_own, delete, keep, keep_draft, listing, open_muted,
-  storms,
+  build_on_copy, check_draft, choose_own, delete, keep, keep_draft, listing, storms,
 }
 import ./designs { boat, built, log }
-import ./page_helpers { carry, choose_beach, moves_left, press, status, win_first_beach }
+import ./page_helpers { carry, choose_beach, moves_left, open_page, press, status, win_first_beach }
 
 with test_tabs
 
@@ -39,7 +38,7 @@ fn renaming(tab: BrowserTab) -> List<Text> { tab.texts(css("dialog [aria-live] p
 
 test "spare moves are chosen from 0 to 8, by the keyboard alone, and the last move can still win" {
   set_time_limit(120s)
-  tab = open_muted()
+  tab = open_page()
   begin_keeping_copy(tab, "First Drops")
   expect tab.value("Spare moves") == "4"
   expect tab.texts(css("dialog option")) == ["0", "1", "2", "3", "4", "5", "6", "7", "8"]
@@ -58,7 +57,7 @@ test "spare moves are chosen from 0 to 8, by the keyboard alone, and the last mo
 
 test "Hint, a reload and the storm all go by the beach's limit" {
   set_time_limit(120s)
-  tab = open_muted()
+  tab = open_page()
   keep_first_drops(tab, "Squall", 0)
   carry_between(tab, 6, 1)
   tab.click("Hint")
@@ -75,7 +74,7 @@ test "Hint, a reload and the storm all go by the beach's limit" {
 
 test "with 8 spare moves, six wasted moves earn one star and four earn two" {
   set_time_limit(120s)
-  tab = open_muted()
+  tab = open_page()
   keep_first_drops(tab, "Gentle", 8)
   expect moves_left(tab) == "13 moves left"
   expect stars_after(tab, 3) == 1
@@ -91,7 +90,7 @@ test "with 8 spare moves, six wasted moves earn one star and four earn two" {
 test "half of the spare moves is rounded down, and beach 1 still has 4" {
   set_time_limit(120s)
   (spare_moves, stars) = each((3, 1), (5, 2))
-  tab = open_muted()
+  tab = open_page()
   keep_first_drops(tab, "Mine", spare_moves)
   expect stars_after(tab, 1) == stars
   choose_beach(tab, 1)
@@ -100,7 +99,7 @@ test "half of the spare moves is rounded down, and beach 1 still has 4" {
 
 test "keeping a layout again only renames it if the spare moves are the same too" {
   set_time_limit(120s)
-  tab = open_muted()
+  tab = open_page()
   build_on_copy(tab, "Side by Side")
   keep_draft(tab, "Calm", spare_moves: 6)
   begin_keeping_copy(tab, "Side by Side")
@@ -122,7 +121,7 @@ test "keeping a layout again only renames it if the spare moves are the same too
 }
 
 test "the choice starts at 4 on a copy of a hard beach, and after Cancel" {
-  tab = open_muted()
+  tab = open_page()
   keep_first_drops(tab, "Squall", 0)
   begin_keeping_copy(tab, "Squall")
   expect tab.value("Spare moves") == "4"
@@ -133,7 +132,7 @@ test "the choice starts at 4 on a copy of a hard beach, and after Cancel" {
 }
 
 test "a beach can have a limit of one move" {
-  tab = open_muted()
+  tab = open_page()
   keep(tab, "Brief", built(1, [boat(1, 7, 10), log(1, 8), log(1, 10)]), spare_moves: 0)
   expect moves_left(tab) == "1 move left" and storms(tab) == ["Storm in 1 move"]
   press(tab, "Haul Puffin")
@@ -142,7 +141,7 @@ test "a beach can have a limit of one move" {
 
 test "two tabs play an easy and a hard beach of one layout, and neither disturbs the other" {
   set_time_limit(120s)
-  (first, second) = (open_muted(), open_muted())
+  (first, second) = (open_page(), open_page())
   keep_first_drops(first, "Easy", 8)
   keep_first_drops(second, "Hard", 0)
   press(first, "Haul Puffin")
@@ -158,7 +157,7 @@ test "two tabs play an easy and a hard beach of one layout, and neither disturbs
 }
 
 test "the help tells of the choice" {
-  tab = open_muted()
+  tab = open_page()
   tab.click("How to play")
   expect tab.has_text(css(".help"), "4 spare moves, and you choose from 0 to 8 when you keep one")
 }
@@ -173,7 +172,7 @@ const old_attempt =
 const old_link = "/#beach=AQQAAAEEAQACAQEABAEBAAUBT2xk_xQuoA"
 
 test "a beach from before there was a choice has 4 spare moves, its score, its game and its link" {
-  tab = open_muted()
+  tab = open_page()
   tab.store(:local, "beaches", old_beaches)
   tab.store(:local, "scores", old_scores)
   tab.store(:local, "attempt", old_attempt)

@@ -3,7 +3,7 @@ import ./game { Game }
 import ./helpers { every_move }
 import ./levels { Level, levels }
 import ./page_helpers {
-  carry, choose_beach, carry_the_log, moves_left, press, status, win_first_beach,
+  carry, carry_the_log, choose_beach, moves_left, open_page, press, status, win_first_beach,
 }
 import ./positions { open_game, reachable_games }
 
@@ -14,16 +14,9 @@ const sentence = "Nothing can be moved. Take back a move, or restart."
 // The line under the status.
 fn advice(tab: BrowserTab) -> Text { tab.texts(css(".advice")).join(" ") }
 
-// Sound would move these tests to Chromium, which takes much longer.
-fn open_muted(beach_number: Int) -> BrowserTab {
-  tab = open_tab("/")
-  tab.click("Mute")
-  choose_beach(tab, beach_number)
-  tab
-}
-
 fn stall_on_beach_7() -> BrowserTab {
-  tab = open_muted(7)
+  tab = open_page()
+  choose_beach(tab, 7)
   press(tab, "Haul Puffin")
   carry(tab, "lane 2, row 1", "lane 1, row 9")
   press(tab, "Haul Puffin")
@@ -60,7 +53,8 @@ test "the sentence follows a reload, an undo, a redo and a restart, and is spoke
 
 test "logs that can be lifted, but only put back as they were, are a standstill too" {
   set_time_limit(120s)
-  tab = open_muted(9)
+  tab = open_page()
+  choose_beach(tab, 9)
   press(tab, "Haul Puffin")
   carry(tab, "lane 2, row 8", "lane 1, row 11")
   for boat in ["Puffin", "Puffin", "Selkie"] { press(tab, "Haul {boat}") }
@@ -80,7 +74,8 @@ test "logs that can be lifted, but only put back as they were, are a standstill 
 
 test "a game that's won or lost isn't called a standstill" {
   set_time_limit(120s)
-  tab = open_muted(1)
+  tab = open_page()
+  choose_beach(tab, 1)
   win_first_beach(tab)
   expect tab.is_visible("High and dry") and advice(tab) == levels[0].advice
   press(tab, "Play it again")

@@ -1,9 +1,9 @@
 import random
 import test_tabs { BrowserTab, css, wait }
-import ./builder_helpers { build_on_copy, choose_own, keep_draft, open_muted }
+import ./builder_helpers { build_on_copy, choose_own, keep_draft }
 import ./designs { boat, built, log, sparing }
 import ./link { Shared, fragment_for }
-import ./page_helpers { carry, choose_beach, moves_left, press }
+import ./page_helpers { carry, choose_beach, moves_left, open_page, press }
 
 with test_tabs
 
@@ -26,10 +26,10 @@ type Way = first_beach | list | link | keeping_again
 test "opening a beach where it's over brings up the game that another tab has begun" {
   set_time_limit(120s)
   way = each(Way.first_beach, :list, :link, :keeping_again)
-  first = open_muted()
+  first = open_page()
   if way != :first_beach { first.visit(easy) }
   win(first)
-  second = open_muted()
+  second = open_page()
   press(second, "Play it again")
   haul_twice(second)
   match way {
@@ -49,7 +49,7 @@ test "opening a beach where it's over brings up the game that another tab has be
 }
 
 test "a tab that's behind catches up when its beach is chosen, and can undo the other's moves" {
-  (first, second) = (open_muted(), open_muted())
+  (first, second) = (open_page(), open_page())
   haul_twice(second)
   second.close()
   choose_beach(first, 1)
@@ -86,7 +86,7 @@ test "whichever tab opens a beach, it shows the game that was moved last, unless
   set_time_limit(240s)
   var rng = random.new(each(0..3)), model = Model {}
   var shown = [Shown { beach: 0 }, Shown { beach: 1 }]
-  tabs = [open_muted(), open_muted()]
+  tabs = [open_page(), open_page()]
   for beach, tab in tabs { tab.visit(link_to(beach)) }
   for _ in 0..50 {
     // The tabs meet on one beach most of the time.
@@ -123,7 +123,7 @@ test "whichever tab opens a beach, it shows the game that was moved last, unless
 }
 
 test "choosing a beach finds a move that this tab hasn't heard of" {
-  tab = open_muted()
+  tab = open_page()
   win(tab)
   tab.store(:local, "game/First Drops", `[{"haul":0}]`, is_heard: false)
   choose_beach(tab, 1)

@@ -1,7 +1,7 @@
 // What was saved by the version that kept all the beaches in one text.
-import test_tabs { BrowserTab, css, open_blank_tab }
+import test_tabs { css }
 import ./builder_helpers { build_on_copy, choose_own, delete, keep_draft, listing }
-import ./page_helpers { moves_left }
+import ./page_helpers { moves_left, open_page }
 
 with test_tabs
 
@@ -14,19 +14,14 @@ const beaches = `{"beaches":[{"name":"Hard","design":{"lanes":1,"pieces":[{"kind
 const scores = `{"best":{"own:0000010400000104010002010100040101000501":5}}`
 const attempt = `{"level":"own:0008010400000104010002010100040101000501","moves":[{"haul":0}],"set_aside":{"own:0000010400000104010002010100040101000501":[{"haul":0},{"haul":0},{"carry":[0,0,9]},{"haul":0},{"haul":0}]}}`
 
-fn upgraded() -> BrowserTab {
-  tab = open_blank_tab()
-  tab.store(:local, "beaches", beaches)
-  tab.store(:local, "scores", scores)
-  tab.store(:local, "attempt", attempt)
-  tab.store(:local, "muted", "true")
-  tab.set_frame_rate(3)
-  tab.visit("/")
-  tab
-}
+const hard_and_easy: List<(Text, Text?)> = [
+  ("beaches", beaches),
+  ("scores", scores),
+  ("attempt", attempt),
+]
 
 test "beaches stay in their order, with their scores and games, until they're deleted" {
-  tab = upgraded()
+  tab = open_page(saved: hard_and_easy)
   expect tab.texts(css(".chooser")) == ["Easy"] and moves_left(tab) == "12 moves left"
   expect listing(tab) == ["Hard", "Best 5, par 5", "Easy", "Par 5", "0 of 36 stars"]
   delete(tab, "Hard")
@@ -38,7 +33,7 @@ test "beaches stay in their order, with their scores and games, until they're de
 }
 
 test "a beach that's renamed keeps its place, and a deletion takes both of its names" {
-  tab = upgraded()
+  tab = open_page(saved: hard_and_easy)
   tab.visit(fair)
   build_on_copy(tab, "Hard")
   keep_draft(tab, "Gale", spare_moves: 0)
@@ -51,7 +46,7 @@ test "a beach that's renamed keeps its place, and a deletion takes both of its n
 }
 
 test "a game that's been taken back to its start doesn't return" {
-  tab = upgraded()
+  tab = open_page(saved: hard_and_easy)
   tab.click("Undo")
   choose_own(tab, 1)
   tab.reload()
@@ -60,7 +55,7 @@ test "a game that's been taken back to its start doesn't return" {
 }
 
 test "a list or a beach that can't be read is left out, and the rest go on" {
-  tab = upgraded()
+  tab = open_page(saved: hard_and_easy)
   tab.visit(fair)
   tab.store(:local, "beaches", beaches[..40])
   tab.store(:local, "beach/own:01", "not a beach")
