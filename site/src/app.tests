@@ -1,7 +1,6 @@
 import test_tabs { css, open_tab, wait }
-import ./page_helpers {
-  choose_beach, log_rows, moves_left, position, press, status, sterns, win_first_beach,
-}
+import ./list_helpers { choose_beach }
+import ./page_helpers { log_rows, moves_left, position, press, status, sterns, win_first_beach }
 
 with test_tabs
 

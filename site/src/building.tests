@@ -1,9 +1,10 @@
 import test_tabs { BrowserTab, css, wait }
-import ./builder_helpers { build, enter_builder, expect_shown, place, square_for }
+import ./builder_helpers { build, enter_builder, place, square_for }
 import ./design { Design, design_of }
 import ./designs { boat, built, lee_shore, log, post, tangle }
 import ./levels { levels }
 import ./page_helpers { moves_left, open_page, press, status }
+import ./reading_back { expect_shown }
 
 with test_tabs
 

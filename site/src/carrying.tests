@@ -1,6 +1,7 @@
 import test_tabs { BrowserTab, css, open_tab, wait }
+import ./list_helpers { choose_beach }
 import ./page_helpers {
-  carry, choose_beach, log_rows, moves_left, open_page, point_at_row, press, status, sterns,
+  carry, log_rows, moves_left, open_page, point_at_row, press, status, sterns,
 }
 
 with test_tabs

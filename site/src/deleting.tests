@@ -1,20 +1,16 @@
-import test_tabs { BrowserTab, css }
-import ./builder_helpers { build_on_copy, choose_own, delete, keep, keep_draft, listing }
+import test_tabs { css }
+import ./builder_helpers { keep, keep_first_drops }
 import ./designs { lee_shore }
+import ./list_helpers { choose_own, delete, listing }
 import ./page_helpers { moves_left, open_page, press, saved_texts, win_first_beach }
 
 with test_tabs
-
-fn keep_first_drops(tab: BrowserTab) {
-  build_on_copy(tab, "First Drops")
-  keep_draft(tab, "First Drops")
-}
 
 test "a copy of beach 1 shares nothing with it, even by the same name" {
   set_time_limit(120s)
   tab = open_page()
   press(tab, "Haul Puffin")
-  keep_first_drops(tab)
+  keep_first_drops(tab, "First Drops")
   expect moves_left(tab) == "9 moves left"
   win_first_beach(tab)
   expect listing(tab) == ["First Drops", "Best 5, par 5", "0 of 36 stars"]
@@ -24,13 +20,13 @@ test "a copy of beach 1 shares nothing with it, even by the same name" {
     tab.reload()
   }
 
-  keep_first_drops(tab)
+  keep_first_drops(tab, "First Drops")
   expect listing(tab) == ["First Drops", "Par 5", "0 of 36 stars"] and tab.is_disabled("Undo")
 }
 
 test "deleting asks first" {
   tab = open_page()
-  keep_first_drops(tab)
+  keep_first_drops(tab, "First Drops")
   before = saved_texts(tab)
   tab.click(css(".chooser"))
   tab.click("Delete First Drops")
@@ -43,7 +39,7 @@ test "beach 1's game isn't restarted when a deletion opens it, even if it's over
   set_time_limit(120s)
   tab = open_page()
   win_first_beach(tab)
-  keep_first_drops(tab)
+  keep_first_drops(tab, "First Drops")
   delete(tab, "First Drops")
   tab.reload()
   expect tab.is_visible("High and dry") and listing(tab) == ["3 of 36 stars"]

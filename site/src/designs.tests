@@ -1,9 +1,12 @@
-// The ticket's beaches, and random ones. Lanes and rows count from 1 here, as on the page.
+// Layouts and links that the tests share, and random edits. Lanes and rows count from 1 here, as on
+// the page.
 import random { Rng }
 import ./challenge { Challenge, SpareMoves }
 import ./design { Design, Edit, Kind, Piece, design_of }
 import ./helpers { charted }
+import ./link { Shared, fragment_for }
 import ./rating { Rated, rate }
+import ./shelf { Name }
 
 pub fn boat(lane: Int, stern: Int, bow: Int) -> Piece {
   Piece { kind: :boat, lane: lane - 1, row: stern - 1, length: bow - stern + 1 }
@@ -27,6 +30,20 @@ pub fn rated(design: Design) -> Rated {
 
 pub fn sparing(spare_moves: SpareMoves, design: Design) -> Challenge {
   Challenge { design, spare_moves }
+}
+
+pub fn link_to(name: Name, design: Design, spare_moves: SpareMoves = 4) -> Text {
+  "/#{fragment_for(Shared { name, challenge: sparing(spare_moves, design) })}"
+}
+
+// These are copies of beach 1 called Easy, Hard and Fair, with 8, 0 and 3 spare moves.
+pub const easy_link = "/#beach=AAgBBAAAAQQBAAIBAQAEAQEABQFFYXN5REVelA"
+pub const hard_link = "/#beach=AAABBAAAAQQBAAIBAQAEAQEABQFIYXJkzIuY9w"
+pub const fair_link = "/#beach=AAMBBAAAAQQBAAIBAQAEAQEABQFGYWlyB1OoMg"
+
+// Two hauls win this, however many lanes it has.
+pub fn two_hauls(lanes: Int = 1) -> Design {
+  built(lanes, [boat(1, 6, 11), log(1, 8), log(1, 11), log(1, 12)])
 }
 
 pub fn lee_shore() -> Design {

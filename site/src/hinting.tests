@@ -3,9 +3,8 @@ import ./builder_helpers { keep }
 import ./design { design_of }
 import ./designs { maze }
 import ./levels { levels }
-import ./page_helpers {
-  carry_the_log, choose_beach, follow_hint, open_page, position, press, status,
-}
+import ./list_helpers { choose_beach }
+import ./page_helpers { carry_the_log, follow_hint, open_page, position, press, status }
 
 with test_tabs
 

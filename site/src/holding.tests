@@ -1,32 +1,12 @@
 // Keys that are held down while the focus moves.
 import test_tabs { BrowserTab, css, wait }
 import ./builder_helpers { build_on_copy, keep_draft }
-import ./page_helpers { carry, open_page, saved_texts }
+import ./page_helpers { come_to_winning_haul, hold, open_page, saved_texts, waste_moves }
 
 with test_tabs
 
-fn hold(tab: BrowserTab, key: Str) {
-  tab.key_down(key)
-  for _ in 0..5 {
-    wait(500ms)
-    tab.key_repeat(key)
-  }
-
-  tab.key_up(key)
-}
-
 fn come_to_last_haul(tab: BrowserTab, will_win: Bool) {
-  if will_win {
-    for _ in 0..2 { tab.press("1") }
-    carry(tab, "lane 1, row 1", "lane 1, row 10")
-    tab.press("1")
-  } else {
-    for _ in 0..4 {
-      carry(tab, "lane 1, row 6", "lane 1, row 1")
-      carry(tab, "lane 1, row 1", "lane 1, row 6")
-    }
-  }
-
+  if will_win { come_to_winning_haul(tab) } else { waste_moves(tab, 8) }
   tab.focus("Haul Puffin")
 }
 
@@ -35,7 +15,7 @@ test "holding Space on the last haul leaves the result showing, and a new press 
   tab = open_page(browser: "held", is_motion_reduced: each(false, true))
   will_win = each(true, false)
   come_to_last_haul(tab, will_win)
-  hold(tab, "space")
+  hold(tab, "space", 5, gap: 500ms)
   expect tab.is_visible(if will_win { "High and dry" } else { "The storm is here" })
   tab.press("space")
   expect tab.is_visible(if will_win { "2. Side by Side" } else { "9 moves left" })
@@ -88,7 +68,7 @@ test "wherever the focus goes meanwhile, a held key does just what one press doe
   for tab in [pressed, held] { scene.set_up(tab) }
   before = pressed.screen()
   pressed.press(key)
-  hold(held, key)
+  hold(held, key, 5, gap: 500ms)
   expect pressed.screen() != before
   expect held.screen() == pressed.screen() and saved_texts(held) == saved_texts(pressed)
 }

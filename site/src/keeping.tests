@@ -1,19 +1,31 @@
 import json
-import test_tabs { css, wait }
+import test_tabs { BrowserTab, css, wait }
 import ./builder_helpers {
-  begin_lee_shore, build, build_on_copy, check_draft, choose_own, enter_builder, expect_shown, keep,
-  keep_draft, listing, place, win_lee_shore,
+  build, build_on_copy, check_draft, enter_builder, keep, keep_draft, place,
 }
 import ./design { Design, design_of }
-import ./designs { boat, built, lee_shore, log, long_haul, sparing }
+import ./designs { boat, built, lee_shore, link_to, log, long_haul }
 import ./levels { levels }
-import ./link { Shared, fragment_for }
+import ./list_helpers { choose_beach, choose_own, listing }
 import ./page_helpers {
-  choose_beach, follow_hint, log_rows, moves_left, open_page, position, press, sterns,
+  carry, follow_hint, log_rows, moves_left, open_page, position, press, sterns,
 }
+import ./reading_back { expect_shown }
 import ./shelf { Kept, Shelf, Shelved }
 
 with test_tabs
+
+fn begin_lee_shore(tab: BrowserTab) {
+  press(tab, "Haul Puffin")
+  carry(tab, "lane 1, row 1", "lane 1, row 12")
+}
+
+fn win_lee_shore(tab: BrowserTab) {
+  begin_lee_shore(tab)
+  for _ in 0..2 { press(tab, "Haul Puffin") }
+  carry(tab, "lane 1, row 14", "lane 2, row 11")
+  for _ in 0..2 { press(tab, "Haul Selkie") }
+}
 
 test "only a draft whose check gave a par can be kept, and only under a fit name" {
   tab = open_page()
@@ -142,7 +154,7 @@ test "a beach that couldn't be saved is saved along with the next, once there's 
 
 test "if two tabs keep one layout at once in different orders, a game goes by the one that's kept" {
   tab = open_page()
-  tab.visit("/#{fragment_for(Shared { name: "Ebb", challenge: sparing(4, lee_shore()) })}")
+  tab.visit(link_to("Ebb", lee_shore()))
   design = built(2, lee_shore().pieces.reversed())
   theirs = Shelved { kept: Kept { name: "Flood", design, par: 7 }, place: 1 }
   tab.store(:local, "beach/{theirs.kept.challenge().saved_name()}", json.encode(theirs))

@@ -1,6 +1,7 @@
 import random
-import test_tabs { BrowserTab, css, open_tab, role, wait }
-import ./page_helpers { carry_the_log, choose_beach, moves_left, open_page, press, status }
+import test_tabs { css, open_tab, role, wait }
+import ./list_helpers { choose_beach }
+import ./page_helpers { come_to_winning_haul, hold, moves_left, open_page, status }
 import ./reading_back { expect_counted, expect_drawn, saved_game }
 
 with test_tabs
@@ -63,12 +64,6 @@ test "random presses never break the page, or set it at odds with the saved game
   expect most_moves > 0
 }
 
-fn hold(tab: BrowserTab, key: Str, repeats: Int) {
-  tab.key_down(key)
-  for _ in 0..repeats { tab.key_repeat(key) }
-  tab.key_up(key)
-}
-
 test "holding Enter on a log only picks it up" {
   tab = open_tab("/")
   tab.focus(css(".handle"))
@@ -78,9 +73,7 @@ test "holding Enter on a log only picks it up" {
 
 test "the Enter that wins a beach doesn't go on to the next, however long it's held" {
   tab = open_tab("/")
-  for _ in 0..2 { press(tab, "Haul Puffin") }
-  carry_the_log(tab)
-  press(tab, "Haul Puffin")
+  come_to_winning_haul(tab)
   tab.focus("Haul Puffin")
   tab.key_down("enter")
   wait(3s)

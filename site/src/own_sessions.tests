@@ -1,13 +1,12 @@
 // Keeps, opens, plays and deletes beaches at random, and compares what's saved with a model.
 import random
 import test_tabs { BrowserTab, wait }
-import ./builder_helpers { choose_own, delete, keep, listing, storms }
+import ./builder_helpers { keep }
 import ./challenge { Challenge, SpareMoves }
-import ./design { Design }
-import ./designs { boat, built, log, sparing }
+import ./designs { built, link_to, sparing, two_hauls }
 import ./levels { levels }
-import ./link { Shared, fragment_for }
-import ./page_helpers { choose_beach, moves_left, open_page }
+import ./list_helpers { choose_beach, choose_own, delete, listing, storms }
+import ./page_helpers { moves_left, open_page }
 import ./reading_back { saved_moves }
 
 with test_tabs
@@ -25,11 +24,9 @@ data Model {
 const lanes: List<Int> = [1, 1, 2, 3, 1, 1]
 const spare_moves: List<SpareMoves> = [4, 4, 4, 4, 0, 8]
 
-fn layout(beach: Int) -> Design {
-  built(lanes[beach], [boat(1, 6, 11), log(1, 8), log(1, 11), log(1, 12)])
+fn challenge(beach: Int) -> Challenge {
+  sparing(spare_moves[beach], two_hauls(lanes: lanes[beach]))
 }
-
-fn challenge(beach: Int) -> Challenge { sparing(spare_moves[beach], layout(beach)) }
 
 fn limit(beach: Int) -> Int {
   (if beach == 0 { 5 } else { 2 }) + spare_moves[beach]
@@ -83,16 +80,16 @@ test "whatever is done with one beach, every other keeps its score and its game"
   choose_beach(tab, 1)
   for turn in 0..40 {
     (beach, name) = (rng.between(1, 5), "Turn {turn}")
-    var pieces = layout(beach).pieces
+    var pieces = two_hauls(lanes: lanes[beach]).pieces
     rng.shuffle(edit pieces)
-    shuffled = sparing(spare_moves[beach], built(lanes[beach], pieces))
+    shuffled = built(lanes[beach], pieces)
     match rng.below(9) {
       0 => {
-        keep(tab, name, shuffled.design, spare_moves: shuffled.spare_moves)
+        keep(tab, name, shuffled, spare_moves: spare_moves[beach])
         model.keep(beach, name)
       }
       1 => {
-        tab.visit("/#{fragment_for(Shared { name, challenge: shuffled })}")
+        tab.visit(link_to(name, shuffled, spare_moves: spare_moves[beach]))
         model.keep(beach, if model.kept.has(beach) { copy model.names[beach] } else { name })
       }
       2 => if model.kept.has(beach) {

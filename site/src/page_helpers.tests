@@ -1,3 +1,4 @@
+// Opens the page, plays the game on it, and reads back what it shows.
 import test_tabs { BrowserTab, css, open_blank_tab, wait }
 
 // Opens the page in a new tab, once `saved` is in its browser's storage. Few frames make a test
@@ -52,6 +53,17 @@ pub fn press(tab: BrowserTab, target: Str) {
   wait(2s)
 }
 
+// `gap` is the time before each repeat.
+pub fn hold(tab: BrowserTab, key: Str, repeats: Int, gap: Duration = 0s) {
+  tab.key_down(key)
+  for _ in 0..repeats {
+    wait(gap)
+    tab.key_repeat(key)
+  }
+
+  tab.key_up(key)
+}
+
 // Points at the middle of the lanes, this many rows from the water.
 pub fn point_at_row(tab: BrowserTab, row: F64) {
   tab.point_at(css(".plan"), 150.0 + 56.0 * row, 228.0)
@@ -72,15 +84,24 @@ pub fn carry_the_log(tab: BrowserTab) {
   press(tab, css(".destination"))
 }
 
-pub fn win_first_beach(tab: BrowserTab) {
+// These three are for beach 1 or a copy of it, with the log in row 6 where it starts.
+pub fn come_to_winning_haul(tab: BrowserTab) {
   for _ in 0..2 { press(tab, "Haul Puffin") }
   carry_the_log(tab)
-  for _ in 0..2 { press(tab, "Haul Puffin") }
+  press(tab, "Haul Puffin")
 }
 
-pub fn choose_beach(tab: BrowserTab, number: Int) {
-  tab.click(css(".chooser"))
-  tab.click(css("ol:not(.own) li:nth-child({number}) .level"))
+pub fn win_first_beach(tab: BrowserTab) {
+  come_to_winning_haul(tab)
+  press(tab, "Haul Puffin")
+}
+
+// Carries that log to the water and back, over and over.
+pub fn waste_moves(tab: BrowserTab, count: Int) {
+  for turn in 0..count {
+    (from, to) = if turn % 2 == 0 { (6, 1) } else { (1, 6) }
+    carry(tab, "lane 1, row {from}", "lane 1, row {to}")
+  }
 }
 
 // The hint's words are the labels of the controls to press.

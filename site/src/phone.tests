@@ -1,7 +1,8 @@
 import test_tabs { css, wait }
 import ./builder_helpers { keep }
 import ./designs { long_haul }
-import ./page_helpers { choose_beach, moves_left, open_page, status, sterns }
+import ./list_helpers { choose_beach }
+import ./page_helpers { moves_left, open_page, status, sterns }
 
 with test_tabs
 

@@ -1,6 +1,7 @@
 import test_tabs { css, open_tab }
+import ./list_helpers { choose_beach }
 import ./page_helpers {
-  carry, choose_beach, moves_left, open_page, point_at_row, position, press, win_first_beach,
+  carry, moves_left, open_page, point_at_row, position, press, win_first_beach,
 }
 
 with test_tabs

@@ -1,7 +1,8 @@
-// Reads a whole game back from the page and from the browser's storage, and compares it with the
-// slow model's.
+// Reads a whole game or layout back from the page and from the browser's storage, and compares it
+// with what's expected. The numbers for the drawing are the tests' own, and not geometry.stet's.
 import json
 import test_tabs { BrowserTab, css }
+import ./design { Design }
 import ./levels { levels }
 import ./model { Model, Piece, model_of }
 import ./moves { Move }
@@ -88,5 +89,31 @@ fn expect_ending(tab: BrowserTab, played: Played) {
     expect tab.count(css(".adrift")) == played.model().pieces.count(piece => piece.is_in_danger())
   } else {
     expect headings.is_empty()
+  }
+}
+
+// Compares the drawing with a design, in the builder or in a game that's at its start.
+pub fn expect_shown(tab: BrowserTab, design: Design) {
+  expect tab.count(css(".plan .lane")) == design.lanes
+  expect tab.count(css(".plan :is(.boat, .log, .post)")) == design.pieces.size
+  for at, piece in design.pieces {
+    name = piece.kind.name
+    nth = design.pieces[..=at].count(it => it.kind == piece.kind)
+    drawn = ".{name}:nth-child({nth} of .{name})"
+    (x, y) = (150.0 + 56.0 * F64(piece.row), 228.0 + 52.0 * F64(2 * piece.lane - design.lanes))
+    match piece.kind {
+      :boat => {
+        expect position(tab, name, nth) == (x, y + 52.0)
+        expect tab.texts(css("{drawn} .name"))
+          == [["Puffin", "Selkie", "Marigold", "Tern"][nth - 1]]
+        expect tab.attribute(css("{drawn} g:has(> .mast)"), "transform")
+          == "translate({28 * piece.length} 0)"
+      }
+      :log => {
+        expect position(tab, name, nth) == (x + 28.0, y + 52.0 * F64(piece.length))
+        expect tab.attribute(css("{drawn} .bark"), "height") == "{104 * piece.length - 16}"
+      }
+      :post => expect position(tab, name, nth) == (x + 28.0, y)
+    }
   }
 }

@@ -1,8 +1,9 @@
 import test_tabs { BrowserTab, css, wait }
-import ./builder_helpers { build, enter_builder, expect_shown }
+import ./builder_helpers { build, enter_builder }
 import ./design { Design }
 import ./designs { boat, built, log, post }
 import ./page_helpers { open_page, status }
+import ./reading_back { expect_shown }
 
 with test_tabs
 

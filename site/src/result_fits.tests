@@ -1,7 +1,7 @@
 import test_tabs { BoundingBox, BrowserTab, css, role, wait }
 import ./game { Game, replay }
 import ./levels { Level, levels }
-import ./page_helpers { carry, open_page }
+import ./page_helpers { open_page, waste_moves, win_first_beach }
 import ./positions { open_game }
 import ./solver { possible_steps, shortest_rescue }
 
@@ -31,17 +31,7 @@ fn expect_result_fits(tab: BrowserTab, width: Int, height: Int) {
 test "on a small phone, a win or a loss leaves the buttons and the count of moves clear" {
   set_time_limit(120s)
   tab = open_page(is_touch: true, is_motion_reduced: true)
-  if each(true, false) {
-    for _ in 0..2 { tab.press("1") }
-    carry(tab, "lane 1, row 1", "lane 1, row 10")
-    for _ in 0..2 { tab.press("1") }
-  } else {
-    for turn in 0..9 {
-      (from, to) = if turn % 2 == 0 { (6, 1) } else { (1, 6) }
-      carry(tab, "lane 1, row {from}", "lane 1, row {to}")
-    }
-  }
-
+  if each(true, false) { win_first_beach(tab) } else { waste_moves(tab, 9) }
   for (width, height) in [(667, 375), (667, 331), (568, 320), (320, 568)] {
     expect_result_fits(tab, width, height)
     tab.tap("1. First Drops")

@@ -4,11 +4,11 @@
 import json
 import random
 import test_tabs { BrowserTab, css, wait }
-import ./builder_helpers { build_on_copy, choose_own, delete, keep_draft }
+import ./builder_helpers { build_on_copy, keep_draft }
 import ./challenge { Challenge, SpareMoves }
-import ./designs { boat, built, log, sparing }
-import ./link { Shared, fragment_for }
-import ./page_helpers { choose_beach, moves_left, open_page, saved_texts }
+import ./designs { link_to, sparing, two_hauls }
+import ./list_helpers { choose_beach, choose_own, delete }
+import ./page_helpers { moves_left, open_page, saved_texts }
 import ./progress { Attempt }
 import ./shelf { Kept, Shelf }
 
@@ -25,9 +25,7 @@ table Own | spare_moves: SpareMoves | hauls: Int? {
   made    | 6                       | none
 }
 
-fn Own.challenge(self) -> Challenge {
-  sparing(@spare_moves, built(1, [boat(1, 6, 11), log(1, 8), log(1, 11), log(1, 12)]))
-}
+fn Own.challenge(self) -> Challenge { sparing(@spare_moves, two_hauls()) }
 
 type Deed = follow(Own) | choose(Own) | build(Own) | play(Own, keys: Text) | delete(Own) | browse
 
@@ -46,8 +44,7 @@ const outcome: List<Text> = [
 
 fn Deed.run(self, tab: BrowserTab) {
   match self {
-    :follow(own) =>
-      tab.visit("/#{fragment_for(Shared { name: own.name, challenge: own.challenge() })}")
+    :follow(own) => tab.visit(link_to(own.name, two_hauls(), spare_moves: own.spare_moves))
     :choose(own) => choose_own(tab, Int(own) + 1)
     :build(own) => {
       build_on_copy(tab, "begun")
@@ -87,8 +84,7 @@ fn start_from_earlier_version() -> Saved {
   var beaches = List<Kept>(), attempt = Attempt { level: "First Drops" }
   for own in Own.all {
     hauls = own.hauls else continue
-    design = own.challenge().design
-    beaches.push(Kept { name: own.name, design, par: 2, spare_moves: own.spare_moves })
+    beaches.push(Kept { name: own.name, design: two_hauls(), par: 2, spare_moves: own.spare_moves })
     attempt.set_aside[own.challenge().saved_name()] = List.filled(hauls, :haul(0))
   }
 

@@ -1,6 +1,7 @@
 import test_tabs { BrowserTab, css, open_tab, wait }
+import ./list_helpers { choose_beach }
 import ./page_helpers {
-  carry, carry_the_log, choose_beach, follow_hint, log_rows, moves_left, open_page, press, sterns,
+  carry, carry_the_log, follow_hint, log_rows, moves_left, open_page, press, sterns,
   win_first_beach,
 }
 

@@ -4,8 +4,9 @@ import test_tabs { BrowserTab, css, wait }
 import ./game { replay }
 import ./hint { hint_for }
 import ./levels { levels }
+import ./list_helpers { choose_beach }
 import ./moves { Move }
-import ./page_helpers { choose_beach, follow_hint, open_page, position, status }
+import ./page_helpers { follow_hint, open_page, position, status }
 import ./reading_back { Played, expect_counted, expect_drawn, saved_best, saved_game }
 
 with test_tabs

@@ -1,21 +1,16 @@
 import test_tabs { BrowserTab, css, open_tab, wait }
-import ./builder_helpers { build, choose_own, expect_shown, keep, listing }
-import ./challenge { SpareMoves }
+import ./builder_helpers { build, keep }
 import ./design { Design, design_of }
-import ./designs { built, lee_shore, log, long_haul, sparing, too_big }
+import ./designs { built, lee_shore, link_to, log, long_haul, too_big }
 import ./levels { levels }
-import ./link { Shared, fragment_for }
-import ./page_helpers { choose_beach, moves_left, open_page, press, saved_texts }
-import ./shelf { Name }
+import ./list_helpers { choose_beach, choose_own, listing }
+import ./page_helpers { moves_left, open_page, press, saved_texts }
+import ./reading_back { expect_shown }
 
 with test_tabs
 
 const odd_name = "Åse's <b> & 100% #1?"
 const refusal = "That link doesn't hold a beach that can be played."
-
-fn link_to(name: Name, design: Design, spare_moves: SpareMoves = 4) -> Text {
-  "/#{fragment_for(Shared { name, challenge: sparing(spare_moves, design) })}"
-}
 
 fn large() -> Design { design_of(levels[9].beach()) }
 

@@ -2,7 +2,8 @@
 import random { Rng }
 import test_tabs { BrowserTab, css, wait }
 import ./builder_helpers { build_on_copy }
-import ./page_helpers { choose_beach, log_rows, moves_left, open_page, point_at_row, saved_texts }
+import ./list_helpers { choose_beach }
+import ./page_helpers { log_rows, moves_left, open_page, point_at_row, saved_texts }
 
 with test_tabs
 

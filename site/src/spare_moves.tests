@@ -1,22 +1,10 @@
 import test_tabs { BrowserTab, css }
-import ./builder_helpers {
-  build_on_copy, check_draft, choose_own, delete, keep, keep_draft, listing, storms,
-}
+import ./builder_helpers { begin_keeping_copy, build_on_copy, keep, keep_draft, keep_first_drops }
 import ./designs { boat, built, log }
-import ./page_helpers { carry, choose_beach, moves_left, open_page, press, status, win_first_beach }
+import ./list_helpers { choose_beach, choose_own, delete, listing, storms }
+import ./page_helpers { carry, moves_left, open_page, press, status, waste_moves, win_first_beach }
 
 with test_tabs
-
-fn keep_first_drops(tab: BrowserTab, name: Str, spare_moves: Int) {
-  build_on_copy(tab, "First Drops")
-  keep_draft(tab, name, spare_moves: spare_moves)
-}
-
-fn begin_keeping_copy(tab: BrowserTab, original: Str) {
-  build_on_copy(tab, original)
-  _ = check_draft(tab)
-  tab.click("Keep")
-}
 
 fn carry_between(tab: BrowserTab, from: Int, to: Int) {
   carry(tab, "lane 1, row {from}", "lane 1, row {to}")
@@ -24,11 +12,7 @@ fn carry_between(tab: BrowserTab, from: Int, to: Int) {
 
 // Wins a copy of beach 1, and returns the stars. Each detour wastes two moves.
 fn stars_after(tab: BrowserTab, detours: Int) -> Int {
-  for _ in 0..detours {
-    carry_between(tab, 6, 1)
-    carry_between(tab, 1, 6)
-  }
-
+  waste_moves(tab, 2 * detours)
   win_first_beach(tab)
   expect tab.is_visible("High and dry")
   tab.count(css(".ending .earned"))
@@ -58,7 +42,7 @@ test "spare moves are chosen from 0 to 8, by the keyboard alone, and the last mo
 test "Hint, a reload and the storm all go by the beach's limit" {
   set_time_limit(120s)
   tab = open_page()
-  keep_first_drops(tab, "Squall", 0)
+  keep_first_drops(tab, "Squall", spare_moves: 0)
   carry_between(tab, 6, 1)
   tab.click("Hint")
   expect status(tab) == "It can't be done from here in time. Take back 1 move."
@@ -75,7 +59,7 @@ test "Hint, a reload and the storm all go by the beach's limit" {
 test "with 8 spare moves, six wasted moves earn one star and four earn two" {
   set_time_limit(120s)
   tab = open_page()
-  keep_first_drops(tab, "Gentle", 8)
+  keep_first_drops(tab, "Gentle", spare_moves: 8)
   expect moves_left(tab) == "13 moves left"
   expect stars_after(tab, 3) == 1
   expect listing(tab) == ["Gentle", "Best 11, par 5", "0 of 36 stars"]
@@ -91,7 +75,7 @@ test "half of the spare moves is rounded down, and beach 1 still has 4" {
   set_time_limit(120s)
   (spare_moves, stars) = each((3, 1), (5, 2))
   tab = open_page()
-  keep_first_drops(tab, "Mine", spare_moves)
+  keep_first_drops(tab, "Mine", spare_moves: spare_moves)
   expect stars_after(tab, 1) == stars
   choose_beach(tab, 1)
   expect moves_left(tab) == "9 moves left" and stars_after(tab, 1) == 2
@@ -122,7 +106,7 @@ test "keeping a layout again only renames it if the spare moves are the same too
 
 test "the choice starts at 4 on a copy of a hard beach, and after Cancel" {
   tab = open_page()
-  keep_first_drops(tab, "Squall", 0)
+  keep_first_drops(tab, "Squall", spare_moves: 0)
   begin_keeping_copy(tab, "Squall")
   expect tab.value("Spare moves") == "4"
   tab.type("Spare moves", "7")
@@ -142,8 +126,8 @@ test "a beach can have a limit of one move" {
 test "two tabs play an easy and a hard beach of one layout, and neither disturbs the other" {
   set_time_limit(120s)
   (first, second) = (open_page(), open_page())
-  keep_first_drops(first, "Easy", 8)
-  keep_first_drops(second, "Hard", 0)
+  keep_first_drops(first, "Easy", spare_moves: 8)
+  keep_first_drops(second, "Hard", spare_moves: 0)
   press(first, "Haul Puffin")
   expect stars_after(second, 0) == 3
   expect listing(first) == ["Easy", "Par 5", "Hard", "Best 5, par 5", "0 of 36 stars"]

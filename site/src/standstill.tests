@@ -2,8 +2,9 @@ import test_tabs { BrowserTab, css, open_tab }
 import ./game { Game }
 import ./helpers { every_move }
 import ./levels { Level, levels }
+import ./list_helpers { choose_beach }
 import ./page_helpers {
-  carry, carry_the_log, choose_beach, moves_left, open_page, press, status, win_first_beach,
+  carry, carry_the_log, moves_left, open_page, press, status, win_first_beach,
 }
 import ./positions { open_game, reachable_games }
 

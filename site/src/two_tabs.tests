@@ -1,24 +1,15 @@
 import random
 import test_tabs { BrowserTab, css, wait }
-import ./builder_helpers { build_on_copy, choose_own, keep_draft }
-import ./designs { boat, built, log, sparing }
-import ./link { Shared, fragment_for }
-import ./page_helpers { carry, choose_beach, moves_left, open_page, press }
+import ./builder_helpers { build_on_copy, keep_draft }
+import ./designs { easy_link, link_to, two_hauls }
+import ./list_helpers { choose_beach, choose_own }
+import ./page_helpers { moves_left, open_page, press, win_first_beach }
 
 with test_tabs
-
-const easy = "/#beach=AAgBBAAAAQQBAAIBAQAEAQEABQFFYXN5REVelA"
 
 fn haul_twice(tab: BrowserTab) {
   for _ in 0..2 { tab.press("1") }
   wait(2s)
-}
-
-fn win(tab: BrowserTab) {
-  haul_twice(tab)
-  carry(tab, "lane 1, row 1", "lane 1, row 10")
-  haul_twice(tab)
-  expect tab.is_visible("High and dry")
 }
 
 type Way = first_beach | list | link | keeping_again
@@ -27,15 +18,16 @@ test "opening a beach where it's over brings up the game that another tab has be
   set_time_limit(120s)
   way = each(Way.first_beach, :list, :link, :keeping_again)
   first = open_page()
-  if way != :first_beach { first.visit(easy) }
-  win(first)
+  if way != :first_beach { first.visit(easy_link) }
+  win_first_beach(first)
+  expect first.is_visible("High and dry")
   second = open_page()
   press(second, "Play it again")
   haul_twice(second)
   match way {
     :first_beach => choose_beach(first, 1)
     :list => choose_own(first, 1)
-    :link => first.visit(easy)
+    :link => first.visit(easy_link)
     :keeping_again => {
       build_on_copy(first, "Easy")
       keep_draft(first, "Ebb", spare_moves: 8)
@@ -58,12 +50,7 @@ test "a tab that's behind catches up when its beach is chosen, and can undo the 
   expect moves_left(first) == "8 moves left"
 }
 
-// Two hauls win either beach. Its name is its number, and so are its spare moves.
-fn link_to(beach: Int) -> Text {
-  design = built(1, [boat(1, 6, 11), log(1, 8), log(1, 11), log(1, 12)])
-  "/#{fragment_for(Shared { name: "{beach}", challenge: sparing(beach, design) })}"
-}
-
+// There are two beaches, which two hauls win. Each has its number as its name and its spare moves.
 data Shown { beach: Int, hauls: Int = 0 }
 
 // `kept` has the hauls in each beach's game, and `last` is the beach that a reload returns to.
@@ -87,7 +74,10 @@ test "whichever tab opens a beach, it shows the game that was moved last, unless
   var rng = random.new(each(0..3)), model = Model {}
   var shown = [Shown { beach: 0 }, Shown { beach: 1 }]
   tabs = [open_page(), open_page()]
-  for beach, tab in tabs { tab.visit(link_to(beach)) }
+  for beach, tab in tabs {
+    tab.visit(link_to("{beach}", two_hauls(), spare_moves: beach))
+  }
+
   for _ in 0..50 {
     // The tabs meet on one beach most of the time.
     (at, beach) = (rng.below(2), if rng.chance(0.8) { 0 } else { 1 })
@@ -97,7 +87,7 @@ test "whichever tab opens a beach, it shows the game that was moved last, unless
         shown[at] = model.open(beach)
       }
       2 => {
-        tabs[at].visit(link_to(beach))
+        tabs[at].visit(link_to("{beach}", two_hauls(), spare_moves: beach))
         shown[at] = model.open(beach)
       }
       3 => {
@@ -124,7 +114,8 @@ test "whichever tab opens a beach, it shows the game that was moved last, unless
 
 test "choosing a beach finds a move that this tab hasn't heard of" {
   tab = open_page()
-  win(tab)
+  win_first_beach(tab)
+  expect tab.is_visible("High and dry")
   tab.store(:local, "game/First Drops", `[{"haul":0}]`, is_heard: false)
   choose_beach(tab, 1)
   expect moves_left(tab) == "8 moves left"

@@ -1,13 +1,11 @@
 // What was saved by the version that kept all the beaches in one text.
 import test_tabs { css }
-import ./builder_helpers { build_on_copy, choose_own, delete, keep_draft, listing }
+import ./builder_helpers { build_on_copy, keep_draft }
+import ./designs { easy_link, fair_link, hard_link }
+import ./list_helpers { choose_own, delete, listing }
 import ./page_helpers { moves_left, open_page }
 
 with test_tabs
-
-const easy = "/#beach=AAgBBAAAAQQBAAIBAQAEAQEABQFFYXN5REVelA"
-const hard = "/#beach=AAABBAAAAQQBAAIBAQAEAQEABQFIYXJkzIuY9w"
-const fair = "/#beach=AAMBBAAAAQQBAAIBAQAEAQEABQFGYWlyB1OoMg"
 
 // That version wrote these, once Hard had been won and Puffin hauled once on Easy.
 const beaches = `{"beaches":[{"name":"Hard","design":{"lanes":1,"pieces":[{"kind":"boat","lane":0,"row":1,"length":4},{"kind":"log","lane":0,"row":2,"length":1},{"kind":"log","lane":0,"row":4,"length":1},{"kind":"log","lane":0,"row":5,"length":1}]},"par":5,"spare_moves":0},{"name":"Easy","design":{"lanes":1,"pieces":[{"kind":"boat","lane":0,"row":1,"length":4},{"kind":"log","lane":0,"row":2,"length":1},{"kind":"log","lane":0,"row":4,"length":1},{"kind":"log","lane":0,"row":5,"length":1}]},"par":5,"spare_moves":8}]}`
@@ -27,14 +25,14 @@ test "beaches stay in their order, with their scores and games, until they're de
   delete(tab, "Hard")
   tab.reload()
   expect listing(tab) == ["Easy", "Par 5", "0 of 36 stars"]
-  tab.visit(hard)
+  tab.visit(hard_link)
   expect tab.is_disabled("Undo")
   expect listing(tab) == ["Easy", "Par 5", "Hard", "Par 5", "0 of 36 stars"]
 }
 
 test "a beach that's renamed keeps its place, and a deletion takes both of its names" {
   tab = open_page(saved: hard_and_easy)
-  tab.visit(fair)
+  tab.visit(fair_link)
   build_on_copy(tab, "Hard")
   keep_draft(tab, "Gale", spare_moves: 0)
   tab.reload()
@@ -50,13 +48,13 @@ test "a game that's been taken back to its start doesn't return" {
   tab.click("Undo")
   choose_own(tab, 1)
   tab.reload()
-  tab.visit(easy)
+  tab.visit(easy_link)
   expect moves_left(tab) == "13 moves left"
 }
 
 test "a list or a beach that can't be read is left out, and the rest go on" {
   tab = open_page(saved: hard_and_easy)
-  tab.visit(fair)
+  tab.visit(fair_link)
   tab.store(:local, "beaches", beaches[..40])
   tab.store(:local, "beach/own:01", "not a beach")
   tab.reload()
