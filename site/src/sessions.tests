@@ -1,4 +1,5 @@
-// Plays long random sessions on the page and on a model of it, and compares them after every press.
+// Plays long random sessions on the page, and compares it with a model of it or with its saved
+// game.
 import random { Rng }
 import test_tabs { BrowserTab, css, wait }
 import ./game { replay }
@@ -184,4 +185,27 @@ test "after every press, what's drawn, counted and saved is what the model has" 
     expect_counted(tab, session.now)
     session.expect_remembered(tab)
   }
+}
+
+test "random presses never break the page, or set it at odds with the saved game" {
+  set_time_limit(240s)
+  tab = open_page(has_sound: true)
+  choose_beach(tab, 8)
+  var most_moves = 0
+  for _ in 0..12 {
+    tab.run_random_steps(10)
+    wait(3s)
+    expect tab.count(css(".plan")) == 1
+    if tab.count(css(".draft")) == 1 {
+      tab.press("escape")
+      tab.click("Back to the game")
+    }
+
+    played = saved_game(tab)
+    expect_counted(tab, played)
+    expect_drawn(tab, played)
+    most_moves = max(most_moves, played.moves.size)
+  }
+
+  expect most_moves > 0
 }

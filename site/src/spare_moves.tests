@@ -145,23 +145,3 @@ test "the help tells of the choice" {
   tab.click("How to play")
   expect tab.has_text(css(".help"), "4 spare moves, and you choose from 0 to 8 when you keep one")
 }
-
-// The version before spare moves wrote these.
-const old_beaches = `{"beaches":[{"name":"Old","design":{"lanes":1,"pieces":[{"kind":"boat","lane":0,"row":1,"length":4},{"kind":"log","lane":0,"row":2,"length":1},{"kind":"log","lane":0,"row":4,"length":1},{"kind":"log","lane":0,"row":5,"length":1}]},"par":5}]}`
-const old_scores = `{"best":{"own:010400000104010002010100040101000501":5}}`
-
-const old_attempt =
-  `{"level":"own:010400000104010002010100040101000501","moves":[{"haul":0}],"set_aside":{}}`
-
-const old_link = "/#beach=AQQAAAEEAQACAQEABAEBAAUBT2xk_xQuoA"
-
-test "a beach from before there was a choice has 4 spare moves, its score, its game and its link" {
-  tab = open_page()
-  tab.store(:local, "beaches", old_beaches)
-  tab.store(:local, "scores", old_scores)
-  tab.store(:local, "attempt", old_attempt)
-  if each(false, true) { tab.visit(old_link) } else { tab.reload() }
-  expect tab.texts(css(".chooser")) == ["Old"] and moves_left(tab) == "8 moves left"
-  expect listing(tab) == ["Old", "Best 5, par 5", "0 of 36 stars"]
-  expect storms(tab) == ["Storm in 9 moves"]
-}

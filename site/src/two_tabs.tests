@@ -1,9 +1,10 @@
+// Two tabs that take turns. same_moment.tests has those that act at once.
 import random
-import test_tabs { BrowserTab, css, wait }
+import test_tabs { BrowserTab, css, open_tab, wait }
 import ./builder_helpers { build_on_copy, keep_draft }
 import ./designs { easy_link, link_to, two_hauls }
 import ./list_helpers { choose_beach, choose_own }
-import ./page_helpers { moves_left, open_page, press, win_first_beach }
+import ./page_helpers { carry_the_log, moves_left, open_page, press, sterns, win_first_beach }
 
 with test_tabs
 
@@ -119,4 +120,33 @@ test "choosing a beach finds a move that this tab hasn't heard of" {
   tab.store(:local, "game/First Drops", `[{"haul":0}]`, is_heard: false)
   choose_beach(tab, 1)
   expect moves_left(tab) == "8 moves left"
+}
+
+test "two tabs add to the same scores, and each keeps its own game" {
+  set_time_limit(120s)
+  (first, second) = (open_tab("/"), open_tab("/"))
+  choose_beach(second, 2)
+  win_first_beach(first)
+  expect sterns(second) == [1.0, 1.0]
+  press(second, "Haul Puffin")
+  carry_the_log(second)
+  for _ in 0..2 { press(second, "Haul Puffin") }
+  carry_the_log(second)
+  press(second, "Haul Puffin")
+  first.click(css(".chooser"))
+  expect first.is_visible("6 of 36 stars")
+}
+
+test "two tabs that take turns on different beaches lose neither game" {
+  set_time_limit(120s)
+  (first, second) = (open_tab("/"), open_tab("/"))
+  choose_beach(second, 3)
+  for _ in 0..2 {
+    for tab in [first, second] { press(tab, "Haul Puffin") }
+  }
+
+  first.reload()
+  expect first.is_visible("3. Lend a Log") and moves_left(first) == "10 moves left"
+  choose_beach(first, 1)
+  expect moves_left(first) == "7 moves left"
 }

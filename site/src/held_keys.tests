@@ -1,9 +1,59 @@
-// Keys that are held down while the focus moves.
-import test_tabs { BrowserTab, css, wait }
+// Keys that are held down, whether or not the focus moves meanwhile.
+import random
+import test_tabs { BrowserTab, css, open_tab, wait }
 import ./builder_helpers { build_on_copy, keep_draft }
-import ./page_helpers { come_to_winning_haul, hold, open_page, saved_texts, waste_moves }
+import ./list_helpers { choose_beach }
+import ./page_helpers {
+  come_to_winning_haul, hold, moves_left, open_page, saved_texts, waste_moves,
+}
+import ./reading_back { saved_game }
 
 with test_tabs
+
+test "holding Enter on a log only picks it up" {
+  tab = open_tab("/")
+  tab.focus(css(".handle"))
+  hold(tab, "enter", 12)
+  expect moves_left(tab) == "9 moves left" and tab.count(css(".lifted")) == 1
+}
+
+test "holding Z or Y goes on undoing or redoing" {
+  tab = open_tab("/")
+  for _ in 0..2 { tab.press("1") }
+  hold(tab, "z", 1)
+  expect moves_left(tab) == "9 moves left"
+  hold(tab, "y", 1)
+  expect moves_left(tab) == "7 moves left"
+}
+
+test "on anything on the beach, holding any other key does just what one press does" {
+  set_time_limit(120s)
+  number = each(1, 4, 6, 11)
+  (pressed, held) = (open_page(), open_page(browser: "other"))
+  for tab in [pressed, held] { choose_beach(tab, number) }
+  var rng = random.new(number)
+  keys: List<Text> = ["enter", "enter", "space", "space", "1", "2", "3", "h", "r", "escape"]
+  for _ in 0..40 {
+    nth = 1 + rng.below(pressed.count(css(".plan [role=button]")))
+    control = css(".plan [role=button]:nth-child({nth} of [role=button])")
+    key = keys[rng.below(keys.size)]
+    pressed.press_in(control, key)
+    held.focus(control)
+    hold(held, key, rng.between(1, 3))
+    expect held.screen() == pressed.screen() and saved_game(held) == saved_game(pressed)
+  }
+}
+
+test "the Enter that wins a beach doesn't go on to the next, however long it's held" {
+  tab = open_tab("/")
+  come_to_winning_haul(tab)
+  tab.focus("Haul Puffin")
+  tab.key_down("enter")
+  wait(3s)
+  expect tab.is_focused("Next beach")
+  tab.key_repeat("enter")
+  expect tab.is_visible("High and dry")
+}
 
 fn come_to_last_haul(tab: BrowserTab, will_win: Bool) {
   if will_win { come_to_winning_haul(tab) } else { waste_moves(tab, 8) }
