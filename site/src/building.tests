@@ -1,9 +1,9 @@
 import test_tabs { BrowserTab, css, wait }
-import ./builder_helpers { build, enter_builder, place, square_for }
+import ./builder_helpers { build, build_on_copy, enter_builder, place, square_for }
 import ./design { Design, design_of }
 import ./designs { boat, built, lee_shore, log, post, tangle }
 import ./levels { levels }
-import ./page_helpers { moves_left, open_page, press, status }
+import ./page_helpers { advice, moves_left, open_page, press, status }
 import ./reading_back { expect_shown }
 
 with test_tabs
@@ -65,6 +65,23 @@ test "a copy shows a beach as it starts, and neither it nor the builder's keys t
   expect_shown(tab, lee_shore())
   tab.click("Back to the game")
   expect moves_left(tab) == "8 moves left"
+}
+
+test "the builder tells of a copy, where a post can go, clearing, undoing and redoing" {
+  tab = open_page()
+  build_on_copy(tab, "First Drops")
+  expect status(tab) == "Here's your copy. Undo brings back the draft that you had."
+  tab.click("Post")
+  expect tab.count(css(".square")) == 0
+  expect advice(tab) == "A post stands between two lanes, so add a lane first."
+  tab.click("2 lanes")
+  expect tab.count(css(".square")) == 16 and advice(tab) == "Press the line between two lanes."
+  tab.click("Clear")
+  expect status(tab) == "The beach is bare again."
+  tab.click("Undo")
+  expect status(tab) == "You think better of it."
+  tab.click("Redo")
+  expect status(tab) == "You were right the first time."
 }
 
 test "two tabs build one draft, and neither undoes the other's work" {

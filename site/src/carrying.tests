@@ -84,6 +84,16 @@ test "pressing a boat with a log in hand lays the log at its bow, and doesn't ha
   expect log_rows(tab) == [9.0, 6.0, 7.0] and sterns(tab) == [5.0]
 }
 
+test "with a log in hand, a hull in the side view takes no press, but one on the beach does" {
+  tab = after_two_hauls()
+  tab.click(dropped_log)
+  press(tab, css(".planking"))
+  expect tab.count(css(".lifted")) == 1 and moves_left(tab) == "7 moves left"
+  press(tab, "Haul Puffin")
+  expect moves_left(tab) == "6 moves left"
+  expect status(tab) == "The log comes to rest at Puffin's bow."
+}
+
 test "a log that's dropped off the beach, or would only roll back, goes back where it was" {
   tab = after_two_hauls()
   for row in [18.0, 3.5] {

@@ -1,7 +1,7 @@
 // Keys that are held down, whether or not the focus moves meanwhile.
 import random
 import test_tabs { BrowserTab, css, open_tab, wait }
-import ./builder_helpers { build_on_copy, keep_draft }
+import ./builder_helpers { begin_keeping_copy, build_on_copy, keep_draft }
 import ./list_helpers { choose_beach }
 import ./page_helpers {
   come_to_winning_haul, hold, moves_left, open_page, saved_texts, waste_moves,
@@ -132,4 +132,13 @@ test "a key that's held while a dialog is opened some other way presses nothing 
   tab.key_repeat(key)
   tab.key_up(key)
   expect tab.count(css("dialog")) == 1
+}
+
+test "a held Space repeats in a beach's name" {
+  tab = open_page()
+  begin_keeping_copy(tab, "First Drops")
+  tab.press_in("Name", "a")
+  hold(tab, "space", 2)
+  tab.press("b")
+  expect tab.value("Name") == "a   b"
 }

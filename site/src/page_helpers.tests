@@ -46,6 +46,9 @@ pub fn log_rows(tab: BrowserTab) -> List<F64> {
 
 pub fn status(tab: BrowserTab) -> Text { tab.texts(css("footer [role=status]")).join("") }
 
+// The line under the status.
+pub fn advice(tab: BrowserTab) -> Text { tab.texts(css(".advice")).join(" ") }
+
 // Presses something, and waits for everything to stop rolling. Few frames make that quick.
 pub fn press(tab: BrowserTab, target: Str) {
   tab.set_frame_rate(3)

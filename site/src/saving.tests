@@ -90,6 +90,19 @@ test "a beach whose game is over starts afresh, and Undo brings that game back" 
   expect tab.is_visible("High and dry")
 }
 
+test "a game that's put away stays away after a reload, until the very same moves win again" {
+  set_time_limit(120s)
+  tab = open_page()
+  win_first_beach(tab)
+  choose_beach(tab, 1)
+  expect moves_left(tab) == "9 moves left" and tab.is_enabled("Undo")
+  tab.reload()
+  expect moves_left(tab) == "9 moves left" and tab.is_disabled("Undo")
+  win_first_beach(tab)
+  tab.reload()
+  expect tab.is_visible("High and dry") and moves_left(tab) == "4 moves left"
+}
+
 test "with storage full, the page says so, and beaches can still be changed and played" {
   tab = open_page()
   tab.set_storage_full(true)

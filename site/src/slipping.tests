@@ -3,7 +3,7 @@ import random { Rng }
 import test_tabs { BrowserTab, css, wait }
 import ./builder_helpers { build_on_copy }
 import ./list_helpers { choose_beach }
-import ./page_helpers { log_rows, moves_left, open_page, point_at_row, saved_texts }
+import ./page_helpers { log_rows, moves_left, open_page, point_at_row, press, saved_texts }
 
 with test_tabs
 
@@ -186,4 +186,29 @@ test "a press does nothing if a key changes the beach before it's let go" {
   tab.pointer_up()
   wait(2s)
   expect moves_left(tab) == "9 moves left"
+}
+
+test "neither a drag along a hull nor a right click hauls her" {
+  mouse = Device(1280, 800, false)
+  for hull in ["Haul Puffin", css(".planking")] { mouse.slip_on(hull, 30.0) }
+  mouse.tab.right_click("Haul Puffin")
+  wait(2s)
+  expect moves_left(mouse.tab) == "9 moves left"
+  press(mouse.tab, "Haul Puffin")
+  expect moves_left(mouse.tab) == "8 moves left"
+}
+
+test "two fingers don't make a press" {
+  tab = open_page(window: (1280, 800), is_touch: true)
+  tab.finger_down(css(".plan"), 300.0, 228.0)
+  tab.finger_down(css(".plan"), 800.0, 228.0, finger: 2)
+  for finger in each([1, 2], [2, 1]) { tab.finger_up(finger: finger) }
+  wait(2s)
+  expect moves_left(tab) == "9 moves left"
+
+  // This is where the first finger was.
+  tab.finger_down(css(".plan"), 300.0, 228.0)
+  tab.finger_up()
+  wait(2s)
+  expect moves_left(tab) == "8 moves left"
 }

@@ -4,16 +4,13 @@ import ./helpers { every_move }
 import ./levels { Level, levels }
 import ./list_helpers { choose_beach }
 import ./page_helpers {
-  carry, carry_the_log, moves_left, open_page, press, status, win_first_beach,
+  advice, carry, carry_the_log, moves_left, open_page, press, status, win_first_beach,
 }
 import ./positions { open_game, reachable_games }
 
 with test_tabs
 
 const sentence = "Nothing can be moved. Take back a move, or restart."
-
-// The line under the status.
-fn advice(tab: BrowserTab) -> Text { tab.texts(css(".advice")).join(" ") }
 
 fn stall_on_beach_7() -> BrowserTab {
   tab = open_page()

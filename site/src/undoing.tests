@@ -1,5 +1,5 @@
 import test_tabs { css, open_tab }
-import ./page_helpers { log_rows, moves_left, press, sterns }
+import ./page_helpers { log_rows, moves_left, open_page, press, status, sterns, waste_moves }
 
 with test_tabs
 
@@ -35,4 +35,16 @@ test "an undo in the middle of a haul, or with a log in hand, leaves nothing hal
   tab.click(css(".handle"))
   press(tab, "Undo")
   expect tab.count(css(".lifted")) == 0 and log_rows(tab) == [3.0, 5.0, 6.0]
+}
+
+test "trying again after a loss can be undone and redone" {
+  set_time_limit(120s)
+  tab = open_page()
+  waste_moves(tab, 9)
+  press(tab, "Try again")
+  expect moves_left(tab) == "9 moves left"
+  press(tab, "Undo")
+  expect tab.is_visible("The storm is here") and status(tab) == "You think better of it."
+  press(tab, "Redo")
+  expect moves_left(tab) == "9 moves left" and status(tab) == "You were right the first time."
 }

@@ -9,9 +9,11 @@ import { setTimeout as sleep } from "node:timers/promises";
 
 const types = { ".html": "text/html", ".js": "text/javascript", ".svg": "image/svg+xml" };
 
-// Serves a built site on the loopback address. A script takes `delay` milliseconds to arrive.
-export async function serve(folder, delay = 0) {
+// Serves a built site on the loopback address. A script takes `delay` milliseconds to arrive, and
+// nothing arrives while `isDown` says so.
+export async function serve(folder, { delay = 0, isDown = () => false } = {}) {
   const server = createServer(async (request, response) => {
+    if (isDown()) return response.destroy();
     const path = request.url === "/" ? "/index.html" : request.url;
     if (extname(path) === ".js") await sleep(delay);
     const body = await readFile(join(folder, path)).catch(() => null);
@@ -38,6 +40,9 @@ export async function withChromium(use, extraFlags = []) {
       const { browserContextId } = await send("Target.createBrowserContext");
       return {
         newTab: () => newTab(send, browserContextId),
+        deny: name => send("Browser.setPermission", {
+          permission: { name }, setting: "denied", browserContextId,
+        }),
         close: () => send("Target.disposeBrowserContext", { browserContextId }),
       };
     });
@@ -79,9 +84,28 @@ async function newTab(send, browserContextId) {
       for (const type of ["keyDown", "keyUp"]) await call("Input.dispatchKeyEvent", { type, key });
     },
 
-    // Waits until the elements that match have these texts, in any order.
+    async middleOf(selector) {
+      const box = await evaluate(`{
+        const element = document.querySelector("${selector}");
+        element.scrollIntoView({ block: "nearest" });
+        element.getBoundingClientRect().toJSON();
+      }`);
+      return { x: box.left + box.width / 2, y: box.top + box.height / 2 };
+    },
+
+    // The wait keeps one click from being taken for the second half of another.
+    async click(selector) {
+      await sleep(600);
+      const click = { ...await this.middleOf(selector), button: "left", clickCount: 1 };
+      for (const type of ["mousePressed", "mouseReleased"]) {
+        await call("Input.dispatchMouseEvent", { type, ...click });
+      }
+    },
+
+    // Waits until the elements that match have these texts, in any order. A field's is its value.
     async expect(selector, texts) {
-      const read = `[...document.querySelectorAll("${selector}")].map(it => it.textContent).sort()`;
+      const read = `[...document.querySelectorAll("${selector}")]
+        .map(it => it.matches("input") ? it.value : it.textContent).sort()`;
       const wanted = JSON.stringify(texts.toSorted());
       for (const deadline = Date.now() + 30_000; ; await sleep(10)) {
         // This fails while the tab is between pages.

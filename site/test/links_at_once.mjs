@@ -29,7 +29,8 @@ async function openTogether(browser, site, beaches, gap) {
 }
 
 await withChromium(async freshBrowser => {
-  await openTogether(await freshBrowser(), await serve(process.env.SITE, 2000), [easy, hard], 700);
+  const slowSite = await serve(process.env.SITE, { delay: 2000 });
+  await openTogether(await freshBrowser(), slowSite, [easy, hard], 700);
   const site = await serve(process.env.SITE);
   for (let tries = 0; tries < 10; tries++) {
     await openTogether(await freshBrowser(), site, [easy, hard, fair], 0);

@@ -4,9 +4,7 @@
 import { serve, withChromium } from "./chromium.mjs";
 
 async function slide(tab, selector, pixels) {
-  const box = `document.querySelector("${selector}").getBoundingClientRect().toJSON()`;
-  const { left, top, width, height } = await tab.evaluate(box);
-  const [x, y] = [left + width / 2, top + height / 2];
+  const { x, y } = await tab.middleOf(selector);
   const touch = (type, touchPoints) => tab.call("Input.dispatchTouchEvent", { type, touchPoints });
   await touch("touchStart", [{ x, y }]);
   await touch("touchMove", [{ x: x + pixels, y }]);
