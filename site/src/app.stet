@@ -31,7 +31,7 @@ claim never uses Storage.set except [
   progress.put_away,
   progress.record_win,
   progress.return_to,
-  progress.save_attempt,
+  progress.save_game,
   sound.toggle_muting,
 ]
 

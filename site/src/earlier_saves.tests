@@ -97,14 +97,14 @@ test "a beach from before there was a choice has 4 spare moves, its score, its g
 
 // The last version to keep all the beaches in one text wrote these, once Hard had been won and
 // Puffin hauled once on Easy.
-const beaches = `{"beaches":[{"name":"Hard","design":{"lanes":1,"pieces":[{"kind":"boat","lane":0,"row":1,"length":4},{"kind":"log","lane":0,"row":2,"length":1},{"kind":"log","lane":0,"row":4,"length":1},{"kind":"log","lane":0,"row":5,"length":1}]},"par":5,"spare_moves":0},{"name":"Easy","design":{"lanes":1,"pieces":[{"kind":"boat","lane":0,"row":1,"length":4},{"kind":"log","lane":0,"row":2,"length":1},{"kind":"log","lane":0,"row":4,"length":1},{"kind":"log","lane":0,"row":5,"length":1}]},"par":5,"spare_moves":8}]}`
-const scores = `{"best":{"own:0000010400000104010002010100040101000501":5}}`
-const attempt = `{"level":"own:0008010400000104010002010100040101000501","moves":[{"haul":0}],"set_aside":{"own:0000010400000104010002010100040101000501":[{"haul":0},{"haul":0},{"carry":[0,0,9]},{"haul":0},{"haul":0}]}}`
+const later_beaches = `{"beaches":[{"name":"Hard","design":{"lanes":1,"pieces":[{"kind":"boat","lane":0,"row":1,"length":4},{"kind":"log","lane":0,"row":2,"length":1},{"kind":"log","lane":0,"row":4,"length":1},{"kind":"log","lane":0,"row":5,"length":1}]},"par":5,"spare_moves":0},{"name":"Easy","design":{"lanes":1,"pieces":[{"kind":"boat","lane":0,"row":1,"length":4},{"kind":"log","lane":0,"row":2,"length":1},{"kind":"log","lane":0,"row":4,"length":1},{"kind":"log","lane":0,"row":5,"length":1}]},"par":5,"spare_moves":8}]}`
+const later_scores = `{"best":{"own:0000010400000104010002010100040101000501":5}}`
+const later_attempt = `{"level":"own:0008010400000104010002010100040101000501","moves":[{"haul":0}],"set_aside":{"own:0000010400000104010002010100040101000501":[{"haul":0},{"haul":0},{"carry":[0,0,9]},{"haul":0},{"haul":0}]}}`
 
 const hard_and_easy: List<(Text, Text?)> = [
-  ("beaches", beaches),
-  ("scores", scores),
-  ("attempt", attempt),
+  ("beaches", later_beaches),
+  ("scores", later_scores),
+  ("attempt", later_attempt),
 ]
 
 test "beaches stay in their order, with their scores and games, until they're deleted" {
@@ -144,7 +144,7 @@ test "a game that's been taken back to its start doesn't return" {
 test "a list or a beach that can't be read is left out, and the rest go on" {
   tab = open_page(saved: hard_and_easy)
   tab.visit(fair_link)
-  tab.store(:local, "beaches", beaches[..40])
+  tab.store(:local, "beaches", later_beaches[..40])
   tab.store(:local, "beach/own:01", "not a beach")
   tab.reload()
   expect listing(tab) == ["Fair", "Par 5", "0 of 36 stars"]

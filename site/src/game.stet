@@ -1,4 +1,4 @@
-// One attempt at a beach, against a limit of moves.
+// One game on a beach, against a limit of moves.
 import ./beach { Beach }
 import ./laws { has_same_logs, is_lawful_step }
 import ./moves { Move, Refusal, Step, beach_after, has_allowed_move, is_allowed, try_move }

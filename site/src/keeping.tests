@@ -5,13 +5,14 @@ import ./builder_helpers {
 }
 import ./design { Design, design_of }
 import ./designs { boat, built, lee_shore, link_to, log, long_haul }
+import ./earlier_saves { EarlierShelf }
 import ./levels { levels }
 import ./list_helpers { choose_beach, choose_own, listing }
 import ./page_helpers {
   carry, follow_hint, log_rows, moves_left, open_page, position, press, sterns,
 }
 import ./reading_back { expect_shown }
-import ./shelf { Kept, Shelf, Shelved }
+import ./shelf { Kept, Shelved }
 
 with test_tabs
 
@@ -97,7 +98,7 @@ test "following Hint wins a beach of par 15, and one of par 1" {
 test "a saved par that has been tampered with isn't played to" {
   tab = open_page()
   beaches = [lee_shore(), long_haul(1)].map(design => Kept { name: "Forged", design, par: 2 })
-  tab.store(:local, "beaches", json.encode(Shelf { beaches }))
+  tab.store(:local, "beaches", json.encode(EarlierShelf { beaches }))
   choose_own(tab, 2)
   expect tab.is_visible("That beach can't be played.") and moves_left(tab) == "9 moves left"
   choose_own(tab, 1)

@@ -168,7 +168,7 @@ pub fn open_own(rated: Rated, spare_moves: SpareMoves) {
 // A beach's game goes on from where it was left, in this tab or another, unless it's over.
 fn open(chosen: Level) {
   // Opening a beach never writes a game, so it can't erase one, whatever another tab is doing.
-  claim progress.save_attempt never called
+  claim progress.save_game never called
 
   progress.read_games_again()
   if chosen.source != @level.source or saved_game(chosen) != @game { load(chosen) }
@@ -184,7 +184,7 @@ fn saved_game(chosen: Level) -> Game {
 }
 
 fn save() {
-  progress.save_attempt(@level, @game.moves)
+  progress.save_game(@level, @game.moves)
   if @outcome == :won { progress.record_win(@level, @game.moves.size) }
 }
 

@@ -1,67 +1,14 @@
-// What the browser keeps between visits. Levels go by `saved_name`, so that they can be renamed or
+// What the browser keeps between visits, as it's saved today. Where there's nothing for a beach,
+// earlier_saves.stet may have something. Beaches go by `saved_name`, so that they can be renamed or
 // put in a new order.
-import json { Json }
 import storage
 import ./challenge { Challenge, SpareMoves }
+import ./earlier_saves
 import ./keyed { per_beach }
 import ./levels { Level, levels }
 import ./moves { Move }
 import ./rating { Rated }
-import ./shelf { Kept, Name, Shelf, Shelved, place_for }
-
-// The fewest moves in which each level has been won.
-data Scores { best: Map<Text, Int> = Map() }
-Scores is Json
-
-fn Scores.record(edit self, name: Str, moves: Int) {
-  claim @best.get(name) == min(moves, (old @best).get(name) else moves)
-  claim every other: Text {
-    if other != name { @best.get(other) == (old @best).get(other) }
-  }
-
-  // No score is lost, or replaced by a worse one.
-  claim every level, was in old @best { @best.get(level) is some(now) and now <= was }
-
-  @best[name] = min(moves, @best.get(name) else moves)
-}
-
-fn Scores.along_with(self, wins: Map<Text, Int>) -> Scores {
-  var merged = self
-  for name, moves in wins { merged.record(name, moves) }
-  merged
-}
-
-fn Scores.forget(edit self, name: Str) {
-  claim @best.get(name) is none
-  claim every other: Text {
-    if other != name { @best.get(other) == (old @best).get(other) }
-  }
-
-  _ = @best.swap_remove(name)
-}
-
-// How earlier versions saved games. `level` and `moves` are the game that was played last, and
-// `set_aside` has other levels' games.
-pub data Attempt {
-  level: Text = "",
-  moves: List<Move> = [],
-  set_aside: Map<Text, List<Move>> = Map(),
-}
-
-Attempt is Json
-
-fn Attempt.moves_on(self, name: Str) -> List<Move> {
-  if name == @level { @moves } else { @set_aside.get(name) else [] }
-}
-
-fn Attempt.forget(edit self, name: Str) {
-  claim @moves_on(name).is_empty()
-  claim every other: Text {
-    if other != name { @moves_on(other) == (old self).moves_on(other) }
-  }
-
-  if name == @level { @moves.clear() } else { _ = @set_aside.swap_remove(name) }
-}
+import ./shelf { Kept, Name, Shelved, place_for }
 
 live best_scores = per_beach<Int>("score/")
 live kept_beaches = per_beach<Shelved>("beach/")
@@ -76,21 +23,15 @@ live games_put_away = per_beach<List<Move>>("put-away/")
 // Losing this costs nobody any work, so it needs no notice.
 live last_opened = storage.slot("last", "", shows_notice: false)
 
-// Earlier versions kept everything in these. They're read where they lie, since one tab that copied
-// them could write over another's newer work, and only a deletion changes them.
-live earlier_scores = storage.slot("scores", Scores {})
-live earlier_games = storage.slot("attempt", Attempt {})
-live earlier_shelf = storage.slot("beaches", Shelf {})
-
-live scores = @earlier_scores.value.along_with(@best_scores.all)
-live shelf = @earlier_shelf.value.along_with(@kept_beaches.all)
+live scores = earlier_saves.scores.along_with(@best_scores.all)
+live shelf = earlier_saves.shelf.along_with(@kept_beaches.all)
 
 pub live total_stars = levels.sum(level => stars(level))
 pub live own_beaches = @shelf.beaches
 pub live are_beaches_saved = @kept_beaches.is_saved
 
 // The saved name of the beach that a reload returns to.
-pub live last_played = @last_opened.found else @earlier_games.value.level
+pub live last_played = @last_opened.found else earlier_saves.last_played
 
 pub fn best(level: Level) -> Int? { @scores.best.get(level.saved_name()) }
 
@@ -107,7 +48,7 @@ pub fn record_win(level: Level, moves: Int) {
 
 pub fn saved_moves(level: Level) -> List<Move> {
   name = level.saved_name()
-  moves = @games.all.get(name) else @earlier_games.value.moves_on(name)
+  moves = @games.all.get(name) else earlier_saves.moves_on(name)
   if @games_put_away.all.get(name) == moves { [] } else { moves }
 }
 
@@ -123,7 +64,7 @@ pub fn put_away(level: Level) {
   @games_put_away.set(level.saved_name(), saved_moves(level))
 }
 
-pub fn save_attempt(level: Level, moves: [Move]) {
+pub fn save_game(level: Level, moves: [Move]) {
   claim keyed.per_beach.set<List<Move>>(level.saved_name(), some(moves)) called
 
   // Playing on one beach never costs anyone their game on another.
@@ -159,17 +100,12 @@ pub fn keep(name: Name, rated: Rated, spare_moves: SpareMoves) {
   @kept_beaches.set(challenge.saved_name(), Shelved { kept, place })
 }
 
+// Its score and its game go with it, whichever version saved them.
 pub fn delete(challenge: Challenge) {
+  claim before keyed.per_beach.set(removed, _) { removed == challenge.saved_name() }
+
+  earlier_saves.remove(challenge)
   name = challenge.saved_name()
-  @earlier_shelf.change(it => it.remove(challenge))
-  @earlier_scores.change(it => it.forget(name))
-  @earlier_games.change(it => it.forget(name))
-  forget(name)
-}
-
-fn forget(name: Str) {
-  claim before keyed.per_beach.set(removed, _) { removed == name }
-
   @kept_beaches.set(name, none)
   @best_scores.set(name, none)
   @games.set(name, none)

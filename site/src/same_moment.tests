@@ -7,10 +7,10 @@ import test_tabs { BrowserTab, css, wait }
 import ./builder_helpers { build_on_copy, keep_draft }
 import ./challenge { Challenge, SpareMoves }
 import ./designs { link_to, sparing, two_hauls }
+import ./earlier_saves { EarlierGames, EarlierShelf }
 import ./list_helpers { choose_beach, choose_own, delete }
 import ./page_helpers { moves_left, open_page, saved_texts }
-import ./progress { Attempt }
-import ./shelf { Kept, Shelf }
+import ./shelf { Kept }
 
 with test_tabs
 
@@ -81,16 +81,16 @@ fn start_by_playing() -> Saved {
 }
 
 fn start_from_earlier_version() -> Saved {
-  var beaches = List<Kept>(), attempt = Attempt { level: "First Drops" }
+  var beaches = List<Kept>(), games = EarlierGames { level: "First Drops" }
   for own in Own.all {
     hauls = own.hauls else continue
     beaches.push(Kept { name: own.name, design: two_hauls(), par: 2, spare_moves: own.spare_moves })
-    attempt.set_aside[own.challenge().saved_name()] = List.filled(hauls, :haul(0))
+    games.set_aside[own.challenge().saved_name()] = List.filled(hauls, :haul(0))
   }
 
   [
-    ("beaches", json.encode(Shelf { beaches })),
-    ("attempt", json.encode(attempt)),
+    ("beaches", json.encode(EarlierShelf { beaches })),
+    ("attempt", json.encode(games)),
     ("scores", `{"best":{"NAME":2}}`.replace("NAME", Own.won.challenge().saved_name())),
   ]
 }

@@ -18,7 +18,6 @@ pub fn Kept.challenge(self) -> Challenge {
 }
 
 pub data Shelf { beaches: List<Kept> = [] }
-Shelf is Json
 
 fn Shelf.position_of(self, challenge: Challenge) -> Int? {
   @beaches.find_where(kept => kept.challenge().is_same_as(challenge))
@@ -65,15 +64,6 @@ pub fn Shelf.keep(edit self, name: Name, rated: Rated, spare_moves: SpareMoves) 
   } else {
     @beaches.push(Kept { name, design: rated.design, par: rated.par, spare_moves })
   }
-}
-
-pub fn Shelf.remove(edit self, challenge: Challenge) {
-  claim every kept: Kept {
-    @beaches.has(kept)
-      == ((old @beaches).has(kept) and not are_the_same(kept.challenge(), challenge))
-  }
-
-  @beaches.retain(kept => not kept.challenge().is_same_as(challenge))
 }
 
 // A beach as it's saved, by itself. Those that are kept at the same moment can share a `place`.

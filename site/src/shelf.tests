@@ -1,4 +1,12 @@
 import ./designs { built, lee_shore, log, post, rated, sparing }
+import ./earlier_saves { EarlierShelf }
+
+// Only a list that an earlier version saved ever has a beach taken out of it.
+fn without(shelf: Shelf, challenge: Challenge) -> Shelf {
+  var earlier = EarlierShelf { beaches: shelf.beaches }
+  earlier.remove(challenge)
+  Shelf { beaches: earlier.beaches }
+}
 
 test "a name has 1 to 24 characters, not all spaces" {
   for name in ["x", " x ", "Åse's <b> & 100% #1?", "⛵".repeat(24), "🌊".repeat(24)] {
@@ -25,7 +33,7 @@ test "a changed layout is a new beach, even with the same name and par" {
   for design in [lee_shore(), changed] { shelf.keep("Ebb", rated(design), 4) }
   expect shelf.beaches.map(kept => kept.design) == [lee_shore(), changed]
   expect sparing(4, changed).saved_name() != sparing(4, lee_shore()).saved_name()
-  shelf.remove(sparing(4, lee_shore()))
+  shelf = without(shelf, sparing(4, lee_shore()))
   expect shelf.beaches.map(kept => kept.design) == [changed]
 }
 
@@ -35,7 +43,7 @@ test "the same layout with other spare moves is a new beach" {
   for spare_moves in 0..=8 { shelf.keep("Ebb", lee, spare_moves) }
   expect Set.of(shelf.beaches.map(kept => kept.challenge().saved_name())).size == 9
   expect [0, 4, 8].map(spare_moves => shelf.level_for(lee, spare_moves)?.limit()) == [7, 11, 15]
-  shelf.remove(sparing(4, lee_shore()))
+  shelf = without(shelf, sparing(4, lee_shore()))
   expect shelf.beaches.map(kept => kept.spare_moves) == [0, 1, 2, 3, 5, 6, 7, 8]
   expect shelf.level_for(lee, 4) is none
 }
