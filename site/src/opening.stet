@@ -1,27 +1,32 @@
-// The ways into a beach. One of your own is checked first, since its par could have been made up.
+// The ways into a beach: a reload, the list, a link, and keeping a draft. One of your own is
+// checked first, since its par could have been made up.
 import router
 import worker
 import widgets/toasts
 import ./builder
-import ./challenge { Challenge, SpareMoves }
-import ./design { Design }
+import ./challenge { Challenge }
+import ./levels { levels }
 import ./link { Shared, read_fragment }
 import ./play
 import ./progress
-import ./rating { Rated, Verdict, rate }
+import ./rating { RatedChallenge, Verdict, rate }
 import ./shelf { Kept, Name }
 import ./solver { few_positions }
 import ./words
 
 const bad_link = "That link doesn't hold a beach that can be played."
 
-pub live is_waiting = resume_own.running or open_own.running or receive.running
+// A reload resumes a beach, and every other way opens it. play.stet says how they differ.
+type Entry = open | resume
 
-task resume {
+pub live is_waiting = enter_kept.running or receive.running
+
+// If the last beach was one of your own, beach 1 stands in until that's been checked.
+task return_to_last {
   name = progress.last_played
-  play.resume_level(name)
+  play.resume(levels.first_where(it => it.saved_name() == name) else levels[0])
   kept = progress.own_beaches.first_where(it => it.challenge().saved_name() == name) else return
-  resume_own(kept.challenge())
+  enter_kept(kept.challenge(), :resume)
 }
 
 task watch_address {
@@ -40,17 +45,16 @@ fn follow_link(fragment: Str) {
 
 pub fn choose_level(number: Int) {
   make_way()
-  play.open_level(number)
+  play.open(levels[number])
 }
 
 pub fn choose_own(kept: Kept) {
   make_way()
-  open_own(kept.challenge())
+  enter_kept(kept.challenge(), :open)
 }
 
-pub fn keep(name: Name, rated: Rated, spare_moves: SpareMoves) {
-  progress.keep(name, rated, spare_moves)
-  play.open_own(rated, spare_moves)
+pub fn keep_draft(name: Name, rated: RatedChallenge) {
+  keep_and_open(name, rated)
 
   // If storage is full, the draft is the only copy that would outlast a reload.
   if progress.are_beaches_saved { builder.clear() }
@@ -58,8 +62,7 @@ pub fn keep(name: Name, rated: Rated, spare_moves: SpareMoves) {
 }
 
 pub fn stop() {
-  resume_own.stop()
-  open_own.stop()
+  enter_kept.stop()
   receive.stop()
 }
 
@@ -68,42 +71,43 @@ fn make_way() {
   builder.set_open(false)
 }
 
-action resume_own(challenge: Challenge) {
+// This also puts right the par that's listed, if it was wrong.
+action enter_kept(challenge: Challenge, entry: Entry) {
   restart if running
 
-  if await check_kept(challenge) is some(rated) { play.resume_own(rated, challenge.spare_moves) }
+  rated = await check_or_complain(challenge, "That beach can't be played.") else return
+  kept = progress.find_own(challenge) else return
+  if kept.par != rated.par { progress.keep(kept.name, rated) }
+  enter(rated, entry)
 }
 
-action open_own(challenge: Challenge) {
-  restart if running
-
-  if await check_kept(challenge) is some(rated) { play.open_own(rated, challenge.spare_moves) }
-}
-
-// The beach that was played last goes on opening meanwhile, in case this one gets no par.
+// A kept beach that's being checked goes on opening meanwhile, in case this one gets no par.
 action receive(shared: Shared) {
   restart if running
 
-  challenge = shared.challenge
-  rated = await check_or_complain(challenge.design, bad_link) else return
-  progress.keep(progress.find_own(challenge)?.name else shared.name, rated, challenge.spare_moves)
-  resume_own.stop()
-  open_own.stop()
-  play.open_own(rated, challenge.spare_moves)
+  rated = await check_or_complain(shared.challenge, bad_link) else return
+  keep_and_open(progress.find_own(shared.challenge)?.name else shared.name, rated)
 }
 
-// This also puts right the par that's listed, if it was wrong.
-fn check_kept(challenge: Challenge) -> Rated? {
-  rated = try await check_or_complain(challenge.design, "That beach can't be played.")
-  kept = try progress.find_own(challenge)
-  if kept.par != rated.par { progress.keep(kept.name, rated, kept.spare_moves) }
-  rated
+fn keep_and_open(name: Name, rated: RatedChallenge) {
+  progress.keep(name, rated)
+  enter_kept.stop()
+  enter(rated, :open)
 }
 
-fn check_or_complain(design: Design, complaint: Str) -> Rated? {
+fn enter(rated: RatedChallenge, entry: Entry) {
+  level = progress.level_for(rated) else return
+  match entry {
+    :open => play.open(level)
+    :resume => play.resume(level)
+  }
+}
+
+fn check_or_complain(challenge: Challenge, complaint: Str) -> RatedChallenge? {
+  design = challenge.design
   var verdict: Verdict? = rate(design, most: few_positions)
   if verdict == :faulty(:too_big) { verdict = await worker.run(() => rate(design)) }
-  if verdict is some(:rated(rated)) { return rated }
+  if verdict is some(:rated(rated)) { return rated.with_spare_moves(challenge.spare_moves) }
   complain(if verdict is none { words.no_worker } else { complaint })
   none
 }

@@ -2,14 +2,12 @@
 import worker
 import extra/undo
 import ./carry { is_pinned }
-import ./challenge { SpareMoves }
 import ./game { Game, replay }
 import ./hint { Hint, hint_for }
 import ./levels { Level, levels, own_level }
 import ./motion { Motion, Pose, Spot, motion_of, pose_of, rewinding }
 import ./moves { Move, Refusal }
 import ./progress
-import ./rating { Rated }
 import ./solver { few_positions, most_positions }
 import ./sound { play_effect }
 import ./words
@@ -159,19 +157,18 @@ fn jump(from: Pose, take next_notice: Notice) {
   show(rewinding(from, @beach))
 }
 
-pub fn open_level(number: Int) { open(levels[number]) }
-
-pub fn open_own(rated: Rated, spare_moves: SpareMoves) {
-  if progress.level_for(rated, spare_moves) is some(own) { open(own) }
+fn save() {
+  progress.save_game(@level, @game.moves)
+  if @outcome == :won { progress.record_win(@level, @game.moves.size) }
 }
 
 // A beach's game goes on from where it was left, in this tab or another, unless it's over.
-fn open(chosen: Level) {
+pub fn open(chosen: Level) {
   // Opening a beach never writes a game, so it can't erase one, whatever another tab is doing.
   claim progress.save_game never called
 
   progress.read_games_again()
-  if chosen.source != @level.source or saved_game(chosen) != @game { load(chosen) }
+  if chosen.source != @level.source or saved_game(chosen) != @game { resume(chosen) }
   progress.return_to(chosen)
   if @outcome != :playing {
     progress.put_away(chosen)
@@ -179,39 +176,8 @@ fn open(chosen: Level) {
   }
 }
 
-fn saved_game(chosen: Level) -> Game {
-  replay(chosen.beach(), chosen.limit(), progress.saved_moves(chosen))
-}
-
-fn save() {
-  progress.save_game(@level, @game.moves)
-  if @outcome == :won { progress.record_win(@level, @game.moves.size) }
-}
-
-// Resuming shows a game just as it was left, and saves nothing. If none of the twelve has this
-// name, it's beach 1's.
-pub fn resume_level(saved_name: Str) {
-  load(levels.first_where(it => it.saved_name() == saved_name) else levels[0])
-}
-
-pub fn resume_own(rated: Rated, spare_moves: SpareMoves) {
-  if progress.level_for(rated, spare_moves) is some(own) { load(own) }
-}
-
-// A beach of your own can be renamed or deleted while it's open, in this tab or another.
-task follow_shelf {
-  restart on progress.own_beaches
-
-  :built(own) = @level.source else return
-  kept = progress.find_own(own) else return load(levels[0])
-  @level.name = kept.name
-
-  // Two tabs can keep one layout at once, in different orders of placing. Saved moves go by the one
-  // that's kept.
-  if kept.challenge() != own { load(own_level(kept.name, kept.challenge(), @level.par)) }
-}
-
-fn load(chosen: Level) {
+// This shows a beach's game just as it was left, even if it's over, and saves nothing.
+pub fn resume(chosen: Level) {
   @level = chosen
   resumed = saved_game(chosen)
   @history.clear()
@@ -222,6 +188,23 @@ fn load(chosen: Level) {
   @held = none
   @motion = none
   @notice = :opening
+}
+
+fn saved_game(chosen: Level) -> Game {
+  replay(chosen.beach(), chosen.limit(), progress.saved_moves(chosen))
+}
+
+// A beach of your own can be renamed or deleted while it's open, in this tab or another.
+task follow_shelf {
+  restart on progress.own_beaches
+
+  :built(own) = @level.source else return
+  kept = progress.find_own(own) else return resume(levels[0])
+  @level.name = kept.name
+
+  // Two tabs can keep one layout at once, in different orders of placing. Saved moves go by the one
+  // that's kept.
+  if kept.challenge() != own { resume(own_level(kept.name, kept.challenge(), @level.par)) }
 }
 
 fn show(take next: Motion) {

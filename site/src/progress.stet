@@ -2,12 +2,12 @@
 // earlier_saves.stet may have something. Beaches go by `saved_name`, so that they can be renamed or
 // put in a new order.
 import storage
-import ./challenge { Challenge, SpareMoves }
+import ./challenge { Challenge }
 import ./earlier_saves
 import ./keyed { per_beach }
 import ./levels { Level, levels }
 import ./moves { Move }
-import ./rating { Rated }
+import ./rating { RatedChallenge }
 import ./shelf { Kept, Name, Shelved, place_for }
 
 live best_scores = per_beach<Int>("score/")
@@ -79,19 +79,15 @@ pub fn return_to(level: Level) { @last_opened.set(level.saved_name()) }
 
 pub fn find_own(challenge: Challenge) -> Kept? { @shelf.find(challenge) }
 
-pub fn level_for(rated: Rated, spare_moves: SpareMoves) -> Level? {
-  @shelf.level_for(rated, spare_moves)
-}
+pub fn level_for(rated: RatedChallenge) -> Level? { @shelf.level_for(rated) }
 
-pub fn keep(name: Name, rated: Rated, spare_moves: SpareMoves) {
-  claim before keyed.per_beach.set(saved_name, _) {
-    saved_name == Challenge { design: rated.design, spare_moves }.saved_name()
-  }
+pub fn keep(name: Name, rated: RatedChallenge) {
+  claim before keyed.per_beach.set(saved_name, _) { saved_name == rated.challenge.saved_name() }
 
-  challenge = Challenge { design: rated.design, spare_moves }
+  challenge = rated.challenge
   @kept_beaches.read_again()
   var next = copy @shelf
-  next.keep(name, rated, spare_moves)
+  next.keep(name, rated)
   kept = next.find(challenge) else panic("a beach that's been kept is on the shelf")
 
   // Writing it back unchanged could undo another tab's renaming or deleting of it.

@@ -1,5 +1,6 @@
 // Checks a design, and finds its par.
 import ./beach { Beach, Boat, Side }
+import ./challenge { Challenge, SpareMoves }
 import ./design { Design, same_layouts_win_alike }
 import ./laws { is_at_rest, is_balanced }
 import ./rolling { next_to_roll }
@@ -14,6 +15,16 @@ pub type Fault = no_boat_in_danger | tips(boat: Int, bare: Side) | would_roll | 
 // Other modules can only get one from `rate`, so they can't make up a par.
 pub type Rated { pub readonly design: Design, pub readonly par: Size }
   claim 1 <= @par <= 15 and has_par(@design.beach(), @par)
+
+// One of your own beaches, with its true par. It's all that's needed to keep it or to play it.
+pub type RatedChallenge { pub readonly challenge: Challenge, pub readonly par: Size }
+  claim 1 <= @par <= 15 and has_par(@challenge.design.beach(), @par)
+
+pub fn Rated.with_spare_moves(self, spare_moves: SpareMoves) -> RatedChallenge {
+  claim result.challenge == Challenge { design: @design, spare_moves } and result.par == @par
+
+  RatedChallenge { challenge: Challenge { design: @design, spare_moves }, par: @par }
+}
 
 pub type Verdict = rated(Rated) | faulty(Fault)
 

@@ -4,7 +4,7 @@ import unicode
 import ./challenge { Challenge, SpareMoves, are_the_same, usual_spare_moves }
 import ./design { Design, same_layouts_win_alike }
 import ./levels { Level, own_level }
-import ./rating { Rated }
+import ./rating { RatedChallenge }
 import ./winning { has_par }
 
 pub type Name = Text where it.char_count() <= 24 and not unicode.trim(it).is_empty()
@@ -26,31 +26,32 @@ fn Shelf.position_of(self, challenge: Challenge) -> Int? {
 pub fn Shelf.find(self, challenge: Challenge) -> Kept? { @beaches[try @position_of(challenge)] }
 
 // The level to play, if this beach is here. It has the par that was just found.
-pub fn Shelf.level_for(self, rated: Rated, spare_moves: SpareMoves) -> Level? {
-  spec wanted = Challenge { design: rated.design, spare_moves }
+pub fn Shelf.level_for(self, rated: RatedChallenge) -> Level? {
+  spec wanted = rated.challenge
   claim if result is some(level) { has_par(level.beach(), level.par) }
   claim if result is some(level) {
     level.par == rated.par
-      and level.spare_moves() == spare_moves
-      and level.limit() == rated.par + spare_moves
+      and level.spare_moves() == wanted.spare_moves
+      and level.limit() == rated.par + wanted.spare_moves
   }
 
   claim (result is not none) == any kept in @beaches { are_the_same(kept.challenge(), wanted) }
 
-  kept = try @find(Challenge { design: rated.design, spare_moves })
-  proof same_layouts_win_alike(kept.design, rated.design)
+  kept = try @find(rated.challenge)
+  proof same_layouts_win_alike(kept.design, wanted.design)
   own_level(kept.name, kept.challenge(), rated.par)
 }
 
 // A beach that's already here keeps its own order of pieces, which its saved moves go by.
-pub fn Shelf.keep(edit self, name: Name, rated: Rated, spare_moves: SpareMoves) {
-  spec wanted = Challenge { design: rated.design, spare_moves }
+pub fn Shelf.keep(edit self, name: Name, rated: RatedChallenge) {
+  spec wanted = rated.challenge
+  spec added = Kept { name, design: wanted.design, par: rated.par, spare_moves: wanted.spare_moves }
   claim any kept in @beaches { kept.name == name and are_the_same(kept.challenge(), wanted) }
 
   claim if any kept in old @beaches { are_the_same(kept.challenge(), wanted) } {
     @beaches.size == old @beaches.size
   } else {
-    @beaches == old @beaches + [Kept { name, design: rated.design, par: rated.par, spare_moves }]
+    @beaches == old @beaches + [added]
   }
 
   claim @beaches.size >= old @beaches.size and every at, was in old @beaches {
@@ -58,11 +59,12 @@ pub fn Shelf.keep(edit self, name: Name, rated: Rated, spare_moves: SpareMoves) 
       and (@beaches[at] == was or are_the_same(was.challenge(), wanted))
   }
 
-  if @position_of(Challenge { design: rated.design, spare_moves }) is some(at) {
+  if @position_of(rated.challenge) is some(at) {
     @beaches[at].name = name
     @beaches[at].par = rated.par
   } else {
-    @beaches.push(Kept { name, design: rated.design, par: rated.par, spare_moves })
+    Challenge { design, spare_moves } = rated.challenge
+    @beaches.push(Kept { name, design, par: rated.par, spare_moves })
   }
 }
 

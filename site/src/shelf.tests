@@ -20,8 +20,8 @@ test "keeping a layout again only renames it, whatever the order of placing" {
   spare_moves = each(0, 4, 8)
   reversed = built(2, lee_shore().pieces.reversed())
   var shelf = Shelf {}
-  shelf.keep("Lee Shore", rated(lee_shore()), spare_moves)
-  shelf.keep("Ebb", rated(reversed), spare_moves)
+  shelf.keep("Lee Shore", rated(lee_shore()).with_spare_moves(spare_moves))
+  shelf.keep("Ebb", rated(reversed).with_spare_moves(spare_moves))
   expect shelf.beaches == [Kept { name: "Ebb", design: lee_shore(), par: 7, spare_moves }]
   expect sparing(spare_moves, reversed).saved_name()
     == sparing(spare_moves, lee_shore()).saved_name()
@@ -30,7 +30,7 @@ test "keeping a layout again only renames it, whatever the order of placing" {
 test "a changed layout is a new beach, even with the same name and par" {
   changed = lee_shore().after(each(:place(log(2, 11)), :place(post(1, 1)), :set_lanes(3)))
   var shelf = Shelf {}
-  for design in [lee_shore(), changed] { shelf.keep("Ebb", rated(design), 4) }
+  for design in [lee_shore(), changed] { shelf.keep("Ebb", rated(design).with_spare_moves(4)) }
   expect shelf.beaches.map(kept => kept.design) == [lee_shore(), changed]
   expect sparing(4, changed).saved_name() != sparing(4, lee_shore()).saved_name()
   shelf = without(shelf, sparing(4, lee_shore()))
@@ -40,12 +40,13 @@ test "a changed layout is a new beach, even with the same name and par" {
 test "the same layout with other spare moves is a new beach" {
   var shelf = Shelf {}
   lee = rated(lee_shore())
-  for spare_moves in 0..=8 { shelf.keep("Ebb", lee, spare_moves) }
+  for spare_moves in 0..=8 { shelf.keep("Ebb", lee.with_spare_moves(spare_moves)) }
   expect Set.of(shelf.beaches.map(kept => kept.challenge().saved_name())).size == 9
-  expect [0, 4, 8].map(spare_moves => shelf.level_for(lee, spare_moves)?.limit()) == [7, 11, 15]
+  expect [0, 4, 8].map(spare_moves => shelf.level_for(lee.with_spare_moves(spare_moves))?.limit())
+    == [7, 11, 15]
   shelf = without(shelf, sparing(4, lee_shore()))
   expect shelf.beaches.map(kept => kept.spare_moves) == [0, 1, 2, 3, 5, 6, 7, 8]
-  expect shelf.level_for(lee, 4) is none
+  expect shelf.level_for(lee.with_spare_moves(4)) is none
 }
 
 test "a saved beach can't have more than 8 spare moves, or fewer than none" {

@@ -1,6 +1,6 @@
 // The dialog that asks for a beach's name and its spare moves, and keeps it.
 import widgets/dialog
-import ../challenge { Challenge, SpareMoves, most_spare_moves, usual_spare_moves }
+import ../challenge { SpareMoves, most_spare_moves, usual_spare_moves }
 import ../opening
 import ../progress
 import ../rating { Rated }
@@ -10,14 +10,14 @@ pub view Naming(rated: Rated, on.close) {
   var typed = ""
   var spare_moves: SpareMoves = usual_spare_moves
   var is_refused = false
-  live already_kept =
-    progress.find_own(Challenge { design: rated.design, spare_moves: @spare_moves })
+  live chosen = rated.with_spare_moves(@spare_moves)
+  live already_kept = progress.find_own(@chosen.challenge)
 
   fn keep() {
     @is_refused = Name.of(@typed) is none
     name = Name.of(@typed) else return
     on.close()
-    opening.keep(name, rated, @spare_moves)
+    opening.keep_draft(name, @chosen)
   }
 
   <dialog.Dialog aria-label="Keep this beach" on.close={on.close()}>
