@@ -7,6 +7,7 @@ import widgets/tooltips
 import ./builder
 import ./commands { Order, builder_commands, commands_for, dialog_commands }
 import ./dragging
+import ./hinting
 import ./opening
 import ./play
 import ./progress
@@ -75,7 +76,7 @@ fn obey(order: Order) {
     :undo => play.undo_move()
     :redo => play.redo_move()
     :restart => play.restart()
-    :hint => play.ask_for_hint()
+    :hint => hinting.ask()
     :browse => @open_dialog = :beaches
     :help => @open_dialog = :help
     :choose(tool) => builder.choose(tool)

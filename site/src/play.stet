@@ -1,14 +1,13 @@
-// The game in progress, and what the page is showing of it.
-import worker
+// The game in progress: its moves, its Undo and Redo, and which beach it's on.
 import extra/undo
+import ./animation
 import ./carry { is_pinned }
 import ./game { Game, replay }
-import ./hint { Hint, hint_for }
+import ./hint { Hint }
 import ./levels { Level, levels, own_level }
-import ./motion { Motion, Pose, Spot, motion_of, pose_of, rewinding }
+import ./motion { Pose, Spot, motion_of, rewinding }
 import ./moves { Move, Refusal }
 import ./progress
-import ./solver { few_positions, most_positions }
 import ./sound { play_effect }
 import ./words
 
@@ -26,7 +25,6 @@ pub var watched = 0
 pub var previewed: Int? = none
 
 var history = undo.History<Game>.new()
-var motion: Motion? = none
 
 // It's none on a beach of your own.
 pub live level_number = levels.find(@level)
@@ -35,11 +33,10 @@ pub live outcome = @game.outcome()
 pub live is_at_standstill = @game.is_at_standstill()
 pub live can_undo = @history.can_undo()
 pub live can_redo = @history.can_redo()
-pub live is_moving = @motion is not none
-pub live pose = @motion?.pose() else pose_of(@beach)
+pub live pose = animation.pose(@beach)
 
 // The storm waits until the last move has been shown.
-pub live has_storm_come = @outcome != :playing and not @is_moving
+pub live has_storm_come = @outcome != :playing and not animation.is_moving
 pub live storm = if @has_storm_come { 1.0 } else { F64(@game.moves.size) / F64(@game.limit) }
 
 // The game is always one of the beach that's named above it, whatever Undo or a reload brings back.
@@ -65,7 +62,7 @@ pub fn make(move: Move, carried_from: Spot? = none) {
     next.from.rollers[roller] = spot
   }
 
-  show(next)
+  animation.show(next)
   sound_off(move)
 }
 
@@ -100,29 +97,7 @@ pub fn stop_previewing() { @previewed = none }
 
 pub fn put_back() { @held = none }
 
-pub fn ask_for_hint() {
-  @held = none
-
-  // No search on the twelve is long enough to need a worker.
-  most = if @level_number is none { few_positions } else { most_positions }
-  next = hint_notice(@game, most) else return
-  @notice = if next == :cannot_see { :looking } else { next }
-}
-
-// Whatever changes the game changes the notice too, which stops this.
-task look_further {
-  run while @notice == :looking
-  restart on @game
-
-  current = @game
-  found = await worker.run(() => hint_notice(current, most_positions) else Notice.opening)
-  @notice = found else :news(words.no_worker)
-}
-
-fn hint_notice(current: Game, most: Int) -> Notice? {
-  hint = hint_for(current, most: most) catch _ { return :cannot_see }
-  :hinted(try hint)
-}
+pub fn tell(take next: Notice) { @notice = next }
 
 pub fn undo_move() {
   from = @pose
@@ -154,7 +129,7 @@ fn start_again() {
 fn jump(from: Pose, take next_notice: Notice) {
   @held = none
   @notice = next_notice
-  show(rewinding(from, @beach))
+  animation.show(rewinding(from, @beach))
 }
 
 fn save() {
@@ -186,7 +161,7 @@ pub fn resume(chosen: Level) {
   @watched = 0
   @previewed = none
   @held = none
-  @motion = none
+  animation.stop()
   @notice = :opening
 }
 
@@ -205,23 +180,4 @@ task follow_shelf {
   // Two tabs can keep one layout at once, in different orders of placing. Saved moves go by the one
   // that's kept.
   if kept.challenge() != own { resume(own_level(kept.name, kept.challenge(), @level.par)) }
-}
-
-fn show(take next: Motion) {
-  @motion = if Window.matches_media("(prefers-reduced-motion: reduce)") { none } else { next }
-}
-
-task animate {
-  run while @is_moving
-
-  var last_frame = await Window.next_frame()
-  loop {
-    now = await Window.next_frame()
-    if edit @motion is some(current) {
-      current.elapsed += (now - last_frame) / 1000.0
-      if current.elapsed >= current.seconds() { @motion = none }
-    }
-
-    last_frame = now
-  }
 }

@@ -2,6 +2,7 @@
 import icons { Icon }
 import ../builder { Tool }
 import ../hand
+import ../hinting
 import ../opening
 import ../play
 import ../sound
@@ -113,7 +114,7 @@ pub view BottomBar() {
         data-tip="Show the best move"
         data-tip-keys="H"
         disabled={play.outcome == :won}
-        on.click={play.ask_for_hint()}
+        on.click={hinting.ask()}
       >
         <Icon name={icons.lightbulb}/>"Hint"
       </button>

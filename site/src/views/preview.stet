@@ -1,5 +1,6 @@
 // Outlines of what a move would do, and marks on whatever would stop it.
 import ../aim { carry_to }
+import ../animation
 import ../beach { Boat, Roller, Side }
 import ../convoy { hull_travel, roller_travel }
 import ../forecast { forecast_haul, landing }
@@ -13,7 +14,9 @@ import ./pieces { hull_outline, log_length, log_placement }
 pub view Preview() {
   if play.held is some(roller) {
     if hand.aimed_place is some(place) { <CarryPreview roller={roller} place={place}/> }
-  } else if play.previewed is some(leader) and not play.is_moving and play.outcome == :playing {
+  } else if play.previewed is some(leader)
+      and not animation.is_moving
+      and play.outcome == :playing {
     <HaulPreview leader={leader}/>
   }
 }

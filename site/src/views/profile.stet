@@ -1,5 +1,6 @@
 // The beach from the side, lined up with the plan below it. It shows one lane in full, which is the
 // lane of the boat that the player last pointed at.
+import ../animation
 import ../beach { Boat }
 import ../geometry { row_size, shore_x, tide_x, width, x_of }
 import ../play
@@ -99,7 +100,7 @@ view SideHull(number: Int, boat: Boat) {
     on.click={@pointer.mark(number)}
     transform="translate({x_of(play.pose.sterns[number])} {-2.0 * log_radius})"
   >
-    if boat.is_safe() and not play.is_moving {
+    if boat.is_safe() and not animation.is_moving {
       <path class="props" d="M 34 24 l 14 -32 M {@bow - 46.0} 24 l -14 -32"/>
     }
     <path class="rigging" d="M 8 -38 L {@middle} -104 L {@bow - 2.0} -46"/>
