@@ -5,23 +5,23 @@ import widgets/shortcuts
 import widgets/toasts
 import widgets/tooltips
 import ./builder
-import ./commands { Order, builder_commands, commands_for, dialog_commands }
-import ./dragging
 import ./hinting
+import ./input/builder_pointer
+import ./input/button_presses
+import ./input/commands { Order, builder_commands, commands_for, dialog_commands }
 import ./opening
 import ./play
 import ./progress
 import ./sound
-import ./taps
 import ./views/bars { BottomBar, BuilderBottomBar, BuilderTopBar, TopBar, Waiting }
 import ./views/beaches { Beaches }
-import ./views/draft { Draft }
-import ./views/ending { Ending }
+import ./views/builder/draft { Draft }
+import ./views/builder/naming { Naming }
+import ./views/game/ending { Ending }
+import ./views/game/plan { Plan }
+import ./views/game/profile { Profile }
+import ./views/game/rain { Rain }
 import ./views/help { Help }
-import ./views/naming { Naming }
-import ./views/plan { Plan }
-import ./views/profile { Profile }
-import ./views/rain { Rain }
 
 // Nothing else can write over a player's scores or game.
 claim never uses Storage.set except [
@@ -52,7 +52,7 @@ live commands = if builder.is_open {
   commands_for(play.beach.boats.size)
 }
 
-task follow_fingers { taps.listen() }
+task follow_fingers { button_presses.listen() }
 
 // A repeat goes to whatever has the focus by then. Space would press a button there once it's let
 // go, and Escape would close another dialog. This listens on the window, since keys never leave a
@@ -83,7 +83,7 @@ fn obey(order: Order) {
     :let_go => {
       if builder.held is some(piece) { Window.focus("piece-{piece}") }
       builder.hold(none)
-      dragging.pointer.cancel()
+      builder_pointer.pointer.cancel()
     }
     :check_draft => builder.check_draft()
     :undo_edit => builder.undo_edit()

@@ -1,13 +1,13 @@
 // The bars above and below the beach.
 import icons { Icon }
 import ../builder { Tool }
-import ../hand
 import ../hinting
+import ../input/game_pointer
 import ../opening
 import ../play
 import ../sound
 import ../words
-import ./builder_bars { LanePicker, Workbench }
+import ./builder/builder_bars { LanePicker, Workbench }
 
 pub view TopBar(on.browse, on.help) {
   <header>
@@ -61,7 +61,7 @@ view Countdown() {
 
 pub view BottomBar() {
   live message = match play.notice {
-    _ if not hand.marked_places.is_empty() =>
+    _ if not game_pointer.marked_places.is_empty() =>
       "Lay the log on a marked place, or drop it anywhere and let it roll."
     _ if play.held is not none => "There's nowhere else to lay this log."
     :opening => words.opening(play.beach)

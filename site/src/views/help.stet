@@ -4,8 +4,8 @@ import widgets/dialog
 import widgets/shortcuts
 import ../beach { Beach }
 import ../chart { read_chart }
-import ../commands { Order }
 import ../geometry { lane_size, row_size, shore_x, x_of, y_of }
+import ../input/commands { Order }
 import ../motion { spot_of }
 import ./pieces { Hull, Timber, log_placement }
 

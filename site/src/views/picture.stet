@@ -1,6 +1,6 @@
 // An SVG whose pieces can be pressed and dragged.
 import ../geometry { Framing, Point }
-import ../pressing { presses }
+import ../input/picture_presses { presses }
 
 // `on.point` is told where the pointer is as it moves.
 // allow(a11y): the pieces are buttons, and do the click's job for a keyboard.

@@ -1,9 +1,7 @@
 // The scenery of the plan, seen from above. It runs well past the plan's edges, so that it fills a
 // window of any shape.
 import ../beach { rows }
-import ../geometry {
-  lane_size, plan_height, row_size, scatter, shore_x, tide_x, wall_x, width, x_of, y_of,
-}
+import ../geometry { lane_size, plan_height, scatter, shore_x, tide_x, wall_x, width, x_of, y_of }
 
 const margin = 700.0
 const top: F64 = -margin

@@ -1,12 +1,12 @@
 // The controls for picking up a log and putting it down.
-import ../beach { Roller }
-import ../carry { is_pinned }
-import ../geometry { lane_size, row_size }
-import ../hand
-import ../motion { spot_of }
-import ../play
-import ../words
-import ./pieces { Timber, half_beam, log_length, log_placement }
+import ../../beach { Roller }
+import ../../carry { is_pinned }
+import ../../geometry { lane_size, row_size }
+import ../../input/game_pointer
+import ../../motion { spot_of }
+import ../../play
+import ../../words
+import ../pieces { Timber, half_beam, log_length, log_placement }
 
 // These lie over the boats, so that a log can be taken from under one that's safe.
 pub view Handles() {
@@ -21,36 +21,36 @@ pub view Handles() {
       tabindex="0"
       aria-label="Pick up the {words.log_label(roller)}"
       aria-pressed={play.held == i}
-      on.pointerdown={hand.pointer.mark(:handle(i))}
+      on.pointerdown={game_pointer.pointer.mark(:handle(i))}
       on.pointermove={
-        if not hand.pointer.is_down {
+        if not game_pointer.pointer.is_down {
           event.stop_propagation()
-          hand.stop_aiming()
+          game_pointer.stop_aiming()
         }
       }
-      on.click={hand.pointer.mark(:handle(i))}
+      on.click={game_pointer.pointer.mark(:handle(i))}
       on.keydown.enter.prevent={if not event.repeat { pick_up_by_key(i) }}
       on.keydown.space.prevent={if not event.repeat { pick_up_by_key(i) }}
     >
-      <Target span={roller.span} is_loaded={play.beach.is_loaded(roller)}/>
+      <LogTarget span={roller.span} is_loaded={play.beach.is_loaded(roller)}/>
       <Outline span={roller.span}/>
     </g>
   }
 }
 
 fn pick_up_by_key(roller: Int) {
-  hand.toggle(roller)
-  if not hand.marked_places.is_empty() { Window.focus("place-0") }
+  game_pointer.toggle(roller)
+  if not game_pointer.marked_places.is_empty() { Window.focus("place-0") }
 }
 
 fn put_down_by_key(roller: Int, place: Roller) {
-  hand.put_down(place)
+  game_pointer.put_down(place)
   Window.focus("log-{roller}")
 }
 
 // A log takes presses all over its squares, to be easy to hit. But where a hull lies on it, it
 // takes only those inside its outline, and leaves the rest to the boat.
-pub view Target(span: Int, is_loaded: Bool) {
+pub view LogTarget(span: Int, is_loaded: Bool) {
   live length = F64(span) * lane_size
   live margin = if is_loaded { lane_size / 2.0 - half_beam } else { lane_size / 2.0 }
 
@@ -70,7 +70,7 @@ view Outline(span: Int) {
 }
 
 pub view Destinations(roller: Int) {
-  for i, place in hand.marked_places key i {
+  for i, place in game_pointer.marked_places key i {
     <g
       id="place-{i}"
       class="destination"
@@ -78,10 +78,10 @@ pub view Destinations(roller: Int) {
       role="button"
       tabindex="0"
       aria-label="Lay it {words.place_label(play.beach, place)}"
-      on.focus={hand.aim_at(place)}
-      on.blur={hand.stop_aiming()}
-      on.pointerdown={hand.pointer.mark(:place(place))}
-      on.click={hand.pointer.mark(:place(place))}
+      on.focus={game_pointer.aim_at(place)}
+      on.blur={game_pointer.stop_aiming()}
+      on.pointerdown={game_pointer.pointer.mark(:place(place))}
+      on.click={game_pointer.pointer.mark(:place(place))}
       on.keydown.enter.prevent={if not event.repeat { put_down_by_key(roller, place) }}
       on.keydown.space.prevent={if not event.repeat { put_down_by_key(roller, place) }}
     >
@@ -96,7 +96,7 @@ pub view Destinations(roller: Int) {
 pub view LiftedLog(roller: Int) {
   live span = play.beach.rollers[roller].span
   live home = play.pose.rollers[roller]
-  live placement = if hand.dragged_to is some(point) {
+  live placement = if game_pointer.dragged_to is some(point) {
     "translate({point.x} {point.y})"
   } else {
     log_placement(@home, @span, play.beach.lanes)

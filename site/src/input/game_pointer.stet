@@ -1,17 +1,17 @@
 // What the pointer does in a game. A log can be dragged, or pressed and then put down.
-import ./aim { carry_to, destinations, middle_of, place_at, spot_at }
-import ./beach { Roller }
-import ./geometry { Point }
-import ./play
-import ./pressing { Press, presses }
+import ../aim { carry_to, destinations, middle_of, place_at, spot_at }
+import ../beach { Roller }
+import ../geometry { Point }
+import ../play
+import ./picture_presses { Press, presses }
 
 // A log that can be lifted has a handle over it, so a press only gets to the `log` if it's pinned.
-pub type Target = boat(Int) | handle(Int) | log(Int) | place(Roller)
+pub type GamePart = boat(Int) | handle(Int) | log(Int) | place(Roller)
 
 var aimed_point: Point? = none
 
-pub live pointer = presses<Target>(
-  target => target is :handle(_),
+pub live pointer = presses<GamePart>(
+  part => part is :handle(_),
   on.press: press(value),
   on.lift: if value is :handle(roller) { play.pick_up(roller) },
   on.drop: drop_at(value.to, was_dragged: true),
@@ -33,8 +33,8 @@ fn aimed() -> Roller? {
   place_at(play.beach, try play.held, try (@dragged_to else @aimed_point))
 }
 
-fn press(it: Press<Target>) {
-  match it.target {
+fn press(it: Press<GamePart>) {
+  match it.part {
     some(:boat(number)) if play.held is none => play.make(:haul(number))
     some(:log(roller)) if play.held is none => play.pick_up(roller)
     some(:handle(roller)) => toggle(roller)

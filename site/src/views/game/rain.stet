@@ -1,5 +1,5 @@
 // Rain and gloom over the whole beach, which thicken as `storm` goes from 0 to 1.
-import ../geometry { scatter }
+import ../../geometry { scatter }
 
 pub view Rain(storm: F64) {
   <div class="weather" style.opacity="{storm * storm}">

@@ -1,19 +1,19 @@
 // Outlines of what a move would do, and marks on whatever would stop it.
-import ../aim { carry_to }
-import ../animation
-import ../beach { Boat, Roller, Side }
-import ../convoy { hull_travel, roller_travel }
-import ../forecast { forecast_haul, landing }
-import ../geometry { row_size, x_of, y_of }
-import ../hand
-import ../haul { Snag }
-import ../motion { Spot }
-import ../play
-import ./pieces { hull_outline, log_length, log_placement }
+import ../../aim { carry_to }
+import ../../animation
+import ../../beach { Boat, Roller, Side }
+import ../../convoy { hull_travel, roller_travel }
+import ../../forecast { forecast_haul, landing }
+import ../../geometry { row_size, x_of, y_of }
+import ../../haul { Snag }
+import ../../input/game_pointer
+import ../../motion { Spot }
+import ../../play
+import ../pieces { hull_outline, log_length, log_placement }
 
 pub view Preview() {
   if play.held is some(roller) {
-    if hand.aimed_place is some(place) { <CarryPreview roller={roller} place={place}/> }
+    if game_pointer.aimed_place is some(place) { <CarryPreview roller={roller} place={place}/> }
   } else if play.previewed is some(leader)
       and not animation.is_moving
       and play.outcome == :playing {

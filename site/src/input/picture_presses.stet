@@ -1,13 +1,14 @@
-// Tells a press on a picture from a drag. However a press slips, it goes to what it began on.
-import ./geometry { Point }
+// Tells a press on a picture from a drag, in the game and in the builder. However a press slips, it
+// goes to the part of the picture that it began on.
+import ../geometry { Point }
 
 // In pixels of the window. The hundredth allows for the browser's rounding of positions.
 pub const most_slip = 12.01
 
-// `target` is none on the bare picture, and `point` is in the plan's units.
-pub data Press<T> { target: T?, point: Point }
+// `part` is none on the bare picture, and `point` is in the plan's units.
+pub data Press<T> { part: T?, point: Point }
 
-pub data Drag<T> { target: T, from: Point, to: Point }
+pub data Drag<T> { part: T, from: Point, to: Point }
 
 // Once it's `spent`, it has done all that it's going to, and the browser's click is ignored.
 type Phase = down | dragging(to: Point) | lifted | spent
@@ -31,10 +32,10 @@ pub helper presses<T: Copy + Equal + Owned>(
   pub live drag = drag_in(@grip)
   pub live is_click_due = wait_for_click.running
 
-  pub fn mark(target: T) { @marked = target }
+  pub fn mark(part: T) { @marked = part }
 
   pub fn down(event: PointerEvent, point: Point) {
-    press = Press { target: @marked.take(), point }
+    press = Press { part: @marked.take(), point }
     if @is_down and @grip?.pointer_id != event.id {
       // Two fingers don't make a press, but a drag goes on.
       if @drag is none { cancel() }
@@ -48,9 +49,9 @@ pub helper presses<T: Copy + Equal + Owned>(
     if not @is_down or current.pointer_id != event.id { return }
     if current.phase != :down { return enter(:dragging(point)) }
     if window_point(event).distance_to(current.start) <= most_slip { return }
-    if current.press.target is some(target) and can_drag(target) {
+    if current.press.part is some(part) and can_drag(part) {
       enter(:dragging(point))
-      on.lift(target)
+      on.lift(part)
     } else {
       @grip = none
     }
@@ -78,7 +79,7 @@ pub helper presses<T: Copy + Equal + Owned>(
   pub fn mouse_up() { wait_for_click.stop() }
 
   pub fn click(event: PointerEvent, point: Point) {
-    press = Press { target: @marked.take(), point }
+    press = Press { part: @marked.take(), point }
 
     // A click that's sent by a screen reader has no count.
     if @grip is none or event.click_count == 0 { on.press(press) } else { finish_press() }
@@ -103,5 +104,5 @@ pub helper presses<T: Copy + Equal + Owned>(
 fn drag_in<T: Copy + Owned>(grip: Grip<T>?) -> Drag<T>? {
   current = try grip
   :dragging(to) = current.phase else return none
-  Drag { target: try current.press.target, from: current.press.point, to }
+  Drag { part: try current.press.part, from: current.press.point, to }
 }

@@ -1,19 +1,19 @@
 // What's shown once the storm has come. It isn't a modal dialog, so that the beach can still be
 // seen.
 import icons { Icon }
-import ../hand
-import ../levels { levels }
-import ../opening
-import ../play
-import ../words
-import ./stars { Stars }
+import ../../input/game_pointer
+import ../../levels { levels }
+import ../../opening
+import ../../play
+import ../../words
+import ../stars { Stars }
 
 pub view Ending(on.browse) {
   // A short drag by touch can be followed by a click, which mustn't land on a button here.
   <section
     class="ending"
     class.lost={play.outcome == :lost}
-    style.pointer-events={if hand.pointer.is_click_due { "none" } else { "auto" }}
+    style.pointer-events={if game_pointer.pointer.is_click_due { "none" } else { "auto" }}
     aria-label="Result"
   >
     if play.outcome == :won { <Won on.browse={on.browse()}/> } else { <Lost/> }

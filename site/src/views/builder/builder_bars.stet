@@ -1,8 +1,8 @@
 // The builder's controls, which go in the bars above and below the beach.
 import icons { Icon }
-import ../beach { most_lanes }
-import ../builder { tool_name, tools }
-import ../design { Kind }
+import ../../beach { most_lanes }
+import ../../builder { tool_name, tools }
+import ../../design { Kind }
 
 pub view LanePicker() {
   <div class="lanes" role="group" aria-label="Lanes">

@@ -1,9 +1,9 @@
-// A phone sends no click for a tap that slides past its own limit, which may be as little as 8
-// pixels. So a button is pressed from here if a finger slides nearly that far, and still within
-// ours.
+// Lets a tap slip as far on any of the page's buttons as on a picture. A phone sends no click for a
+// tap that slides past its own limit, which may be as little as 8 pixels. So a button is pressed
+// from here if a finger slides nearly that far, and still within ours.
 import browser
-import ./geometry { Point }
-import ./pressing { most_slip }
+import ../geometry { Point }
+import ./picture_presses { most_slip }
 
 const safe_slip = 6.0
 
@@ -37,6 +37,9 @@ fn finish(event: TouchEvent) {
   if safe_slip < ended.slip <= most_slip and event.cancelable {
     // This stops the browser's own click, if it would have sent one.
     event.prevent_default()
+
+    // An element's own `click` could follow a link, so the page would need the Navigation port for
+    // it. Window's goes by a selector, and the focus is what picks out this button.
     ended.button.focus()
     if ended.button.matches(":focus") { Window.click_match(":focus", 0) }
   }

@@ -1,11 +1,11 @@
 // Rings that pick out what a hint is about.
-import ../aim { middle_of }
-import ../beach { Roller }
-import ../geometry { row_size, x_of, y_of }
-import ../motion { spot_of }
-import ../moves { Move }
-import ../play
-import ./pieces { log_length, log_placement }
+import ../../aim { middle_of }
+import ../../beach { Roller }
+import ../../geometry { row_size, x_of, y_of }
+import ../../motion { spot_of }
+import ../../moves { Move }
+import ../../play
+import ../pieces { log_length, log_placement }
 
 pub view HintMarks(move: Move) {
   <g class="hint">

@@ -1,24 +1,24 @@
 // The builder's draft, from above.
-import ../beach { Boat, rows }
-import ../builder
-import ../dragging
-import ../geometry { shore_x, x_of, y_of }
-import ../motion { spot_of }
-import ../rating { Fault }
-import ../rolling { settled }
-import ./capstan { Capstan, Rope }
-import ./picture { Picture }
-import ./pieces { Hull, Posts, Timber, log_placement }
-import ./placing { Controls }
-import ./plan
-import ./preview { Cross, HalfMark }
-import ./shore { Sand, Sea }
+import ../../beach { Boat, rows }
+import ../../builder
+import ../../geometry { shore_x, x_of, y_of }
+import ../../input/builder_pointer
+import ../../motion { spot_of }
+import ../../rating { Fault }
+import ../../rolling { settled }
+import ../capstan { Capstan, Rope }
+import ../game/plan
+import ../game/preview { Cross, HalfMark }
+import ../picture { Picture }
+import ../pieces { Hull, Posts, Timber, log_placement }
+import ../shore { Sand, Sea }
+import ./draft_controls { Controls }
 
 live lanes = builder.draft.lanes
 
 pub view Draft() {
   <Picture
-    pointer={dragging.pointer}
+    pointer={builder_pointer.pointer}
     framing={plan.framing}
     class="plan draft"
     viewBox={plan.framing.view_box()}

@@ -1,18 +1,18 @@
 // What the pointer does in the builder. A piece that's dragged goes as many lanes and rows as it
 // does.
-import ./builder
-import ./design { Edit }
-import ./geometry { lane_size, row_size }
-import ./pressing { Drag, presses }
+import ../builder
+import ../design { Edit }
+import ../geometry { lane_size, row_size }
+import ./picture_presses { Drag, presses }
 
-pub type Target = piece(Int) | square(lane: Int, row: Int)
+pub type DraftPart = piece(Int) | square(lane: Int, row: Int)
 
 // The square whose edit is outlined.
 pub var aimed: (Int, Int)? = none
 
-pub live pointer = presses<Target>(
-  target => target is :piece(_) and builder.tool == :move,
-  on.press: if value.target is some(target) { press(target) },
+pub live pointer = presses<DraftPart>(
+  part => part is :piece(_) and builder.tool == :move,
+  on.press: if value.part is some(part) { press(part) },
   on.drop: if edit_for(value) is some(move) { builder.make(move) },
 )
 
@@ -26,8 +26,8 @@ task follow_draft {
   @pointer.cancel()
 }
 
-fn edit_for(drag: Drag<Target>) -> Edit? {
-  :piece(at) = drag.target else return none
+fn edit_for(drag: Drag<DraftPart>) -> Edit? {
+  :piece(at) = drag.part else return none
   piece = try builder.draft.pieces.get(at)
   across = try ((drag.to.y - drag.from.y) / lane_size).round().to_int()
   uphill = try ((drag.to.x - drag.from.x) / row_size).round().to_int()
@@ -36,8 +36,8 @@ fn edit_for(drag: Drag<Target>) -> Edit? {
 
 pub fn aim(square: (Int, Int)?) { @aimed = square }
 
-pub fn press(target: Target) {
-  match target {
+pub fn press(part: DraftPart) {
+  match part {
     :piece(at) if builder.tool == :remove => builder.make(:remove(at))
     :piece(at) => {
       builder.hold(at)

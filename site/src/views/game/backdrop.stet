@@ -1,5 +1,5 @@
 // The sky and the village behind the side view. `storm` runs from 0, at the first move, to 1.
-import ../geometry { scatter, wall_x }
+import ../../geometry { scatter, wall_x }
 
 const horizon = 166.0
 

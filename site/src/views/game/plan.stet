@@ -1,16 +1,16 @@
 // The beach from above, which is where the game is played.
-import ../beach { Boat }
-import ../geometry { Framing, x_of, y_of }
-import ../hand
-import ../play
-import ../words { boat_name }
-import ./capstan { Capstan, Rope }
-import ./carrying { Destinations, Handles, LiftedLog }
+import ../../beach { Boat }
+import ../../geometry { Framing, x_of, y_of }
+import ../../input/game_pointer
+import ../../play
+import ../../words { boat_name }
+import ../capstan { Capstan, Rope }
+import ../picture { Picture }
+import ../pieces { Hull, Posts, Timber, log_placement }
+import ../shore { Sand, Sea }
 import ./hint_marks { HintMarks }
-import ./picture { Picture }
-import ./pieces { Hull, Posts, Timber, log_placement }
+import ./log_controls { Destinations, Handles, LiftedLog }
 import ./preview { Preview }
-import ./shore { Sand, Sea }
 
 pub var framing = framing_now()
 
@@ -30,14 +30,14 @@ task follow_window {
 
 pub view Plan() {
   <Picture
-    pointer={hand.pointer}
+    pointer={game_pointer.pointer}
     framing={@framing}
     class="plan"
     viewBox={@framing.view_box()}
     role="group"
     aria-label="The beach"
-    on.point={hand.aim(value)}
-    on.pointerleave={hand.stop_aiming()}
+    on.point={game_pointer.aim(value)}
+    on.pointerleave={game_pointer.stop_aiming()}
   >
     <g transform={@framing.transform()}><Layers/></g>
   </Picture>
@@ -67,8 +67,8 @@ view Logs() {
       role="presentation"
       class.held={play.held == i}
       transform={log_placement(spot, roller.span, @lanes)}
-      on.pointerdown={hand.pointer.mark(:log(i))}
-      on.click={hand.pointer.mark(:log(i))}
+      on.pointerdown={game_pointer.pointer.mark(:log(i))}
+      on.click={game_pointer.pointer.mark(:log(i))}
     >
       <Timber span={roller.span} row={spot.row}/>
     </g>
@@ -105,8 +105,8 @@ view BoatButton(number: Int, boat: Boat) {
     on.pointerleave={play.stop_previewing()}
     on.focus={play.watch(number)}
     on.blur={play.stop_previewing()}
-    on.pointerdown={hand.pointer.mark(:boat(number))}
-    on.click={hand.pointer.mark(:boat(number))}
+    on.pointerdown={game_pointer.pointer.mark(:boat(number))}
+    on.click={game_pointer.pointer.mark(:boat(number))}
     on.keydown.enter.prevent={if not event.repeat { play.make(:haul(number)) }}
     on.keydown.space.prevent={if not event.repeat { play.make(:haul(number)) }}
   >

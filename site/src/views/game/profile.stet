@@ -1,13 +1,13 @@
 // The beach from the side, lined up with the plan below it. It shows one lane in full, which is the
 // lane of the boat that the player last pointed at.
-import ../animation
-import ../beach { Boat }
-import ../geometry { row_size, shore_x, tide_x, width, x_of }
-import ../play
-import ../pressing { presses }
-import ../words { boat_name }
+import ../../animation
+import ../../beach { Boat }
+import ../../geometry { row_size, shore_x, tide_x, width, x_of }
+import ../../input/picture_presses { presses }
+import ../../play
+import ../../words { boat_name }
+import ../picture { Picture }
 import ./backdrop { Cottages, Distance, Sky }
-import ./picture { Picture }
 
 const height = 220.0
 const shore_y = 204.0
@@ -22,7 +22,7 @@ const waterline: Text =
 
 live lane = play.beach.boats[play.watched].lane
 
-live pointer = presses<Int>(_ => false, on.press: if value.target is some(boat) { haul(boat) })
+live pointer = presses<Int>(_ => false, on.press: if value.part is some(boat) { haul(boat) })
 
 // A key can change the beach while a pointer is down.
 task follow_game {

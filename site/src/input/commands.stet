@@ -1,7 +1,7 @@
 // The keyboard's shortcuts. The help dialog lists them from here too.
 import widgets/shortcuts { Command }
-import ./builder { Tool, tool_name, tools }
-import ./words { boat_name }
+import ../builder { Tool, tool_name, tools }
+import ../words { boat_name }
 
 pub type Order =
   | haul(boat: Int)

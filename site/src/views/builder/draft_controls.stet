@@ -1,14 +1,14 @@
 // The controls that lie over the builder's draft.
-import ../beach { rows }
-import ../builder
-import ../design { Edit, Kind, Piece }
-import ../dragging { focus_square }
-import ../geometry { Framing, lane_size, row_size, x_of, y_of }
-import ../motion { spot_of }
-import ../words
-import ./carrying { Target }
-import ./pieces { half_beam, log_length, log_placement }
-import ./plan
+import ../../beach { rows }
+import ../../builder
+import ../../design { Edit, Kind, Piece }
+import ../../geometry { Framing, lane_size, row_size, x_of, y_of }
+import ../../input/builder_pointer { focus_square }
+import ../../motion { spot_of }
+import ../../words
+import ../game/log_controls { LogTarget }
+import ../game/plan
+import ../pieces { half_beam, log_length, log_placement }
 
 // The lane and row of the square that last had the focus.
 var cursor = (0, 0)
@@ -23,7 +23,7 @@ pub view Controls() {
     <Squares kind={builder.draft.pieces[at].kind}/>
   } else {
     <Handles/>
-    if dragging.change is some(change) { <Ghost change={change}/> }
+    if builder_pointer.change is some(change) { <Ghost change={change}/> }
   }
 }
 
@@ -36,6 +36,9 @@ view Handles() {
   }
 }
 
+// The empty `on.pointermove` is how Stet is told that a piece of an SVG can be dragged. It makes
+// the piece follow the pointer from the moment it goes down, and the moves bubble up to the
+// picture.
 view Handle(at: Int, piece: Piece) {
   <g
     id="piece-{at}"
@@ -43,16 +46,16 @@ view Handle(at: Int, piece: Piece) {
     role="button"
     tabindex="0"
     aria-label="{builder.tool_name(builder.tool)} {words.piece_label(builder.draft, at)}"
-    on.pointerdown={dragging.pointer.mark(:piece(at))}
+    on.pointerdown={builder_pointer.pointer.mark(:piece(at))}
     on.pointermove={}
-    on.click={dragging.pointer.mark(:piece(at))}
-    on.keydown.enter.prevent={if not event.repeat { dragging.press(:piece(at)) }}
-    on.keydown.space.prevent={if not event.repeat { dragging.press(:piece(at)) }}
+    on.click={builder_pointer.pointer.mark(:piece(at))}
+    on.keydown.enter.prevent={if not event.repeat { builder_pointer.press(:piece(at)) }}
+    on.keydown.space.prevent={if not event.repeat { builder_pointer.press(:piece(at)) }}
   >
     if piece.kind == :log {
       roller = piece.roller()
       <g transform={log_placement(spot_of(roller), roller.span, @lanes)}>
-        <Target span={roller.span} is_loaded={builder.beach.is_loaded(roller)}/>
+        <LogTarget span={roller.span} is_loaded={builder.beach.is_loaded(roller)}/>
       </g>
     }
     <Outline piece={piece}/>
@@ -83,7 +86,7 @@ fn stride(framing: Framing, key: Str) -> (Int, Int)? {
 
 // A button for each place where a piece of this kind could start. Tab stops at only one of them.
 view Squares(kind: Kind) {
-  if dragging.aimed is some((lane, row)) and builder.edit_at(lane, row) is some(change) {
+  if builder_pointer.aimed is some((lane, row)) and builder.edit_at(lane, row) is some(change) {
     <Ghost change={change}/>
   }
 
@@ -104,17 +107,17 @@ view Square(kind: Kind, lane: Int, row: Int) {
     role="button"
     tabindex={if nearest_square(kind, @cursor.0, @cursor.1) == (lane, row) { 0 } else { -1 }}
     aria-label={words.square_label(kind, lane, row)}
-    on.pointerenter={dragging.aim((lane, row))}
-    on.pointerleave={dragging.aim(none)}
+    on.pointerenter={builder_pointer.aim((lane, row))}
+    on.pointerleave={builder_pointer.aim(none)}
     on.focus={
       @cursor = (lane, row)
-      dragging.aim((lane, row))
+      builder_pointer.aim((lane, row))
     }
-    on.blur={dragging.aim(none)}
-    on.pointerdown={dragging.pointer.mark(:square(lane, row))}
-    on.click={dragging.pointer.mark(:square(lane, row))}
-    on.keydown.enter.prevent={if not event.repeat { dragging.press(:square(lane, row)) }}
-    on.keydown.space.prevent={if not event.repeat { dragging.press(:square(lane, row)) }}
+    on.blur={builder_pointer.aim(none)}
+    on.pointerdown={builder_pointer.pointer.mark(:square(lane, row))}
+    on.click={builder_pointer.pointer.mark(:square(lane, row))}
+    on.keydown.enter.prevent={if not event.repeat { builder_pointer.press(:square(lane, row)) }}
+    on.keydown.space.prevent={if not event.repeat { builder_pointer.press(:square(lane, row)) }}
     on.keydown={
       (across, uphill) = stride(plan.framing, event.key) else return
       event.prevent_default()

@@ -1,10 +1,10 @@
 // The dialog that asks for a beach's name and its spare moves, and keeps it.
 import widgets/dialog
-import ../challenge { SpareMoves, most_spare_moves, usual_spare_moves }
-import ../opening
-import ../progress
-import ../rating { Rated }
-import ../shelf { Name }
+import ../../challenge { SpareMoves, most_spare_moves, usual_spare_moves }
+import ../../opening
+import ../../progress
+import ../../rating { Rated }
+import ../../shelf { Name }
 
 pub view Naming(rated: Rated, on.close) {
   var typed = ""
