@@ -1,5 +1,4 @@
 // Boats on Rollers: haul a fleet up the beach before the storm comes.
-import browser
 import widgets/dialog
 import widgets/shortcuts
 import widgets/toasts
@@ -9,6 +8,7 @@ import ./hinting
 import ./input/builder_pointer
 import ./input/button_presses
 import ./input/commands { Order, builder_commands, commands_for, dialog_commands }
+import ./input/held_keys
 import ./opening
 import ./play
 import ./progress
@@ -52,18 +52,9 @@ live commands = if builder.is_open {
   commands_for(play.beach.boats.size)
 }
 
-task follow_fingers { button_presses.listen() }
-
-// A repeat goes to whatever has the focus by then. Space would press a button there once it's let
-// go, and Escape would close another dialog. This listens on the window, since keys never leave a
-// dialog. Stet does the same for Enter.
-task ignore_repeats {
-  window.on_keydown(event => {
-    is_typing = event.target?.as<HTMLInputElement>() is not none
-    if event.repeat and (event.key == "Escape" or (event.key == " " and not is_typing)) {
-      event.prevent_default()
-    }
-  }, capture: true)
+task listen_on_window {
+  button_presses.listen()
+  held_keys.listen()
 }
 
 fn obey(order: Order) {
@@ -83,7 +74,7 @@ fn obey(order: Order) {
     :let_go => {
       if builder.held is some(piece) { Window.focus("piece-{piece}") }
       builder.hold(none)
-      builder_pointer.pointer.cancel()
+      builder_pointer.on_draft.cancel()
     }
     :check_draft => builder.check_draft()
     :undo_edit => builder.undo_edit()
@@ -96,9 +87,7 @@ view Page() {
     class="dark"
     on.keydown={
       order = @listener.press(event, @commands) else return
-
-      // A key that's held a moment too long mustn't spend moves.
-      if not event.repeat or order is :undo | :redo | :undo_edit | :redo_edit { obey(order) }
+      if held_keys.may_act(event, order: order) { obey(order) }
     }
   >
     if builder.is_open {

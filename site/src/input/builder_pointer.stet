@@ -10,20 +10,20 @@ pub type DraftPart = piece(Int) | square(lane: Int, row: Int)
 // The square whose edit is outlined.
 pub var aimed: (Int, Int)? = none
 
-pub live pointer = presses<DraftPart>(
+pub live on_draft = presses<DraftPart>(
   part => part is :piece(_) and builder.tool == :move,
   on.press: if value.part is some(part) { press(part) },
   on.drop: if edit_for(value) is some(move) { builder.make(move) },
 )
 
 // What letting go would do.
-pub live change = if @pointer.drag is some(drag) { edit_for(drag) } else { none }
+pub live change = if @on_draft.drag is some(drag) { edit_for(drag) } else { none }
 
 // A key or another tab can change these while a pointer is down.
 task follow_draft {
   restart on builder.draft, builder.tool
 
-  @pointer.cancel()
+  @on_draft.cancel()
 }
 
 fn edit_for(drag: Drag<DraftPart>) -> Edit? {

@@ -1,4 +1,5 @@
-// What the pointer does in a game. A log can be dragged, or pressed and then put down.
+// What the pointer does in a game, on the plan and in the side view. A log can be dragged, or
+// pressed and then put down.
 import ../aim { carry_to, destinations, middle_of, place_at, spot_at }
 import ../beach { Roller }
 import ../geometry { Point }
@@ -10,7 +11,7 @@ pub type GamePart = boat(Int) | handle(Int) | log(Int) | place(Roller)
 
 var aimed_point: Point? = none
 
-pub live pointer = presses<GamePart>(
+pub live on_plan = presses<GamePart>(
   part => part is :handle(_),
   on.press: press(value),
   on.lift: if value is :handle(roller) { play.pick_up(roller) },
@@ -18,7 +19,13 @@ pub live pointer = presses<GamePart>(
   on.abandon: play.put_back(),
 )
 
-pub live dragged_to = if play.held is none { none } else { @pointer.drag?.to }
+// The side view's parts are boats, by their numbers. A log can't be dragged or laid down there.
+pub live on_side_view = presses<Int>(
+  _ => false,
+  on.press: if value.part is some(boat) and play.held is none { play.make(:haul(boat)) },
+)
+
+pub live dragged_to = if play.held is none { none } else { @on_plan.drag?.to }
 pub live aimed_place = aimed()
 pub live marked_places = if play.held is some(log) { destinations(play.beach, log) } else { [] }
 
@@ -26,7 +33,8 @@ pub live marked_places = if play.held is some(log) { destinations(play.beach, lo
 task follow_game {
   restart on play.game
 
-  @pointer.cancel()
+  @on_plan.cancel()
+  @on_side_view.cancel()
 }
 
 fn aimed() -> Roller? {

@@ -1,9 +1,11 @@
-// An SVG whose pieces can be pressed and dragged.
+// An SVG whose parts can be pressed and dragged. These views keep the rules for presses, so that
+// the parts needn't know them.
 import ../geometry { Framing, Point }
+import ../input/held_keys
 import ../input/picture_presses { presses }
 
 // `on.point` is told where the pointer is as it moves.
-// allow(a11y): the pieces are buttons, and do the click's job for a keyboard.
+// allow(a11y): each `PartButton` does the click's job for a keyboard.
 pub view Picture<T: Copy + Equal + Owned>(
   pointer: presses<T>,
   framing: Framing,
@@ -28,4 +30,36 @@ pub view Picture<T: Copy + Equal + Owned>(
   >
     children()
   </svg>
+}
+
+// Something in a picture that a pointer can press. What a press does is up to `pointer`.
+pub view Part<T: Copy + Equal + Owned>(pointer: presses<T>, part: T, children: view(), ...g) {
+  <g role="presentation" on.pointerdown={pointer.mark(part)} on.click={pointer.mark(part)} ...>
+    children()
+  </g>
+}
+
+// A part that Enter and Space can press too, which `on.key_press` is told of.
+pub view PartButton<T: Copy + Equal + Owned>(
+  pointer: presses<T>,
+  part: T,
+  children: view(),
+  on.key_press,
+  ...Part,
+) {
+  fn press(event: KeyEvent) {
+    if held_keys.may_act(event) { on.key_press() }
+  }
+
+  <Part
+    pointer={pointer}
+    part={part}
+    role="button"
+    tabindex="0"
+    on.keydown.enter.prevent={press(event)}
+    on.keydown.space.prevent={press(event)}
+    ...
+  >
+    children()
+  </Part>
 }

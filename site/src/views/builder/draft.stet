@@ -18,7 +18,7 @@ live lanes = builder.draft.lanes
 
 pub view Draft() {
   <Picture
-    pointer={builder_pointer.pointer}
+    pointer={builder_pointer.on_draft}
     framing={plan.framing}
     class="plan draft"
     viewBox={plan.framing.view_box()}

@@ -8,6 +8,7 @@ import ../../motion { spot_of }
 import ../../words
 import ../game/log_controls { LogTarget }
 import ../game/plan
+import ../picture { PartButton }
 import ../pieces { half_beam, log_length, log_placement }
 
 // The lane and row of the square that last had the focus.
@@ -40,17 +41,14 @@ view Handles() {
 // the piece follow the pointer from the moment it goes down, and the moves bubble up to the
 // picture.
 view Handle(at: Int, piece: Piece) {
-  <g
+  <PartButton
+    pointer={builder_pointer.on_draft}
+    part={:piece(at)}
     id="piece-{at}"
     class="piece"
-    role="button"
-    tabindex="0"
     aria-label="{builder.tool_name(builder.tool)} {words.piece_label(builder.draft, at)}"
-    on.pointerdown={builder_pointer.pointer.mark(:piece(at))}
     on.pointermove={}
-    on.click={builder_pointer.pointer.mark(:piece(at))}
-    on.keydown.enter.prevent={if not event.repeat { builder_pointer.press(:piece(at)) }}
-    on.keydown.space.prevent={if not event.repeat { builder_pointer.press(:piece(at)) }}
+    on.key_press={builder_pointer.press(:piece(at))}
   >
     if piece.kind == :log {
       roller = piece.roller()
@@ -59,7 +57,7 @@ view Handle(at: Int, piece: Piece) {
       </g>
     }
     <Outline piece={piece}/>
-  </g>
+  </PartButton>
 }
 
 // A post's squares straddle the lines between lanes, so there's none for the first lane.
@@ -96,15 +94,11 @@ view Squares(kind: Kind) {
 }
 
 view Square(kind: Kind, lane: Int, row: Int) {
-  <rect
+  <PartButton
+    pointer={builder_pointer.on_draft}
+    part={:square(lane, row)}
     id="square-{lane}-{row}"
     class="square"
-    x={x_of(F64(row))}
-    y={y_of(F64(lane) - F64(first_lane(kind)) / 2.0, @lanes)}
-    width={row_size}
-    height={lane_size}
-    rx="8"
-    role="button"
     tabindex={if nearest_square(kind, @cursor.0, @cursor.1) == (lane, row) { 0 } else { -1 }}
     aria-label={words.square_label(kind, lane, row)}
     on.pointerenter={builder_pointer.aim((lane, row))}
@@ -114,16 +108,21 @@ view Square(kind: Kind, lane: Int, row: Int) {
       builder_pointer.aim((lane, row))
     }
     on.blur={builder_pointer.aim(none)}
-    on.pointerdown={builder_pointer.pointer.mark(:square(lane, row))}
-    on.click={builder_pointer.pointer.mark(:square(lane, row))}
-    on.keydown.enter.prevent={if not event.repeat { builder_pointer.press(:square(lane, row)) }}
-    on.keydown.space.prevent={if not event.repeat { builder_pointer.press(:square(lane, row)) }}
+    on.key_press={builder_pointer.press(:square(lane, row))}
     on.keydown={
       (across, uphill) = stride(plan.framing, event.key) else return
       event.prevent_default()
       focus_square(nearest_square(kind, lane + across, row + uphill))
     }
-  />
+  >
+    <rect
+      x={x_of(F64(row))}
+      y={y_of(F64(lane) - F64(first_lane(kind)) / 2.0, @lanes)}
+      width={row_size}
+      height={lane_size}
+      rx="8"
+    />
+  </PartButton>
 }
 
 fn is_refused(change: Edit) -> Bool {

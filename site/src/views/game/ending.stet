@@ -13,7 +13,7 @@ pub view Ending(on.browse) {
   <section
     class="ending"
     class.lost={play.outcome == :lost}
-    style.pointer-events={if game_pointer.pointer.is_click_due { "none" } else { "auto" }}
+    style.pointer-events={if game_pointer.on_plan.is_click_due { "none" } else { "auto" }}
     aria-label="Result"
   >
     if play.outcome == :won { <Won on.browse={on.browse()}/> } else { <Lost/> }

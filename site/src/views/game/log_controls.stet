@@ -6,6 +6,7 @@ import ../../input/game_pointer
 import ../../motion { spot_of }
 import ../../play
 import ../../words
+import ../picture { PartButton }
 import ../pieces { Timber, half_beam, log_length, log_placement }
 
 // These lie over the boats, so that a log can be taken from under one that's safe.
@@ -13,28 +14,25 @@ pub view Handles() {
   for i, roller in play.beach.rollers key i {
     if is_pinned(play.beach, roller) { continue }
     spot = play.pose.rollers[i]
-    <g
+    <PartButton
+      pointer={game_pointer.on_plan}
+      part={:handle(i)}
       id="log-{i}"
       class="handle"
       transform={log_placement(spot, roller.span, play.beach.lanes)}
-      role="button"
-      tabindex="0"
       aria-label="Pick up the {words.log_label(roller)}"
       aria-pressed={play.held == i}
-      on.pointerdown={game_pointer.pointer.mark(:handle(i))}
       on.pointermove={
-        if not game_pointer.pointer.is_down {
+        if not game_pointer.on_plan.is_down {
           event.stop_propagation()
           game_pointer.stop_aiming()
         }
       }
-      on.click={game_pointer.pointer.mark(:handle(i))}
-      on.keydown.enter.prevent={if not event.repeat { pick_up_by_key(i) }}
-      on.keydown.space.prevent={if not event.repeat { pick_up_by_key(i) }}
+      on.key_press={pick_up_by_key(i)}
     >
       <LogTarget span={roller.span} is_loaded={play.beach.is_loaded(roller)}/>
       <Outline span={roller.span}/>
-    </g>
+    </PartButton>
   }
 }
 
@@ -71,25 +69,22 @@ view Outline(span: Int) {
 
 pub view Destinations(roller: Int) {
   for i, place in game_pointer.marked_places key i {
-    <g
+    <PartButton
+      pointer={game_pointer.on_plan}
+      part={:place(place)}
       id="place-{i}"
       class="destination"
       transform={log_placement(spot_of(place), place.span, play.beach.lanes)}
-      role="button"
-      tabindex="0"
       aria-label="Lay it {words.place_label(play.beach, place)}"
       on.focus={game_pointer.aim_at(place)}
       on.blur={game_pointer.stop_aiming()}
-      on.pointerdown={game_pointer.pointer.mark(:place(place))}
-      on.click={game_pointer.pointer.mark(:place(place))}
-      on.keydown.enter.prevent={if not event.repeat { put_down_by_key(roller, place) }}
-      on.keydown.space.prevent={if not event.repeat { put_down_by_key(roller, place) }}
+      on.key_press={put_down_by_key(roller, place)}
     >
       <Outline span={place.span}/>
       <circle class="target" r="28"/>
       <circle class="ring" r="15"/>
       <path class="plus" d="M -7 0 h 14 M 0 -7 v 14"/>
-    </g>
+    </PartButton>
   }
 }
 

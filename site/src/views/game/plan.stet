@@ -5,7 +5,7 @@ import ../../input/game_pointer
 import ../../play
 import ../../words { boat_name }
 import ../capstan { Capstan, Rope }
-import ../picture { Picture }
+import ../picture { Part, PartButton, Picture }
 import ../pieces { Hull, Posts, Timber, log_placement }
 import ../shore { Sand, Sea }
 import ./hint_marks { HintMarks }
@@ -30,7 +30,7 @@ task follow_window {
 
 pub view Plan() {
   <Picture
-    pointer={game_pointer.pointer}
+    pointer={game_pointer.on_plan}
     framing={@framing}
     class="plan"
     viewBox={@framing.view_box()}
@@ -62,16 +62,15 @@ view Layers() {
 view Logs() {
   for i, roller in play.beach.rollers key i {
     spot = play.pose.rollers[i]
-    <g
+    <Part
+      pointer={game_pointer.on_plan}
+      part={:log(i)}
       class="log"
-      role="presentation"
       class.held={play.held == i}
       transform={log_placement(spot, roller.span, @lanes)}
-      on.pointerdown={game_pointer.pointer.mark(:log(i))}
-      on.click={game_pointer.pointer.mark(:log(i))}
     >
       <Timber span={roller.span} row={spot.row}/>
-    </g>
+    </Part>
   }
 }
 
@@ -95,23 +94,20 @@ fn hauled_in(lane: Int) -> F64 {
 }
 
 view BoatButton(number: Int, boat: Boat) {
-  <g
+  <PartButton
+    pointer={game_pointer.on_plan}
+    part={:boat(number)}
     class="boat paint-{number}"
     transform="translate({x_of(play.pose.sterns[number])} {middle_of(boat.lane)})"
-    role="button"
-    tabindex="0"
     aria-label="Haul {boat_name(number)}"
     on.pointerenter={play.watch(number)}
     on.pointerleave={play.stop_previewing()}
     on.focus={play.watch(number)}
     on.blur={play.stop_previewing()}
-    on.pointerdown={game_pointer.pointer.mark(:boat(number))}
-    on.click={game_pointer.pointer.mark(:boat(number))}
-    on.keydown.enter.prevent={if not event.repeat { play.make(:haul(number)) }}
-    on.keydown.space.prevent={if not event.repeat { play.make(:haul(number)) }}
+    on.key_press={play.make(:haul(number))}
   >
     <g class.adrift={play.has_storm_come and not boat.is_safe()}>
       <Hull number={number} length={boat.length}/>
     </g>
-  </g>
+  </PartButton>
 }

@@ -3,10 +3,10 @@
 import ../../animation
 import ../../beach { Boat }
 import ../../geometry { row_size, shore_x, tide_x, width, x_of }
-import ../../input/picture_presses { presses }
+import ../../input/game_pointer
 import ../../play
 import ../../words { boat_name }
-import ../picture { Picture }
+import ../picture { Part, Picture }
 import ./backdrop { Cottages, Distance, Sky }
 
 const height = 220.0
@@ -22,22 +22,9 @@ const waterline: Text =
 
 live lane = play.beach.boats[play.watched].lane
 
-live pointer = presses<Int>(_ => false, on.press: if value.part is some(boat) { haul(boat) })
-
-// A key can change the beach while a pointer is down.
-task follow_game {
-  restart on play.game
-
-  @pointer.cancel()
-}
-
-fn haul(boat: Int) {
-  if play.held is none { play.make(:haul(boat)) }
-}
-
 pub view Profile() {
   <Picture
-    pointer={@pointer}
+    pointer={game_pointer.on_side_view}
     framing={:wide}
     class="profile"
     viewBox="0 0 {width} {height}"
@@ -93,11 +80,10 @@ view SideHull(number: Int, boat: Boat) {
   live bow = F64(boat.length) * row_size
   live middle = @bow / 2.0
 
-  <g
+  <Part
+    pointer={game_pointer.on_side_view}
+    part={number}
     class="side-hull paint-{number}"
-    role="presentation"
-    on.pointerdown={@pointer.mark(number)}
-    on.click={@pointer.mark(number)}
     transform="translate({x_of(play.pose.sterns[number])} {-2.0 * log_radius})"
   >
     if boat.is_safe() and not animation.is_moving {
@@ -120,5 +106,5 @@ view SideHull(number: Int, boat: Boat) {
     />
     <path class="sheer" d="M 2 -38 Q {@middle} -22 {@bow} -46"/>
     <path class="balance-point" d="M {@middle} -1 l -6 -11 h 12 z"/>
-  </g>
+  </Part>
 }
