@@ -18,6 +18,8 @@ pub fn y_of(lane: F64, lanes: Int) -> F64 {
   plan_height / 2.0 + (lane - F64(lanes) / 2.0) * lane_size
 }
 
+pub fn lane_middle(lane: Int, lanes: Int) -> F64 { y_of(F64(lane) + 0.5, lanes) }
+
 pub data Point { x: F64, y: F64 }
 
 pub fn Point.distance_to(self, other: Point) -> F64 { (@x - other.x).hypot(@y - other.y) }

@@ -1,10 +1,12 @@
 // The villagers who do the hauling.
-import ../geometry { wall_x }
+import ../geometry { lane_middle, wall_x, x_of }
 
 const capstan_x: F64 = wall_x + 72.0
 
 // A capstan at the head of a lane. It turns by how far its boats have come, which is `hauled`.
-pub view Capstan(y: F64, hauled: F64) {
+pub view Capstan(lane: Int, lanes: Int, hauled: F64) {
+  y = lane_middle(lane, lanes)
+
   <g transform="translate({capstan_x} {y})">
     <circle class="track" r="33"/>
     <g transform="rotate({hauled * 100.0 + y})">
@@ -21,7 +23,10 @@ pub view Capstan(y: F64, hauled: F64) {
   </g>
 }
 
-pub view Rope(bow_x: F64, y: F64) {
-  <path class="rope" d="M {bow_x} {y} H {capstan_x}"/>
-  <path class="rope twist" d="M {bow_x} {y} H {capstan_x}"/>
+// `bow` is a row, which needn't be whole while she's moving.
+pub view Rope(bow: F64, lane: Int, lanes: Int) {
+  line = "M {x_of(bow) - 6.0} {lane_middle(lane, lanes)} H {capstan_x}"
+
+  <path class="rope" d={line}/>
+  <path class="rope twist" d={line}/>
 }

@@ -4,10 +4,10 @@ import widgets/dialog
 import widgets/shortcuts
 import ../beach { Beach }
 import ../chart { read_chart }
-import ../geometry { lane_size, row_size, shore_x, x_of, y_of }
+import ../geometry { lane_size, row_size, shore_x, y_of }
 import ../input/commands { Order }
 import ../motion { spot_of }
-import ./pieces { Hull, Timber, log_placement }
+import ./pieces { Hull, Timber, hull_placement, log_placement }
 
 pub view Help(commands: [shortcuts.Command<Order>], on.close) {
   <dialog.Dialog class="help" aria-label="How to play" on.close={on.close()}>
@@ -62,10 +62,7 @@ view Diagram(beach: Beach) {
     }
 
     for i, boat in beach.boats key i {
-      <g
-        class="paint-{i}"
-        transform="translate({x_of(F64(boat.stern))} {y_of(F64(boat.lane) + 0.5, 2)})"
-      >
+      <g class="paint-{i}" transform={hull_placement(F64(boat.stern), boat.lane, 2)}>
         <Hull number={i} length={boat.length}/>
       </g>
     }

@@ -15,6 +15,7 @@
 .shine { fill: #fff; opacity: 0.16 }
 .ridge { stroke: #38210e; stroke-width: 1.6; stroke-dasharray: 34 9 15 12; stroke-linecap: round }
 .cut { stroke: #edcb92; stroke-width: 3.5; stroke-linecap: round }
+.target { fill: transparent }
 
 .stake { fill: #8c7a62; stroke: #3b3129; stroke-width: 3 }
 .post-side { fill: #2f3338; stroke: #16191c; stroke-width: 2 }

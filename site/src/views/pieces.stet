@@ -1,6 +1,6 @@
-// The pieces of the plan, seen from above.
+// The boats, logs and posts, seen from above. The game, the builder and the help all draw these.
 import ../beach { Beach }
-import ../geometry { lane_size, row_size, shore_x, x_of, y_of }
+import ../geometry { lane_middle, lane_size, row_size, shore_x, x_of, y_of }
 import ../motion { Spot }
 import ../words { boat_name }
 
@@ -12,6 +12,11 @@ pub fn hull_outline(length: Int) -> Text {
   bow = F64(length) * row_size - 4.0
   "M 4 0 C 4 -20 12 -27 44 -27 H {bow - 84.0} C {bow - 42.0} -27 {bow - 14.0} -16 {bow} 0"
     + " C {bow - 14.0} 16 {bow - 42.0} 27 {bow - 84.0} 27 H 44 C 12 27 4 20 4 0 Z"
+}
+
+// `stern` is a row, which needn't be whole while she's moving.
+pub fn hull_placement(stern: F64, lane: Int, lanes: Int) -> Text {
+  "translate({x_of(stern)} {lane_middle(lane, lanes)})"
 }
 
 // The deck is partly clear, so that the rollers show through it.
@@ -59,6 +64,21 @@ pub view Timber(span: Int, row: F64) {
     />
   }
   <path class="cut" d="M -10 {2.5 - @half} h 20 M -10 {@half - 2.5} h 20"/>
+}
+
+// A log takes presses all over its squares, to be easy to hit. But where a hull lies on it, it
+// takes only those inside its outline, and leaves the rest to the boat.
+pub view LogTarget(span: Int, is_loaded: Bool) {
+  live length = F64(span) * lane_size
+  live margin = if is_loaded { lane_size / 2.0 - half_beam } else { lane_size / 2.0 }
+
+  <rect class="target" x="-17" y={-@length / 2.0} width="34" height={@length}/>
+  for lane in 0..span {
+    top = F64(lane) * lane_size - @length / 2.0
+    for side, y in [top, top + lane_size - @margin] key side {
+      <rect class="target" x={-row_size / 2.0} y={y} width={row_size} height={@margin}/>
+    }
+  }
 }
 
 pub view Posts(beach: Beach) {

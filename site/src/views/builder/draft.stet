@@ -1,17 +1,17 @@
 // The builder's draft, from above.
-import ../../beach { Boat, rows }
+import ../../beach { rows }
 import ../../builder
-import ../../geometry { shore_x, x_of, y_of }
+import ../../geometry { lane_middle, shore_x, x_of, y_of }
 import ../../input/builder_pointer
 import ../../motion { spot_of }
 import ../../rating { Fault }
 import ../../rolling { settled }
 import ../capstan { Capstan, Rope }
-import ../game/plan
-import ../game/preview { Cross, HalfMark }
+import ../fault_marks { Cross, HalfMark }
 import ../picture { Picture }
-import ../pieces { Hull, Posts, Timber, log_placement }
+import ../pieces { Hull, Posts, Timber, hull_placement, log_placement }
 import ../shore { Sand, Sea }
+import ../window_shape
 import ./draft_controls { Controls }
 
 live lanes = builder.draft.lanes
@@ -19,13 +19,13 @@ live lanes = builder.draft.lanes
 pub view Draft() {
   <Picture
     pointer={builder_pointer.on_draft}
-    framing={plan.framing}
+    framing={window_shape.framing}
     class="plan draft"
-    viewBox={plan.framing.view_box()}
+    viewBox={window_shape.framing.view_box()}
     role="group"
     aria-label="Your draft"
   >
-    <g transform={plan.framing.transform()}>
+    <g transform={window_shape.framing.transform()}>
       <Sand lanes={@lanes}/>
       <Sea is_surging={false}/>
       <Numbers/>
@@ -34,12 +34,6 @@ pub view Draft() {
       <Controls/>
     </g>
   </Picture>
-}
-
-fn middle_of(lane: Int) -> F64 { y_of(F64(lane) + 0.5, @lanes) }
-
-fn hull_placement(boat: Boat) -> Text {
-  "translate({x_of(F64(boat.stern))} {middle_of(boat.lane)})"
 }
 
 view Numbers() {
@@ -51,7 +45,7 @@ view Numbers() {
     }
 
     for lane in 0..@lanes {
-      <g transform="translate({shore_x - 16.0} {middle_of(lane)})">
+      <g transform="translate({shore_x - 16.0} {lane_middle(lane, @lanes)})">
         <text y="6">"{lane + 1}"</text>
       </g>
     }
@@ -66,12 +60,12 @@ view Pieces() {
   }
   <Posts beach={builder.beach}/>
   for i, boat in builder.beach.boats key i {
-    <Rope bow_x={x_of(F64(boat.bow())) - 6.0} y={middle_of(boat.lane)}/>
+    <Rope bow={F64(boat.bow())} lane={boat.lane} lanes={@lanes}/>
   }
 
-  for lane in 0..@lanes { <Capstan y={middle_of(lane)} hauled={0.0}/> }
+  for lane in 0..@lanes { <Capstan lane={lane} lanes={@lanes} hauled={0.0}/> }
   for i, boat in builder.beach.boats key i {
-    <g class="boat paint-{i}" transform={hull_placement(boat)}>
+    <g class="boat paint-{i}" transform={hull_placement(F64(boat.stern), boat.lane, @lanes)}>
       <Hull number={i} length={boat.length}/>
     </g>
   }
@@ -80,7 +74,11 @@ view Pieces() {
 view Marks(fault: Fault) {
   if fault is :tips(number, side) {
     boat = builder.beach.boats[number]
-    <HalfMark length={boat.length} side={side} placement={hull_placement(boat)}/>
+    <HalfMark
+      length={boat.length}
+      side={side}
+      placement={hull_placement(F64(boat.stern), boat.lane, @lanes)}
+    />
   } else if fault == :would_roll {
     rolled = settled(builder.beach)
     for i, roller in builder.beach.rollers key i {

@@ -6,10 +6,9 @@ import ../../geometry { Framing, lane_size, row_size, x_of, y_of }
 import ../../input/builder_pointer { focus_square }
 import ../../motion { spot_of }
 import ../../words
-import ../game/log_controls { LogTarget }
-import ../game/plan
 import ../picture { PartButton }
-import ../pieces { half_beam, log_length, log_placement }
+import ../pieces { LogTarget, half_beam, log_length, log_placement }
+import ../window_shape
 
 // The lane and row of the square that last had the focus.
 var cursor = (0, 0)
@@ -110,7 +109,7 @@ view Square(kind: Kind, lane: Int, row: Int) {
     on.blur={builder_pointer.aim(none)}
     on.key_press={builder_pointer.press(:square(lane, row))}
     on.keydown={
-      (across, uphill) = stride(plan.framing, event.key) else return
+      (across, uphill) = stride(window_shape.framing, event.key) else return
       event.prevent_default()
       focus_square(nearest_square(kind, lane + across, row + uphill))
     }

@@ -1,11 +1,11 @@
 // Rings that pick out what a hint is about.
 import ../../aim { middle_of }
 import ../../beach { Roller }
-import ../../geometry { row_size, x_of, y_of }
+import ../../geometry { row_size }
 import ../../motion { spot_of }
 import ../../moves { Move }
 import ../../play
-import ../pieces { log_length, log_placement }
+import ../pieces { hull_placement, log_length, log_placement }
 
 pub view HintMarks(move: Move) {
   <g class="hint">
@@ -26,10 +26,10 @@ pub view HintMarks(move: Move) {
 // boat is painted either.
 view BoatMark(number: Int) {
   live boat = play.beach.boats[number]
-  live y = y_of(F64(@boat.lane) + 0.5, play.beach.lanes)
+  live placement = hull_placement(play.pose.sterns[number], @boat.lane, play.beach.lanes)
   live length = F64(@boat.length) * row_size + 26.0
 
-  <g class="hinted-boat" transform="translate({x_of(play.pose.sterns[number])} {@y})">
+  <g class="hinted-boat" transform={@placement}>
     <rect class="casing" x="-13" y="-44" width={@length} height="88" rx="30"/>
     <rect class="core" x="-13" y="-44" width={@length} height="88" rx="30"/>
     <path class="arrow" d="M -46 -28 L -12 0 L -46 28 Z"/>

@@ -1,13 +1,12 @@
 // The controls for picking up a log and putting it down.
 import ../../beach { Roller }
 import ../../carry { is_pinned }
-import ../../geometry { lane_size, row_size }
 import ../../input/game_pointer
 import ../../motion { spot_of }
 import ../../play
 import ../../words
 import ../picture { PartButton }
-import ../pieces { Timber, half_beam, log_length, log_placement }
+import ../pieces { LogTarget, Timber, log_length, log_placement }
 
 // These lie over the boats, so that a log can be taken from under one that's safe.
 pub view Handles() {
@@ -44,21 +43,6 @@ fn pick_up_by_key(roller: Int) {
 fn put_down_by_key(roller: Int, place: Roller) {
   game_pointer.put_down(place)
   Window.focus("log-{roller}")
-}
-
-// A log takes presses all over its squares, to be easy to hit. But where a hull lies on it, it
-// takes only those inside its outline, and leaves the rest to the boat.
-pub view LogTarget(span: Int, is_loaded: Bool) {
-  live length = F64(span) * lane_size
-  live margin = if is_loaded { lane_size / 2.0 - half_beam } else { lane_size / 2.0 }
-
-  <rect class="target" x="-17" y={-@length / 2.0} width="34" height={@length}/>
-  for lane in 0..span {
-    top = F64(lane) * lane_size - @length / 2.0
-    for side, y in [top, top + lane_size - @margin] key side {
-      <rect class="target" x={-row_size / 2.0} y={y} width={row_size} height={@margin}/>
-    }
-  }
 }
 
 view Outline(span: Int) {

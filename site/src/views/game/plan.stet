@@ -1,45 +1,31 @@
 // The beach from above, which is where the game is played.
 import ../../beach { Boat }
-import ../../geometry { Framing, x_of, y_of }
 import ../../input/game_pointer
 import ../../play
 import ../../words { boat_name }
 import ../capstan { Capstan, Rope }
 import ../picture { Part, PartButton, Picture }
-import ../pieces { Hull, Posts, Timber, log_placement }
+import ../pieces { Hull, Posts, Timber, hull_placement, log_placement }
 import ../shore { Sand, Sea }
+import ../window_shape
 import ./hint_marks { HintMarks }
 import ./log_controls { Destinations, Handles, LiftedLog }
 import ./preview { Preview }
 
-pub var framing = framing_now()
-
 live lanes = play.beach.lanes
-
-fn framing_now() -> Framing {
-  (window_width, window_height) = Window.size()
-  if window_height >= window_width { :upright } else { :wide }
-}
-
-task follow_window {
-  loop {
-    await Window.wait_for(["resize"])
-    @framing = framing_now()
-  }
-}
 
 pub view Plan() {
   <Picture
     pointer={game_pointer.on_plan}
-    framing={@framing}
+    framing={window_shape.framing}
     class="plan"
-    viewBox={@framing.view_box()}
+    viewBox={window_shape.framing.view_box()}
     role="group"
     aria-label="The beach"
     on.point={game_pointer.aim(value)}
     on.pointerleave={game_pointer.stop_aiming()}
   >
-    <g transform={@framing.transform()}><Layers/></g>
+    <g transform={window_shape.framing.transform()}><Layers/></g>
   </Picture>
 }
 
@@ -74,14 +60,14 @@ view Logs() {
   }
 }
 
-fn middle_of(lane: Int) -> F64 { y_of(F64(lane) + 0.5, @lanes) }
-
 view Tackle() {
   for i, boat in play.beach.boats key i {
-    <Rope bow_x={x_of(play.pose.sterns[i] + F64(boat.length)) - 6.0} y={middle_of(boat.lane)}/>
+    <Rope bow={play.pose.sterns[i] + F64(boat.length)} lane={boat.lane} lanes={@lanes}/>
   }
 
-  for lane in 0..@lanes { <Capstan y={middle_of(lane)} hauled={hauled_in(lane)}/> }
+  for lane in 0..@lanes {
+    <Capstan lane={lane} lanes={@lanes} hauled={hauled_in(lane)}/>
+  }
 }
 
 fn hauled_in(lane: Int) -> F64 {
@@ -98,7 +84,7 @@ view BoatButton(number: Int, boat: Boat) {
     pointer={game_pointer.on_plan}
     part={:boat(number)}
     class="boat paint-{number}"
-    transform="translate({x_of(play.pose.sterns[number])} {middle_of(boat.lane)})"
+    transform={hull_placement(play.pose.sterns[number], boat.lane, @lanes)}
     aria-label="Haul {boat_name(number)}"
     on.pointerenter={play.watch(number)}
     on.pointerleave={play.stop_previewing()}

@@ -4,12 +4,12 @@ import ../../animation
 import ../../beach { Boat, Roller, Side }
 import ../../convoy { hull_travel, roller_travel }
 import ../../forecast { forecast_haul, landing }
-import ../../geometry { row_size, x_of, y_of }
 import ../../haul { Snag }
 import ../../input/game_pointer
 import ../../motion { Spot }
 import ../../play
-import ../pieces { hull_outline, log_length, log_placement }
+import ../fault_marks { Cross, HalfMark }
+import ../pieces { hull_outline, hull_placement, log_length, log_placement }
 
 pub view Preview() {
   if play.held is some(roller) {
@@ -36,7 +36,7 @@ view HaulPreview(leader: Int) {
       <path
         class="ghost-hull"
         d={hull_outline(boat.length)}
-        transform={hull_placement(boat, hull_travel)}
+        transform={hull_ahead(boat, hull_travel)}
       />
     }
 
@@ -44,11 +44,11 @@ view HaulPreview(leader: Int) {
   </g>
 }
 
-fn hull_placement(boat: Boat, ahead: Int) -> Text {
-  "translate({x_of(F64(boat.stern + ahead))} {y_of(F64(boat.lane) + 0.5, play.beach.lanes)})"
+fn hull_ahead(boat: Boat, ahead: Int) -> Text {
+  hull_placement(F64(boat.stern + ahead), boat.lane, play.beach.lanes)
 }
 
-fn placement_ahead(roller: Roller, ahead: Int) -> Text {
+fn log_ahead(roller: Roller, ahead: Int) -> Text {
   spot = Spot { lane: F64(roller.lane), row: F64(roller.row + ahead) }
   log_placement(spot, roller.span, play.beach.lanes)
 }
@@ -56,7 +56,7 @@ fn placement_ahead(roller: Roller, ahead: Int) -> Text {
 view GhostLog(roller: Roller, ahead: Int) {
   live length = log_length(roller.span)
 
-  <g class="ghost-log" transform={placement_ahead(roller, ahead)}>
+  <g class="ghost-log" transform={log_ahead(roller, ahead)}>
     <rect x="-13" y={-@length / 2.0} width="26" height={@length} rx="6"/>
   </g>
 }
@@ -65,12 +65,12 @@ view Trouble(snag: Snag) {
   match snag {
     :tips(boat, side) => <BareHalf boat={play.beach.boats[boat]} side={side}/>
     :boat_at_wall(boat) | :boat_meets_boat(boat) => <g
-      transform={hull_placement(play.beach.boats[boat], play.beach.boats[boat].length)}
+      transform={hull_ahead(play.beach.boats[boat], play.beach.boats[boat].length)}
     >
       <Cross/>
     </g>
     :roller_at_wall(roller) | :roller_meets_post(roller) | :roller_meets_stern(roller, _) => <g
-      transform={placement_ahead(play.beach.rollers[roller], roller_travel)}
+      transform={log_ahead(play.beach.rollers[roller], roller_travel)}
     >
       <Cross/>
     </g>
@@ -81,20 +81,5 @@ view Trouble(snag: Snag) {
 view BareHalf(boat: Boat, side: Side) {
   live ahead = if boat.has_roller(side, play.beach.rollers) { hull_travel } else { 0 }
 
-  <HalfMark length={boat.length} side={side} placement={hull_placement(boat, @ahead)}/>
-}
-
-pub view HalfMark(length: Int, side: Side, placement: Str) {
-  live size = F64(length / 2) * row_size
-  live x = if side == :aft { 0.0 } else { F64(length) * row_size - @size }
-
-  <g class="bare-half" transform={placement}>
-    <rect x={@x} y="-34" width={@size} height="68" rx="12"/>
-    <g transform="translate({@x + @size / 2.0} 0)"><Cross/></g>
-  </g>
-}
-
-pub view Cross() {
-  <circle class="cross" r="14"/>
-  <path class="cross" d="M -5 -5 l 10 10 M 5 -5 l -10 10"/>
+  <HalfMark length={boat.length} side={side} placement={hull_ahead(boat, @ahead)}/>
 }
