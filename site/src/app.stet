@@ -13,11 +13,13 @@ import ./opening
 import ./play
 import ./progress
 import ./sound
-import ./views/bars { BottomBar, BuilderBottomBar, BuilderTopBar, TopBar, Waiting }
+import ./views/bars { Waiting }
 import ./views/beaches { Beaches }
+import ./views/builder/builder_bars { BuilderBottomBar, BuilderTopBar }
 import ./views/builder/draft { Draft }
 import ./views/builder/naming { Naming }
 import ./views/game/ending { Ending }
+import ./views/game/game_bars { GameBottomBar, GameTopBar }
 import ./views/game/plan { Plan }
 import ./views/game/profile { Profile }
 import ./views/game/rain { Rain }
@@ -108,14 +110,14 @@ view Page() {
 }
 
 view Playing() {
-  <TopBar on.browse={obey(:browse)} on.help={obey(:help)}/>
+  <GameTopBar on.browse={obey(:browse)} on.help={obey(:help)}/>
   <div class="stage">
     <Profile/>
     <Plan/>
     <Rain storm={play.storm}/>
     if play.has_storm_come { <Ending on.browse={obey(:browse)}/> }
   </div>
-  <BottomBar/>
+  <GameBottomBar/>
 }
 
 view Building() {

@@ -7,33 +7,16 @@ header .icon { flex: none }
 .chooser { flex: 0 1 auto; min-width: 0 }
 .chooser span { overflow: hidden; text-overflow: ellipsis; white-space: nowrap }
 
-.countdown { display: flex; align-items: center; gap: 0.9rem; margin-inline-start: auto }
-.moves-left { min-width: 6.6rem; white-space: nowrap; color: var(--mist) }
-.moves-left strong { font: 700 1.6rem/1 var(--font-sans); color: var(--cream) }
-.urgent strong { color: #ffab97 }
-
-.pips { display: flex; gap: 4px }
-.pips i { width: 9px; height: 24px; border-radius: 4px; background: #8aa0b0; transition: 0.3s }
-.pips .par { background: var(--gold) }
-.pips .spent { opacity: 0.22; scale: 1 0.6 }
-
 footer { min-height: 4.75rem }
 .words { flex: 1 }
 [role="status"] { font: 1.25rem/1.25 var(--font-heading) }
 .refused { color: #ffab97 }
 .advice { margin-top: 0.15rem; font-size: 0.9rem; line-height: 1.3; color: var(--mist) }
-.standstill { font-weight: 700; color: var(--gold) }
-.tools { display: flex; gap: 0.5rem }
 
 .waiting { display: grid; place-content: center; justify-items: center; gap: 1rem }
 
-@media (width < 1000px) {
-  .pips { display: none }
-}
-
 @media (width < 700px), (height < 480px) {
   header, footer { gap: 0.4rem 0.6rem; padding: 0.4rem 0.75rem }
-  .moves-left { min-width: 0 }
   [role="status"] { font-size: 1.02rem; line-height: 1.2 }
   .advice { font-size: 0.8rem }
 }
@@ -44,7 +27,6 @@ footer { min-height: 4.75rem }
   /* The words keep one height, so that the beach doesn't jump as they change. */
   footer { flex-direction: column; align-items: stretch }
   .words { flex: none; display: grid; align-content: center; min-height: 4.75rem }
-  .tools button { flex: 1; padding-inline: 0.25rem }
 }
 
 @media (height < 480px) {

@@ -1,10 +1,21 @@
-// The builder's controls, which go in the bars above and below the beach.
+// The builder's bars, above and below the beach.
 import icons { Icon }
 import ../../beach { most_lanes }
-import ../../builder { tool_name, tools }
+import ../../builder { Tool, tool_name, tools }
 import ../../design { Kind }
+import ../../words
+import ../bars { Advice, BottomBar, IconButton, Status, TopBar }
 
-pub view LanePicker() {
+pub view BuilderTopBar(on.browse) {
+  <TopBar title="Builder" on.browse={on.browse()}>
+    <LanePicker/>
+    <IconButton label="Back to the game" on.click={builder.set_open(false)}>
+      <Icon name={icons.x}/>
+    </IconButton>
+  </TopBar>
+}
+
+view LanePicker() {
   <div class="lanes" role="group" aria-label="Lanes">
     <span aria-hidden="true">"Lanes"</span>
     for count in 1..=most_lanes {
@@ -19,7 +30,32 @@ pub view LanePicker() {
   </div>
 }
 
-pub view Workbench() {
+table directions(tool: Tool, lanes: Int) -> Str {
+  :place(:boat) | _ => "Press where her stern should go, or use the arrow keys and Enter."
+  :place(:log)  | _ => "Press the first lane that it should lie across. It can go under a hull."
+  :place(:post) | 1 => "A post stands between two lanes, so add a lane first."
+  :place(:post) | _ => "Press the line between two lanes."
+  :move         | _ => "Drag a boat, a log or a post, or press it and then press where it should go."
+  :remove       | _ => "Press a boat, a log or a post to take it away."
+}
+
+pub view BuilderBottomBar() {
+  live message = match builder.notice {
+    _ if builder.held is some(piece) => "Where should {words.piece_label(builder.draft, piece)} go?"
+    :opening => "Build a beach of your own."
+    :news(text) => text
+    :refused(flaw) => words.objection(flaw)
+  }
+
+  <BottomBar>
+    <Status message={@message} is_refusal={builder.held is none and builder.notice is :refused(_)}>
+      <Advice>{directions(builder.tool, builder.draft.lanes)}</Advice>
+    </Status>
+    <Workbench/>
+  </BottomBar>
+}
+
+view Workbench() {
   <div class="workbench">
     <div role="group" aria-label="Tools">
       for at, tool in tools key at {
