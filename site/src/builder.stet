@@ -58,7 +58,7 @@ pub fn set_open(is_wanted: Bool) {
 pub fn open_on_copy(original: Beach) {
   copied = design_of(original) catch _ { panic("a beach is past the builder's limits") }
   set_open(true)
-  step_to(copied, "Here's your copy. Undo brings back the draft that you had.")
+  step_to(copied, words.copy_made)
 }
 
 pub fn choose(next: Tool) {
@@ -93,7 +93,7 @@ pub fn make(change: Edit) {
   step_to(next, words.edit_report(@draft, change, next))
 }
 
-pub fn clear() { step_to(Design.empty(), "The beach is bare again.") }
+pub fn clear() { step_to(Design.empty(), words.draft_cleared) }
 
 fn step_to(next: Design, report: Str) {
   if next == @draft { return }
@@ -103,12 +103,12 @@ fn step_to(next: Design, report: Str) {
 
 pub fn undo_edit() {
   var design = copy @draft
-  if @history.undo(edit design) { show(design, "You think better of it.") }
+  if @history.undo(edit design) { show(design, words.undone) }
 }
 
 pub fn redo_edit() {
   var design = copy @draft
-  if @history.redo(edit design) { show(design, "You were right the first time.") }
+  if @history.redo(edit design) { show(design, words.redone) }
 }
 
 fn show(next: Design, report: Str) {
@@ -121,7 +121,7 @@ fn save_draft(next: Design) { @saved_draft.set(next) }
 // Undo would otherwise wipe out the other tab's work.
 fn follow_other_tab() {
   @history.clear()
-  start_afresh(:news("The draft was changed in another tab."))
+  start_afresh(:news(words.draft_changed_elsewhere))
 }
 
 fn start_afresh(take next: Notice) {
@@ -137,9 +137,9 @@ pub action check_draft() {
 
   design = @draft
   @held = none
-  @notice = :news("Checking…")
+  @notice = :news(words.checking_draft)
   @answer = await worker.run(() => rate(design))
   @notice = :news(@answer.map(words.finding) else words.no_worker)
 }
 
-pub fn stop_checking() { start_afresh(:news("You stopped the check.")) }
+pub fn stop_checking() { start_afresh(:news(words.check_stopped)) }

@@ -3,6 +3,7 @@
 import json { Json }
 import storage
 import widgets/toasts
+import ./words
 
 // A value's key is `prefix` and then its beach's saved name.
 pub helper per_beach<T: Json + Copy + Equal + Owned>(prefix: Str) {
@@ -63,6 +64,6 @@ fn put<T: Copy + Owned>(edit values: Map<Text, T>, name: Str, value: T?) {
 action warn() {
   skip if running
 
-  toasts.show("Your changes couldn't be saved on this device.", kind: :error, duration: 15s)
+  toasts.show(words.not_saved, kind: :error, duration: 15s)
   await sleep(15s)
 }

@@ -14,8 +14,6 @@ import ./shelf { Kept, Name }
 import ./solver { few_positions }
 import ./words
 
-const bad_link = "That link doesn't hold a beach that can be played."
-
 // A reload resumes a beach, and every other way opens it. play.stet says how they differ.
 type Entry = open | resume
 
@@ -38,7 +36,7 @@ task watch_address {
 fn follow_link(fragment: Str) {
   // The beach is taken out of the address, or a reload would open it again.
   router.replace(Href.on_this_site(router.url.cut('#').0) else "/")
-  shared = read_fragment(fragment) else return complain(bad_link)
+  shared = read_fragment(fragment) else return complain(words.bad_link)
   builder.set_open(false)
   receive(shared)
 }
@@ -75,7 +73,7 @@ fn make_way() {
 action enter_kept(challenge: Challenge, entry: Entry) {
   restart if running
 
-  rated = await check_or_complain(challenge, "That beach can't be played.") else return
+  rated = await check_or_complain(challenge, words.bad_beach) else return
   kept = progress.find_own(challenge) else return
   if kept.par != rated.par { progress.keep(kept.name, rated) }
   enter(rated, entry)
@@ -85,7 +83,7 @@ action enter_kept(challenge: Challenge, entry: Entry) {
 action receive(shared: Shared) {
   restart if running
 
-  rated = await check_or_complain(shared.challenge, bad_link) else return
+  rated = await check_or_complain(shared.challenge, words.bad_link) else return
   keep_and_open(progress.find_own(shared.challenge)?.name else shared.name, rated)
 }
 

@@ -102,14 +102,14 @@ pub fn tell(take next: Notice) { @notice = next }
 pub fn undo_move() {
   from = @pose
   if not @history.undo(edit @game) { return }
-  jump(from, :news("You think better of it."))
+  jump(from, :news(words.undone))
   save()
 }
 
 pub fn redo_move() {
   from = @pose
   if not @history.redo(edit @game) { return }
-  jump(from, :news("You were right the first time."))
+  jump(from, :news(words.redone))
   save()
 }
 

@@ -1,10 +1,39 @@
-// What the page says.
+// What the page reports as things happen, in its status line, its result and its toasts, and what
+// it calls each piece and place. Labels, dialogs and the builder's directions are written in their
+// views, and each beach's advice is in levels.stet.
 import ./beach { Beach, Roller, Side, most_lanes }
 import ./design { Design, Edit, Flaw, Kind }
 import ./haul { Snag }
 import ./hint { Hint }
 import ./moves { Refusal, Step }
 import ./rating { Verdict, highest_par }
+
+// In the game and in the builder.
+pub const undone = "You think better of it."
+pub const redone = "You were right the first time."
+pub const no_worker = "The search couldn't be started. Try again when you're online."
+
+// In the game.
+pub const lay_the_log = "Lay the log on a marked place, or drop it anywhere and let it roll."
+pub const nowhere_to_lay = "There's nowhere else to lay this log."
+pub const looking_for_hint = "Looking for a hint…"
+pub const hint_cannot_see = "Hint can't see that far."
+pub const standstill = "Nothing can be moved. Take back a move, or restart."
+
+// In the builder.
+pub const builder_opening = "Build a beach of your own."
+pub const copy_made = "Here's your copy. Undo brings back the draft that you had."
+pub const draft_cleared = "The beach is bare again."
+pub const draft_changed_elsewhere = "The draft was changed in another tab."
+pub const checking_draft = "Checking…"
+pub const check_stopped = "You stopped the check."
+
+// On opening, sharing or saving a beach.
+pub const checking_beach = "Checking the beach…"
+pub const bad_link = "That link doesn't hold a beach that can be played."
+pub const bad_beach = "That beach can't be played."
+pub const link_copied = "Link copied."
+pub const not_saved = "Your changes couldn't be saved on this device."
 
 const boat_names: List<Text> = ["Puffin", "Selkie", "Marigold", "Tern"]
 
@@ -20,12 +49,12 @@ pub fn title(number: Int?, name: Str) -> Text {
   if number is some(index) { "{index + 1}. {name}" } else { name }
 }
 
-pub fn opening(beach: Beach) -> Text {
+pub fn game_opening(beach: Beach) -> Text {
   fleet = if beach.boats.size == 1 { boat_name(0) } else { "every boat" }
   "A storm is coming. Haul {fleet} clear of the tide mark."
 }
 
-pub fn verdict(moves: Int, par: Int) -> Text {
+pub fn win_summary(moves: Int, par: Int) -> Text {
   if moves == par {
     "You did it in {moves.with_noun("move", "moves")}, and nobody could do it in fewer."
   } else {
@@ -33,7 +62,7 @@ pub fn verdict(moves: Int, par: Int) -> Text {
   }
 }
 
-pub fn losses(beach: Beach) -> Text {
+pub fn loss_summary(beach: Beach) -> Text {
   var names = List<Text>()
   for b, boat in beach.boats {
     if not boat.is_safe() { names.push(boat_name(b)) }
@@ -144,8 +173,6 @@ fn snag_excuse(snag: Snag) -> Text {
   }
 }
 
-pub const no_worker = "The search couldn't be started. Try again when you're online."
-
 pub fn finding(answer: Verdict) -> Text {
   match answer {
     :rated(rated) => "Par {rated.par}."
@@ -180,6 +207,8 @@ pub fn piece_label(design: Design, at: Int) -> Text {
   name = if kind == :boat { boat_name(design.number_of(at)) } else { "the {kind.name}" }
   "{name} {piece_place(design, at)}"
 }
+
+pub fn where_to(design: Design, at: Int) -> Text { "Where should {piece_label(design, at)} go?" }
 
 pub fn edit_report(before: Design, change: Edit, after: Design) -> Text {
   match change {

@@ -1,6 +1,7 @@
 // The bars above and below the beach, which the game and the builder each fill in.
 import icons { Icon }
 import ../opening
+import ../words
 
 pub view TopBar(title: Str, children: view(), on.browse) {
   <header>
@@ -35,7 +36,7 @@ pub view Advice(children: view(), ...p) {<p class="advice" ...>children()</p>}
 pub view Waiting(on.browse) {
   <TopBar title="Beaches" on.browse={on.browse()}/>
   <div class="waiting">
-    <p role="status">"Checking the beach…"</p>
+    <p role="status">{words.checking_beach}</p>
     <button on.click={opening.stop()}>"Stop"</button>
   </div>
 }

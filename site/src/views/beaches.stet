@@ -76,7 +76,7 @@ view OwnEntry(kept: Kept, on.close) {
     skip if running
 
     link = link_to(kept)
-    if await Clipboard.write(link) { toasts.show("Link copied.") } else { @uncopied = link }
+    if await Clipboard.write(link) { toasts.show(words.link_copied) } else { @uncopied = link }
   }
 
   <Entry

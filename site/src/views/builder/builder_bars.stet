@@ -41,8 +41,8 @@ table directions(tool: Tool, lanes: Int) -> Str {
 
 pub view BuilderBottomBar() {
   live message = match builder.notice {
-    _ if builder.held is some(piece) => "Where should {words.piece_label(builder.draft, piece)} go?"
-    :opening => "Build a beach of your own."
+    _ if builder.held is some(piece) => words.where_to(builder.draft, piece)
+    :opening => words.builder_opening
     :news(text) => text
     :refused(flaw) => words.objection(flaw)
   }

@@ -25,7 +25,7 @@ view Won(on.browse) {
 
   <div class="award"><Stars count={play.level.stars_for(@moves)}/></div>
   <h2>"High and dry"</h2>
-  <p>{words.verdict(@moves, play.level.par)}</p>
+  <p>{words.win_summary(@moves, play.level.par)}</p>
   <div class="choices">
     if play.level_number is some(number) and number + 1 < levels.size {
       <button class="primary" autofocus on.click={opening.choose_level(number + 1)}>
@@ -40,7 +40,7 @@ view Won(on.browse) {
 
 view Lost() {
   <h2>"The storm is here"</h2>
-  <p>{words.losses(play.beach)}</p>
+  <p>{words.loss_summary(play.beach)}</p>
   <div class="choices">
     <button class="primary" autofocus on.click={play.restart()}>"Try again"</button>
     <button on.click={play.undo_move()}>"Take back a move"</button>

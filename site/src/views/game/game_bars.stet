@@ -37,12 +37,11 @@ view Countdown() {
 
 pub view GameBottomBar() {
   live message = match play.notice {
-    _ if not game_pointer.marked_places.is_empty() =>
-      "Lay the log on a marked place, or drop it anywhere and let it roll."
-    _ if play.held is not none => "There's nowhere else to lay this log."
-    :opening => words.opening(play.beach)
-    :looking => "Looking for a hint…"
-    :cannot_see => "Hint can't see that far."
+    _ if not game_pointer.marked_places.is_empty() => words.lay_the_log
+    _ if play.held is not none => words.nowhere_to_lay
+    :opening => words.game_opening(play.beach)
+    :looking => words.looking_for_hint
+    :cannot_see => words.hint_cannot_see
     :hinted(hint) => words.suggestion(play.beach, hint)
     :news(text) => text
     :refused(refusal) => words.excuse(refusal)
@@ -53,7 +52,7 @@ pub view GameBottomBar() {
       // This is always drawn, since a screen reader only hears changes to a region that was there.
       <div aria-live="polite">
         if play.is_at_standstill {
-          <Advice class="standstill">"Nothing can be moved. Take back a move, or restart."</Advice>
+          <Advice class="standstill">{words.standstill}</Advice>
         }
       </div>
       if not play.is_at_standstill { <Advice>{play.level.advice}</Advice> }
