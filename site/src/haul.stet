@@ -3,7 +3,7 @@ import ./beach { Beach, Boat, Roller, Side, colliding_boat, rows }
 import ./convoy { Convoy, convoy_of, hull_travel, roller_travel }
 import ./laws {
   is_lawful_haul, is_true_reason, loaded_logs_go_half_as_far, logs_go_only_where_pushed,
-  moved_between, moves_only_what_it_must, moving_boats_stay_balanced,
+  moved_between, moving_boats_stay_balanced,
 }
 
 // Why a haul can't be made. The numbers are positions in the beach's lists.

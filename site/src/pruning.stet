@@ -2,7 +2,7 @@
 // that. None of it is compiled.
 import ./beach { Beach, Roller, rows }
 import ./carry { is_pinned, is_resting_place }
-import ./laws { is_at_rest, is_lawful_carry, is_lawful_rolling, is_lawful_step }
+import ./laws { is_at_rest, is_lawful_rolling, is_lawful_step }
 import ./moves { Move, Step }
 import ./rolling { rollings_agree_below }
 import ./winning { leads_from }

@@ -1,6 +1,6 @@
 // What it means that a beach can be won, and the proof that the order of its lists makes no
 // difference to that. None of this is compiled.
-import ./beach { Beach, Boat, Roller, is_orderly }
+import ./beach { Beach, is_orderly }
 import ./laws {
   Group, has_logs_in_the_same_places, has_rolled_lawfully_so_far, has_same_fleet, has_same_ground,
   has_same_logs, is_at_rest, is_lawful_carry, is_lawful_haul, is_lawful_rolling, is_lawful_step,
