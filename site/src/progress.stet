@@ -98,10 +98,15 @@ pub fn keep(name: Name, rated: RatedChallenge) {
 
 // Its score and its game go with it, whichever version saved them.
 pub fn delete(challenge: Challenge) {
-  claim before keyed.per_beach.set(removed, _) { removed == challenge.saved_name() }
-
   earlier_saves.remove(challenge)
-  name = challenge.saved_name()
+  remove_todays_saves(challenge.saved_name())
+}
+
+// This is apart from `delete` since the page may run other code while an earlier text is changed,
+// which the claim couldn't answer for.
+fn remove_todays_saves(name: Str) {
+  claim before keyed.per_beach.set(removed, _) { removed == name }
+
   @kept_beaches.set(name, none)
   @best_scores.set(name, none)
   @games.set(name, none)
