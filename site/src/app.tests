@@ -1,6 +1,8 @@
 import test_tabs { css, open_tab, wait }
 import ./list_helpers { choose_beach }
-import ./page_helpers { log_rows, moves_left, position, press, status, sterns, win_first_beach }
+import ./page_helpers {
+  carry_the_log, log_rows, moves_left, position, press, status, sterns, win_first_beach,
+}
 
 with test_tabs
 
@@ -20,6 +22,25 @@ test "a haul moves the boat two rows and its logs one, and a dropped log rolls t
   press(tab, "Haul Puffin")
   expect sterns(tab) == [5.0] and log_rows(tab) == [0.0, 6.0, 7.0]
   expect status(tab) == "Puffin rolls up the beach. 1 log drops out behind."
+}
+
+test "the example in README.md goes as it's shown" {
+  tab = open_tab("/")
+  var said = List<Text>()
+  for move in 1..=5 {
+    if move == 3 { carry_the_log(tab) } else { press(tab, "Haul Puffin") }
+    said.push(status(tab))
+  }
+
+  expect said == [
+    "Puffin rolls up the beach.",
+    "Puffin rolls up the beach. 1 log drops out behind.",
+    "The log comes to rest at Puffin's bow.",
+    "Puffin rolls up the beach.",
+    "Puffin rolls up the beach. 1 log drops out behind. Puffin is safe!",
+  ]
+
+  expect tab.is_visible("High and dry") and tab.count(css(".ending .earned")) == 3
 }
 
 test "a log has gone half as far as its hull at every moment of a haul" {
