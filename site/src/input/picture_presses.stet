@@ -17,7 +17,7 @@ data Grip<T> { press: Press<T>, pointer_id: Int, start: Point, phase: Phase = :d
 
 fn window_point(event: PointerEvent) -> Point { Point { x: event.client_x, y: event.client_y } }
 
-// views/picture.stet feeds this its events: `Part` calls `mark`, and `Picture` calls the rest.
+// views/picture.stet feeds this its events: each part calls `mark`, and `Picture` calls the rest.
 pub helper presses<T: Copy + Equal + Owned>(
   can_drag: fn(T) -> Bool,
   on.press: Press<T>,

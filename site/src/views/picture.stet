@@ -47,19 +47,29 @@ pub view PartButton<T: Copy + Equal + Owned>(
   on.key_press,
   ...Part,
 ) {
-  fn press(event: KeyEvent) {
-    if held_keys.may_act(event) { on.key_press() }
-  }
-
   <Part
     pointer={pointer}
     part={part}
     role="button"
     tabindex="0"
-    on.keydown.enter.prevent={press(event)}
-    on.keydown.space.prevent={press(event)}
+    on.keydown.enter.prevent={if held_keys.may_act(event) { on.key_press() }}
+    on.keydown.space.prevent={if held_keys.may_act(event) { on.key_press() }}
     ...
   >
     children()
   </Part>
+}
+
+// A `PartButton` that's only a rectangle. The builder draws 64 at once, which takes longer with a
+// group round each.
+pub view RectButton<T: Copy + Equal + Owned>(pointer: presses<T>, part: T, on.key_press, ...rect) {
+  <rect
+    role="button"
+    tabindex="0"
+    on.pointerdown={pointer.mark(part)}
+    on.click={pointer.mark(part)}
+    on.keydown.enter.prevent={if held_keys.may_act(event) { on.key_press() }}
+    on.keydown.space.prevent={if held_keys.may_act(event) { on.key_press() }}
+    ...
+  />
 }

@@ -6,7 +6,7 @@ import ../../geometry { Framing, lane_size, row_size, x_of, y_of }
 import ../../input/builder_pointer { focus_square }
 import ../../motion { spot_of }
 import ../../words
-import ../picture { PartButton }
+import ../picture { PartButton, RectButton }
 import ../pieces { LogTarget, half_beam, log_length, log_placement }
 import ../window_shape
 
@@ -93,11 +93,16 @@ view Squares(kind: Kind) {
 }
 
 view Square(kind: Kind, lane: Int, row: Int) {
-  <PartButton
+  <RectButton
     pointer={builder_pointer.on_draft}
     part={:square(lane, row)}
     id="square-{lane}-{row}"
     class="square"
+    x={x_of(F64(row))}
+    y={y_of(F64(lane) - F64(first_lane(kind)) / 2.0, @lanes)}
+    width={row_size}
+    height={lane_size}
+    rx="8"
     tabindex={if nearest_square(kind, @cursor.0, @cursor.1) == (lane, row) { 0 } else { -1 }}
     aria-label={words.square_label(kind, lane, row)}
     on.pointerenter={builder_pointer.aim((lane, row))}
@@ -113,15 +118,7 @@ view Square(kind: Kind, lane: Int, row: Int) {
       event.prevent_default()
       focus_square(nearest_square(kind, lane + across, row + uphill))
     }
-  >
-    <rect
-      x={x_of(F64(row))}
-      y={y_of(F64(lane) - F64(first_lane(kind)) / 2.0, @lanes)}
-      width={row_size}
-      height={lane_size}
-      rx="8"
-    />
-  </PartButton>
+  />
 }
 
 fn is_refused(change: Edit) -> Bool {
